@@ -1,0 +1,5 @@
+# Milk tanker collection docket
+A full-screen form for the driver of a milk tanker.
+
+    stet build -o tmp/docket
+    tmp/docket examples/route.json

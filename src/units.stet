@@ -1,0 +1,13 @@
+// The quantities that the form deals in.
+
+// The bound is far above any real tank or tanker. It keeps the arithmetic from overflowing.
+pub type Liters = Int where 0 <= it <= 1_000_000
+
+pub type Celsius = Decimal(1)
+
+pub fn liters_text(liters: Int) -> Text { "{liters.with_commas()} L" }
+
+pub fn celsius_text(temperature: Celsius) -> Text { "{temperature} °C" }
+
+expect liters_text(12_500) == "12,500 L"
+expect celsius_text(4) == "4.0 °C"
