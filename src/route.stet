@@ -1,6 +1,7 @@
 // The route file: the tanker's compartments, the dairy's limits and the farms in the order that
 // they're visited.
 import json { Json }
+import ./chart { Chart }
 import ./units { Celsius, Liters }
 
 // A compartment is chosen with one of the keys 1 to 9.
@@ -19,7 +20,7 @@ pub table MilkKind | title: Str {
 // `supplier` is the dairy's number for the farm, since two farms can have the same name.
 pub data Farm { supplier: Name, name: Name, milk: MilkKind }
 
-pub data Stop { farm: Farm, expected_liters: Liters }
+pub data Stop { farm: Farm, expected_liters: Liters, chart: Chart }
 
 pub data Route { name: Name, compartments: Capacities, max_celsius: Celsius, stops: List<Stop> }
   where not stops.is_empty(), "a route needs a stop",

@@ -23,3 +23,9 @@ test "a mistake in a route is explained" {
   expect refusal(`"max_celsius": 6.0,`, "").contains("max_celsius")
   expect refusal("6.0", "6.05").contains("max_celsius")
 }
+
+test "a tank chart has to rise" {
+  expect refusal("[400, 1500]", "[100, 1500]").contains("must have depths that rise")
+  expect refusal("[400, 1500]", "[400, 299]").contains("can't have fewer liters")
+  expect refusal(", [500, 2000], [1000, 4300]", "").contains("needs at least two rows")
+}

@@ -1,7 +1,8 @@
 // The quantities that the form deals in.
 
-// The bound is far above any real tank or tanker. It keeps the arithmetic from overflowing.
+// These bounds are far above any real tank or tanker. They keep the arithmetic from overflowing.
 pub type Liters = Int where 0 <= it <= 1_000_000
+pub type Millimeters = Int where 0 <= it <= 1_000_000
 
 pub type Celsius = Decimal(1)
 

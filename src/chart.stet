@@ -1,0 +1,52 @@
+// A farm's tank chart, which converts a dipstick depth to liters.
+import ./units { Liters, Millimeters }
+
+// Each row is a depth and the liters in the tank at that depth.
+pub type Chart = List<(Millimeters, Liters)>
+  where it.size >= 2, "needs at least two rows",
+    every i in 1..it.size { it[i - 1].0 < it[i].0 }, "must have depths that rise",
+    every i in 1..it.size { it[i - 1].1 <= it[i].1 }, "can't have fewer liters at a greater depth"
+
+// Returns none for a depth outside the chart, since the tank's shape isn't known there.
+pub fn liters_at(chart: Chart, depth: Int) -> Liters? {
+  claim (result is not none) == (chart[0].0 <= depth <= chart[chart.size - 1].0)
+  claim if result is some(liters) {
+    every i in 1..chart.size {
+      if chart[i - 1].0 <= depth <= chart[i].0 {
+        is_near_line(chart[i - 1], chart[i], depth, liters)
+      }
+    }
+  }
+
+  // A farmer who reads the printed chart gets the same figure.
+  claim every row in chart {
+    if row.0 == depth { result == some(row.1) }
+  }
+
+  if depth < chart[0].0 { return none }
+  for i in 1..chart.size {
+    if depth <= chart[i].0 { return interpolate(chart[i - 1], chart[i], depth) }
+  }
+
+  none
+}
+
+// True if `liters` is within half a liter of the straight line between two rows.
+spec fn is_near_line(
+  low: (Millimeters, Liters),
+  high: (Millimeters, Liters),
+  depth: Int,
+  liters: Int,
+) -> Bool {
+  span = high.0 - low.0
+  exact_times_span = low.1 * (high.0 - depth) + high.1 * (depth - low.0)
+  -span <= 2 * (liters * span - exact_times_span) <= span
+}
+
+// Half a liter is rounded up.
+fn interpolate(low: (Millimeters, Liters), high: (Millimeters, Liters), depth: Int) -> Liters {
+  require low.0 <= depth <= high.0, low.0 < high.0, low.1 <= high.1
+
+  span = high.0 - low.0
+  low.1 + (2 * (high.1 - low.1) * (depth - low.0) + span) / (2 * span)
+}
