@@ -1,0 +1,28 @@
+// What can happen to a tanker. Compartments are counted from 0 here, and from 1 on the screen.
+import ./route { Farm }
+import ./units { Celsius, Liters, Millimeters }
+
+pub type Bottle = Int where it >= 0
+
+// What the driver found at a farm. It has its own copy of the farm, the liters and the limit, so
+// that a later change to the route file doesn't change what was recorded.
+pub data Reading {
+  farm: Farm,
+  depth: Millimeters,
+  liters: Liters,
+  celsius: Celsius,
+  max_celsius: Celsius,
+  bottle: Bottle,
+}
+
+// `shares` has the liters that went into each compartment.
+pub data Pickup { reading: Reading, shares: List<Liters> }
+
+pub data Pumping { from: Size, to: Size, liters: Liters }
+
+// `liters` is what the compartment held by the docket, and `metered` is what the dairy measured.
+pub data Delivery { compartment: Size, liters: Liters, metered: Liters }
+
+pub type Event = collect(Pickup) | pump(Pumping) | deliver(Delivery)
+
+pub data Entry { time: Moment, event: Event }

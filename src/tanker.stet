@@ -1,0 +1,146 @@
+// A tanker's compartments, and everything that has happened to them. `Tanker.record` is the only
+// way to change one.
+import ./events { Delivery, Entry, Event, Pickup, Pumping }
+import ./route { Capacities, Capacity }
+import ./units { Liters }
+
+pub data Compartment { capacity: Capacity, liters: Liters = 0 }
+
+pub fn Compartment.room(self) -> Int { @capacity - @liters }
+
+pub type Tanker { pub readonly compartments: List<Compartment>, pub readonly entries: List<Entry> }
+  // No compartment is overfilled.
+  claim every compartment in @compartments { compartment.liters <= compartment.capacity }
+
+  // Milk above the temperature limit isn't accepted.
+  claim every entry in @entries {
+    if entry.event is :collect(pickup) { pickup.reading.celsius <= pickup.reading.max_celsius }
+  }
+
+  // Every liter that was collected is in a compartment, unless it has been delivered.
+  claim @entries.sum(entry => collected(entry.event))
+    == @compartments.sum(compartment => compartment.liters)
+      + @entries.sum(entry => delivered(entry.event))
+
+  // Each compartment holds what went into it, less what came out.
+  claim every at, compartment in @compartments {
+    compartment.liters == @entries.sum(entry => inflow(entry.event, at))
+  }
+
+spec fn collected(event: Event) -> Int {
+  if event is :collect(pickup) { pickup.reading.liters } else { 0 }
+}
+
+spec fn delivered(event: Event) -> Int {
+  if event is :deliver(delivery) { delivery.liters } else { 0 }
+}
+
+spec fn inflow(event: Event, at: Int) -> Int {
+  match event {
+    :collect(pickup) => pickup.shares.get(at) else 0
+    :pump(pumping) if pumping.to == at => pumping.liters
+    :pump(pumping) if pumping.from == at => -pumping.liters
+    :deliver(delivery) if delivery.compartment == at => -delivery.liters
+    else => 0
+  }
+}
+
+pub type Refusal =
+  | too_warm
+  | no_milk
+  | no_such_compartment
+  | same_compartment
+  | no_room(compartment: Size)
+  | not_enough_milk(compartment: Size)
+  | does_not_add_up
+
+// A new tanker is empty and clean.
+pub fn Tanker.new(capacities: Capacities) -> Tanker {
+  claim result.entries.is_empty()
+  claim result.compartments.map(compartment => compartment.capacity) == capacities
+
+  Tanker { compartments: capacities.map(capacity => Compartment { capacity }), entries: [] }
+}
+
+// Says when an event has to be accepted, so that a tanker that refused everything wouldn't do.
+spec fn is_possible(compartments: [Compartment], event: Event) -> Bool {
+  match event {
+    :collect(pickup) => pickup.reading.celsius <= pickup.reading.max_celsius
+      and pickup.shares.sum() == pickup.reading.liters > 0
+      and pickup.shares.size == compartments.size
+      and every at, share in pickup.shares {
+        compartments[at].liters + share <= compartments[at].capacity
+      }
+    :pump(pumping) => pumping.from != pumping.to
+      and max(pumping.from, pumping.to) < compartments.size
+      and 0 < pumping.liters <= compartments[pumping.from].liters
+      and compartments[pumping.to].liters + pumping.liters <= compartments[pumping.to].capacity
+    :deliver(delivery) => delivery.compartment < compartments.size
+      and delivery.liters == compartments[delivery.compartment].liters > 0
+  }
+}
+
+// Returns why this event can't happen now, or none if it can.
+pub fn Tanker.refusal(self, event: Event) -> Refusal? {
+  claim (result is none) == is_possible(@compartments, event)
+
+  match event {
+    :collect(pickup) => @pickup_refusal(pickup)
+    :pump(pumping) => @pumping_refusal(pumping)
+    :deliver(delivery) => @delivery_refusal(delivery)
+  }
+}
+
+fn Tanker.pickup_refusal(self, pickup: Pickup) -> Refusal? {
+  if pickup.reading.celsius > pickup.reading.max_celsius { return :too_warm }
+  if pickup.reading.liters == 0 { return :no_milk }
+  if pickup.shares.size != @compartments.size { return :no_such_compartment }
+  for at, share in pickup.shares {
+    if share > @compartments[at].room() { return :no_room(at) }
+  }
+
+  if pickup.shares.sum() != pickup.reading.liters { return :does_not_add_up }
+  none
+}
+
+fn Tanker.pumping_refusal(self, pumping: Pumping) -> Refusal? {
+  from = @compartments.get(pumping.from) else return :no_such_compartment
+  to = @compartments.get(pumping.to) else return :no_such_compartment
+  if pumping.from == pumping.to { return :same_compartment }
+  if pumping.liters == 0 { return :no_milk }
+  if pumping.liters > from.liters { return :not_enough_milk(pumping.from) }
+  if pumping.liters > to.room() { return :no_room(pumping.to) }
+  none
+}
+
+fn Tanker.delivery_refusal(self, delivery: Delivery) -> Refusal? {
+  compartment = @compartments.get(delivery.compartment) else return :no_such_compartment
+  if compartment.liters == 0 { return :no_milk }
+  if delivery.liters != compartment.liters { return :does_not_add_up }
+  none
+}
+
+pub fn Tanker.record(edit self, entry: Entry) {
+  claim succeeds == is_possible(old @compartments, entry.event)
+  claim if succeeds { @entries == old @entries + [entry] } else { identical(self, old self) }
+  claim @compartments.size == (old @compartments).size
+  claim every at, compartment in @compartments {
+    compartment.capacity == (old @compartments)[at].capacity
+  }
+
+  if @refusal(entry.event) is some(refusal) { fail refusal }
+  match entry.event {
+    :collect(pickup) => load(edit @compartments, pickup.shares)
+    :pump(pumping) => {
+      @compartments[pumping.from].liters -= pumping.liters
+      @compartments[pumping.to].liters += pumping.liters
+    }
+    :deliver(delivery) => @compartments[delivery.compartment].liters = 0
+  }
+
+  @entries.push(entry)
+}
+
+fn load(edit compartments: List<Compartment>, shares: [Liters]) {
+  for at, share in shares { compartments[at].liters += share }
+}
