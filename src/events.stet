@@ -23,6 +23,6 @@ pub data Pumping { from: Size, to: Size, liters: Liters }
 // `liters` is what the compartment held by the docket, and `metered` is what the dairy measured.
 pub data Delivery { compartment: Size, liters: Liters, metered: Liters }
 
-pub type Event = collect(Pickup) | pump(Pumping) | deliver(Delivery)
+pub type Event = collect(Pickup) | pump(Pumping) | deliver(Delivery) | wash(compartment: Size)
 
 pub data Entry { time: Moment, event: Event }

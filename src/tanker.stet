@@ -1,10 +1,17 @@
 // A tanker's compartments, and everything that has happened to them. `Tanker.record` is the only
 // way to change one.
-import ./events { Delivery, Entry, Event, Pickup, Pumping }
+import ./events { Delivery, Entry, Event, Pickup, Pumping, Reading }
+import ./mixing { could_reach }
 import ./route { Capacities, Capacity }
 import ./units { Liters }
 
-pub data Compartment { capacity: Capacity, liters: Liters = 0 }
+pub data Compartment {
+  capacity: Capacity,
+  liters: Liters = 0,
+  // The pickups whose milk could have reached it since its last wash, by their index in the
+  // entries.
+  sources: Set<Size> = Set(),
+}
 
 pub fn Compartment.room(self) -> Int { @capacity - @liters }
 
@@ -25,6 +32,13 @@ pub type Tanker { pub readonly compartments: List<Compartment>, pub readonly ent
   // Each compartment holds what went into it, less what came out.
   claim every at, compartment in @compartments {
     compartment.liters == @entries.sum(entry => inflow(entry.event, at))
+  }
+
+  // Each compartment's sources are just the pickups whose milk could have reached it.
+  claim every at, compartment in @compartments {
+    every source: Size {
+      compartment.sources.has(source) == could_reach(@entries, source, at)
+    }
   }
 
 spec fn collected(event: Event) -> Int {
@@ -52,6 +66,7 @@ pub type Refusal =
   | same_compartment
   | no_room(compartment: Size)
   | not_enough_milk(compartment: Size)
+  | not_empty(compartment: Size)
   | does_not_add_up
 
 // A new tanker is empty and clean.
@@ -77,6 +92,7 @@ spec fn is_possible(compartments: [Compartment], event: Event) -> Bool {
       and compartments[pumping.to].liters + pumping.liters <= compartments[pumping.to].capacity
     :deliver(delivery) => delivery.compartment < compartments.size
       and delivery.liters == compartments[delivery.compartment].liters > 0
+    :wash(at) => at < compartments.size and compartments[at].liters == 0
   }
 }
 
@@ -88,6 +104,7 @@ pub fn Tanker.refusal(self, event: Event) -> Refusal? {
     :collect(pickup) => @pickup_refusal(pickup)
     :pump(pumping) => @pumping_refusal(pumping)
     :deliver(delivery) => @delivery_refusal(delivery)
+    :wash(at) => @wash_refusal(at)
   }
 }
 
@@ -120,6 +137,11 @@ fn Tanker.delivery_refusal(self, delivery: Delivery) -> Refusal? {
   none
 }
 
+fn Tanker.wash_refusal(self, at: Size) -> Refusal? {
+  compartment = @compartments.get(at) else return :no_such_compartment
+  if compartment.liters > 0 { :not_empty(at) } else { none }
+}
+
 pub fn Tanker.record(edit self, entry: Entry) {
   claim succeeds == is_possible(old @compartments, entry.event)
   claim if succeeds { @entries == old @entries + [entry] } else { identical(self, old self) }
@@ -130,17 +152,73 @@ pub fn Tanker.record(edit self, entry: Entry) {
 
   if @refusal(entry.event) is some(refusal) { fail refusal }
   match entry.event {
-    :collect(pickup) => load(edit @compartments, pickup.shares)
-    :pump(pumping) => {
-      @compartments[pumping.from].liters -= pumping.liters
-      @compartments[pumping.to].liters += pumping.liters
-    }
+    :collect(pickup) => load(edit @compartments, pickup.shares, source: @entries.size)
+    :pump(pumping) => transfer(edit @compartments, pumping)
     :deliver(delivery) => @compartments[delivery.compartment].liters = 0
+    :wash(at) => @compartments[at].sources.clear()
   }
 
   @entries.push(entry)
 }
 
-fn load(edit compartments: List<Compartment>, shares: [Liters]) {
-  for at, share in shares { compartments[at].liters += share }
+fn load(edit compartments: List<Compartment>, shares: [Liters], source: Size) {
+  require shares.size == compartments.size
+
+  claim compartments.size == shares.size
+  claim compartments.sum(each => each.liters)
+    == (old compartments).sum(each => each.liters) + shares.sum()
+  claim every at, share in shares {
+    has_received((old compartments)[at], compartments[at], share, source)
+  }
+
+  for at, share in shares {
+    compartments[at].liters += share
+    if share > 0 { compartments[at].sources.add(source) }
+  }
+}
+
+spec fn has_received(before: Compartment, after: Compartment, share: Int, source: Int) -> Bool {
+  after.capacity == before.capacity
+    and after.liters == before.liters + share
+    and every other: Size {
+      after.sources.has(other) == (before.sources.has(other) or (other == source and share > 0))
+    }
+}
+
+fn transfer(edit compartments: List<Compartment>, pumping: Pumping) {
+  carried = compartments[pumping.from].sources
+  compartments[pumping.from].liters -= pumping.liters
+  compartments[pumping.to].liters += pumping.liters
+  compartments[pumping.to].sources.add_all(carried)
+}
+
+// A bottle to test, and when it was filled.
+pub data Sample { time: Moment, reading: Reading }
+
+fn sample_of(entry: Entry) -> Sample {
+  :collect(pickup) = entry.event else panic("only a pickup is a source")
+  Sample { time: entry.time, reading: pickup.reading }
+}
+
+// Returns the sample of each pickup whose milk could have reached this compartment since its last
+// wash, the earliest first.
+pub fn Tanker.trace(self, at: Size) -> List<Sample> {
+  require at < @compartments.size
+
+  claim every source, entry in @entries {
+    if entry.event is :collect(pickup) and could_reach(@entries, source, at) {
+      result.has(Sample { time: entry.time, reading: pickup.reading })
+    }
+  }
+
+  // No farm comes under suspicion without cause.
+  claim every sample in result {
+    any source, entry in @entries {
+      could_reach(@entries, source, at)
+        and entry.event is :collect(pickup)
+        and pickup.reading == sample.reading
+    }
+  }
+
+  @compartments[at].sources.keys().sorted().map(source => sample_of(@entries[source]))
 }

@@ -44,6 +44,8 @@ test "what can't happen is refused with its reason, and changes nothing" {
     (deliver(0, 59), :does_not_add_up),
     (deliver(1, 0), :no_milk),
     (deliver(2, 1), :no_such_compartment),
+    (:wash(0), :not_empty(0)),
+    (:wash(2), :no_such_compartment),
   ]
   for (event, reason) in cases {
     var tanker = half_full()
@@ -51,4 +53,37 @@ test "what can't happen is refused with its reason, and changes nothing" {
     expect tanker.record(entry(event)) fails _
     expect tanker == half_full()
   }
+}
+
+// Returns the bottles in each of three compartments' traces.
+fn traces_after(history: [Event]) -> List<List<Int>> {
+  tanker = tanker_after([100, 100, 100], history)
+  List.filled_by(3, at => tanker.trace(at).map(sample => sample.reading.bottle))
+}
+
+test "a trace follows milk through each pumping, and only forward" {
+  history = [
+    collect(1, :conventional, [10, 0, 0]),
+    collect(2, :conventional, [0, 10, 0]),
+    pump(0, 1, 5),
+    pump(1, 2, 1),
+    collect(3, :conventional, [10, 0, 0]),
+  ]
+  expect traces_after(history) == [[1, 3], [1, 2], [1, 2]]
+}
+
+test "emptying a compartment doesn't clear its trace" {
+  history = [
+    collect(1, :conventional, [10, 0, 0]),
+    deliver(0, 10),
+    collect(2, :conventional, [10, 0, 0]),
+    pump(0, 1, 10),
+  ]
+  expect traces_after(history) == [[1, 2], [1, 2], []]
+}
+
+test "a wash clears only that compartment's trace, and milk can come back" {
+  washed: List<Event> = [collect(1, :conventional, [10, 0, 0]), pump(0, 1, 10), :wash(0)]
+  expect traces_after(washed) == [[], [1], []]
+  expect traces_after(washed + [pump(1, 0, 1)]) == [[1], [1], []]
 }

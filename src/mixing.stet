@@ -1,0 +1,46 @@
+// What it means for a farm's milk to reach a compartment. Only claims use this module.
+import ./events { Entry, Event }
+
+// True if, after all of `entries`, milk from the pickup at index `source` could have reached
+// compartment `at` since its last wash. Pumping and delivering both leave some milk on the walls.
+pub spec fn could_reach(entries: [Entry], source: Int, at: Int) -> Bool {
+  claim if result {
+    0 <= source < entries.size and entries[source].event is :collect(_)
+  }
+
+  last = entries.last() else return false
+  earlier = entries[..entries.size - 1]
+  match last.event {
+    :collect(pickup) if source == earlier.size => (pickup.shares.get(at) else 0) > 0
+    :pump(pumping) if pumping.to == at =>
+      could_reach(earlier, source, at) or could_reach(earlier, source, pumping.from)
+    :wash(washed) if washed == at => false
+    else => could_reach(earlier, source, at)
+  }
+}
+
+// True if a drop of milk that's in compartment `from` before this event can be in `to` after it.
+spec fn can_carry(event: Event, from: Int, to: Int) -> Bool {
+  if from == to { return not (event is :wash(washed) and washed == from) }
+  event is :pump(pumping) and pumping.from == from and pumping.to == to
+}
+
+// True if `path` is a way for one drop from the pickup at index `source` to travel. The drop is in
+// compartment `path[i]` after entry i.
+pub spec fn is_drop_path(entries: [Entry], source: Int, path: [Size]) -> Bool {
+  0 <= source < entries.size <= path.size
+    and entries[source].event is :collect(pickup)
+    and (pickup.shares.get(path[source]) else 0) > 0
+    and every i in source + 1..entries.size { can_carry(entries[i].event, path[i - 1], path[i]) }
+}
+
+// No drop can get anywhere that `could_reach` doesn't say, however often it's pumped.
+pub proof fn every_drop_is_followed(entries: [Entry], source: Int, path: [Size]) {
+  require is_drop_path(entries, source, path)
+
+  claim could_reach(entries, source, path[entries.size - 1])
+
+  if source < entries.size - 1 {
+    every_drop_is_followed(entries[..entries.size - 1], source, path)
+  }
+}
