@@ -19,6 +19,15 @@ pub spec fn could_reach(entries: [Entry], source: Int, at: Int) -> Bool {
   }
 }
 
+// True if no conventional milk could have reached compartment `at` since its last wash.
+pub spec fn is_free_of_conventional(entries: [Entry], at: Int) -> Bool {
+  every source, entry in entries {
+    if entry.event is :collect(pickup) and could_reach(entries, source, at) {
+      pickup.reading.farm.milk == :organic
+    }
+  }
+}
+
 // True if a drop of milk that's in compartment `from` before this event can be in `to` after it.
 spec fn can_carry(event: Event, from: Int, to: Int) -> Bool {
   if from == to { return not (event is :wash(washed) and washed == from) }

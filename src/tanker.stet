@@ -1,8 +1,8 @@
 // A tanker's compartments, and everything that has happened to them. `Tanker.record` is the only
 // way to change one.
 import ./events { Delivery, Entry, Event, Pickup, Pumping, Reading }
-import ./mixing { could_reach }
-import ./route { Capacities, Capacity }
+import ./mixing { could_reach, is_free_of_conventional }
+import ./route { Capacities, Capacity, MilkKind }
 import ./units { Liters }
 
 pub data Compartment {
@@ -221,4 +221,31 @@ pub fn Tanker.trace(self, at: Size) -> List<Sample> {
   }
 
   @compartments[at].sources.keys().sorted().map(source => sample_of(@entries[source]))
+}
+
+// Returns what the milk in this compartment counts as, or what any milk that's added to it would.
+pub fn Tanker.milk_in(self, at: Size) -> MilkKind {
+  require at < @compartments.size
+
+  claim (result == :organic) == is_free_of_conventional(@entries, at)
+
+  if @compartments[at].sources.all(source => is_organic_pickup(@entries[source].event)) {
+    :organic
+  } else {
+    :conventional
+  }
+}
+
+fn is_organic_pickup(event: Event) -> Bool {
+  event is :collect(pickup) and pickup.reading.farm.milk == :organic
+}
+
+// True if this kind of milk can be added to the compartment with no organic milk losing its status.
+pub fn Tanker.suits(self, at: Size, milk: MilkKind) -> Bool {
+  require at < @compartments.size
+
+  match milk {
+    :organic => @milk_in(at) == :organic
+    :conventional => @milk_in(at) == :conventional or @compartments[at].liters == 0
+  }
 }

@@ -87,3 +87,22 @@ test "a wash clears only that compartment's trace, and milk can come back" {
   expect traces_after(washed) == [[], [1], []]
   expect traces_after(washed + [pump(1, 0, 1)]) == [[1], [1], []]
 }
+
+// Returns the kinds of milk that suit the first of two compartments.
+fn suited_after(history: [Event]) -> List<MilkKind> {
+  tanker = tanker_after([100, 100], history)
+  MilkKind.all.filter(milk => tanker.suits(0, milk))
+}
+
+test "organic milk needs a compartment that no conventional milk has been in since its wash" {
+  organic = collect(1, :organic, [10, 0])
+  conventional = collect(2, :conventional, [10, 0])
+  expect suited_after([]) == [:organic, :conventional]
+  expect suited_after([organic]) == [:organic]
+  expect suited_after([organic, deliver(0, 10)]) == [:organic, :conventional]
+  expect suited_after([conventional]) == [:conventional]
+  expect suited_after([conventional, deliver(0, 10)]) == [:conventional]
+  expect suited_after([conventional, deliver(0, 10), :wash(0)]) == [:organic, :conventional]
+  expect suited_after([organic, collect(2, :conventional, [0, 9]), pump(1, 0, 1)])
+    == [:conventional]
+}
