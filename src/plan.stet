@@ -1,0 +1,133 @@
+// Proposes compartments for a farm's milk.
+import ./mixing { is_free_of_conventional }
+import ./route { MilkKind, Stop }
+import ./tanker { Tanker }
+import ./units { Liters }
+
+// Returns the liters for each compartment, or none if those that suit this milk don't have room for
+// it. `later` is the stops that are still to come, in order.
+pub fn propose(tanker: Tanker, milk: MilkKind, liters: Liters, later: [Stop]) -> List<Liters>? {
+  claim (result is not none) == (liters <= usable_rooms(tanker, milk).sum())
+  claim if result is some(shares) {
+    shares.size == tanker.compartments.size
+      and shares.sum() == liters
+      and every at, share in shares { share <= tanker.compartments[at].room() }
+  }
+
+  // Organic milk isn't sent where conventional milk has been, or conventional into organic milk.
+  claim if result is some(shares) {
+    every at, share in shares {
+      if share > 0 and milk == :organic { is_free_of_conventional(tanker.entries, at) }
+    }
+  }
+
+  claim if result is some(shares) {
+    every at, share in shares {
+      if share > 0 and milk == :conventional and tanker.compartments[at].liters > 0 {
+        not is_free_of_conventional(tanker.entries, at)
+      }
+    }
+  }
+
+  rooms = usable_rooms(tanker, milk)
+  if liters > rooms.sum() { return none }
+
+  // There are nine compartments at most, so every choice of them is tried.
+  spaces = spaces_of(tanker)
+  var best = fill(rooms, liters), best_rank = rank(spaces, milk, best, later)
+  for choice in 1..1 << rooms.size {
+    chosen_rooms: List<Liters> =
+      List.filled_by(rooms.size, at => if is_chosen(choice, at) { rooms[at] } else { 0 })
+    if liters > chosen_rooms.sum() { continue }
+    shares = fill(chosen_rooms, liters)
+    shares_rank = rank(spaces, milk, shares, later)
+    if shares_rank > best_rank { (best, best_rank) = (shares, shares_rank) }
+  }
+
+  best
+}
+
+// Returns the room that each compartment has for this kind of milk.
+pub fn usable_rooms(tanker: Tanker, milk: MilkKind) -> List<Liters> {
+  List.filled_by(tanker.compartments.size, at => if tanker.suits(at, milk) {
+    tanker.compartments[at].room()
+  } else {
+    0
+  })
+}
+
+// Fills each room to the top before starting the next. A driver has no meter, so that's the only
+// way of splitting a farm's milk that gives known amounts.
+fn fill(rooms: [Liters], liters: Liters) -> List<Liters> {
+  claim result.size == rooms.size and result.sum() == min(liters, rooms.sum())
+  claim every at, share in result { share <= rooms[at] }
+
+  var shares = List<Liters>(), left = liters
+  for room in rooms {
+    share = min(room, left)
+    shares.push(share)
+    left -= share
+  }
+
+  shares
+}
+
+// A choice of compartments has one bit for each.
+fn is_chosen(choice: Int, at: Int) -> Bool { ((choice >> at) & 1) == 1 }
+
+// A compartment's room. `only` is none while it could still take either kind of milk.
+data Space { room: Int, only: MilkKind? }
+
+fn spaces_of(tanker: Tanker) -> List<Space> {
+  List.filled_by(tanker.compartments.size, at => Space {
+    room: tanker.compartments[at].room(),
+    only: if MilkKind.all.all(milk => tanker.suits(at, milk)) { none } else { tanker.milk_in(at) },
+  })
+}
+
+// A higher rank is better. What matters most is how many later stops fit, then splitting this
+// farm's milk least, then opening the fewest compartments, and then the margin for error.
+fn rank(spaces: [Space], milk: MilkKind, shares: [Liters], later: [Stop]) -> (Int, Int, Int, Int) {
+  var after = copy spaces, pieces = 0, opened = 0
+  for at, share in shares {
+    if share == 0 { continue }
+    pieces += 1
+    if spaces[at].only is none { opened += 1 }
+    after[at] = Space { room: spaces[at].room - share, only: milk }
+  }
+
+  (stops_that_fit, margin) = best_outlook(after, later)
+  (stops_that_fit, -pieces, -opened, margin)
+}
+
+// Tries each way of sharing the unopened compartments between the two kinds of milk.
+fn best_outlook(spaces: [Space], later: [Stop]) -> (Int, Int) {
+  unopened = spaces.filter(space => space.only is none)
+  var best = (0, 0)
+  for choice in 0..1 << unopened.size {
+    var rooms =
+      MilkKind.all.map(milk => spaces.sum(space => if space.only == milk { space.room } else { 0 }))
+    for at, space in unopened {
+      milk: MilkKind = if is_chosen(choice, at) { :organic } else { :conventional }
+      rooms[Int(milk)] += space.room
+    }
+
+    best = max(best, outlook(rooms, later))
+  }
+
+  best
+}
+
+// Given the room for each kind of milk, returns how many stops fit before the first that doesn't,
+// and the least room that any of them leaves for its kind.
+fn outlook(take rooms: List<Int>, later: [Stop]) -> (Int, Int) {
+  var margin = Int.max_value()
+  for count, stop in later {
+    edit room = rooms[Int(stop.farm.milk)]
+    room -= stop.expected_liters
+    if room < 0 { return (count, margin) }
+    margin = min(margin, room)
+  }
+
+  (later.size, margin)
+}
