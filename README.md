@@ -2,4 +2,4 @@
 A full-screen form for the driver of a milk tanker.
 
     stet build -o tmp/docket
-    tmp/docket examples/route.json
+    tmp/docket --new examples/route.json tmp/tanker

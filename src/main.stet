@@ -1,4 +1,4 @@
-// docket ROUTE
+// docket [--new] ROUTE FOLDER
 //
 // A milk tanker driver's form, which fills the terminal.
 import cli
@@ -8,13 +8,18 @@ import screen_io { ScreenIo }
 import terminal
 import extra/term_ui as ui
 import ./app { App }
+import ./docket { Docket, ImpossibleEntry }
 import ./route { Route }
 import ./view
 
 // Records the milk that a tanker collects on a route.
-data Options { route: cli.File }
+data Options {
+  route: cli.File,   // a JSON file of the compartments, the limits and the farms
+  folder: cli.File,  // where this tanker's docket is kept
+  is_new: Bool,      // start a docket, for a tanker that's empty and washed
+}
 
-Options is cli.Cli { route as "ROUTE" }
+Options is cli.Cli { route as "ROUTE", folder as "FOLDER", is_new as "--new" }
 
 type Failure { message: LogLine }
 
@@ -43,8 +48,53 @@ fn read_route(path: Path) -> Route {
   }
 }
 
+// A missing docket isn't started unasked, since a mistyped folder would then lose the traces.
+fn folder_failure(error: io.Error) -> Failure {
+  message: LogLine = match error.reason {
+    :missing => "there's no docket in that folder, so check its name, or start one with --new"
+    :exists => "that folder already has a docket, so leave out --new"
+    :busy => "the docket is open in another window"
+    else => "can't open the docket: {error}"
+  }
+
+  Failure { message }
+}
+
+fn read_docket(folder: Path) -> Docket {
+  Docket.load(folder) catch e {
+    fail match e {
+      io.Error(error) => folder_failure(error)
+      json.Error(reason) => Failure { message: "the docket is damaged: {reason}" }
+      ImpossibleEntry(entry) => Failure {
+        message: "the docket is damaged: entry {entry.number} can't have happened",
+      }
+    }
+  }
+}
+
+fn start_docket(folder: Path, route: Route) -> Docket {
+  docket = Docket.new(route.compartments)
+  docket.save_new(folder) catch e { fail folder_failure(e) }
+  docket
+}
+
 fn run(options: Options) -> ui.Ending {
-  var app = App.new(read_route(options.route.path()))
+  route = read_route(options.route.path())
+  folder = options.folder.path()
+  if options.is_new {
+    io.make_folders(folder) catch e { fail Failure { message: "can't make the folder: {e}" } }
+  }
+
+  // Two copies of the program would save over each other's entries.
+  _lock = io.lock("{folder}/", 0s) catch e { fail folder_failure(e) }
+  docket = if options.is_new { start_docket(folder, route) } else { read_docket(folder) }
+  if docket.capacities() != route.compartments {
+    fail Failure {
+      message: "the route's compartments aren't the docket's, so it's for another tanker",
+    }
+  }
+
+  var app = App.new(route, docket, folder)
   run_on_screen(edit app) catch e { fail Failure { message: "can't use the terminal: {e}" } }
 }
 

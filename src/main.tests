@@ -1,6 +1,8 @@
 // These tests run the real main on a simulated machine.
 import extra/tui
-import server/scenarios { HostProcess, becomes_true, run_command, start_command, write_file }
+import server/scenarios {
+  HostProcess, becomes_true, read_file, run_command, start_command, write_file,
+}
 import ./samples { route_json }
 
 fn with_route(scene: fn()) {
@@ -25,21 +27,40 @@ fn start(arguments: Str) -> HostProcess {
 test "q quits, and Ctrl-C isn't a success" with scenarios {
   (keys, exit_code) = each(("q", 0), ("\x03", 130))
   with_route(() => {
-    process = start("route.json")
+    process = start("--new route.json tanker")
     process.type_text(keys)
     expect process.wait_for_exit(1s) == exit_code
   })
 }
 
+const other_tanker = `{"compartments":[500],"entries":[]}`
+
 test "it says why it can't start" with scenarios {
   with_route(() => {
     write_file("list.json", "[]")
+    write_file("other/docket.json", other_tanker)
+    write_file("torn/docket.json", other_tanker[..20])
     (arguments, reason) = each(
-      ("missing.json", "can't read the route"),
-      ("list.json", "the route has a mistake"),
-      ("route.json", "can't use the terminal"),
+      ("missing.json other", "can't read the route"),
+      ("list.json other", "the route has a mistake"),
+      ("route.json tanker", "there's no docket in that folder"),
+      ("route.json other", "it's for another tanker"),
+      ("route.json torn", "the docket is damaged"),
+      ("--new route.json other", "already has a docket"),
+      ("--new route.json tanker", "can't use the terminal"),
     )
     outcome = run_command(arguments)
     expect outcome.exit_code == 1 and outcome.stderr.contains(reason)
+    expect read_file("other/docket.json") == other_tanker
+  })
+}
+
+test "a docket can't be open twice at once" with scenarios {
+  with_route(() => {
+    first = start("--new route.json tanker")
+    expect run_command("route.json tanker").stderr.contains("open in another window")
+    first.signal(:kill)
+    _ = first.wait_for_exit(1s)
+    start("route.json tanker").type_text("q")
   })
 }

@@ -1,0 +1,51 @@
+// The tanker's record, and the file that holds it. It carries on from run to run, because a trace
+// goes back to the last wash however long ago that was.
+import io
+import json { Json }
+import ./events { Entry }
+import ./route { Capacities }
+import ./tanker { Tanker }
+
+pub data Docket { tanker: Tanker }
+
+pub fn Docket.new(capacities: Capacities) -> Docket { Docket { tanker: Tanker.new(capacities) } }
+
+pub fn Docket.capacities(self) -> Capacities {
+  @tanker.compartments.map(compartment => compartment.capacity)
+}
+
+// Only the entries are saved. They're recorded again when they're read, so a file that has been
+// edited can't break the tanker's rules.
+data Saved { compartments: Capacities, entries: List<Entry> }
+Saved is Json { is_saved = true }
+
+pub data ImpossibleEntry { number: Int }
+
+fn replay(capacities: Capacities, entries: [Entry]) -> Tanker {
+  claim if succeeds { result.entries == entries }
+
+  var tanker = Tanker.new(capacities)
+  for index, entry in entries {
+    tanker.record(entry) catch _ { fail ImpossibleEntry { number: index + 1 } }
+  }
+
+  tanker
+}
+
+fn Docket.to_json(self) -> Text {
+  json.encode(Saved { compartments: @capacities(), entries: @tanker.entries })
+}
+
+fn Docket.from_json(source: [u8]) -> Docket {
+  saved = json.decode_saved<Saved>(source)
+  Docket { tanker: replay(saved.compartments, saved.entries) }
+}
+
+fn file_in(folder: Path) -> Path { "{folder}/docket.json" }
+
+pub fn Docket.load(folder: Path) -> Docket { Docket.from_json(io.read(file_in(folder))) }
+
+pub fn Docket.save(self, folder: Path) { io.save(file_in(folder), @to_json()) }
+
+// Fails if the folder already has a docket.
+pub fn Docket.save_new(self, folder: Path) { io.save_new(file_in(folder), @to_json()) }

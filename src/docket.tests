@@ -1,0 +1,32 @@
+import ./samples { collect, deliver, pump, tanker_after }
+
+fn busy_docket() -> Docket {
+  Docket {
+    tanker: tanker_after(
+      [100, 50],
+      [collect(7, :organic, [60, 0]), pump(0, 1, 50), deliver(0, 10), :wash(0)],
+    ),
+  }
+}
+
+test "a docket reads back as it was saved" {
+  expect Docket.from_json(busy_docket().to_json()) == busy_docket()
+}
+
+test "a file that was edited to break a rule is refused" {
+  (from, to, entry_number) = each(
+    ("[100,50]", "[100,49]", 2),
+    (`"celsius":4.0`, `"celsius":6.1`, 1),
+    ("[60,0]", "[59,0]", 1),
+  )
+  expect Docket.from_json(busy_docket().to_json().replace(from, to)) fails ImpossibleEntry {
+    number: entry_number,
+  }
+}
+
+test "a damaged file doesn't cause a panic" (position: u16, new_byte: u8?) {
+  var saved = busy_docket().to_json().into_bytes()
+  index = Int(position) % saved.size
+  if new_byte is some(byte) { saved[index] = byte } else { saved.truncate(index) }
+  _ = Docket.from_json(saved) catch _ { return }
+}
