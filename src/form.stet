@@ -1,0 +1,75 @@
+// What the driver types at a farm, and how it's checked.
+import ./chart { liters_at }
+import ./events { Bottle, Reading }
+import ./route { Route, Stop }
+import ./run { bottle_holder }
+import ./tanker { Tanker }
+import ./units { Celsius, Liters, Millimeters }
+
+pub type Field = depth | temperature | bottle
+
+pub data Form { depth: Text = "", temperature: Text = "", bottle: Text = "" }
+
+pub data Mistake { field: Field, message: Text }
+pub data TooWarm { celsius: Celsius }
+
+pub fn Form.depth_and_liters(self, stop: Stop) -> (Millimeters, Liters) {
+  depth = @depth.trim().to_int()
+    else fail Mistake { field: :depth, message: "Type the depth in whole millimeters." }
+  liters = liters_at(stop.chart, depth) else {
+    range = "{stop.chart[0].0} to {stop.chart[stop.chart.size - 1].0} mm"
+    fail Mistake { field: :depth, message: "This farm's chart only covers {range}." }
+  }
+
+  if liters == 0 {
+    fail Mistake { field: :depth, message: "At that depth there's no milk." }
+  }
+
+  (depth, liters)
+}
+
+// A second decimal place is refused, since rounding could take a reading under the limit.
+fn Form.celsius(self, route: Route) -> Celsius {
+  celsius = Celsius.read(@temperature.trim()) else fail Mistake {
+    field: :temperature,
+    message: "Type the temperature to one decimal place, as in 3.8.",
+  }
+
+  if celsius > route.max_celsius { fail TooWarm { celsius } }
+  celsius
+}
+
+fn Form.free_bottle(self, tanker: Tanker) -> Bottle {
+  bottle = @bottle.trim().parse_digits(10)
+    else fail Mistake { field: :bottle, message: "Type the number on the sample bottle." }
+  if bottle_holder(tanker, bottle) is some(farm) {
+    fail Mistake {
+      field: :bottle,
+      message: "Bottle {bottle} already has the sample from {farm.name}.",
+    }
+  }
+
+  bottle
+}
+
+pub fn Form.reading(self, route: Route, stop: Stop, tanker: Tanker) -> Reading {
+  claim if succeeds {
+    result.farm == stop.farm
+      and liters_at(stop.chart, result.depth) == some(result.liters)
+      and result.celsius <= result.max_celsius == route.max_celsius
+  }
+
+  celsius = @celsius(route)
+  (depth, liters) = @depth_and_liters(stop)
+  bottle = @free_bottle(tanker)
+  Reading { farm: stop.farm, depth, liters, celsius, max_celsius: route.max_celsius, bottle }
+}
+
+// Checks one field by itself, so that warm milk can be refused before it has been measured.
+pub fn Form.check(self, field: Field, route: Route, stop: Stop, tanker: Tanker) {
+  match field {
+    :depth => _ = @depth_and_liters(stop)
+    :temperature => _ = @celsius(route)
+    :bottle => _ = @free_bottle(tanker)
+  }
+}

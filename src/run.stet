@@ -1,0 +1,52 @@
+// How far the tanker has got on one run of the route.
+import ./events { Bottle, Entry, Pickup }
+import ./route { Farm, Route, Stop }
+import ./tanker { Tanker }
+
+pub type Visit = collected(Pickup)
+
+// `visits` has the last visit to each farm, by its supplier number.
+pub type Run { visits: Map<Text, Visit> = Map() }
+
+pub fn Run.current(entries: [Entry]) -> Run {
+  var run = Run {}
+  for entry in entries {
+    if entry.event is :collect(pickup) {
+      run.visits[pickup.reading.farm.supplier] = :collected(pickup)
+    }
+  }
+
+  run
+}
+
+pub fn Run.visit(self, farm: Farm) -> Visit? { @visits.get(farm.supplier) }
+
+// Returns the positions of the other stops that haven't been visited, in the order that the driver
+// will reach them from stop `at`. Any that were passed by come last.
+pub fn Run.waiting_after(self, route: Route, at: Size) -> List<Size> {
+  count = route.stops.size
+  others: List<Size> = List.filled_by(count - 1, step => (at + 1 + step) % count)
+  others.filter(other => @visit(route.stops[other].farm) is none)
+}
+
+pub fn Run.stops_to_come(self, route: Route, at: Size) -> List<Stop> {
+  @waiting_after(route, at).map(other => route.stops[other])
+}
+
+// Returns the farm whose sample is in this bottle. A bottle is in use until its run is over and
+// every compartment that its milk reached has been washed.
+pub fn bottle_holder(tanker: Tanker, bottle: Bottle) -> Farm? {
+  for _, visit in Run.current(tanker.entries).visits {
+    if visit is :collected(pickup) and pickup.reading.bottle == bottle {
+      return pickup.reading.farm
+    }
+  }
+
+  for at in 0..tanker.compartments.size {
+    for sample in tanker.trace(at) {
+      if sample.reading.bottle == bottle { return sample.reading.farm }
+    }
+  }
+
+  none
+}
