@@ -1,6 +1,18 @@
 // The state of the interface, and what the driver can do to it.
 import ./docket { Docket }
-import ./route { Route }
+import ./events { Entry, Event, Pickup, Reading }
+import ./form { Field, Form, Mistake, TooWarm }
+import ./plan
+import ./route { Route, Stop }
+import ./run { Run }
+import ./units { Liters, celsius_text }
+import ./words { event_text, refusal_text }
+
+part app_farms
+
+pub type Screen = stops | reading | placing(Placing)
+
+pub data Notice { text: Text, is_warning: Bool = false }
 
 // This is copied for every key, so the large parts are frozen.
 pub data App {
@@ -8,9 +20,45 @@ pub data App {
   // What's saved in `folder`.
   docket: Frozen<Docket>,
   folder: Path,
+  screen: Screen = :stops,
   selected_stop: Size = 0,
+  form: Form = Form {},
+  notice: Notice? = none,
 }
 
 pub fn App.new(take route: Route, take docket: Docket, folder: Path) -> App {
-  App { route: Frozen.of(route), docket: Frozen.of(docket), folder }
+  var app = App { route: Frozen.of(route), docket: Frozen.of(docket), folder }
+  app.select_first_waiting_stop()
+  app
+}
+
+pub fn App.go_to(edit self, take screen: Screen) {
+  @screen = screen
+  @notice = none
+}
+
+fn App.warn(edit self, take text: Text) { @notice = Notice { text, is_warning: true } }
+
+// Saves the changed docket before showing it, and returns false if it couldn't.
+fn App.replace_docket(edit self, take changed: Docket) -> Bool {
+  changed.save(@folder) catch e {
+    @warn("Not recorded, because it can't be saved: {e}")
+    return false
+  }
+
+  @docket = Frozen.of(changed)
+  true
+}
+
+// If the event is refused or can't be saved, the screen stays as it is, to try again.
+fn App.record(edit self, event: Event, now: Moment) {
+  var changed: Docket = @docket.value
+  changed.tanker.record(Entry { time: now, event }) catch refusal {
+    return @warn(refusal_text(@docket.tanker, refusal))
+  }
+
+  if not @replace_docket(changed) { return }
+  @go_to(:stops)
+  @notice = Notice { text: "{event_text(event)}." }
+  @select_next_waiting_stop()
 }

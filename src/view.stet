@@ -1,27 +1,38 @@
 // What the screen shows, and what each key does.
 import extra/term_ui as ui
 import extra/tui { Style }
-import ./app { App }
-import ./route { MilkKind }
+import ./app { App, Placing }
+import ./form { Field }
+import ./route { Farm, MilkKind, Stop }
+import ./run { Visit }
 import ./tanker { Tanker }
-import ./units { celsius_text, liters_text }
+import ./units { Liters, celsius_text, liters_text }
+import ./words { compartments_text }
 
-const stop_columns = [
-  ui.TableColumn { title: "Farm" },
-  ui.TableColumn { title: "Milk", width: :fixed(12) },
-  ui.TableColumn { title: "Expected", width: :fixed(9), align: :right },
-]
+part view_farms
+
+const strong = Style { bold: true }
+const muted = Style { dim: true }
+const alarm = Style { color: :red, bold: true }
 
 // This runs again after every key, so the state changes only inside a handler.
-pub fn show(edit app: App) {
+pub fn show(edit app: App, now: Moment) {
   ui.row(() => {
-    ui.label(app.route.name, style: Style { bold: true }, width: :fill)
+    ui.label(app.route.name, style: strong, width: :fill)
     ui.label("Limit {celsius_text(app.route.max_celsius)}")
   })
 
   tanker_panel(app.docket.tanker)
-  stop_list(edit app)
-  if ui.is_pressed(:char('q'), help: "quit") { ui.quit() }
+  match copy app.screen {
+    :stops => stops_screen(edit app)
+    :reading => reading_screen(edit app)
+    :placing(placing) => placing_screen(edit app, placing, now)
+  }
+
+  if app.notice is some(notice) {
+    ui.text(notice.text, style: if notice.is_warning { alarm } else { strong })
+  }
+
   ui.key_help()
 }
 
@@ -37,7 +48,7 @@ fn tanker_panel(tanker: Tanker) {
     () => for at, compartment in tanker.compartments {
       style = if compartment.sources.is_empty() { Style {} } else { milk_style(tanker.milk_in(at)) }
       ui.row(gap: 2, () => {
-        ui.label("{at + 1}", style: Style { bold: true })
+        ui.label("{at + 1}", style: strong)
         ui.progress_bar(compartment.liters, compartment.capacity, style: style)
         level = "{compartment.liters.with_commas()} of {liters_text(compartment.capacity)}"
         ui.label(level, align: :right, width: :fixed(18))
@@ -55,20 +66,16 @@ fn contents_text(tanker: Tanker, at: Size) -> Text {
   "{milk}, {compartment.sources.size.with_noun("sample", "samples")}"
 }
 
-fn stop_list(edit app: App) {
-  stops = app.route.stops
-  app.selected_stop = ui.table_list(
-    "stops",
-    stop_columns,
-    stops.size,
-    app.selected_stop,
-    (row, column) => {
-      stop = stops[row]
-      match column {
-        0 => ui.label(stop.farm.name)
-        1 => ui.label(stop.farm.milk.title)
-        else => ui.label(liters_text(stop.expected_liters), align: :right)
-      }
-    },
-  )
+// A line of a form, which returns true when Enter is pressed in it.
+fn field_row(name: Str, title: Str, edit value: Text, hint: Str) -> Bool {
+  var is_entered = false
+  ui.row(gap: 1, () => {
+    has_focus = ui.has_focus(name)
+    ui.label(if has_focus { "▸" } else { " " }, style: strong)
+    ui.label(title, style: if has_focus { strong } else { Style {} }, width: :fixed(17))
+    is_entered = ui.text_input(name, edit value, width: :fixed(12))
+    ui.label(hint, style: muted)
+  })
+
+  is_entered
 }

@@ -1,15 +1,94 @@
 // A Session runs the view with no terminal.
+import system { FakeDisk }
 import ./docket { Docket }
+import ./events { Event }
 import ./samples { collect, deliver, sample_route, tanker_after }
 
+with Fs, Disk, FileInfo, FileControl = FakeDisk.new()
+
+const down = "\x1b[B"
+const up = "\x1b[A"
+const escape = "\x1b"
+const backspace = "\x7f"
+
+// The program on the sample route, as a driver meets it.
+type Cab { app: App, session: ui.Session }
+
+fn Cab.new(history: [Event] = []) -> Cab {
+  route = sample_route()
+  docket = Docket { tanker: tanker_after(route.compartments, history) }
+  Cab { app: App.new(route, docket, "."), session: ui.Session.new((80, 24)) }
+}
+
+// Types the keys, and returns what the screen then shows.
+fn Cab.press(edit self, keys: Str) -> ignorable Text {
+  @session.send_keys(keys)
+  frame = @session.render((edit provider) => with ui.View = edit provider {
+    show(edit @app, Moment.epoch())
+  })
+
+  frame.text()
+}
+
+fn Cab.levels(self) -> List<Int> {
+  @app.docket.tanker.compartments.map(compartment => compartment.liters)
+}
+
 test "the screen shows the compartments and the route's farms" {
-  tanker = tanker_after([8000, 6000, 4000], [collect(1, :organic, [1500, 10, 0]), deliver(1, 10)])
-  var app = App.new(sample_route(), Docket { tanker }, "tanker"), session = ui.Session.new((80, 24))
-  session.send_keys("\x1b[B")
-  frame = session.render((edit provider) => with ui.View = edit provider { show(edit app) })
-  expect frame.text().contains("Limit 6.0 °C")
-  expect frame.text().contains("1,500 of 8,000 L  organic, 1 sample")
-  expect frame.text().contains("0 of 6,000 L  unwashed after organic")
-  expect frame.text().contains("0 of 4,000 L  clean")
-  expect ui.highlighted_text(frame).contains("Kilbehenny")
+  screen = Cab.new([collect(1, :organic, [1500, 10, 0]), deliver(1, 10)]).press("")
+  expect screen.contains("Limit 6.0 °C") and screen.contains("Kilbehenny")
+  expect screen.contains("1,500 of 8,000 L  organic, 1 sample")
+  expect screen.contains("0 of 6,000 L  unwashed after organic")
+  expect screen.contains("0 of 4,000 L  clean")
+}
+
+test "a stop is measured, placed and saved" {
+  var cab = Cab.new()
+  expect cab.press("\r800").contains("= 3,300 L")
+  expect cab.press("\r3.8\r501\r").contains("Proposed: 3,300 L into 1.")
+  expect cab.press("\r").contains("Collected 3,300 L into 1 from Murphy, Ballygiblin.")
+  expect cab.levels() == [3300, 0, 0] and cab.app.selected_stop == 1
+  expect Docket.load(".") == cab.app.docket.value
+  expect cab.press(up + "\r").contains("has been collected on this run")
+}
+
+test "a mistake stays in its field, to be corrected" {
+  var cab = Cab.new()
+  expect cab.press("\r8000\r").contains("only covers 100 to 1200 mm")
+  expect cab.press(backspace + "\r3.8\r501\r").contains("3,300 L into 1")
+}
+
+test "a field that was passed by is asked for" {
+  var cab = Cab.new()
+  expect cab.press("\r\t3.8\t501\r").contains("Type the depth")
+  expect cab.session.focused_name() == "depth"
+}
+
+test "Esc goes back, and records nothing" {
+  var cab = Cab.new()
+  cab.press("\r800\r3.8\r501\r")
+  expect cab.press(escape).contains("= 3,300 L")
+  expect cab.press(escape).contains("about 3,200") and cab.levels() == [0, 0, 0]
+}
+
+test "warm milk isn't collected" {
+  var cab = Cab.new()
+  expect cab.press("\r800\r6.1\r").contains("Don't take this milk")
+  cab.press("\t501\r\r")
+  expect cab.levels() == [0, 0, 0]
+}
+
+test "milk that there's no room for isn't collected" {
+  var cab = Cab.new([collect(1, :conventional, [8000, 6000, 701])])
+  expect cab.press("\r800\r3.8\r501\r").contains("There isn't room")
+  cab.press("\r")
+  expect cab.levels() == [8000, 6000, 701]
+}
+
+test "an entry that can't be saved isn't shown as recorded, and can be tried again" {
+  var cab = Cab.new()
+  Fs.free_bytes = 0
+  expect cab.press("\r800\r3.8\r501\r\r").contains("Not recorded") and cab.levels() == [0, 0, 0]
+  Fs.free_bytes = 1 << 20
+  expect cab.press("\r").contains("Collected 3,300 L")
 }

@@ -1,0 +1,70 @@
+// What the driver does at a farm.
+part of app
+
+// Milk that has been measured, and is waiting to be given compartments.
+pub data Placing { reading: Reading, proposal: List<Liters>? }
+
+pub fn App.run(self) -> Run { Run.current(@docket.tanker.entries) }
+
+pub fn App.stop(self) -> read Stop { @route.stops[@selected_stop] }
+
+fn App.select_first_waiting_stop(edit self) {
+  run = @run()
+  @selected_stop = @route.stops.find_where(stop => run.visit(stop.farm) is none) else 0
+}
+
+fn App.select_next_waiting_stop(edit self) {
+  if @run().waiting_after(@route.value, @selected_stop).first() is some(next) {
+    @selected_stop = next
+  }
+}
+
+pub fn App.open_stop(edit self) {
+  if @run().visit(@stop().farm) is some(:collected(_)) {
+    return @warn("This farm's milk has been collected on this run.")
+  }
+
+  @form = Form {}
+  @go_to(:reading)
+}
+
+table next_field(field: Field) -> Field? {
+  :depth       => :temperature
+  :temperature => :bottle
+  :bottle      => none
+}
+
+// Handles Enter in a field of the form, and returns the field to type in next.
+pub fn App.enter_field(edit self, field: Field) -> Field {
+  @check_field(field) catch e {
+    match e {
+      Mistake(mistake) => {
+        @warn(mistake.message)
+        return mistake.field
+      }
+      TooWarm(milk) => {
+        @warn("{celsius_text(milk.celsius)} is above the limit. Don't take this milk.")
+        return :temperature
+      }
+    }
+  }
+
+  next_field(field) else field
+}
+
+fn App.check_field(edit self, field: Field) {
+  @notice = none
+  if next_field(field) is not none {
+    return @form.check(field, @route.value, @stop(), @docket.tanker)
+  }
+
+  reading = @form.reading(@route.value, @stop(), @docket.tanker)
+  later = @run().stops_to_come(@route.value, @selected_stop)
+  proposal = plan.propose(@docket.tanker, reading.farm.milk, reading.liters, later)
+  @go_to(:placing(Placing { reading, proposal }))
+}
+
+pub fn App.collect(edit self, placing: Placing, now: Moment) {
+  shares = placing.proposal else return
+  @record(:collect(Pickup { reading: placing.reading, shares }), now)
+}

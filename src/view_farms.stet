@@ -1,0 +1,91 @@
+// The list of stops, and the two screens of a stop.
+part of view
+
+const stop_columns = [
+  ui.TableColumn { title: "Farm" },
+  ui.TableColumn { title: "Milk", width: :fixed(12) },
+  ui.TableColumn { title: "Liters", width: :fixed(12), align: :right },
+  ui.TableColumn { title: "°C", width: :fixed(5), align: :right },
+  ui.TableColumn { title: "Bottle", width: :fixed(8), align: :right },
+  ui.TableColumn { title: "Into", width: :fixed(5) },
+]
+
+fn stops_screen(edit app: App) {
+  stops = app.route.stops
+  run = app.run()
+  app.selected_stop = ui.table_list(
+    "stops",
+    stop_columns,
+    stops.size,
+    app.selected_stop,
+    (row, column) => {
+      stop = stops[row]
+      cells = [stop.farm.name, Text(stop.farm.milk.title)] + visit_cells(stop, run.visit(stop.farm))
+      ui.label(cells[column], style: milk_style(stop.farm.milk), align: stop_columns[column].align)
+    },
+  )
+
+  if ui.is_pressed(:enter, help: "collect") { app.open_stop() }
+  if ui.is_pressed(:char('q'), help: "quit") { ui.quit() }
+}
+
+fn visit_cells(stop: Stop, visit: Visit?) -> List<Text> {
+  match visit {
+    none => ["about {stop.expected_liters.with_commas()}", "", "", ""]
+    some(:collected(pickup)) => [
+      pickup.reading.liters.with_commas(),
+      "{pickup.reading.celsius}",
+      "{pickup.reading.bottle}",
+      compartments_text(pickup.shares),
+    ]
+  }
+}
+
+fn farm_title(farm: Farm) -> Text { "{farm.name} · supplier {farm.supplier} · {farm.milk.title}" }
+
+fn reading_screen(edit app: App) {
+  stop = app.stop()
+  measured: Text = "= {liters_text(app.form.depth_and_liters(stop).1)}" catch _ { "" }
+  limit = "at most {app.route.max_celsius}"
+  var entered: Field? = none
+  ui.panel(farm_title(stop.farm), height: :fill, padding: (1, 0), () => {
+    if field_row("depth", "Dipstick, mm", edit app.form.depth, measured) { entered = :depth }
+    if field_row("temperature", "Temperature, °C", edit app.form.temperature, limit) {
+      entered = :temperature
+    }
+
+    if field_row("bottle", "Sample bottle", edit app.form.bottle, "") { entered = :bottle }
+  })
+
+  if entered is some(field) { ui.focus(app.enter_field(field).name) }
+  if ui.is_pressed(:escape, help: "cancel") { app.go_to(:stops) }
+}
+
+fn placing_screen(edit app: App, placing: Placing, now: Moment) {
+  reading = placing.reading
+  ui.panel(farm_title(reading.farm), height: :fill, padding: (1, 0), () => {
+    ui.label(
+      "{reading.depth} mm = {liters_text(reading.liters)}, at {celsius_text(reading.celsius)}, bottle {reading.bottle}"
+    )
+    if placing.proposal is some(shares) {
+      ui.text("Proposed: {shares_text(shares)}.", style: strong)
+    } else {
+      ui.text(
+        "There isn't room for this {reading.farm.milk.title} milk. Make room, or deliver first.",
+        style: alarm,
+      )
+    }
+  })
+
+  if ui.is_pressed(:enter, help: "record") { app.collect(placing, now) }
+  if ui.is_pressed(:escape, help: "back") { app.go_to(:reading) }
+}
+
+fn shares_text(shares: [Liters]) -> Text {
+  var parts = List<Text>()
+  for at, share in shares {
+    if share > 0 { parts.push("{liters_text(share)} into {at + 1}") }
+  }
+
+  parts.join(", then ")
+}

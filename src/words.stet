@@ -1,0 +1,39 @@
+// How events and refusals are put to the driver.
+import ./events { Event }
+import ./tanker { Refusal, Tanker }
+import ./units { Liters, liters_text }
+
+// Returns the numbers of the compartments that get a share, as in "1+3".
+pub fn compartments_text(shares: [Liters]) -> Text {
+  var numbers = List<Text>()
+  for at, share in shares {
+    if share > 0 { numbers.push("{at + 1}") }
+  }
+
+  numbers.join("+")
+}
+
+pub fn event_text(event: Event) -> Text {
+  match event {
+    :collect(pickup) => "Collected {liters_text(pickup.reading.liters)} into {compartments_text(pickup.shares)} from {pickup.reading.farm.name}"
+    :pump(pumping) =>
+      "Pumped {liters_text(pumping.liters)} from {pumping.from + 1} to {pumping.to + 1}"
+    :deliver(delivery) => "Delivered {liters_text(delivery.liters)} from {delivery.compartment + 1}"
+    :wash(at) => "Washed compartment {at + 1}"
+  }
+}
+
+pub fn refusal_text(tanker: Tanker, refusal: Refusal) -> Text {
+  match refusal {
+    :too_warm => "The milk is above the temperature limit."
+    :no_milk => "There's no milk to move."
+    :no_such_compartment => "There's no such compartment."
+    :same_compartment => "Choose a different compartment."
+    :no_room(at) =>
+      "Compartment {at + 1} only has room for {liters_text(tanker.compartments[at].room())}."
+    :not_enough_milk(at) =>
+      "Compartment {at + 1} only holds {liters_text(tanker.compartments[at].liters)}."
+    :not_empty(at) => "Compartment {at + 1} still has milk in it."
+    :does_not_add_up => "Every liter has to be in a compartment."
+  }
+}
