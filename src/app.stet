@@ -1,6 +1,6 @@
 // The state of the interface, and what the driver can do to it.
 import ./docket { Docket }
-import ./events { Entry, Event, Pickup, Reading }
+import ./events { Entry, Event, Pickup, Reading, WarmMilk }
 import ./form { Field, Form, Mistake, TooWarm }
 import ./plan
 import ./route { Route, Stop }
@@ -14,6 +14,9 @@ pub type Screen = stops | reading | placing(Placing)
 
 pub data Notice { text: Text, is_warning: Bool = false }
 
+// An event that's recorded only if the driver answers yes.
+pub data Question { text: Text, event: Event }
+
 // This is copied for every key, so the large parts are frozen.
 pub data App {
   route: Frozen<Route>,
@@ -24,6 +27,7 @@ pub data App {
   selected_stop: Size = 0,
   form: Form = Form {},
   notice: Notice? = none,
+  question: Question? = none,
 }
 
 pub fn App.new(take route: Route, take docket: Docket, folder: Path) -> App {
@@ -38,6 +42,12 @@ pub fn App.go_to(edit self, take screen: Screen) {
 }
 
 fn App.warn(edit self, take text: Text) { @notice = Notice { text, is_warning: true } }
+
+fn App.ask(edit self, take text: Text, take event: Event) { @question = Question { text, event } }
+
+pub fn App.answer_yes(edit self, now: Moment) {
+  if @question.take() is some(question) { @record(question.event, now) }
+}
 
 // Saves the changed docket before showing it, and returns false if it couldn't.
 fn App.replace_docket(edit self, take changed: Docket) -> Bool {
@@ -58,7 +68,12 @@ fn App.record(edit self, event: Event, now: Moment) {
   }
 
   if not @replace_docket(changed) { return }
+  match event {
+    :collect(_) | :refuse(_) | :skip(_) => @select_next_waiting_stop()
+    :start_run => @select_first_waiting_stop()
+    :pump(_) | :deliver(_) | :wash(_) => {}
+  }
+
   @go_to(:stops)
   @notice = Notice { text: "{event_text(event)}." }
-  @select_next_waiting_stop()
 }

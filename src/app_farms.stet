@@ -19,13 +19,27 @@ fn App.select_next_waiting_stop(edit self) {
   }
 }
 
-pub fn App.open_stop(edit self) {
-  if @run().visit(@stop().farm) is some(:collected(_)) {
-    return @warn("This farm's milk has been collected on this run.")
-  }
+const already_collected = "This farm's milk has been collected on this run. For a new run, press n."
 
+fn App.is_stop_collected(self) -> Bool { @run().visit(@stop().farm) is some(:collected(_)) }
+
+// A farm that was skipped or whose milk was too warm can be tried again.
+pub fn App.open_stop(edit self) {
+  if @is_stop_collected() { return @warn(already_collected) }
   @form = Form {}
   @go_to(:reading)
+}
+
+pub fn App.skip_stop(edit self, now: Moment) {
+  if @is_stop_collected() { return @warn(already_collected) }
+  @record(:skip(@stop().farm), now)
+}
+
+pub fn App.start_run(edit self) {
+  @ask(
+    "Start a new run? Every farm will be waiting again. The compartments and their traces stay as they are.",
+    :start_run,
+  )
 }
 
 table next_field(field: Field) -> Field? {
@@ -43,7 +57,11 @@ pub fn App.enter_field(edit self, field: Field) -> Field {
         return mistake.field
       }
       TooWarm(milk) => {
-        @warn("{celsius_text(milk.celsius)} is above the limit. Don't take this milk.")
+        limit = celsius_text(@route.max_celsius)
+        @ask(
+          "Don't take this milk. {celsius_text(milk.celsius)} is above the limit of {limit}. Record it as refused?",
+          :refuse(WarmMilk { farm: @stop().farm, celsius: milk.celsius }),
+        )
         return :temperature
       }
     }

@@ -23,6 +23,16 @@ pub data Pumping { from: Size, to: Size, liters: Liters }
 // `liters` is what the compartment held by the docket, and `metered` is what the dairy measured.
 pub data Delivery { compartment: Size, liters: Liters, metered: Liters }
 
-pub type Event = collect(Pickup) | pump(Pumping) | deliver(Delivery) | wash(compartment: Size)
+// Milk that was left at the farm because it was too warm.
+pub data WarmMilk { farm: Farm, celsius: Celsius }
+
+pub type Event =
+  | collect(Pickup)
+  | refuse(WarmMilk)
+  | skip(Farm)
+  | pump(Pumping)
+  | deliver(Delivery)
+  | wash(compartment: Size)
+  | start_run
 
 pub data Entry { time: Moment, event: Event }

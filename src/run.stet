@@ -2,17 +2,22 @@
 import ./events { Bottle, Entry, Pickup }
 import ./route { Farm, Route, Stop }
 import ./tanker { Tanker }
+import ./units { Celsius }
 
-pub type Visit = collected(Pickup)
+pub type Visit = collected(Pickup) | too_warm(Celsius) | skipped
 
 // `visits` has the last visit to each farm, by its supplier number.
 pub type Run { visits: Map<Text, Visit> = Map() }
 
 pub fn Run.current(entries: [Entry]) -> Run {
+  start = entries.find_last_where(entry => entry.event is :start_run) else 0
   var run = Run {}
-  for entry in entries {
-    if entry.event is :collect(pickup) {
-      run.visits[pickup.reading.farm.supplier] = :collected(pickup)
+  for entry in entries[start..] {
+    match entry.event {
+      :collect(pickup) => run.visits[pickup.reading.farm.supplier] = :collected(pickup)
+      :refuse(milk) => run.visits[milk.farm.supplier] = :too_warm(milk.celsius)
+      :skip(farm) => run.visits[farm.supplier] = :skipped
+      :pump(_) | :deliver(_) | :wash(_) | :start_run => {}
     }
   }
 

@@ -11,3 +11,9 @@ test "a bottle stays in use for the whole run" {
   expect bottle_holder(tanker_after([100], history), 7)?.supplier == "7"
   expect bottle_holder(tanker_after([100], history), 8) is none
 }
+
+test "after its run, a bottle stays in use until its milk has been washed out" {
+  history: List<Event> = [collect(7, :organic, [10]), deliver(0, 10), :start_run]
+  expect bottle_holder(tanker_after([100], history), 7)?.supplier == "7"
+  expect bottle_holder(tanker_after([100], history + [:wash(0)]), 7) is none
+}

@@ -93,6 +93,7 @@ spec fn is_possible(compartments: [Compartment], event: Event) -> Bool {
     :deliver(delivery) => delivery.compartment < compartments.size
       and delivery.liters == compartments[delivery.compartment].liters > 0
     :wash(at) => at < compartments.size and compartments[at].liters == 0
+    :refuse(_) | :skip(_) | :start_run => true
   }
 }
 
@@ -105,6 +106,7 @@ pub fn Tanker.refusal(self, event: Event) -> Refusal? {
     :pump(pumping) => @pumping_refusal(pumping)
     :deliver(delivery) => @delivery_refusal(delivery)
     :wash(at) => @wash_refusal(at)
+    :refuse(_) | :skip(_) | :start_run => none
   }
 }
 
@@ -156,6 +158,7 @@ pub fn Tanker.record(edit self, entry: Entry) {
     :pump(pumping) => transfer(edit @compartments, pumping)
     :deliver(delivery) => @compartments[delivery.compartment].liters = 0
     :wash(at) => @compartments[at].sources.clear()
+    :refuse(_) | :skip(_) | :start_run => {}
   }
 
   @entries.push(entry)

@@ -24,7 +24,7 @@ pub fn show(edit app: App, now: Moment) {
 
   tanker_panel(app.docket.tanker)
   match copy app.screen {
-    :stops => stops_screen(edit app)
+    :stops => stops_screen(edit app, now)
     :reading => reading_screen(edit app)
     :placing(placing) => placing_screen(edit app, placing, now)
   }
@@ -34,6 +34,17 @@ pub fn show(edit app: App, now: Moment) {
   }
 
   ui.key_help()
+  if app.question is some(question) { question_dialog(edit app, question.text, now) }
+}
+
+// Enter doesn't answer, since the driver has often just pressed it.
+fn question_dialog(edit app: App, text: Str, now: Moment) {
+  ui.dialog("question", "Please check", width: :fixed(60), gap: 1, () => {
+    ui.text(text, style: strong)
+    if ui.is_pressed(:char('y'), help: "yes") { app.answer_yes(now) }
+    if ui.is_pressed(:char('n'), help: "no") or ui.is_pressed(:escape) { app.question = none }
+    ui.key_help()
+  })
 }
 
 table milk_style(milk: MilkKind) -> Style {

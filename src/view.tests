@@ -74,8 +74,30 @@ test "Esc goes back, and records nothing" {
 test "warm milk isn't collected" {
   var cab = Cab.new()
   expect cab.press("\r800\r6.1\r").contains("Don't take this milk")
-  cab.press("\t501\r\r")
-  expect cab.levels() == [0, 0, 0]
+  expect cab.press("n\t501\r\r").contains("Don't take this milk")
+  expect cab.press("y").contains("too warm   6.1")
+  expect cab.levels() == [0, 0, 0] and cab.app.selected_stop == 1
+}
+
+test "a farm whose milk has cooled can be collected after all" {
+  var cab = Cab.new()
+  cab.press("\r\t7\ry")
+  expect cab.press(up + "\r800\r5.5\r501\r\r").contains("Collected 3,300 L")
+}
+
+test "no room is kept for a farm that was skipped" {
+  var cab = Cab.new()
+  expect cab.press(down + "\r600\r4\r1\r").contains("1,800 L into 2")
+  cab.press(escape)
+  cab.press(escape)
+  expect cab.press(down + down + down + "s").contains("Skipped Brennan")
+  expect cab.press(down + "\r600\r4\r1\r").contains("1,800 L into 3")
+}
+
+test "a farm that was collected can't be skipped, but is waiting again on a new run" {
+  var cab = Cab.new([collect(1041, :conventional, [900, 0, 0])])
+  expect cab.press(up + "s").contains("has been collected")
+  expect cab.press("ny").contains("about 3,200") and cab.levels() == [900, 0, 0]
 }
 
 test "milk that there's no room for isn't collected" {

@@ -10,7 +10,7 @@ const stop_columns = [
   ui.TableColumn { title: "Into", width: :fixed(5) },
 ]
 
-fn stops_screen(edit app: App) {
+fn stops_screen(edit app: App, now: Moment) {
   stops = app.route.stops
   run = app.run()
   app.selected_stop = ui.table_list(
@@ -26,12 +26,16 @@ fn stops_screen(edit app: App) {
   )
 
   if ui.is_pressed(:enter, help: "collect") { app.open_stop() }
+  if ui.is_pressed(:char('s'), help: "skip") { app.skip_stop(now) }
+  if ui.is_pressed(:char('n'), help: "new run") { app.start_run() }
   if ui.is_pressed(:char('q'), help: "quit") { ui.quit() }
 }
 
 fn visit_cells(stop: Stop, visit: Visit?) -> List<Text> {
   match visit {
     none => ["about {stop.expected_liters.with_commas()}", "", "", ""]
+    some(:skipped) => ["skipped", "", "", ""]
+    some(:too_warm(celsius)) => ["too warm", "{celsius}", "", ""]
     some(:collected(pickup)) => [
       pickup.reading.liters.with_commas(),
       "{pickup.reading.celsius}",

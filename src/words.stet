@@ -1,7 +1,7 @@
 // How events and refusals are put to the driver.
 import ./events { Event }
 import ./tanker { Refusal, Tanker }
-import ./units { Liters, liters_text }
+import ./units { Liters, celsius_text, liters_text }
 
 // Returns the numbers of the compartments that get a share, as in "1+3".
 pub fn compartments_text(shares: [Liters]) -> Text {
@@ -16,10 +16,13 @@ pub fn compartments_text(shares: [Liters]) -> Text {
 pub fn event_text(event: Event) -> Text {
   match event {
     :collect(pickup) => "Collected {liters_text(pickup.reading.liters)} into {compartments_text(pickup.shares)} from {pickup.reading.farm.name}"
+    :refuse(milk) => "Refused milk at {celsius_text(milk.celsius)} from {milk.farm.name}"
+    :skip(farm) => "Skipped {farm.name}"
     :pump(pumping) =>
       "Pumped {liters_text(pumping.liters)} from {pumping.from + 1} to {pumping.to + 1}"
     :deliver(delivery) => "Delivered {liters_text(delivery.liters)} from {delivery.compartment + 1}"
     :wash(at) => "Washed compartment {at + 1}"
+    :start_run => "Started a new run"
   }
 }
 
