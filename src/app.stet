@@ -1,4 +1,5 @@
 // The state of the interface, and what the driver can do to it.
+import ./caution { cautions }
 import ./docket { Docket }
 import ./events { Entry, Event, Pickup, Reading, WarmMilk }
 import ./form { Field, Form, Mistake, TooWarm }
@@ -6,7 +7,7 @@ import ./plan
 import ./route { Route, Stop }
 import ./run { Run }
 import ./units { Liters, celsius_text }
-import ./words { event_text, refusal_text }
+import ./words { caution_text, event_text, refusal_text }
 
 part app_farms
 
@@ -47,6 +48,17 @@ fn App.ask(edit self, take text: Text, take event: Event) { @question = Question
 
 pub fn App.answer_yes(edit self, now: Moment) {
   if @question.take() is some(question) { @record(question.event, now) }
+}
+
+// Records the event, but asks first if it spoils any milk.
+fn App.submit(edit self, event: Event, now: Moment) {
+  if @docket.tanker.refusal(event) is some(refusal) {
+    return @warn(refusal_text(@docket.tanker, refusal))
+  }
+
+  found = cautions(@docket.tanker, event)
+  if found.is_empty() { return @record(event, now) }
+  @ask("{found.map(caution => caution_text(caution)).join(" ")} Record it anyway?", event)
 }
 
 // Saves the changed docket before showing it, and returns false if it couldn't.

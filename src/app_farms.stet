@@ -2,7 +2,22 @@
 part of app
 
 // Milk that has been measured, and is waiting to be given compartments.
-pub data Placing { reading: Reading, proposal: List<Liters>? }
+pub data Placing {
+  reading: Reading,
+  proposal: List<Liters>?,
+  // The compartments that the driver has chosen instead, in the order that they'll be filled.
+  chosen: List<Size> = [],
+}
+
+pub fn App.shares(self, placing: Placing) -> List<Liters>? {
+  if placing.chosen.is_empty() { return placing.proposal }
+  plan.fill_in_order(@docket.tanker, placing.chosen, placing.reading.liters)
+}
+
+pub fn Placing.toggled(self, at: Size) -> Placing {
+  chosen = if @chosen.has(at) { @chosen.filter(other => other != at) } else { @chosen + [at] }
+  Placing { ..self, chosen }
+}
 
 pub fn App.run(self) -> Run { Run.current(@docket.tanker.entries) }
 
@@ -83,6 +98,6 @@ fn App.check_field(edit self, field: Field) {
 }
 
 pub fn App.collect(edit self, placing: Placing, now: Moment) {
-  shares = placing.proposal else return
-  @record(:collect(Pickup { reading: placing.reading, shares }), now)
+  shares = @shares(placing) else return
+  @submit(:collect(Pickup { reading: placing.reading, shares }), now)
 }

@@ -18,6 +18,16 @@ pub data Reading {
 // `shares` has the liters that went into each compartment.
 pub data Pickup { reading: Reading, shares: List<Liters> }
 
+// Returns the compartments that get a share.
+pub fn receivers(shares: [Liters]) -> List<Size> {
+  var found = List<Size>()
+  for at, share in shares {
+    if share > 0 { found.push(at) }
+  }
+
+  found
+}
+
 pub data Pumping { from: Size, to: Size, liters: Liters }
 
 // `liters` is what the compartment held by the docket, and `metered` is what the dairy measured.

@@ -47,8 +47,17 @@ pub fn propose(tanker: Tanker, milk: MilkKind, liters: Liters, later: [Stop]) ->
   best
 }
 
+// Returns the liters for each compartment when the driver chooses them, and fills them in `order`.
+// These come to less than `liters` if there isn't room.
+pub fn fill_in_order(tanker: Tanker, order: [Size], liters: Liters) -> List<Liters> {
+  rooms: List<Liters> = order.map(at => tanker.compartments[at].room())
+  var shares: List<Liters> = List.filled(tanker.compartments.size, 0)
+  for position, share in fill(rooms, liters) { shares[order[position]] = share }
+  shares
+}
+
 // Returns the room that each compartment has for this kind of milk.
-pub fn usable_rooms(tanker: Tanker, milk: MilkKind) -> List<Liters> {
+fn usable_rooms(tanker: Tanker, milk: MilkKind) -> List<Liters> {
   List.filled_by(tanker.compartments.size, at => if tanker.suits(at, milk) {
     tanker.compartments[at].room()
   } else {

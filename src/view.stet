@@ -2,6 +2,7 @@
 import extra/term_ui as ui
 import extra/tui { Style }
 import ./app { App, Placing }
+import ./events { receivers }
 import ./form { Field }
 import ./route { Farm, MilkKind, Stop }
 import ./run { Visit }
@@ -89,4 +90,13 @@ fn field_row(name: Str, title: Str, edit value: Text, hint: Str) -> Bool {
   })
 
   is_entered
+}
+
+// Returns the compartment whose number was just pressed.
+fn pressed_compartment(tanker: Tanker) -> Size? {
+  for at, digit in "123456789".char_list()[..tanker.compartments.size] {
+    if ui.is_pressed(:char(digit)) { return at }
+  }
+
+  none
 }

@@ -114,3 +114,18 @@ test "an entry that can't be saved isn't shown as recorded, and can be tried aga
   Fs.free_bytes = 1 << 20
   expect cab.press("\r").contains("Collected 3,300 L")
 }
+
+test "the driver can choose other compartments, and has to place every liter" {
+  var cab = Cab.new()
+  expect cab.press("\r1200\r4\r1\r3").contains("1,000 L still needs a compartment")
+  expect cab.press("\r").contains("Every liter has to be") and cab.levels() == [0, 0, 0]
+  expect cab.press("1124").contains("Your choice: 4,000 L into 3, then 1,000 L into 2.")
+  cab.press("\r")
+  expect cab.levels() == [0, 1000, 4000]
+}
+
+test "mixing organic milk is recorded only after a yes, and it's then conventional" {
+  var cab = Cab.new([collect(9, :organic, [0, 0, 100])])
+  expect cab.press("\r800\r4\r1\r3\r\r").contains("will mix") and cab.levels() == [0, 0, 100]
+  expect cab.press("y").contains("3,400 of 4,000 L  conventional, 2 samples")
+}

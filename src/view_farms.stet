@@ -72,24 +72,34 @@ fn placing_screen(edit app: App, placing: Placing, now: Moment) {
       "{reading.depth} mm = {liters_text(reading.liters)}, at {celsius_text(reading.celsius)}, bottle {reading.bottle}"
     )
     if placing.proposal is some(shares) {
-      ui.text("Proposed: {shares_text(shares)}.", style: strong)
+      style = if placing.chosen.is_empty() { strong } else { muted }
+      ui.text("Proposed: {shares_text(shares, receivers(shares))}.", style: style)
     } else {
       ui.text(
         "There isn't room for this {reading.farm.milk.title} milk. Make room, or deliver first.",
         style: alarm,
       )
     }
+
+    if not placing.chosen.is_empty() and app.shares(placing) is some(shares) {
+      ui.text("Your choice: {shares_text(shares, placing.chosen)}.", style: strong)
+      left = reading.liters - shares.sum()
+      if left > 0 {
+        ui.text("{liters_text(left)} still needs a compartment.", style: alarm)
+      }
+    }
+
+    ui.text(
+      "To choose for yourself, press the compartments' numbers in the order that you'll fill them. Press a number again to take it off.",
+      style: muted,
+    )
   })
 
+  if pressed_compartment(app.docket.tanker) is some(at) { app.go_to(:placing(placing.toggled(at))) }
   if ui.is_pressed(:enter, help: "record") { app.collect(placing, now) }
   if ui.is_pressed(:escape, help: "back") { app.go_to(:reading) }
 }
 
-fn shares_text(shares: [Liters]) -> Text {
-  var parts = List<Text>()
-  for at, share in shares {
-    if share > 0 { parts.push("{liters_text(share)} into {at + 1}") }
-  }
-
-  parts.join(", then ")
+fn shares_text(shares: [Liters], order: [Size]) -> Text {
+  order.map(at => "{liters_text(shares[at])} into {at + 1}").join(", then ")
 }

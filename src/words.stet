@@ -1,16 +1,12 @@
 // How events and refusals are put to the driver.
-import ./events { Event }
+import ./caution { Caution }
+import ./events { Event, receivers }
 import ./tanker { Refusal, Tanker }
 import ./units { Liters, celsius_text, liters_text }
 
 // Returns the numbers of the compartments that get a share, as in "1+3".
 pub fn compartments_text(shares: [Liters]) -> Text {
-  var numbers = List<Text>()
-  for at, share in shares {
-    if share > 0 { numbers.push("{at + 1}") }
-  }
-
-  numbers.join("+")
+  receivers(shares).map(at => "{at + 1}").join("+")
 }
 
 pub fn event_text(event: Event) -> Text {
@@ -38,5 +34,11 @@ pub fn refusal_text(tanker: Tanker, refusal: Refusal) -> Text {
       "Compartment {at + 1} only holds {liters_text(tanker.compartments[at].liters)}."
     :not_empty(at) => "Compartment {at + 1} still has milk in it."
     :does_not_add_up => "Every liter has to be in a compartment."
+  }
+}
+
+pub fn caution_text(caution: Caution) -> Text {
+  match caution {
+    :mixes_organic(at) => "Organic and conventional milk will mix in compartment {at + 1}, and none of it will count as organic."
   }
 }
