@@ -1,17 +1,25 @@
 // The state of the interface, and what the driver can do to it.
+import zone { Zone }
 import ./caution { cautions }
 import ./docket { Docket }
-import ./events { Entry, Event, Pickup, Reading, WarmMilk }
+import ./events { Entry, Event, Pickup, Pumping, Reading, WarmMilk }
 import ./form { Field, Form, Mistake, TooWarm }
 import ./plan
 import ./route { Route, Stop }
 import ./run { Run }
+import ./tanker { Refusal }
 import ./units { Liters, celsius_text }
 import ./words { caution_text, event_text, refusal_text }
 
-part app_farms
+part app_compartments, app_farms
 
-pub type Screen = stops | reading | placing(Placing)
+pub type Screen =
+  | stops
+  | reading
+  | placing(Placing)
+  | compartment(at: Size)
+  | pump_target(from: Size)
+  | pump_amount(from: Size, to: Size)
 
 pub data Notice { text: Text, is_warning: Bool = false }
 
@@ -24,25 +32,37 @@ pub data App {
   // What's saved in `folder`.
   docket: Frozen<Docket>,
   folder: Path,
+  zone: Frozen<Zone>,
   screen: Screen = :stops,
   selected_stop: Size = 0,
+  selected_sample: Size = 0,
   form: Form = Form {},
+  typed_liters: Text = "",
   notice: Notice? = none,
   question: Question? = none,
 }
 
-pub fn App.new(take route: Route, take docket: Docket, folder: Path) -> App {
-  var app = App { route: Frozen.of(route), docket: Frozen.of(docket), folder }
+pub fn App.new(take route: Route, take docket: Docket, folder: Path, take zone: Zone) -> App {
+  var app = App {
+    route: Frozen.of(route),
+    docket: Frozen.of(docket),
+    folder,
+    zone: Frozen.of(zone),
+  }
+
   app.select_first_waiting_stop()
   app
 }
 
 pub fn App.go_to(edit self, take screen: Screen) {
   @screen = screen
+  @selected_sample = 0
   @notice = none
 }
 
 fn App.warn(edit self, take text: Text) { @notice = Notice { text, is_warning: true } }
+
+fn App.refuse(edit self, refusal: Refusal) { @warn(refusal_text(@docket.tanker, refusal)) }
 
 fn App.ask(edit self, take text: Text, take event: Event) { @question = Question { text, event } }
 
@@ -52,9 +72,7 @@ pub fn App.answer_yes(edit self, now: Moment) {
 
 // Records the event, but asks first if it spoils any milk.
 fn App.submit(edit self, event: Event, now: Moment) {
-  if @docket.tanker.refusal(event) is some(refusal) {
-    return @warn(refusal_text(@docket.tanker, refusal))
-  }
+  if @docket.tanker.refusal(event) is some(refusal) { return @refuse(refusal) }
 
   found = cautions(@docket.tanker, event)
   if found.is_empty() { return @record(event, now) }
@@ -75,9 +93,7 @@ fn App.replace_docket(edit self, take changed: Docket) -> Bool {
 // If the event is refused or can't be saved, the screen stays as it is, to try again.
 fn App.record(edit self, event: Event, now: Moment) {
   var changed: Docket = @docket.value
-  changed.tanker.record(Entry { time: now, event }) catch refusal {
-    return @warn(refusal_text(@docket.tanker, refusal))
-  }
+  changed.tanker.record(Entry { time: now, event }) catch refusal { return @refuse(refusal) }
 
   if not @replace_docket(changed) { return }
   match event {
@@ -86,6 +102,13 @@ fn App.record(edit self, event: Event, now: Moment) {
     :pump(_) | :deliver(_) | :wash(_) => {}
   }
 
-  @go_to(:stops)
+  @go_to(screen_after(event))
   @notice = Notice { text: "{event_text(event)}." }
+}
+
+table screen_after(event: Event) -> Screen {
+  :collect(_) or :refuse(_) or :skip(_) or :start_run => :stops
+  :pump(pumping)     => :compartment(pumping.to)
+  :deliver(delivery) => :compartment(delivery.compartment)
+  :wash(at)          => :compartment(at)
 }

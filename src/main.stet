@@ -5,7 +5,9 @@ import cli
 import io
 import json
 import screen_io { ScreenIo }
+import system
 import terminal
+import zone
 import extra/term_ui as ui
 import ./app { App }
 import ./docket { Docket, ImpossibleEntry }
@@ -80,6 +82,10 @@ fn start_docket(folder: Path, route: Route) -> Docket {
 
 fn run(options: Options) -> ui.Ending {
   route = read_route(options.route.path())
+  local_zone = zone.local(system.time_zone()) catch _ {
+    fail Failure { message: "the time zone is unknown, so set TZ, as in TZ=Europe/Dublin" }
+  }
+
   folder = options.folder.path()
   if options.is_new {
     io.make_folders(folder) catch e { fail Failure { message: "can't make the folder: {e}" } }
@@ -94,7 +100,7 @@ fn run(options: Options) -> ui.Ending {
     }
   }
 
-  var app = App.new(route, docket, folder)
+  var app = App.new(route, docket, folder, local_zone)
   run_on_screen(edit app) catch e { fail Failure { message: "can't use the terminal: {e}" } }
 }
 

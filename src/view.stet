@@ -6,11 +6,11 @@ import ./events { receivers }
 import ./form { Field }
 import ./route { Farm, MilkKind, Stop }
 import ./run { Visit }
-import ./tanker { Tanker }
+import ./tanker { Sample, Tanker }
 import ./units { Liters, celsius_text, liters_text }
 import ./words { compartments_text }
 
-part view_farms
+part view_compartments, view_farms
 
 const strong = Style { bold: true }
 const muted = Style { dim: true }
@@ -28,13 +28,23 @@ pub fn show(edit app: App, now: Moment) {
     :stops => stops_screen(edit app, now)
     :reading => reading_screen(edit app)
     :placing(placing) => placing_screen(edit app, placing, now)
+    :compartment(at) => compartment_screen(edit app, at)
+    :pump_target(from) => pump_target_screen(edit app, from)
+    :pump_amount(from, to) => pump_amount_screen(edit app, from, to, now)
   }
 
   if app.notice is some(notice) {
     ui.text(notice.text, style: if notice.is_warning { alarm } else { strong })
   }
 
-  ui.key_help()
+  ui.row(gap: 2, () => {
+    if app.screen is :stops {
+      ui.label("1-{app.docket.tanker.compartments.size} compartment")
+    }
+
+    ui.key_help()
+  })
+
   if app.question is some(question) { question_dialog(edit app, question.text, now) }
 }
 

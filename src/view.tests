@@ -1,5 +1,6 @@
 // A Session runs the view with no terminal.
 import system { FakeDisk }
+import zone { Zone }
 import ./docket { Docket }
 import ./events { Event }
 import ./samples { collect, deliver, sample_route, tanker_after }
@@ -17,7 +18,7 @@ type Cab { app: App, session: ui.Session }
 fn Cab.new(history: [Event] = []) -> Cab {
   route = sample_route()
   docket = Docket { tanker: tanker_after(route.compartments, history) }
-  Cab { app: App.new(route, docket, "."), session: ui.Session.new((80, 24)) }
+  Cab { app: App.new(route, docket, ".", Zone.new_utc()), session: ui.Session.new((80, 24)) }
 }
 
 // Types the keys, and returns what the screen then shows.
@@ -128,4 +129,52 @@ test "mixing organic milk is recorded only after a yes, and it's then convention
   var cab = Cab.new([collect(9, :organic, [0, 0, 100])])
   expect cab.press("\r800\r4\r1\r3\r\r").contains("will mix") and cab.levels() == [0, 0, 100]
   expect cab.press("y").contains("3,400 of 4,000 L  conventional, 2 samples")
+}
+
+fn with_two_farms() -> Cab {
+  Cab.new([collect(71, :conventional, [5000, 0, 0]), collect(72, :conventional, [0, 0, 1000])])
+}
+
+test "a compartment's number shows whose milk is in it" {
+  var cab = with_two_farms()
+  screen = cab.press("3")
+  expect screen.contains("Compartment 3 since its last wash: 1 sample")
+  expect screen.contains("Farm 72")
+    and screen.contains("01 Jan 00:00")
+    and not screen.contains("Farm 71")
+  expect cab.press("2").contains("0 samples")
+}
+
+test "pumping moves the liters and adds to the trace" {
+  var cab = with_two_farms()
+  screen = cab.press("1p3250\r")
+  expect screen.contains("Pumped 250 L from 1 to 3.") and cab.levels() == [4750, 0, 1250]
+  expect screen.contains("Farm 71") and screen.contains("Farm 72")
+}
+
+test "with no amount, as much is pumped as will go" {
+  var cab = with_two_farms()
+  cab.press("1p3\r")
+  expect cab.levels() == [2000, 0, 4000]
+  cab.press("1p2\r")
+  expect cab.levels() == [0, 2000, 4000]
+}
+
+test "pumping that can't be done is explained" {
+  (keys, reason) = each(
+    ("2p", "no milk to move"),
+    ("1p1", "Choose a different compartment"),
+    ("1p33001\r", "Compartment 3 only has room for 3,000 L"),
+    ("3p21001\r", "Compartment 3 only holds 1,000 L"),
+    ("1p2lots\r", "in whole liters"),
+  )
+  var cab = with_two_farms()
+  expect cab.press(keys).contains(reason) and cab.levels() == [5000, 0, 1000]
+}
+
+test "a wash needs an empty compartment and a yes" {
+  var cab = with_two_farms()
+  expect cab.press("3w").contains("still has milk in it")
+  expect cab.press("p2\r3wn").contains("Farm 72")
+  expect cab.press("wy").contains("0 of 4,000 L  clean")
 }

@@ -1,0 +1,49 @@
+// What the driver does to a compartment.
+part of app
+
+// Returns the liters that were typed, which may have commas as the screen's own figures do.
+fn parse_liters(typed: Str) -> Liters? {
+  text = typed.trim()
+  liters = try Liters.of(try text.replace(",", "").parse_digits(10))
+
+  // A comma anywhere else may be meant as a decimal point.
+  if text.has(',') and text != liters.with_commas() { none } else { liters }
+}
+
+expect [" 1200 ", "1,200", "0"].map(typed => parse_liters(typed)) == [1200, 1200, 0]
+expect parse_liters(each("", "-1", "12,5", "12.5", "1000001")) is none
+
+pub fn App.start_pumping(edit self, from: Size) {
+  if @docket.tanker.compartments[from].liters == 0 { return @refuse(:no_milk) }
+  @go_to(:pump_target(from))
+}
+
+pub fn App.most_to_pump(self, from: Size, to: Size) -> Liters {
+  min(@docket.tanker.compartments[from].liters, @docket.tanker.compartments[to].room())
+}
+
+pub fn App.choose_pump_target(edit self, from: Size, to: Size) {
+  if @docket.tanker.refusal(:pump(Pumping { from, to, liters: 1 })) is some(refusal) {
+    return @refuse(refusal)
+  }
+
+  @typed_liters.clear()
+  @go_to(:pump_amount(from, to))
+}
+
+// With no amount typed, it's as much as will go.
+pub fn App.pump(edit self, from: Size, to: Size, now: Moment) {
+  typed: Liters? = if @typed_liters.is_blank() {
+    @most_to_pump(from, to)
+  } else {
+    parse_liters(@typed_liters)
+  }
+
+  liters = typed else return @warn("Type the amount in whole liters.")
+  @submit(:pump(Pumping { from, to, liters }), now)
+}
+
+pub fn App.wash(edit self, at: Size) {
+  if @docket.tanker.refusal(:wash(at)) is some(refusal) { return @refuse(refusal) }
+  @ask("Has compartment {at + 1} been washed? Its trace will start again.", :wash(at))
+}

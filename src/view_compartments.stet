@@ -1,0 +1,62 @@
+// A compartment's trace, and the screens for what can be done to it.
+part of view
+
+const sample_columns = [
+  ui.TableColumn { title: "Bottle", width: :fixed(8), align: :right },
+  ui.TableColumn { title: "Farm" },
+  ui.TableColumn { title: "Supplier", width: :fixed(8) },
+  ui.TableColumn { title: "Collected", width: :fixed(12) },
+]
+
+fn time_text(app: App, time: Moment) -> Text { app.zone.format("%d %b %H:%M", time) }
+
+fn sample_list(edit app: App, title: Str, samples: [Sample]) {
+  ui.panel("{title}: {samples.size.with_noun("sample", "samples")}", height: :fill, () => {
+    app.selected_sample = ui.table_list(
+      "samples",
+      sample_columns,
+      samples.size,
+      app.selected_sample,
+      (row, column) => {
+        Sample { time, reading } = samples[row]
+        cells: List<Text> = [
+          "{reading.bottle}",
+          reading.farm.name,
+          reading.farm.supplier,
+          time_text(app, time),
+        ]
+        ui.label(
+          cells[column],
+          style: milk_style(reading.farm.milk),
+          align: sample_columns[column].align,
+        )
+      },
+    )
+  })
+}
+
+fn compartment_screen(edit app: App, at: Size) {
+  sample_list(edit app, "Compartment {at + 1} since its last wash", app.docket.tanker.trace(at))
+  if ui.is_pressed(:char('p'), help: "pump") { app.start_pumping(at) }
+  if ui.is_pressed(:char('w'), help: "wash") { app.wash(at) }
+  if ui.is_pressed(:escape, help: "back") { app.go_to(:stops) }
+  if pressed_compartment(app.docket.tanker) is some(other) { app.go_to(:compartment(other)) }
+}
+
+fn pump_target_screen(edit app: App, from: Size) {
+  ui.panel("Pump from {from + 1}", height: :fill, padding: (1, 0), () => {
+    ui.text("Press the number of the compartment to pump into.")
+  })
+
+  if pressed_compartment(app.docket.tanker) is some(to) { app.choose_pump_target(from, to) }
+  if ui.is_pressed(:escape, help: "cancel") { app.go_to(:compartment(from)) }
+}
+
+fn pump_amount_screen(edit app: App, from: Size, to: Size, now: Moment) {
+  hint = "or just Enter for {liters_text(app.most_to_pump(from, to))}"
+  ui.panel("Pump from {from + 1} to {to + 1}", height: :fill, padding: (1, 0), () => {
+    if field_row("pumped", "Liters", edit app.typed_liters, hint) { app.pump(from, to, now) }
+  })
+
+  if ui.is_pressed(:escape, help: "cancel") { app.go_to(:compartment(from)) }
+}
