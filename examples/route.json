@@ -2,6 +2,7 @@
   "name": "Mitchelstown 4",
   "compartments": [8000, 6000, 4000],
   "max_celsius": 6.0,
+  "tolerance_percent": 0.5,
   "stops": [
     {
       "farm": { "supplier": "1041", "name": "Murphy, Ballygiblin", "milk": "conventional" },

@@ -2,13 +2,13 @@
 import zone { Zone }
 import ./caution { cautions }
 import ./docket { Docket }
-import ./events { Entry, Event, Pickup, Pumping, Reading, WarmMilk }
+import ./events { Delivery, Entry, Event, Pickup, Pumping, Reading, WarmMilk }
 import ./form { Field, Form, Mistake, TooWarm }
 import ./plan
 import ./route { Route, Stop }
 import ./run { Run }
 import ./tanker { Refusal }
-import ./units { Liters, celsius_text }
+import ./units { Liters, celsius_text, liters_text }
 import ./words { caution_text, event_text, refusal_text }
 
 part app_compartments, app_farms
@@ -20,6 +20,7 @@ pub type Screen =
   | compartment(at: Size)
   | pump_target(from: Size)
   | pump_amount(from: Size, to: Size)
+  | delivery(at: Size)
 
 pub data Notice { text: Text, is_warning: Bool = false }
 

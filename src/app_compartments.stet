@@ -43,6 +43,24 @@ pub fn App.pump(edit self, from: Size, to: Size, now: Moment) {
   @submit(:pump(Pumping { from, to, liters }), now)
 }
 
+pub fn App.start_delivery(edit self, at: Size) {
+  if @docket.tanker.compartments[at].liters == 0 { return @refuse(:no_milk) }
+  @typed_liters.clear()
+  @go_to(:delivery(at))
+}
+
+pub fn App.deliver(edit self, at: Size, now: Moment) {
+  metered =
+    parse_liters(@typed_liters) else return @warn("Type the meter's reading in whole liters.")
+  delivery = Delivery { compartment: at, liters: @docket.tanker.compartments[at].liters, metered }
+  tolerance = @route.tolerance_percent
+  if delivery.comparison().is_within(tolerance) { return @record(:deliver(delivery), now) }
+  @ask(
+    "The docket has {liters_text(delivery.liters)}, but the dairy {delivery.comparison().text()}. That's more than the {tolerance}% allowed. Record it anyway?",
+    :deliver(delivery),
+  )
+}
+
 pub fn App.wash(edit self, at: Size) {
   if @docket.tanker.refusal(:wash(at)) is some(refusal) { return @refuse(refusal) }
   @ask("Has compartment {at + 1} been washed? Its trace will start again.", :wash(at))

@@ -1,4 +1,5 @@
 // What can happen to a tanker. Compartments are counted from 0 here, and from 1 on the screen.
+import ./meter { Comparison }
 import ./route { Farm }
 import ./units { Celsius, Liters, Millimeters }
 
@@ -32,6 +33,10 @@ pub data Pumping { from: Size, to: Size, liters: Liters }
 
 // `liters` is what the compartment held by the docket, and `metered` is what the dairy measured.
 pub data Delivery { compartment: Size, liters: Liters, metered: Liters }
+
+pub fn Delivery.comparison(self) -> Comparison {
+  Comparison { docket_liters: @liters, metered: @metered }
+}
 
 // Milk that was left at the farm because it was too warm.
 pub data WarmMilk { farm: Farm, celsius: Celsius }

@@ -2,7 +2,7 @@
 // they're visited.
 import json { Json }
 import ./chart { Chart }
-import ./units { Celsius, Liters }
+import ./units { Celsius, Liters, Percent }
 
 // A compartment is chosen with one of the keys 1 to 9.
 pub const max_compartments = 9
@@ -22,7 +22,14 @@ pub data Farm { supplier: Name, name: Name, milk: MilkKind }
 
 pub data Stop { farm: Farm, expected_liters: Liters, chart: Chart }
 
-pub data Route { name: Name, compartments: Capacities, max_celsius: Celsius, stops: List<Stop> }
+pub data Route {
+  name: Name,
+  compartments: Capacities,
+  max_celsius: Celsius,
+  // How far the dairy's meter may be from the docket before the form queries it.
+  tolerance_percent: Percent = 0.5,
+  stops: List<Stop>,
+}
   where not stops.is_empty(), "a route needs a stop",
     has_distinct_suppliers(stops), "two stops have the same supplier"
 

@@ -6,18 +6,30 @@ import ./units { Celsius }
 
 pub type Visit = collected(Pickup) | too_warm(Celsius) | skipped
 
-// `visits` has the last visit to each farm, by its supplier number.
-pub type Run { visits: Map<Text, Visit> = Map() }
+pub type Run {
+  // The last visit to each farm, by its supplier number.
+  visits: Map<Text, Visit> = Map(),
+  pub readonly collected: Int = 0,
+  pub readonly delivered: Int = 0,
+  pub readonly metered: Int = 0,
+}
 
 pub fn Run.current(entries: [Entry]) -> Run {
   start = entries.find_last_where(entry => entry.event is :start_run) else 0
   var run = Run {}
   for entry in entries[start..] {
     match entry.event {
-      :collect(pickup) => run.visits[pickup.reading.farm.supplier] = :collected(pickup)
+      :collect(pickup) => {
+        run.visits[pickup.reading.farm.supplier] = :collected(pickup)
+        run.collected += pickup.reading.liters
+      }
       :refuse(milk) => run.visits[milk.farm.supplier] = :too_warm(milk.celsius)
       :skip(farm) => run.visits[farm.supplier] = :skipped
-      :pump(_) | :deliver(_) | :wash(_) | :start_run => {}
+      :deliver(delivery) => {
+        run.delivered += delivery.liters
+        run.metered += delivery.metered
+      }
+      :pump(_) | :wash(_) | :start_run => {}
     }
   }
 

@@ -5,6 +5,7 @@ pub type Liters = Int where 0 <= it <= 1_000_000
 pub type Millimeters = Int where 0 <= it <= 1_000_000
 
 pub type Celsius = Decimal(1)
+pub type Percent = Decimal(2) where 0 <= it <= 100
 
 pub fn liters_text(liters: Int) -> Text { "{liters.with_commas()} L" }
 

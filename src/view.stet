@@ -4,8 +4,9 @@ import extra/tui { Style }
 import ./app { App, Placing }
 import ./events { receivers }
 import ./form { Field }
+import ./meter { Comparison }
 import ./route { Farm, MilkKind, Stop }
-import ./run { Visit }
+import ./run { Run, Visit }
 import ./tanker { Sample, Tanker }
 import ./units { Liters, celsius_text, liters_text }
 import ./words { compartments_text }
@@ -31,6 +32,7 @@ pub fn show(edit app: App, now: Moment) {
     :compartment(at) => compartment_screen(edit app, at)
     :pump_target(from) => pump_target_screen(edit app, from)
     :pump_amount(from, to) => pump_amount_screen(edit app, from, to, now)
+    :delivery(at) => delivery_screen(edit app, at, now)
   }
 
   if app.notice is some(notice) {

@@ -178,3 +178,24 @@ test "a wash needs an empty compartment and a yes" {
   expect cab.press("p2\r3wn").contains("Farm 72")
   expect cab.press("wy").contains("0 of 4,000 L  clean")
 }
+
+test "each delivery is compared with the docket, and so is the whole run" {
+  var cab = with_two_farms()
+  expect cab.press("1d4990\r")
+    .contains("Delivered 5,000 L from 1, metered 4,990 L, 10 L short (0.20%).")
+  expect cab.press("3d1002\r").contains("2 L over (0.20%)") and cab.levels() == [0, 0, 0]
+  expect cab.press(escape)
+    .contains("Collected 6,000 L, delivered 6,000 L, metered 5,992 L, 8 L short (0.14%)")
+}
+
+test "a meter reading beyond the tolerance is queried first" {
+  var cab = with_two_farms()
+  expect cab.press("1d500\r").contains("Record it anyway?") and cab.levels() == [5000, 0, 1000]
+  expect cab.press("y").contains("4,500 L short (90.00%)") and cab.levels() == [0, 0, 1000]
+}
+
+test "a delivery needs milk and a reading" {
+  var cab = with_two_farms()
+  expect cab.press("2d").contains("no milk to move")
+  expect cab.press("1d\r").contains("Type the meter's reading") and cab.levels() == [5000, 0, 1000]
+}

@@ -38,6 +38,7 @@ fn sample_list(edit app: App, title: Str, samples: [Sample]) {
 fn compartment_screen(edit app: App, at: Size) {
   sample_list(edit app, "Compartment {at + 1} since its last wash", app.docket.tanker.trace(at))
   if ui.is_pressed(:char('p'), help: "pump") { app.start_pumping(at) }
+  if ui.is_pressed(:char('d'), help: "deliver") { app.start_delivery(at) }
   if ui.is_pressed(:char('w'), help: "wash") { app.wash(at) }
   if ui.is_pressed(:escape, help: "back") { app.go_to(:stops) }
   if pressed_compartment(app.docket.tanker) is some(other) { app.go_to(:compartment(other)) }
@@ -59,4 +60,15 @@ fn pump_amount_screen(edit app: App, from: Size, to: Size, now: Moment) {
   })
 
   if ui.is_pressed(:escape, help: "cancel") { app.go_to(:compartment(from)) }
+}
+
+fn delivery_screen(edit app: App, at: Size, now: Moment) {
+  hint = "the docket has {liters_text(app.docket.tanker.compartments[at].liters)}"
+  ui.panel("Deliver compartment {at + 1}", height: :fill, padding: (1, 0), () => {
+    if field_row("metered", "Dairy's meter, L", edit app.typed_liters, hint) {
+      app.deliver(at, now)
+    }
+  })
+
+  if ui.is_pressed(:escape, help: "cancel") { app.go_to(:compartment(at)) }
 }

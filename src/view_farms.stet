@@ -25,11 +25,21 @@ fn stops_screen(edit app: App, now: Moment) {
     },
   )
 
+  totals_line(app, run)
   if pressed_compartment(app.docket.tanker) is some(at) { app.go_to(:compartment(at)) }
   if ui.is_pressed(:enter, help: "collect") { app.open_stop() }
   if ui.is_pressed(:char('s'), help: "skip") { app.skip_stop(now) }
   if ui.is_pressed(:char('n'), help: "new run") { app.start_run() }
   if ui.is_pressed(:char('q'), help: "quit") { ui.quit() }
+}
+
+fn totals_line(app: App, run: Run) {
+  collected = "Collected {liters_text(run.collected)}"
+  if run.delivered == 0 { return ui.text(collected) }
+
+  comparison = Comparison { docket_liters: run.delivered, metered: run.metered }
+  style = if comparison.is_within(app.route.tolerance_percent) { Style {} } else { alarm }
+  ui.text("{collected}, delivered {liters_text(run.delivered)}, {comparison.text()}", style: style)
 }
 
 fn visit_cells(stop: Stop, visit: Visit?) -> List<Text> {

@@ -16,7 +16,7 @@ pub fn event_text(event: Event) -> Text {
     :skip(farm) => "Skipped {farm.name}"
     :pump(pumping) =>
       "Pumped {liters_text(pumping.liters)} from {pumping.from + 1} to {pumping.to + 1}"
-    :deliver(delivery) => "Delivered {liters_text(delivery.liters)} from {delivery.compartment + 1}"
+    :deliver(delivery) => "Delivered {liters_text(delivery.liters)} from {delivery.compartment + 1}, {delivery.comparison().text()}"
     :wash(at) => "Washed compartment {at + 1}"
     :start_run => "Started a new run"
   }
