@@ -100,7 +100,7 @@ fn App.record(edit self, event: Event, now: Moment) {
   match event {
     :collect(_) | :refuse(_) | :skip(_) => @select_next_waiting_stop()
     :start_run => @select_first_waiting_stop()
-    :pump(_) | :deliver(_) | :wash(_) => {}
+    :pump(_) | :deliver(_) | :fail_check(_) | :wash(_) => {}
   }
 
   @go_to(screen_after(event))
@@ -109,7 +109,7 @@ fn App.record(edit self, event: Event, now: Moment) {
 
 table screen_after(event: Event) -> Screen {
   :collect(_) or :refuse(_) or :skip(_) or :start_run => :stops
-  :pump(pumping)     => :compartment(pumping.to)
-  :deliver(delivery) => :compartment(delivery.compartment)
-  :wash(at)          => :compartment(at)
+  :pump(pumping)                                      => :compartment(pumping.to)
+  :deliver(delivery)                                  => :compartment(delivery.compartment)
+  :fail_check(at) or :wash(at)                        => :compartment(at)
 }

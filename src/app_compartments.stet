@@ -61,6 +61,17 @@ pub fn App.deliver(edit self, at: Size, now: Moment) {
   )
 }
 
+pub fn App.fail_check(edit self, at: Size) {
+  if @docket.tanker.compartments[at].sources.is_empty() {
+    return @warn("No milk has been in compartment {at + 1} since its last wash.")
+  }
+
+  @ask(
+    "Has compartment {at + 1} failed its quality check? It won't be proposed again until it's washed.",
+    :fail_check(at),
+  )
+}
+
 pub fn App.wash(edit self, at: Size) {
   if @docket.tanker.refusal(:wash(at)) is some(refusal) { return @refuse(refusal) }
   @ask("Has compartment {at + 1} been washed? Its trace will start again.", :wash(at))

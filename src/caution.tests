@@ -11,3 +11,14 @@ test "mixing is noticed whichever milk is added to which" {
   expect cautions(tanker, pump(1, 0, 5)) == [:mixes_organic(0)]
   expect cautions(tanker, pump(each(0, 1), 2, 5)).is_empty()
 }
+
+test "milk that has failed its check is noticed, wherever it has been pumped since" {
+  tanker = tanker_after(
+    [100, 100, 100],
+    [collect(1, :conventional, [10, 0, 10]), :fail_check(0), pump(0, 1, 5)],
+  )
+  expect cautions(tanker, collect(2, :conventional, [0, 5, 5])) == [:mixes_failed(1)]
+  expect cautions(tanker, pump(1, 2, 5)) == [:mixes_failed(2)]
+  expect cautions(tanker, pump(2, 0, 5)) == [:mixes_failed(0)]
+  expect cautions(tanker, pump(0, 1, 5)).is_empty()
+}

@@ -47,6 +47,7 @@ pub type Event =
   | skip(Farm)
   | pump(Pumping)
   | deliver(Delivery)
+  | fail_check(compartment: Size)
   | wash(compartment: Size)
   | start_run
 

@@ -1,7 +1,7 @@
 // Proposes compartments for a farm's milk.
 import ./mixing { is_free_of_conventional }
 import ./route { MilkKind, Stop }
-import ./tanker { Tanker }
+import ./tanker { Compartment, Tanker }
 import ./units { Liters }
 
 // Returns the liters for each compartment, or none if those that suit this milk don't have room for
@@ -12,6 +12,12 @@ pub fn propose(tanker: Tanker, milk: MilkKind, liters: Liters, later: [Stop]) ->
     shares.size == tanker.compartments.size
       and shares.sum() == liters
       and every at, share in shares { share <= tanker.compartments[at].room() }
+  }
+
+  claim if result is some(shares) {
+    every at, share in shares {
+      if tanker.compartments[at].has_failed { share == 0 }
+    }
   }
 
   // Organic milk isn't sent where conventional milk has been, or conventional into organic milk.
@@ -59,10 +65,15 @@ pub fn fill_in_order(tanker: Tanker, order: [Size], liters: Liters) -> List<Lite
 // Returns the room that each compartment has for this kind of milk.
 fn usable_rooms(tanker: Tanker, milk: MilkKind) -> List<Liters> {
   List.filled_by(tanker.compartments.size, at => if tanker.suits(at, milk) {
-    tanker.compartments[at].room()
+    sound_room(tanker.compartments[at])
   } else {
     0
   })
+}
+
+// Good milk would be lost in a compartment that has failed its check.
+fn sound_room(compartment: Compartment) -> Liters {
+  if compartment.has_failed { 0 } else { compartment.room() }
 }
 
 // Fills each room to the top before starting the next. A driver has no meter, so that's the only
@@ -89,7 +100,7 @@ data Space { room: Int, only: MilkKind? }
 
 fn spaces_of(tanker: Tanker) -> List<Space> {
   List.filled_by(tanker.compartments.size, at => Space {
-    room: tanker.compartments[at].room(),
+    room: sound_room(tanker.compartments[at]),
     only: if MilkKind.all.all(milk => tanker.suits(at, milk)) { none } else { tanker.milk_in(at) },
   })
 }

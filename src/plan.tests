@@ -81,3 +81,9 @@ test "the proposals fit as many stops as anything could, and never mix the kinds
     expect Set.of(tanker.trace(at).map(sample => sample.reading.farm.milk)).size <= 1
   }
 }
+
+test "a compartment that has failed its check isn't proposed until it's washed" {
+  history: List<Event> = [collect(1, :conventional, [10]), :fail_check(0), deliver(0, 10)]
+  expect propose(tanker_after([100], history), :conventional, 1, []) is none
+  expect propose(tanker_after([100], history + [:wash(0)]), :conventional, 1, []) == [1]
+}

@@ -11,6 +11,8 @@ pub data Compartment {
   // The pickups whose milk could have reached it since its last wash, by their index in the
   // entries.
   sources: Set<Size> = Set(),
+  // Since its last wash, it has failed a quality check or been pumped into from one that had.
+  has_failed: Bool = false,
 }
 
 pub fn Compartment.room(self) -> Int { @capacity - @liters }
@@ -92,6 +94,7 @@ spec fn is_possible(compartments: [Compartment], event: Event) -> Bool {
       and compartments[pumping.to].liters + pumping.liters <= compartments[pumping.to].capacity
     :deliver(delivery) => delivery.compartment < compartments.size
       and delivery.liters == compartments[delivery.compartment].liters > 0
+    :fail_check(at) => at < compartments.size
     :wash(at) => at < compartments.size and compartments[at].liters == 0
     :refuse(_) | :skip(_) | :start_run => true
   }
@@ -105,6 +108,7 @@ pub fn Tanker.refusal(self, event: Event) -> Refusal? {
     :collect(pickup) => @pickup_refusal(pickup)
     :pump(pumping) => @pumping_refusal(pumping)
     :deliver(delivery) => @delivery_refusal(delivery)
+    :fail_check(at) => if at < @compartments.size { none } else { :no_such_compartment }
     :wash(at) => @wash_refusal(at)
     :refuse(_) | :skip(_) | :start_run => none
   }
@@ -157,7 +161,8 @@ pub fn Tanker.record(edit self, entry: Entry) {
     :collect(pickup) => load(edit @compartments, pickup.shares, source: @entries.size)
     :pump(pumping) => transfer(edit @compartments, pumping)
     :deliver(delivery) => @compartments[delivery.compartment].liters = 0
-    :wash(at) => @compartments[at].sources.clear()
+    :fail_check(at) => @compartments[at].has_failed = true
+    :wash(at) => @compartments[at] = Compartment { capacity: @compartments[at].capacity }
     :refuse(_) | :skip(_) | :start_run => {}
   }
 
@@ -193,6 +198,7 @@ fn transfer(edit compartments: List<Compartment>, pumping: Pumping) {
   compartments[pumping.from].liters -= pumping.liters
   compartments[pumping.to].liters += pumping.liters
   compartments[pumping.to].sources.add_all(carried)
+  if compartments[pumping.from].has_failed { compartments[pumping.to].has_failed = true }
 }
 
 // A bottle to test, and when it was filled.

@@ -66,28 +66,31 @@ table milk_style(milk: MilkKind) -> Style {
 }
 
 fn tanker_panel(tanker: Tanker) {
-  ui.panel(
-    "Tanker",
-    padding: (1, 0),
-    () => for at, compartment in tanker.compartments {
-      style = if compartment.sources.is_empty() { Style {} } else { milk_style(tanker.milk_in(at)) }
-      ui.row(gap: 2, () => {
-        ui.label("{at + 1}", style: strong)
-        ui.progress_bar(compartment.liters, compartment.capacity, style: style)
-        level = "{compartment.liters.with_commas()} of {liters_text(compartment.capacity)}"
-        ui.label(level, align: :right, width: :fixed(18))
-        ui.label(contents_text(tanker, at), style: style, width: :fixed(28))
-      })
-    },
-  )
+  ui.panel("Tanker", padding: (1, 0), () => {
+    for at in 0..tanker.compartments.size { compartment_row(tanker, at) }
+  })
 }
 
-fn contents_text(tanker: Tanker, at: Size) -> Text {
+fn compartment_row(tanker: Tanker, at: Size) {
   compartment = tanker.compartments[at]
-  milk = tanker.milk_in(at).title
-  if compartment.sources.is_empty() { return "clean" }
-  if compartment.liters == 0 { return "unwashed after {milk}" }
-  "{milk}, {compartment.sources.size.with_noun("sample", "samples")}"
+  level = "{compartment.liters.with_commas()} of {liters_text(compartment.capacity)}"
+  (contents, style) = contents_of(tanker, at)
+  ui.row(gap: 2, () => {
+    ui.label("{at + 1}", style: strong)
+    ui.progress_bar(compartment.liters, compartment.capacity, style: style)
+    ui.label(level, align: :right, width: :fixed(18))
+    ui.label(contents, style: style, width: :fixed(28))
+  })
+}
+
+fn contents_of(tanker: Tanker, at: Size) -> (Text, Style) {
+  compartment = tanker.compartments[at]
+  milk = tanker.milk_in(at)
+  samples = compartment.sources.size.with_noun("sample", "samples")
+  if compartment.has_failed { return ("FAILED, {samples}", alarm) }
+  if compartment.sources.is_empty() { return ("clean", Style {}) }
+  if compartment.liters == 0 { return ("unwashed after {milk.title}", muted) }
+  ("{milk.title}, {samples}", milk_style(milk))
 }
 
 // A line of a form, which returns true when Enter is pressed in it.

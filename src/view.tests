@@ -199,3 +199,11 @@ test "a delivery needs milk and a reading" {
   expect cab.press("2d").contains("no milk to move")
   expect cab.press("1d\r").contains("Type the meter's reading") and cab.levels() == [5000, 0, 1000]
 }
+
+test "a failed check names the samples to test" {
+  var cab = with_two_farms()
+  expect cab.press("2f").contains("No milk has been in compartment 2")
+  screen = cab.press("1p31\rfy")
+  expect screen.contains("Compartment 3 failed its check. To test: 2 samples")
+  expect screen.contains("Farm 71") and screen.contains("Farm 72") and screen.contains("FAILED")
+}

@@ -36,9 +36,16 @@ fn sample_list(edit app: App, title: Str, samples: [Sample]) {
 }
 
 fn compartment_screen(edit app: App, at: Size) {
-  sample_list(edit app, "Compartment {at + 1} since its last wash", app.docket.tanker.trace(at))
+  title = if app.docket.tanker.compartments[at].has_failed {
+    "Compartment {at + 1} failed its check. To test"
+  } else {
+    "Compartment {at + 1} since its last wash"
+  }
+
+  sample_list(edit app, title, app.docket.tanker.trace(at))
   if ui.is_pressed(:char('p'), help: "pump") { app.start_pumping(at) }
   if ui.is_pressed(:char('d'), help: "deliver") { app.start_delivery(at) }
+  if ui.is_pressed(:char('f'), help: "failed check") { app.fail_check(at) }
   if ui.is_pressed(:char('w'), help: "wash") { app.wash(at) }
   if ui.is_pressed(:escape, help: "back") { app.go_to(:stops) }
   if pressed_compartment(app.docket.tanker) is some(other) { app.go_to(:compartment(other)) }

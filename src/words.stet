@@ -17,6 +17,7 @@ pub fn event_text(event: Event) -> Text {
     :pump(pumping) =>
       "Pumped {liters_text(pumping.liters)} from {pumping.from + 1} to {pumping.to + 1}"
     :deliver(delivery) => "Delivered {liters_text(delivery.liters)} from {delivery.compartment + 1}, {delivery.comparison().text()}"
+    :fail_check(at) => "Compartment {at + 1} failed its quality check"
     :wash(at) => "Washed compartment {at + 1}"
     :start_run => "Started a new run"
   }
@@ -40,5 +41,7 @@ pub fn refusal_text(tanker: Tanker, refusal: Refusal) -> Text {
 pub fn caution_text(caution: Caution) -> Text {
   match caution {
     :mixes_organic(at) => "Organic and conventional milk will mix in compartment {at + 1}, and none of it will count as organic."
+    :mixes_failed(at) =>
+      "All of the milk in compartment {at + 1} will count as having failed its check."
   }
 }
