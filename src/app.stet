@@ -7,11 +7,11 @@ import ./form { Field, Form, Mistake, TooWarm }
 import ./plan
 import ./route { Route, Stop }
 import ./run { Run }
-import ./tanker { Refusal }
+import ./tanker { Refusal, Sample }
 import ./units { Liters, celsius_text, liters_text }
 import ./words { caution_text, event_text, refusal_text }
 
-part app_compartments, app_farms
+part app_compartments, app_farms, app_history
 
 pub type Screen =
   | stops
@@ -21,6 +21,8 @@ pub type Screen =
   | pump_target(from: Size)
   | pump_amount(from: Size, to: Size)
   | delivery(at: Size)
+  | history
+  | past_trace(PastTrace)
 
 pub data Notice { text: Text, is_warning: Bool = false }
 
@@ -37,6 +39,7 @@ pub data App {
   screen: Screen = :stops,
   selected_stop: Size = 0,
   selected_sample: Size = 0,
+  selected_entry: Size = 0,
   form: Form = Form {},
   typed_liters: Text = "",
   notice: Notice? = none,

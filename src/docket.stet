@@ -32,6 +32,17 @@ fn replay(capacities: Capacities, entries: [Entry]) -> Tanker {
   tanker
 }
 
+// Returns the tanker as it was just before the entry at this index.
+pub fn Docket.tanker_before(self, index: Size) -> Tanker {
+  require index < @tanker.entries.size
+
+  claim result.entries == @tanker.entries[..index]
+
+  replay(@capacities(), @tanker.entries[..index]) catch _ {
+    panic("these entries were accepted before")
+  }
+}
+
 fn Docket.to_json(self) -> Text {
   json.encode(Saved { compartments: @capacities(), entries: @tanker.entries })
 }

@@ -1,7 +1,7 @@
 // What the screen shows, and what each key does.
 import extra/term_ui as ui
 import extra/tui { Style }
-import ./app { App, Placing }
+import ./app { App, PastTrace, Placing }
 import ./events { receivers }
 import ./form { Field }
 import ./meter { Comparison }
@@ -9,9 +9,9 @@ import ./route { Farm, MilkKind, Stop }
 import ./run { Run, Visit }
 import ./tanker { Sample, Tanker }
 import ./units { Liters, celsius_text, liters_text }
-import ./words { compartments_text }
+import ./words { compartments_text, event_text }
 
-part view_compartments, view_farms
+part view_compartments, view_farms, view_history
 
 const strong = Style { bold: true }
 const muted = Style { dim: true }
@@ -33,6 +33,8 @@ pub fn show(edit app: App, now: Moment) {
     :pump_target(from) => pump_target_screen(edit app, from)
     :pump_amount(from, to) => pump_amount_screen(edit app, from, to, now)
     :delivery(at) => delivery_screen(edit app, at, now)
+    :history => history_screen(edit app)
+    :past_trace(past) => past_trace_screen(edit app, past)
   }
 
   if app.notice is some(notice) {

@@ -207,3 +207,20 @@ test "a failed check names the samples to test" {
   expect screen.contains("Compartment 3 failed its check. To test: 2 samples")
   expect screen.contains("Farm 71") and screen.contains("Farm 72") and screen.contains("FAILED")
 }
+
+test "a delivery can still be traced after its compartment has been washed and used again" {
+  var cab = Cab.new([
+    collect(71, :conventional, [500, 0, 0]),
+    deliver(0, 500),
+    :wash(0),
+    :start_run,
+    collect(72, :conventional, [900, 0, 0]),
+  ])
+  expect cab.press("h\r").contains("Choose a delivery")
+  screen = cab.press(up + up + up + "\r")
+  expect screen.contains("Compartment 1 on 01 Jan 00:00: 1 sample")
+  expect screen.contains("Farm 71") and not screen.contains("Farm 72")
+  expect cab.press(escape).contains("Delivered 500 L from 1, metered the same")
+}
+
+test "an empty history has nothing to trace" { expect Cab.new().press("h\r").contains("Entry") }

@@ -1,0 +1,24 @@
+// Looking back through the docket.
+part of app
+
+pub fn App.open_history(edit self) {
+  @selected_entry = max(@docket.tanker.entries.size - 1, 0)
+  @go_to(:history)
+}
+
+// A laboratory's result may come after the compartment has been washed and used again.
+pub fn App.open_past_trace(edit self) {
+  entry = @docket.tanker.entries.get(@selected_entry) else return
+  at = match entry.event {
+    :deliver(delivery) => delivery.compartment
+    :fail_check(failed) => failed
+    :wash(washed) => washed
+    :collect(_) | :refuse(_) | :skip(_) | :pump(_) | :start_run =>
+      return @warn("Choose a delivery, a failed check or a wash.")
+  }
+
+  samples = @docket.tanker_before(@selected_entry).trace(at)
+  @go_to(:past_trace(PastTrace { compartment: at, time: entry.time, samples }))
+}
+
+pub data PastTrace { compartment: Size, time: Moment, samples: List<Sample> }
