@@ -26,8 +26,10 @@ pub type Screen =
 
 pub data Notice { text: Text, is_warning: Bool = false }
 
-// An event that's recorded only if the driver answers yes.
-pub data Question { text: Text, event: Event }
+pub type Action = record(Event) | undo
+
+// The action is taken only if the driver answers yes.
+pub data Question { text: Text, action: Action }
 
 // This is copied for every key, so the large parts are frozen.
 pub data App {
@@ -68,10 +70,16 @@ fn App.warn(edit self, take text: Text) { @notice = Notice { text, is_warning: t
 
 fn App.refuse(edit self, refusal: Refusal) { @warn(refusal_text(@docket.tanker, refusal)) }
 
-fn App.ask(edit self, take text: Text, take event: Event) { @question = Question { text, event } }
+fn App.ask(edit self, take text: Text, take event: Event) {
+  @question = Question { text, action: :record(event) }
+}
 
 pub fn App.answer_yes(edit self, now: Moment) {
-  if @question.take() is some(question) { @record(question.event, now) }
+  question = @question.take() else return
+  match question.action {
+    :record(event) => @record(event, now)
+    :undo => @undo(now)
+  }
 }
 
 // Records the event, but asks first if it spoils any milk.

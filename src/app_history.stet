@@ -1,4 +1,4 @@
-// Looking back through the docket.
+// Looking back through the docket, and taking back a mistake.
 part of app
 
 pub fn App.open_history(edit self) {
@@ -22,3 +22,22 @@ pub fn App.open_past_trace(edit self) {
 }
 
 pub data PastTrace { compartment: Size, time: Moment, samples: List<Sample> }
+
+pub fn App.ask_to_undo(edit self) {
+  last = @docket.tanker.entries.last() else return @warn("There's nothing to undo.")
+  advice = if last.event is :collect(_) | :pump(_) {
+    " If the milk did move, enter it again with the same compartments, or the traces will miss it."
+  } else {
+    ""
+  }
+
+  @question = Question { text: "Undo this? {event_text(last.event)}.{advice}", action: :undo }
+}
+
+fn App.undo(edit self, now: Moment) {
+  last = @docket.tanker.entries.last() else panic("there was an entry to ask about")
+  notice = Notice { text: "Undone: {event_text(last.event)}." }
+  if not @replace_docket(@docket.without_last_entry(now)) { return }
+  @select_first_waiting_stop()
+  @notice = notice
+}

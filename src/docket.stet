@@ -6,7 +6,10 @@ import ./events { Entry }
 import ./route { Capacities }
 import ./tanker { Tanker }
 
-pub data Docket { tanker: Tanker }
+// An entry that was undone at `time`. It's kept so that the dairy can see what was changed.
+pub data StruckOut { time: Moment, entry: Entry }
+
+pub data Docket { tanker: Tanker, struck_out: List<StruckOut> = [] }
 
 pub fn Docket.new(capacities: Capacities) -> Docket { Docket { tanker: Tanker.new(capacities) } }
 
@@ -16,7 +19,7 @@ pub fn Docket.capacities(self) -> Capacities {
 
 // Only the entries are saved. They're recorded again when they're read, so a file that has been
 // edited can't break the tanker's rules.
-data Saved { compartments: Capacities, entries: List<Entry> }
+data Saved { compartments: Capacities, entries: List<Entry>, struck_out: List<StruckOut> = [] }
 Saved is Json { is_saved = true }
 
 pub data ImpossibleEntry { number: Int }
@@ -43,13 +46,27 @@ pub fn Docket.tanker_before(self, index: Size) -> Tanker {
   }
 }
 
+pub fn Docket.without_last_entry(self, now: Moment) -> Docket {
+  require not @tanker.entries.is_empty()
+
+  last = @tanker.entries.size - 1
+  Docket {
+    tanker: @tanker_before(last),
+    struck_out: @struck_out + [StruckOut { time: now, entry: @tanker.entries[last] }],
+  }
+}
+
 fn Docket.to_json(self) -> Text {
-  json.encode(Saved { compartments: @capacities(), entries: @tanker.entries })
+  json.encode(Saved {
+    compartments: @capacities(),
+    entries: @tanker.entries,
+    struck_out: @struck_out,
+  })
 }
 
 fn Docket.from_json(source: [u8]) -> Docket {
   saved = json.decode_saved<Saved>(source)
-  Docket { tanker: replay(saved.compartments, saved.entries) }
+  Docket { tanker: replay(saved.compartments, saved.entries), struck_out: saved.struck_out }
 }
 
 fn file_in(folder: Path) -> Path { "{folder}/docket.json" }

@@ -30,3 +30,9 @@ test "a damaged file doesn't cause a panic" (position: u16, new_byte: u8?) {
   if new_byte is some(byte) { saved[index] = byte } else { saved.truncate(index) }
   _ = Docket.from_json(saved) catch _ { return }
 }
+
+test "an undone entry leaves no mark on the tanker, but stays in the file" {
+  undone = busy_docket().without_last_entry(Moment.epoch())
+  expect undone.tanker.trace(0).size == 1 and undone.struck_out[0].entry.event == :wash(0)
+  expect Docket.from_json(undone.to_json()) == undone
+}

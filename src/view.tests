@@ -224,3 +224,17 @@ test "a delivery can still be traced after its compartment has been washed and u
 }
 
 test "an empty history has nothing to trace" { expect Cab.new().press("h\r").contains("Entry") }
+
+test "a mistyped stop is undone, and entered again with the same bottle" {
+  var cab = Cab.new()
+  expect cab.press("u").contains("nothing to undo")
+  expect cab.press("\r400\r4\r501\r\ru").contains("Undo this? Collected 1,500 L")
+  expect cab.press("y").contains("Undone") and cab.levels() == [0, 0, 0]
+  expect Docket.load(".") == cab.app.docket.value
+  expect cab.press("\r800\r4\r501\r\r").contains("Collected 3,300 L into 1 from Murphy")
+}
+
+test "undoing a wash brings its trace back" {
+  var cab = Cab.new([collect(71, :conventional, [500, 0, 0]), deliver(0, 500), :wash(0)])
+  expect cab.press("1uy").contains("Farm 71")
+}

@@ -47,6 +47,7 @@ fn compartment_screen(edit app: App, at: Size) {
   if ui.is_pressed(:char('d'), help: "deliver") { app.start_delivery(at) }
   if ui.is_pressed(:char('f'), help: "failed check") { app.fail_check(at) }
   if ui.is_pressed(:char('w'), help: "wash") { app.wash(at) }
+  if ui.is_pressed(:char('u'), help: "undo") { app.ask_to_undo() }
   if ui.is_pressed(:escape, help: "back") { app.go_to(:stops) }
   if pressed_compartment(app.docket.tanker) is some(other) { app.go_to(:compartment(other)) }
 }

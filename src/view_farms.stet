@@ -29,6 +29,7 @@ fn stops_screen(edit app: App, now: Moment) {
   if pressed_compartment(app.docket.tanker) is some(at) { app.go_to(:compartment(at)) }
   if ui.is_pressed(:enter, help: "collect") { app.open_stop() }
   if ui.is_pressed(:char('s'), help: "skip") { app.skip_stop(now) }
+  if ui.is_pressed(:char('u'), help: "undo") { app.ask_to_undo() }
   if ui.is_pressed(:char('h'), help: "history") { app.open_history() }
   if ui.is_pressed(:char('n'), help: "new run") { app.start_run() }
   if ui.is_pressed(:char('q'), help: "quit") { ui.quit() }
