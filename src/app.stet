@@ -5,7 +5,7 @@ import ./docket { Docket }
 import ./events { Delivery, Entry, Event, Pickup, Pumping, Reading, WarmMilk }
 import ./form { Field, Form, Mistake, TooWarm }
 import ./plan
-import ./route { Route, Stop }
+import ./route { Farm, Route, Stop }
 import ./run { Run }
 import ./tanker { Refusal, Sample }
 import ./units { Liters, celsius_text, liters_text }

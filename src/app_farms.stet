@@ -5,6 +5,8 @@ part of app
 pub data Placing {
   reading: Reading,
   proposal: List<Liters>?,
+  // The first later farm that the proposal doesn't leave room for.
+  full_at: Farm?,
   // The compartments that the driver has chosen instead, in the order that they'll be filled.
   chosen: List<Size> = [],
 }
@@ -94,7 +96,10 @@ fn App.check_field(edit self, field: Field) {
   reading = @form.reading(@route.value, @stop(), @docket.tanker)
   later = @run().stops_to_come(@route.value, @selected_stop)
   proposal = plan.propose(@docket.tanker, reading.farm.milk, reading.liters, later)
-  @go_to(:placing(Placing { reading, proposal }))
+  fitting =
+    proposal.map(shares => plan.stops_that_fit(@docket.tanker, reading.farm.milk, shares, later))
+  full_at: Farm? = if fitting is some(count) { later.get(count)?.farm } else { none }
+  @go_to(:placing(Placing { reading, proposal, full_at }))
 }
 
 pub fn App.collect(edit self, placing: Placing, now: Moment) {

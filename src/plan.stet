@@ -1,4 +1,5 @@
 // Proposes compartments for a farm's milk.
+import ./events { receivers }
 import ./mixing { is_free_of_conventional }
 import ./route { MilkKind, Stop }
 import ./tanker { Compartment, Tanker }
@@ -108,16 +109,24 @@ fn spaces_of(tanker: Tanker) -> List<Space> {
 // A higher rank is better. What matters most is how many later stops fit, then splitting this
 // farm's milk least, then opening the fewest compartments, and then the margin for error.
 fn rank(spaces: [Space], milk: MilkKind, shares: [Liters], later: [Stop]) -> (Int, Int, Int, Int) {
-  var after = copy spaces, pieces = 0, opened = 0
-  for at, share in shares {
-    if share == 0 { continue }
-    pieces += 1
-    if spaces[at].only is none { opened += 1 }
-    after[at] = Space { room: spaces[at].room - share, only: milk }
+  used = receivers(shares)
+  opened = used.count(at => spaces[at].only is none)
+  (fitting, margin) = best_outlook(spaces_after(spaces, milk, shares), later)
+  (fitting, -used.size, -opened, margin)
+}
+
+fn spaces_after(spaces: [Space], milk: MilkKind, shares: [Liters]) -> List<Space> {
+  var after = copy spaces
+  for at in receivers(shares) {
+    after[at] = Space { room: spaces[at].room - shares[at], only: milk }
   }
 
-  (stops_that_fit, margin) = best_outlook(after, later)
-  (stops_that_fit, -pieces, -opened, margin)
+  after
+}
+
+// Returns how many of the later stops there should be room for once a proposal has been loaded.
+pub fn stops_that_fit(tanker: Tanker, milk: MilkKind, proposal: [Liters], later: [Stop]) -> Int {
+  best_outlook(spaces_after(spaces_of(tanker), milk, proposal), later).0
 }
 
 // Tries each way of sharing the unopened compartments between the two kinds of milk.

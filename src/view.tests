@@ -238,3 +238,8 @@ test "undoing a wash brings its trace back" {
   var cab = Cab.new([collect(71, :conventional, [500, 0, 0]), deliver(0, 500), :wash(0)])
   expect cab.press("1uy").contains("Farm 71")
 }
+
+test "the driver is told if a later farm may not fit" {
+  expect not Cab.new().press("\r800\r4\r501\r").contains("no room left")
+  expect Cab.new().press("\r1200\r4\r501\r").contains("There may be no room left for Brennan")
+}

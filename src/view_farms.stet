@@ -87,6 +87,9 @@ fn placing_screen(edit app: App, placing: Placing, now: Moment) {
     if placing.proposal is some(shares) {
       style = if placing.chosen.is_empty() { strong } else { muted }
       ui.text("Proposed: {shares_text(shares, receivers(shares))}.", style: style)
+      if placing.full_at is some(farm) {
+        ui.text("There may be no room left for {farm.name}.", style: Style { color: :yellow })
+      }
     } else {
       ui.text(
         "There isn't room for this {reading.farm.milk.title} milk. Make room, or deliver first.",
