@@ -2,7 +2,7 @@
 import extra/term_ui as ui
 import extra/tui { Style }
 import ./app { App, PastTrace, Placing }
-import ./events { receivers }
+import ./events { Entry, receivers }
 import ./form { Field }
 import ./meter { Comparison }
 import ./route { Farm, MilkKind, Stop }
@@ -42,7 +42,7 @@ pub fn show(edit app: App, now: Moment) {
   }
 
   ui.row(gap: 2, () => {
-    if app.screen is :stops {
+    if app.screen is :stops and app.question is none {
       ui.label("1-{app.docket.tanker.compartments.size} compartment")
     }
 
@@ -94,6 +94,18 @@ fn contents_of(tanker: Tanker, at: Size) -> (Text, Style) {
   if compartment.liters == 0 { return ("unwashed after {milk.title}", muted) }
   ("{milk.title}, {samples}", milk_style(milk))
 }
+
+// A column that's wide enough for every cell, since part of a number is no use.
+fn fitted_column(title: Str, cells: [Text], align: ui.Align) -> ui.TableColumn {
+  from title
+
+  widest = cells.map(cell => cell.char_count()).max() else 0
+  ui.TableColumn { title, width: :fixed(max(widest, title.char_count()) + 1), align }
+}
+
+fn time_column(title: Str) -> ui.TableColumn { ui.TableColumn { title, width: :fixed(14) } }
+
+fn time_text(app: App, time: Moment) -> Text { app.zone.format("%d/%m/%y %H:%M", time) }
 
 // A line of a form, which returns true when Enter is pressed in it.
 fn field_row(name: Str, title: Str, edit value: Text, hint: Str) -> Bool {

@@ -76,7 +76,7 @@ test "warm milk isn't collected" {
   var cab = Cab.new()
   expect cab.press("\r800\r6.1\r").contains("Don't take this milk")
   expect cab.press("n\t501\r\r").contains("Don't take this milk")
-  expect cab.press("y").contains("too warm   6.1")
+  expect cab.press("y").contains("too warm  6.1")
   expect cab.levels() == [0, 0, 0] and cab.app.selected_stop == 1
 }
 
@@ -140,7 +140,7 @@ test "a compartment's number shows whose milk is in it" {
   screen = cab.press("3")
   expect screen.contains("Compartment 3 since its last wash: 1 sample")
   expect screen.contains("Farm 72")
-    and screen.contains("01 Jan 00:00")
+    and screen.contains("01/01/70 00:00")
     and not screen.contains("Farm 71")
   expect cab.press("2").contains("0 samples")
 }
@@ -218,7 +218,7 @@ test "a delivery can still be traced after its compartment has been washed and u
   ])
   expect cab.press("h\r").contains("Choose a delivery")
   screen = cab.press(up + up + up + "\r")
-  expect screen.contains("Compartment 1 on 01 Jan 00:00: 1 sample")
+  expect screen.contains("Compartment 1 on 01/01/70 00:00: 1 sample")
   expect screen.contains("Farm 71") and not screen.contains("Farm 72")
   expect cab.press(escape).contains("Delivered 500 L from 1, metered the same")
 }
@@ -242,4 +242,10 @@ test "undoing a wash brings its trace back" {
 test "the driver is told if a later farm may not fit" {
   expect not Cab.new().press("\r800\r4\r501\r").contains("no room left")
   expect Cab.new().press("\r1200\r4\r501\r").contains("There may be no room left for Brennan")
+}
+
+test "a long bottle number is shown in full" {
+  var cab = Cab.new()
+  expect cab.press("\r800\r4\r5391234567890123\r\r").contains("5391234567890123")
+  expect cab.press("1").contains("5391234567890123")
 }

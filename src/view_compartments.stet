@@ -1,22 +1,21 @@
 // A compartment's trace, and the screens for what can be done to it.
 part of view
 
-const sample_columns = [
-  ui.TableColumn { title: "Bottle", width: :fixed(8), align: :right },
-  ui.TableColumn { title: "Farm" },
-  ui.TableColumn { title: "Supplier", width: :fixed(8) },
-  ui.TableColumn { title: "Collected", width: :fixed(12) },
-]
-
-fn time_text(app: App, time: Moment) -> Text { app.zone.format("%d %b %H:%M", time) }
-
 fn sample_list(edit app: App, title: Str, samples: [Sample]) {
+  columns = [
+    fitted_column("Bottle", samples.map(sample => "{sample.reading.bottle}"), :right),
+    ui.TableColumn { title: "Farm" },
+    fitted_column("Supplier", samples.map(sample => "{sample.reading.farm.supplier}"), :left),
+    time_column("Collected"),
+  ]
+
   ui.panel("{title}: {samples.size.with_noun("sample", "samples")}", height: :fill, () => {
+    selected = app.selected_sample
     app.selected_sample = ui.table_list(
       "samples",
-      sample_columns,
+      columns,
       samples.size,
-      app.selected_sample,
+      selected,
       (row, column) => {
         Sample { time, reading } = samples[row]
         cells: List<Text> = [
@@ -25,11 +24,7 @@ fn sample_list(edit app: App, title: Str, samples: [Sample]) {
           reading.farm.supplier,
           time_text(app, time),
         ]
-        ui.label(
-          cells[column],
-          style: milk_style(reading.farm.milk),
-          align: sample_columns[column].align,
-        )
+        ui.label(cells[column], style: milk_style(reading.farm.milk), align: columns[column].align)
       },
     )
   })

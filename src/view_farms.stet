@@ -1,30 +1,42 @@
 // The list of stops, and the two screens of a stop.
 part of view
 
-const stop_columns = [
-  ui.TableColumn { title: "Farm" },
-  ui.TableColumn { title: "Milk", width: :fixed(12) },
-  ui.TableColumn { title: "Liters", width: :fixed(12), align: :right },
-  ui.TableColumn { title: "°C", width: :fixed(5), align: :right },
-  ui.TableColumn { title: "Bottle", width: :fixed(8), align: :right },
-  ui.TableColumn { title: "Into", width: :fixed(5) },
+fn stop_list(edit app: App, run: Run) {
+  stops = app.route.stops
+  rows = stops.map(
+    stop => [stop.farm.name, Text(stop.farm.milk.title)] + visit_cells(stop, run.visit(stop.farm))
+  )
+  var columns: List<ui.TableColumn> = [ui.TableColumn { title: "Farm" }]
+  for (title, align) in stop_details {
+    columns.push(fitted_column(title, rows.map(cells => cells[columns.size]), align))
+  }
+
+  app.selected_stop = ui.table_list(
+    "stops",
+    columns,
+    rows.size,
+    app.selected_stop,
+    (row, column) => {
+      ui.label(
+        rows[row][column],
+        style: milk_style(stops[row].farm.milk),
+        align: columns[column].align,
+      )
+    },
+  )
+}
+
+const stop_details: List<(Text, ui.Align)> = [
+  ("Milk", :left),
+  ("Liters", :right),
+  ("°C", :right),
+  ("Bottle", :right),
+  ("Into", :right),
 ]
 
 fn stops_screen(edit app: App, now: Moment) {
-  stops = app.route.stops
   run = app.run()
-  app.selected_stop = ui.table_list(
-    "stops",
-    stop_columns,
-    stops.size,
-    app.selected_stop,
-    (row, column) => {
-      stop = stops[row]
-      cells = [stop.farm.name, Text(stop.farm.milk.title)] + visit_cells(stop, run.visit(stop.farm))
-      ui.label(cells[column], style: milk_style(stop.farm.milk), align: stop_columns[column].align)
-    },
-  )
-
+  stop_list(edit app, run)
   totals_line(app, run)
   if pressed_compartment(app.docket.tanker) is some(at) { app.go_to(:compartment(at)) }
   if ui.is_pressed(:enter, help: "collect") { app.open_stop() }

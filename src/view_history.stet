@@ -1,24 +1,14 @@
 // The list of every entry, and the trace at an earlier one.
 part of view
 
-const entry_columns = [
-  ui.TableColumn { title: "Time", width: :fixed(12) },
-  ui.TableColumn { title: "Entry" },
-]
-
 fn history_screen(edit app: App) {
   entries = app.docket.tanker.entries
-  app.selected_entry = ui.table_list(
-    "entries",
-    entry_columns,
-    entries.size,
-    app.selected_entry,
-    (row, column) => {
-      ui.label(
-        if column == 0 { time_text(app, entries[row].time) } else { event_text(entries[row].event) }
-      )
-    },
-  )
+  columns = [time_column("Time"), ui.TableColumn { title: "Entry" }]
+  selected = app.selected_entry
+  app.selected_entry = ui.table_list("entries", columns, entries.size, selected, (row, column) => {
+    Entry { time, event } = entries[row]
+    ui.label(if column == 0 { time_text(app, time) } else { event_text(event) })
+  })
 
   if ui.is_pressed(:enter, help: "trace at that time") { app.open_past_trace() }
   if ui.is_pressed(:escape, help: "back") { app.go_to(:stops) }
