@@ -1,7 +1,7 @@
 // These tests run the real main on a simulated machine.
 import extra/tui
 import server/scenarios {
-  HostProcess, becomes_true, read_file, run_command, start_command, write_file,
+  HostProcess, becomes_true, power_loss, read_file, run_command, start_command, wait, write_file,
 }
 import ./samples { route_json }
 
@@ -62,5 +62,25 @@ test "a docket can't be open twice at once" with scenarios {
     first.signal(:kill)
     _ = first.wait_for_exit(1s)
     start("route.json tanker").type_text("q")
+  })
+}
+
+test "whatever fails, the docket can be opened and has what was shown as recorded" with scenarios {
+  with_route(() => {
+    process = start("--new route.json tanker")
+    process.type_text("\r800\r3.8\r501\r")
+    expect becomes_true(1s, () => screen(process).contains("Proposed"))
+
+    simulate(() => {
+      process.type_text("\r")
+      wait(1s)
+    })
+
+    was_shown = screen(process).contains("Collected 3,300 L")
+    power_loss()
+    restarted = start("route.json tanker")
+    expect screen(restarted).contains("Collected 3,300 L")
+      or (not was_shown and screen(restarted).contains("Collected 0 L"))
+    restarted.type_text("q")
   })
 }

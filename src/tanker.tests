@@ -106,3 +106,63 @@ test "organic milk needs a compartment that no conventional milk has been in sin
   expect suited_after([organic, collect(2, :conventional, [0, 9]), pump(1, 0, 1)])
     == [:conventional]
 }
+
+type Place = Int where 0 <= it <= 2
+type Amount = Int where 0 <= it <= 6
+
+type Step =
+  | load(Place, Amount, MilkKind)
+  | move(Place, Place, Amount)
+  | unload(Place)
+  | rinse(Place)
+
+// A slow model of a compartment, with each liter marked by its bottle. Milk that's stirred together
+// leaves a little of each farm in every liter, and on the walls.
+data Vat { liters: List<Set<Int>> = [], walls: Set<Int> = Set() }
+
+fn Vat.pour_in(edit self, liters: [Set<Int>]) {
+  for liter in liters { @walls.add_all(liter) }
+  @liters = List.filled(@liters.size + liters.size, @walls)
+}
+
+// Takes the step in the model, and returns false if it can't be done. Each vat holds 8 liters.
+fn take_step(edit vats: List<Vat>, step: Step, bottle: Int) -> Bool {
+  match step {
+    :load(at, amount, _) if 0 < amount <= 8 - vats[at].liters.size =>
+      vats[at].pour_in(List.filled(amount, Set.of([bottle])))
+    :move(from, to, amount)
+        if from != to and 0 < amount <= min(vats[from].liters.size, 8 - vats[to].liters.size) => {
+      moved = vats[from].liters.split_off(vats[from].liters.size - amount)
+      vats[to].pour_in(moved)
+    }
+    :unload(at) if not vats[at].liters.is_empty() => vats[at].liters.clear()
+    :rinse(at) if vats[at].liters.is_empty() => vats[at].walls.clear()
+    else => return false
+  }
+
+  true
+}
+
+test "the tanker agrees with a model that follows each liter" (steps: List<Step>) {
+  var tanker = Tanker.new([8, 8, 8]), vats = List.filled(3, Vat {})
+  for bottle, step in steps {
+    event: Event = match step {
+      :load(at, amount, milk) =>
+        collect(bottle, milk, List.filled_by(3, i => if i == at { amount } else { 0 }))
+      :move(from, to, amount) => pump(from, to, amount)
+      :unload(at) => deliver(at, vats[at].liters.size)
+      :rinse(at) => :wash(at)
+    }
+
+    if take_step(edit vats, step, bottle) {
+      tanker.record(entry(event))
+    } else {
+      expect tanker.record(entry(event)) fails _
+    }
+
+    for at, vat in vats {
+      expect tanker.compartments[at].liters == vat.liters.size
+      expect tanker.trace(at).map(sample => Int(sample.reading.bottle)) == vat.walls.keys().sorted()
+    }
+  }
+}

@@ -249,3 +249,54 @@ test "a long bottle number is shown in full" {
   expect cab.press("\r800\r4\r5391234567890123\r\r").contains("5391234567890123")
   expect cab.press("1").contains("5391234567890123")
 }
+
+// Single keys seldom fill in a form, so some of these are whole answers.
+const moves: List<Text> = [
+  "1",
+  "2",
+  "3",
+  "9",
+  "p",
+  "d",
+  "f",
+  "w",
+  "s",
+  "u",
+  "h",
+  "n",
+  "y",
+  "y",
+  "\r",
+  "\r",
+  "\t",
+  escape,
+  up,
+  down,
+  "\r800\r4\r1\r",
+  "\r600\r6\r2\r\r",
+  "\r900\r3\r3\r\r",
+  "\r500\r6.1\r",
+  "1p2\r",
+  "2p3100\r",
+  "1d3300\ry",
+]
+
+test "whatever is typed, the screen can be drawn and the file matches it" (
+  choices: List<u8>,
+  columns: u8,
+  rows: u8,
+) {
+  var cab = with_two_farms()
+  cab.app.docket.save(".")
+  cab.session.resize((Int(columns), Int(rows)))
+  for choice in choices.first_items(40) { cab.press(moves[Int(choice) % moves.size]) }
+  expect Docket.load(".") == cab.app.docket.value
+}
+
+test "nine compartments leave room for a stop on a small screen" {
+  var cab = Cab.new()
+  cab.app.docket = Frozen.of(Docket.new(List.filled(9, 3000)))
+  screen = cab.press("\r800\r4\r1\r98")
+  expect screen.contains("Your choice: 3,000 L into 9, then 300 L into 8.")
+    and screen.contains("enter record")
+}
