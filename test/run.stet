@@ -1,0 +1,91 @@
+// Types into the built program, PROGRAM, on a terminal of its own. It drives one stop to the dairy,
+// with nine compartments, a long route and years of entries in the docket.
+import exec
+import io
+import net
+import settings
+import tasks
+import extra/tui
+
+const stop_count = 500
+const earlier_loads = 20_000
+
+fn farm_json(number: Int) -> Text {
+  milk = if number % 5 == 0 { "organic" } else { "conventional" }
+  `{"supplier":` + "\"{number}\",\"name\":\"Farm {number}\",\"milk\":\"{milk}\"}"
+}
+
+fn write_files() {
+  compartments = "\"compartments\":[{List.filled(9, "1000000").join(",")}]"
+  chart = List.filled_by(2000, depth => "[{depth},{depth * 5}]").join(",")
+  stops = List.filled_by(
+    stop_count,
+    number => "\{\"farm\":{farm_json(number)},\"expected_liters\":3000,\"chart\":[{chart}]}",
+  )
+  io.save(
+    "route.json",
+    "\{\"name\":\"Long\",{compartments},\"max_celsius\":6,\"stops\":[{stops.join(",")}]}",
+  )
+
+  var events = List<Text>()
+  for number in 0..earlier_loads {
+    reading = "\"farm\":{farm_json(number)},\"depth\":1,\"liters\":5,\"celsius\":4,\"max_celsius\":6,\"bottle\":{number}"
+    events.push("\{\"collect\":\{\"reading\":\{{reading}},\"shares\":[5,0,0,0,0,0,0,0,0]}}")
+    events.push(`{"deliver":{"compartment":0,"liters":5,"metered":5}}`)
+    events.push(`{"wash":0}`)
+  }
+
+  events.push(`"start_run"`)
+  entries = events.map(event => "\{\"time\":\"2026-01-01T06:00:00Z\",\"event\":{event}}")
+  io.make_folders("tanker")
+  io.save("tanker/docket.json", "\{{compartments},\"entries\":[{entries.join(",")}]}")
+}
+
+// Types the keys, and plays the program's output on `screen` until that shows `text`.
+fn press(terminal: net.Conn, edit screen: tui.Pane, keys: Str, text: Str) {
+  terminal.add(keys.bytes)
+  while not screen.frame(0).text().contains(text) {
+    output = tasks.limit_waits(30s, () => terminal.next()) catch _ { none }
+    _ = screen.push(output else panic("it didn't show {text}, but {screen.frame(0).text()}"))
+  }
+}
+
+// Each step is the keys to type, and what the screen should then show.
+fn drive(steps: [(Str, Str)]) {
+  program = settings.program("PROGRAM") else panic("PROGRAM isn't set")
+  options = exec.Start {
+    input: :terminal,
+    output: :terminal,
+    rows: 24,
+    columns: 80,
+    input_permit: exec.any_input(),
+  }
+
+  :started(child) = exec.start("{program} route.json tanker", options) else panic("it didn't start")
+  terminal = Exec.stream(child, :input) else panic("it has no terminal")
+  var screen = tui.Pane.new(80, 24, 0)
+  for (keys, text) in steps { press(terminal, edit screen, keys, text) }
+  terminal.add("q".bytes)
+
+  // Read to the end, since it can't end while the terminal's buffer is full.
+  while tasks.limit_waits(30s, () => terminal.next()) is not none {}
+  if not exec.wait_for_end(child) is :exited(0) { panic("it didn't end cleanly") }
+}
+
+fn main() {
+  write_files()
+  drive([
+    ("", "Collected 0 L"),
+    ("\r600\r3.8\r7\r", "Proposed: 3,000 L into 1."),
+    ("\r", "Collected 3,000 L into 1 from Farm 0."),
+    ("1p2\r", "Pumped 3,000 L from 1 to 2."),
+    ("\x1b", "q quit"),
+  ])
+  drive([
+    ("", "Collected 3,000 L"),
+    ("2fy", "Compartment 2 failed its check. To test: 1 sample"),
+    ("d2990\r", "10 L short"),
+    ("uy", "Undone"),
+    ("\x1b", "q quit"),
+  ])
+}
