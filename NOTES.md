@@ -15,3 +15,26 @@
 5. The form never proposes mixing organic and conventional milk, and never calls milk organic if conventional milk could have reached it.
 6. The liters are the ones that the farm's own tank chart gives for the depth.
 7. An entry that the screen shows as recorded is still there after a crash or a power cut.
+
+## Other rules
+**At a farm**
+- A depth is in whole millimeters, and a temperature has at most one decimal place. Neither is rounded, and a depth that's off the chart or gives no liters is refused.
+- A farm is collected once in a run. One that was skipped or too warm can be tried again, and no room is kept for it. A farm with two tanks needs two stops, with different supplier numbers.
+- A bottle number is digits, and leading zeros don't count. It can't be used again until its run is over and its milk has been washed out of every compartment.
+- Split milk fills each compartment to the top before the next.
+- Proposals are ranked by how many later stops fit before the first that doesn't, then the fewest compartments for this farm, then the fewest newly opened, and then the most room to spare. Stops that were passed by count as coming last. Proposals never rely on pumping.
+- An empty compartment that has held conventional milk takes no organic milk until it's washed. One that has held only organic milk can take either.
+
+**Pumping, and at the dairy**
+- Pumping any amount carries the whole trace across. Only a wash clears a trace, and only an empty compartment can be washed.
+- A failed check doesn't empty the compartment. Milk that's dumped is entered as a delivery.
+- The mark of a failed check stays until a wash, and goes with any later pumping. Milk that was pumped out before the check isn't marked. Mixing marked and unmarked milk needs a yes.
+- A meter reading beyond the tolerance needs a yes. Its percentage is shown rounded up.
+
+**The docket**
+- A run lasts until the driver starts a new one, whatever the date or the route file. That doesn't change the compartments.
+- Undo takes back the last entry, and can be repeated. Undone entries stay in the file as `struck_out`, and play no part in a trace.
+- An entry that can't be saved isn't recorded, and can be tried again. If the disk failed only at the very end of the save, the file has that entry until the next save.
+- The program won't start on a docket that's missing, damaged, already open or for different compartments, and exits with 1. Ctrl-C exits with 130.
+- A tanker has 1 to 9 compartments, one for each number key. Liters and millimeters go up to 1,000,000.
+- Times are shown in the computer's own zone. The file has them in UTC, and counts compartments from 0.

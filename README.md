@@ -1,5 +1,44 @@
 # Milk tanker collection docket
-A full-screen form for the driver of a milk tanker.
+A full-screen form for the driver of a milk tanker. At each farm it converts the dipstick depth to liters, checks the temperature, takes the sample bottle's number and proposes compartments. At the dairy it compares the meter with the docket, and says which samples to test if a compartment fails its check.
 
+## Running it
     stet build -o tmp/docket
-    tmp/docket --new examples/route.json tmp/tanker
+    tmp/docket --new examples/route.json tmp/tanker    # The first time, with the tanker empty and washed.
+    tmp/docket examples/route.json tmp/tanker          # Every time after that.
+
+Each entry is saved in that folder as it's made. Keep one folder for each tanker, whatever route it drives, since traces carry on from day to day.
+
+To try it, press Enter, and type `800`, `3.8` and `501` with Enter after each. It proposes 3,300 L into compartment 1, and Enter records that. Then `1` shows whose milk is in there.
+
+| Screen | Keys |
+|-|-|
+| The stops | Up and Down choose a farm, Enter collects from it and `s` skips it. `1` to `9` open a compartment. `u` undoes the last entry, `h` shows the history, `n` starts a new run of the route and `q` quits. |
+| A proposal | Enter records it. To use other compartments, first press their numbers in the order that you'll fill them. |
+| A compartment | This lists its trace. `p` records pumping from it, `d` its delivery, `f` a failed quality check and `w` a wash. |
+| The history | Enter on a delivery, a failed check or a wash shows the trace as it was then, for a result that comes late. |
+
+Esc goes back.
+
+## The route file
+[examples/route.json](examples/route.json) has every field.
+
+- `compartments` is each one's capacity in liters.
+- `max_celsius` is the temperature limit.
+- `tolerance_percent` is how far the dairy's meter may be from the docket before the form queries it. It's 0.5 if it's left out.
+- Each of the `stops` has a `farm`, its `expected_liters`, which are used to keep room for it, and its tank's `chart`, as rows of `[millimeters, liters]`.
+
+## What's proved
+These hold for any entries, including those read from a file that has been edited.
+
+- No compartment holds more than its capacity.
+- No pickup is above the temperature limit that's recorded with it. The form records the route's limit.
+- Every liter collected is in a compartment or has been delivered, and each compartment holds what went in less what came out.
+- A trace has the sample of every pickup whose milk could have reached that compartment since its last wash, through any chain of pumping, and no others.
+- A compartment's milk counts as organic only if no conventional milk could have reached it since its last wash.
+- A proposal places every liter and fits. It never sends organic milk where conventional milk has been since a wash, conventional milk into organic, or any into a compartment that's marked as failed.
+- The liters are the chart's own figure at one of its rows, and within half a liter of a straight line between rows. A depth is converted if, and only if, the chart covers it.
+
+## What's only tested
+- That there's a proposal whenever there's room, and that the proposals fit as many stops as any could. That's compared with a model, for a tanker that starts clean and farms that give what's expected.
+- The screens and keys, reading what's typed, bottle numbers, the questions before milk is mixed, marking a compartment as failed, comparing the meter, and undo.
+- Saving, including through a crash, a power cut or a full disk.
