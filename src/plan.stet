@@ -12,7 +12,9 @@ pub fn propose(tanker: Tanker, milk: MilkKind, liters: Liters, later: [Stop]) ->
   claim if result is some(shares) {
     shares.size == tanker.compartments.size
       and shares.sum() == liters
-      and every at, share in shares { share <= tanker.compartments[at].room() }
+      and every at, share in shares {
+        tanker.compartments[at].liters + share <= tanker.compartments[at].capacity
+      }
   }
 
   claim if result is some(shares) {
