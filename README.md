@@ -35,10 +35,11 @@ These hold for any entries, including those read from a file that has been edite
 - Every liter collected is in a compartment or has been delivered, and each compartment holds what went in less what came out.
 - A trace has the sample of every pickup whose milk could have reached that compartment since its last wash, through any chain of pumping, and no others.
 - A compartment's milk counts as organic only if no conventional milk could have reached it since its last wash.
+- A compartment is marked as failed if, and only if, since its last wash it has failed a check or been pumped into from one that was marked.
 - A proposal places every liter and fits. It never sends organic milk where conventional milk has been since a wash, conventional milk into organic, or any into a compartment that's marked as failed.
 - The liters are the chart's own figure at one of its rows, and within half a liter of a straight line between rows. A depth is converted if, and only if, the chart covers it.
 
 ## What's only tested
 - That there's a proposal whenever there's room, and that the proposals fit as many stops as any could. That's compared with a model, for a tanker that starts clean and farms that give what's expected.
-- The screens and keys, reading what's typed, bottle numbers, the questions before milk is mixed, marking a compartment as failed, comparing the meter, and undo.
+- The screens and keys, reading what's typed, bottle numbers, the questions before milk is mixed, comparing the meter, and undo.
 - Saving, including through a crash, a power cut or a full disk.

@@ -28,6 +28,23 @@ pub spec fn is_free_of_conventional(entries: [Entry], at: Int) -> Bool {
   }
 }
 
+// True if, after all of `entries`, compartment `at` has failed a check since its last wash, or has
+// been pumped into from one that had by then.
+pub spec fn counts_as_failed(entries: [Entry], at: Int) -> Bool {
+  // Nothing is condemned without a failed check.
+  claim if result { entries.any(entry => entry.event is :fail_check(_)) }
+
+  last = entries.last() else return false
+  earlier = entries[..entries.size - 1]
+  match last.event {
+    :fail_check(failed) if failed == at => true
+    :pump(pumping) if pumping.to == at =>
+      counts_as_failed(earlier, at) or counts_as_failed(earlier, pumping.from)
+    :wash(washed) if washed == at => false
+    else => counts_as_failed(earlier, at)
+  }
+}
+
 // True if a drop of milk that's in compartment `from` before this event can be in `to` after it.
 spec fn can_carry(event: Event, from: Int, to: Int) -> Bool {
   if from == to { return not (event is :wash(washed) and washed == from) }
@@ -51,5 +68,19 @@ pub proof fn every_drop_is_followed(entries: [Entry], source: Int, path: [Size])
 
   if source < entries.size - 1 {
     every_drop_is_followed(entries[..entries.size - 1], source, path)
+  }
+}
+
+// Wherever a drop goes after its compartment has failed the check at index `check`, that
+// compartment counts as failed too. The drop is in compartment `path[i]` after entry i.
+pub proof fn every_failed_drop_is_followed(entries: [Entry], check: Size, path: [Size]) {
+  require check < entries.size <= path.size
+  require entries[check].event is :fail_check(failed) and failed == path[check]
+  require every i in check + 1..entries.size { can_carry(entries[i].event, path[i - 1], path[i]) }
+
+  claim counts_as_failed(entries, path[entries.size - 1])
+
+  if check < entries.size - 1 {
+    every_failed_drop_is_followed(entries[..entries.size - 1], check, path)
   }
 }

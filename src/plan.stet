@@ -1,6 +1,6 @@
 // Proposes compartments for a farm's milk.
 import ./events { receivers }
-import ./mixing { is_free_of_conventional }
+import ./mixing { counts_as_failed, is_free_of_conventional }
 import ./route { MilkKind, Stop }
 import ./tanker { Compartment, Tanker }
 import ./units { Liters }
@@ -19,7 +19,7 @@ pub fn propose(tanker: Tanker, milk: MilkKind, liters: Liters, later: [Stop]) ->
 
   claim if result is some(shares) {
     every at, share in shares {
-      if tanker.compartments[at].has_failed { share == 0 }
+      if counts_as_failed(tanker.entries, at) { share == 0 }
     }
   }
 

@@ -1,7 +1,7 @@
 // A tanker's compartments, and everything that has happened to them. `Tanker.record` is the only
 // way to change one.
 import ./events { Delivery, Entry, Event, Pickup, Pumping, Reading }
-import ./mixing { could_reach, is_free_of_conventional }
+import ./mixing { could_reach, counts_as_failed, is_free_of_conventional }
 import ./route { Capacities, Capacity, MilkKind }
 import ./units { Liters }
 
@@ -41,6 +41,11 @@ pub type Tanker { pub readonly compartments: List<Compartment>, pub readonly ent
     every source: Size {
       compartment.sources.has(source) == could_reach(@entries, source, at)
     }
+  }
+
+  // The compartments that are marked as failed are just those that failed milk could have reached.
+  claim every at, compartment in @compartments {
+    compartment.has_failed == counts_as_failed(@entries, at)
   }
 
 spec fn collected(event: Event) -> Int {
@@ -188,6 +193,7 @@ fn load(edit compartments: List<Compartment>, shares: [Liters], source: Size) {
 spec fn has_received(before: Compartment, after: Compartment, share: Int, source: Int) -> Bool {
   after.capacity == before.capacity
     and after.liters == before.liters + share
+    and after.has_failed == before.has_failed
     and every other: Size {
       after.sources.has(other) == (before.sources.has(other) or (other == source and share > 0))
     }
