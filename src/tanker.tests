@@ -46,6 +46,8 @@ test "what can't happen is refused with its reason, and changes nothing" {
     (deliver(2, 1), :no_such_compartment),
     (:wash(0), :not_empty(0)),
     (:wash(2), :no_such_compartment),
+    (:fail_check(2), :no_such_compartment),
+    (pump(2, 0, 1), :no_such_compartment),
   ]
   for (event, reason) in cases {
     var tanker = half_full()
@@ -107,35 +109,74 @@ test "organic milk needs a compartment that no conventional milk has been in sin
     == [:conventional]
 }
 
+// Returns which of three compartments are marked as failed.
+fn marks_after(history: [Event]) -> List<Bool> {
+  tanker_after([100, 100, 100], history).compartments.map(compartment => compartment.has_failed)
+}
+
+test "the mark of a failed check goes with later pumping, and stays until a wash" {
+  failed: List<Event> = [collect(1, :conventional, [10, 0, 0]), pump(0, 1, 5), :fail_check(0)]
+  expect marks_after(failed) == [true, false, false]
+  expect marks_after(failed + [pump(1, 0, 5)]) == [true, false, false]
+
+  emptied = failed + [pump(0, 2, 5), :start_run]
+  expect marks_after(emptied) == [true, false, true]
+  expect marks_after(emptied + [:wash(0)]) == [false, false, true]
+}
+
 type Place = Int where 0 <= it <= 2
 type Amount = Int where 0 <= it <= 6
 
 type Step =
   | load(Place, Amount, MilkKind)
+  | split([Amount; 3], MilkKind)
   | move(Place, Place, Amount)
   | unload(Place)
+  | condemn(Place)
   | rinse(Place)
 
-// A slow model of a compartment, with each liter marked by its bottle. Milk that's stirred together
-// leaves a little of each farm in every liter, and on the walls.
-data Vat { liters: List<Set<Int>> = [], walls: Set<Int> = Set() }
+// What milk can pick up from other milk.
+type Taint = sample(bottle: Int) | conventional | failure
 
-fn Vat.pour_in(edit self, liters: [Set<Int>]) {
+// A slow model of a compartment, with each liter marked by its taints. Milk that's stirred together
+// leaves a little of each taint in every liter, and on the walls.
+data Vat { liters: List<Set<Taint>> = [], walls: Set<Taint> = Set() }
+
+fn Vat.room(self) -> Int { 8 - @liters.size }
+
+fn Vat.pour_in(edit self, liters: [Set<Taint>]) {
   for liter in liters { @walls.add_all(liter) }
   @liters = List.filled(@liters.size + liters.size, @walls)
 }
 
-// Takes the step in the model, and returns false if it can't be done. Each vat holds 8 liters.
+fn only_into(at: Place, amount: Amount) -> List<Liters> {
+  List.filled_by(3, other => if other == at { amount } else { 0 })
+}
+
+fn load_vats(edit vats: List<Vat>, shares: [Liters], milk: MilkKind, bottle: Int) -> Bool {
+  if shares.sum() == 0 or [0, 1, 2].any(at => shares[at] > vats[at].room()) { return false }
+
+  var liter: Set<Taint> = Set.of([Taint.sample(bottle)])
+  if milk is :conventional { liter.add(:conventional) }
+  for at, share in shares { vats[at].pour_in(List.filled(share, liter)) }
+  true
+}
+
+// Takes the step in the model, and returns false if it can't be done.
 fn take_step(edit vats: List<Vat>, step: Step, bottle: Int) -> Bool {
   match step {
-    :load(at, amount, _) if 0 < amount <= 8 - vats[at].liters.size =>
-      vats[at].pour_in(List.filled(amount, Set.of([bottle])))
+    :load(at, amount, milk) => return load_vats(edit vats, only_into(at, amount), milk, bottle)
+    :split(shares, milk) => return load_vats(edit vats, shares.map(share => share), milk, bottle)
     :move(from, to, amount)
-        if from != to and 0 < amount <= min(vats[from].liters.size, 8 - vats[to].liters.size) => {
+        if from != to and 0 < amount <= min(vats[from].liters.size, vats[to].room()) => {
       moved = vats[from].liters.split_off(vats[from].liters.size - amount)
       vats[to].pour_in(moved)
     }
     :unload(at) if not vats[at].liters.is_empty() => vats[at].liters.clear()
+    :condemn(at) => {
+      vats[at].walls.add(:failure)
+      for edit liter in vats[at].liters { liter.add(:failure) }
+    }
     :rinse(at) if vats[at].liters.is_empty() => vats[at].walls.clear()
     else => return false
   }
@@ -147,10 +188,11 @@ test "the tanker agrees with a model that follows each liter" (steps: List<Step>
   var tanker = Tanker.new([8, 8, 8]), vats = List.filled(3, Vat {})
   for bottle, step in steps {
     event: Event = match step {
-      :load(at, amount, milk) =>
-        collect(bottle, milk, List.filled_by(3, i => if i == at { amount } else { 0 }))
+      :load(at, amount, milk) => collect(bottle, milk, only_into(at, amount))
+      :split(shares, milk) => collect(bottle, milk, shares.map(share => share))
       :move(from, to, amount) => pump(from, to, amount)
       :unload(at) => deliver(at, vats[at].liters.size)
+      :condemn(at) => :fail_check(at)
       :rinse(at) => :wash(at)
     }
 
@@ -161,8 +203,11 @@ test "the tanker agrees with a model that follows each liter" (steps: List<Step>
     }
 
     for at, vat in vats {
+      bottles = vat.walls.filter_map(taint => if taint is :sample(number) { number } else { none })
       expect tanker.compartments[at].liters == vat.liters.size
-      expect tanker.trace(at).map(sample => Int(sample.reading.bottle)) == vat.walls.keys().sorted()
+      expect tanker.trace(at).map(sample => Int(sample.reading.bottle)) == bottles.sorted()
+      expect tanker.compartments[at].has_failed == vat.walls.has(:failure)
+      expect (tanker.milk_in(at) is :conventional) == vat.walls.has(:conventional)
     }
   }
 }
