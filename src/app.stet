@@ -1,6 +1,6 @@
 // The state of the interface, and what the driver can do to it.
 import zone { Zone }
-import ./caution { cautions }
+import ./caution { cautions, spoils_milk }
 import ./docket { Docket }
 import ./events { Delivery, Entry, Event, Pickup, Pumping, Reading, WarmMilk }
 import ./form { Field, Form, Mistake, TooWarm }
@@ -71,6 +71,9 @@ fn App.warn(edit self, take text: Text) { @notice = Notice { text, is_warning: t
 fn App.refuse(edit self, refusal: Refusal) { @warn(refusal_text(@docket.tanker, refusal)) }
 
 fn App.ask(edit self, take text: Text, take event: Event) {
+  claim @question is some(question) and question.action == :record(old event)
+  claim identical(@docket, old @docket)
+
   @question = Question { text, action: :record(event) }
 }
 
@@ -84,6 +87,18 @@ pub fn App.answer_yes(edit self, now: Moment) {
 
 // Records the event, but asks first if it spoils any milk.
 fn App.submit(edit self, event: Event, now: Moment) {
+  spec is_allowed = (old @docket).tanker.refusal(event) is none
+  spec spoils = spoils_milk((old @docket).tanker, Entry { time: now, event })
+  claim if is_allowed and spoils {
+    App.record never called
+      and identical(@docket, old @docket)
+      and @question is some(question)
+      and question.action == :record(event)
+  }
+
+  claim if is_allowed and not spoils { App.record called }
+  claim before App.record(_, recorded, _) { is_allowed and recorded == event }
+
   if @docket.tanker.refusal(event) is some(refusal) { return @refuse(refusal) }
 
   found = cautions(@docket.tanker, event)

@@ -54,7 +54,7 @@ pub fn App.deliver(edit self, at: Size, now: Moment) {
     parse_liters(@typed_liters) else return @warn("Type the meter's reading in whole liters.")
   delivery = Delivery { compartment: at, liters: @docket.tanker.compartments[at].liters, metered }
   tolerance = @route.tolerance_percent
-  if delivery.comparison().is_within(tolerance) { return @record(:deliver(delivery), now) }
+  if delivery.comparison().is_within(tolerance) { return @submit(:deliver(delivery), now) }
   @ask(
     "The docket has {liters_text(delivery.liters)}, but the dairy {delivery.comparison().text()}. That's more than the {tolerance}% allowed. Record it anyway?",
     :deliver(delivery),

@@ -49,7 +49,7 @@ pub fn App.open_stop(edit self) {
 
 pub fn App.skip_stop(edit self, now: Moment) {
   if @is_stop_collected() { return @warn(already_collected) }
-  @record(:skip(@stop().farm), now)
+  @submit(:skip(@stop().farm), now)
 }
 
 pub fn App.start_run(edit self) {

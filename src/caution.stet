@@ -1,13 +1,67 @@
 // Events that spoil milk. They're still recorded if the driver says that they happened, because a
 // trace would otherwise miss them.
-import ./events { Event, receivers }
+import ./events { Entry, Event, receivers }
+import ./mixing { counts_as_failed, is_free_of_conventional }
 import ./route { MilkKind }
 import ./tanker { Tanker }
 
 pub type Caution = mixes_organic(compartment: Size) | mixes_failed(compartment: Size)
 
-// The event has to be one that the tanker doesn't refuse.
+// True if organic milk is in compartment `at`, or this entry puts some there, and afterward that
+// milk no longer counts as organic.
+spec fn loses_organic_status(tanker: Tanker, entry: Entry, at: Size) -> Bool {
+  is_organic_held = at < tanker.compartments.size
+    and tanker.compartments[at].liters > 0
+    and is_free_of_conventional(tanker.entries, at)
+  is_organic_added = match entry.event {
+    :collect(pickup) => (pickup.shares.get(at) else 0) > 0 and pickup.reading.farm.milk == :organic
+    :pump(pumping) => pumping.to == at and is_free_of_conventional(tanker.entries, pumping.from)
+    else => false
+  }
+
+  (is_organic_held or is_organic_added)
+    and not is_free_of_conventional(tanker.entries + [entry], at)
+}
+
+// True if compartment `at` is sound, or this entry puts sound milk there, and afterward it counts
+// as failed although it hasn't just failed a check.
+spec fn spreads_failure(tanker: Tanker, entry: Entry, at: Size) -> Bool {
+  is_sound_added = match entry.event {
+    :collect(pickup) => (pickup.shares.get(at) else 0) > 0
+    :pump(pumping) => pumping.to == at and not counts_as_failed(tanker.entries, pumping.from)
+    else => false
+  }
+
+  (not counts_as_failed(tanker.entries, at) or is_sound_added)
+    and counts_as_failed(tanker.entries + [entry], at)
+    and entry.event is not :fail_check(_)
+}
+
+pub spec fn spoils_milk(tanker: Tanker, entry: Entry) -> Bool {
+  any at in 0..tanker.compartments.size {
+    loses_organic_status(tanker, entry, at) or spreads_failure(tanker, entry, at)
+  }
+}
+
 pub fn cautions(tanker: Tanker, event: Event) -> List<Caution> {
+  require tanker.refusal(event) is none
+
+  claim every time: Moment {
+    result.is_empty() != spoils_milk(tanker, Entry { time, event })
+  }
+
+  claim every time: Moment {
+    every at in 0..tanker.compartments.size {
+      result.has(:mixes_organic(at)) == loses_organic_status(tanker, Entry { time, event }, at)
+    }
+  }
+
+  claim every time: Moment {
+    every at in 0..tanker.compartments.size {
+      result.has(:mixes_failed(at)) == spreads_failure(tanker, Entry { time, event }, at)
+    }
+  }
+
   match event {
     :collect(pickup) => receivers(pickup.shares)
       .flat_map(at => cautions_for_adding(tanker, at, pickup.reading.farm.milk, has_failed: false))

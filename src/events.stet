@@ -21,6 +21,8 @@ pub data Pickup { reading: Reading, shares: List<Liters> }
 
 // Returns the compartments that get a share.
 pub fn receivers(shares: [Liters]) -> List<Size> {
+  claim every at: Size { result.has(at) == (at < shares.size and shares[at] > 0) }
+
   var found = List<Size>()
   for at, share in shares {
     if share > 0 { found.push(at) }

@@ -12,7 +12,13 @@ import extra/term_ui as ui
 import ./app { App }
 import ./docket { Docket, ImpossibleEntry }
 import ./route { Route }
+import ./tanker { Tanker }
 import ./view
+
+// An entry is made only by `submit`, which asks before milk is spoiled, or by a yes to a question.
+claim never uses App.record except [App.submit, App.answer_yes]
+claim never uses Tanker.record except [App.record, docket.replay]
+claim never uses App.answer_yes except [view.question_dialog]
 
 // Records the milk that a tanker collects on a route.
 data Options {

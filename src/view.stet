@@ -54,6 +54,8 @@ pub fn show(edit app: App, now: Moment) {
 
 // Enter doesn't answer, since the driver has often just pressed it.
 fn question_dialog(edit app: App, text: Str, now: Moment) {
+  claim before App.answer_yes(_, _) { last ui.is_pressed(key) returned true and key == :char('y') }
+
   ui.dialog("question", "Please check", width: :fixed(60), gap: 1, () => {
     ui.text(text, style: strong)
     if ui.is_pressed(:char('y'), help: "yes") { app.answer_yes(now) }

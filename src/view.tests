@@ -131,6 +131,27 @@ test "mixing organic milk is recorded only after a yes, and it's then convention
   expect cab.press("y").contains("3,400 of 4,000 L  conventional, 2 samples")
 }
 
+test "whatever would spoil milk is recorded after a yes, and not after anything else" {
+  (keys, warning) = each(
+    ("\r800\r4\r1\r2\r", "will mix in compartment 2"),
+    ("\r800\r4\r1\r3\r", "compartment 3 will count as"),
+    ("1p2\r", "will mix in compartment 2"),
+    ("2p1\r", "will mix in compartment 1"),
+    ("1p3\r", "compartment 3 will count as"),
+    ("3p1\r", "compartment 1 will count as"),
+  )
+  var cab = Cab.new([
+    collect(7, :conventional, [100, 0, 100]),
+    collect(8, :organic, [0, 100, 0]),
+    :fail_check(2),
+  ])
+  expect cab.press(keys).contains(warning) and cab.levels() == [100, 100, 100]
+  expect cab.press("\r1u").contains(warning)
+  expect not cab.press(each("n", escape)).contains(warning) and cab.levels() == [100, 100, 100]
+  cab.press("\ry")
+  expect cab.levels() != [100, 100, 100]
+}
+
 fn with_two_farms() -> Cab {
   Cab.new([collect(71, :conventional, [5000, 0, 0]), collect(72, :conventional, [0, 0, 1000])])
 }
