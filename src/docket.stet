@@ -4,7 +4,7 @@ import io
 import json { Json }
 import ./events { Entry }
 import ./route { Capacities }
-import ./tanker { Tanker }
+import ./tanker { Tanker, entries_decide_the_state }
 
 // An entry that was undone at `time`. It's kept so that the dairy can see what was changed.
 pub data StruckOut { time: Moment, entry: Entry }
@@ -14,6 +14,8 @@ pub data Docket { tanker: Tanker, struck_out: List<StruckOut> = [] }
 pub fn Docket.new(capacities: Capacities) -> Docket { Docket { tanker: Tanker.new(capacities) } }
 
 pub fn Docket.capacities(self) -> Capacities {
+  claim @tanker.has_capacities(result)
+
   @tanker.compartments.map(compartment => compartment.capacity)
 }
 
@@ -25,7 +27,9 @@ Saved is Json { is_saved = true }
 pub data ImpossibleEntry { number: Int }
 
 fn replay(capacities: Capacities, entries: [Entry]) -> Tanker {
-  claim if succeeds { result.entries == entries }
+  claim if succeeds {
+    result.entries == entries and result.has_capacities(capacities)
+  }
 
   var tanker = Tanker.new(capacities)
   for index, entry in entries {
@@ -39,7 +43,7 @@ fn replay(capacities: Capacities, entries: [Entry]) -> Tanker {
 pub fn Docket.tanker_before(self, index: Size) -> Tanker {
   require index < @tanker.entries.size
 
-  claim result.entries == @tanker.entries[..index]
+  claim result.entries == @tanker.entries[..index] and result.has_capacities(@capacities())
 
   replay(@capacities(), @tanker.entries[..index]) catch _ {
     panic("these entries were accepted before")
@@ -49,11 +53,29 @@ pub fn Docket.tanker_before(self, index: Size) -> Tanker {
 pub fn Docket.without_last_entry(self, now: Moment) -> Docket {
   require not @tanker.entries.is_empty()
 
+  // The last entry is struck out, and no other is touched.
+  claim result.tanker.entries == @tanker.entries[..@tanker.entries.size - 1]
+  claim result.struck_out
+    == @struck_out + [StruckOut { time: now, entry: @tanker.entries[@tanker.entries.size - 1] }]
+  claim result.tanker.has_capacities(@capacities())
+
   last = @tanker.entries.size - 1
   Docket {
     tanker: @tanker_before(last),
     struck_out: @struck_out + [StruckOut { time: now, entry: @tanker.entries[last] }],
   }
+}
+
+// Whatever is recorded, undoing it brings back every compartment's liters, trace and mark.
+pub fn undo_restores_the_tanker(before: Docket, entry: Entry, now: Moment) -> Bool {
+  claim result
+
+  var after = copy before
+  after.tanker.record(entry) catch _ { return true }
+  capacities = after.capacities()
+  undone = after.without_last_entry(now).tanker
+  proof entries_decide_the_state(undone, before.tanker, capacities)
+  undone == before.tanker
 }
 
 fn Docket.to_json(self) -> Text {

@@ -84,6 +84,18 @@ pub fn Tanker.new(capacities: Capacities) -> Tanker {
   Tanker { compartments: capacities.map(capacity => Compartment { capacity }), entries: [] }
 }
 
+pub spec fn Tanker.has_capacities(self, capacities: [Capacity]) -> Bool {
+  @compartments.size == capacities.size
+    and every at, compartment in @compartments { compartment.capacity == capacities[at] }
+}
+
+// A tanker's state follows from its capacities and its entries alone.
+pub proof fn entries_decide_the_state(a: Tanker, b: Tanker, capacities: [Capacity]) {
+  require a.has_capacities(capacities), b.has_capacities(capacities), a.entries == b.entries
+
+  claim a == b
+}
+
 // Says when an event has to be accepted, so that a tanker that refused everything wouldn't do.
 spec fn is_possible(compartments: [Compartment], event: Event) -> Bool {
   match event {

@@ -260,6 +260,13 @@ test "undoing a wash brings its trace back" {
   expect cab.press("1uy").contains("Farm 71")
 }
 
+test "an undo that can't be saved changes nothing" {
+  var cab = with_two_farms()
+  Fs.free_bytes = 0
+  expect cab.press("uy").contains("can't be saved") and cab.levels() == [5000, 0, 1000]
+  expect cab.app.docket.struck_out.is_empty()
+}
+
 test "the driver is told if a later farm may not fit" {
   expect not Cab.new().press("\r800\r4\r501\r").contains("no room left")
   expect Cab.new().press("\r1200\r4\r501\r").contains("There may be no room left for Brennan")
