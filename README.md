@@ -39,6 +39,7 @@ These hold for any entries, including those read from a file that has been edite
 - A proposal places every liter and fits. It never sends organic milk where conventional milk has been since a wash, conventional milk into organic, or any into a compartment that's marked as failed.
 - A pickup or a pumping raises a question if it would cost any organic milk its status, or put failed milk in a sound compartment or sound milk in a failed one. It's then recorded only after the `y` key.
 - Undo leaves every compartment's liters, trace and mark as they were before the last entry, and keeps that entry as struck out.
+- An entry or an undo takes effect only once its save has succeeded. Otherwise the docket stays as it was, and there's a warning.
 - The liters are the chart's own figure at one of its rows, and within half a liter of a straight line between rows. A depth is converted if, and only if, the chart covers it.
 
 ## What's only tested

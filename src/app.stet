@@ -108,6 +108,13 @@ fn App.submit(edit self, event: Event, now: Moment) {
 
 // Saves the changed docket before showing it, and returns false if it couldn't.
 fn App.replace_docket(edit self, take changed: Docket) -> Bool {
+  claim before Docket.save(saved, folder) {
+    identical(saved, old changed) and identical(folder, old @folder)
+  }
+
+  claim result == (Docket.save returned _)
+  claim identical(@docket.value, if result { old changed } else { (old @docket).value })
+
   changed.save(@folder) catch e {
     @warn("Not recorded, because it can't be saved: {e}")
     return false
@@ -119,6 +126,12 @@ fn App.replace_docket(edit self, take changed: Docket) -> Bool {
 
 // If the event is refused or can't be saved, the screen stays as it is, to try again.
 fn App.record(edit self, event: Event, now: Moment) {
+  claim if Docket.save returned _ {
+    @docket.tanker.entries == (old @docket).tanker.entries + [Entry { time: now, event }]
+  } else {
+    identical(@docket.value, (old @docket).value) and @notice is some(notice) and notice.is_warning
+  }
+
   var changed: Docket = @docket.value
   changed.tanker.record(Entry { time: now, event }) catch refusal { return @refuse(refusal) }
 

@@ -35,6 +35,12 @@ pub fn App.ask_to_undo(edit self) {
 }
 
 fn App.undo(edit self, now: Moment) {
+  claim if Docket.save returned _ {
+    identical(@docket.value, (old @docket).without_last_entry(now))
+  } else {
+    identical(@docket.value, (old @docket).value) and @notice is some(notice) and notice.is_warning
+  }
+
   last = @docket.tanker.entries.last() else panic("there was an entry to ask about")
   notice = Notice { text: "Undone: {event_text(last.event)}." }
   if not @replace_docket(@docket.without_last_entry(now)) { return }

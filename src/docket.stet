@@ -95,7 +95,11 @@ fn file_in(folder: Path) -> Path { "{folder}/docket.json" }
 
 pub fn Docket.load(folder: Path) -> Docket { Docket.from_json(io.read(file_in(folder))) }
 
-pub fn Docket.save(self, folder: Path) { io.save(file_in(folder), @to_json()) }
+pub fn Docket.save(self, folder: Path) {
+  claim if succeeds { io.save(durable: true) returned _ }
+
+  io.save(file_in(folder), @to_json())
+}
 
 // Fails if the folder already has a docket.
 pub fn Docket.save_new(self, folder: Path) { io.save_new(file_in(folder), @to_json()) }

@@ -20,6 +20,9 @@ claim never uses App.record except [App.submit, App.answer_yes]
 claim never uses Tanker.record except [App.record, docket.replay]
 claim never uses App.answer_yes except [view.question_dialog]
 
+// The docket's file changes only by an entry or an undo.
+claim never uses Docket.save except [App.record, App.undo]
+
 // Records the milk that a tanker collects on a route.
 data Options {
   route: cli.File,   // a JSON file of the compartments, the limits and the farms
