@@ -37,6 +37,7 @@ These hold for any entries, including those read from a file that has been edite
 - A compartment's milk counts as organic only if no conventional milk could have reached it since its last wash.
 - A compartment is marked as failed if, and only if, since its last wash it has failed a check or been pumped into from one that was marked.
 - A proposal places every liter and fits. It never sends organic milk where conventional milk has been since a wash, conventional milk into organic, or any into a compartment that's marked as failed.
+- Compartments that the driver chooses are filled in the order given, each to the top before the next, and no other gets any milk.
 - A pickup or a pumping raises a question if it would cost any organic milk its status, or put failed milk in a sound compartment or sound milk in a failed one. It's then recorded only after the `y` key.
 - Undo leaves every compartment's liters, trace and mark as they were before the last entry, and keeps that entry as struck out.
 - An entry or an undo takes effect only once its save has succeeded. Otherwise the docket stays as it was, and there's a warning.

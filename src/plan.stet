@@ -45,6 +45,9 @@ pub fn propose(tanker: Tanker, milk: MilkKind, liters: Liters, later: [Stop]) ->
   spaces = spaces_of(tanker)
   var best = fill(rooms, liters), best_rank = rank(spaces, milk, best, later)
   for choice in 1..1 << rooms.size {
+    invariant best.size == rooms.size and best.sum() == liters
+    invariant every at, share in best { share <= rooms[at] }
+
     chosen_rooms: List<Liters> =
       List.filled_by(rooms.size, at => if is_chosen(choice, at) { rooms[at] } else { 0 })
     if liters > chosen_rooms.sum() { continue }
@@ -59,11 +62,44 @@ pub fn propose(tanker: Tanker, milk: MilkKind, liters: Liters, later: [Stop]) ->
 // Returns the liters for each compartment when the driver chooses them, and fills them in `order`.
 // These come to less than `liters` if there isn't room.
 pub fn fill_in_order(tanker: Tanker, order: [Size], liters: Liters) -> List<Liters> {
+  require every position, at in order {
+    at < tanker.compartments.size and not order[..position].has(at)
+  }
+
+  claim result.size == tanker.compartments.size
+  claim every at, share in result {
+    if not order.has(at) { share == 0 }
+  }
+
+  // Each takes as much as it can of the milk that those before it had no room for.
+  claim every position, at in order {
+    result[at] == min(room_in(tanker, at), max(liters - room_in_all(tanker, order[..position]), 0))
+  }
+
+  claim result.sum() == min(liters, room_in_all(tanker, order))
+
   rooms: List<Liters> = order.map(at => tanker.compartments[at].room())
   var shares: List<Liters> = List.filled(tanker.compartments.size, 0)
-  for position, share in fill(rooms, liters) { shares[order[position]] = share }
+  filled = fill(rooms, liters)
+  for position, share in filled {
+    invariant shares.size == tanker.compartments.size
+    invariant every at, placed in shares { placed == 0 or order[..position].has(at) }
+    invariant every i in 0..position { shares[order[i]] == filled[i] }
+    invariant shares.sum() == filled[..position].sum()
+
+    shares[order[position]] = share
+  }
+
+  prove rooms.sum() == room_in_all(tanker, order)
   shares
 }
+
+spec fn room_in(tanker: Tanker, at: Int) -> Int {
+  compartment = tanker.compartments.get(at) else return 0
+  compartment.capacity - compartment.liters
+}
+
+spec fn room_in_all(tanker: Tanker, chosen: [Size]) -> Int { chosen.sum(at => room_in(tanker, at)) }
 
 // Returns the room that each compartment has for this kind of milk.
 fn usable_rooms(tanker: Tanker, milk: MilkKind) -> List<Liters> {
@@ -84,6 +120,7 @@ fn sound_room(compartment: Compartment) -> Liters {
 fn fill(rooms: [Liters], liters: Liters) -> List<Liters> {
   claim result.size == rooms.size and result.sum() == min(liters, rooms.sum())
   claim every at, share in result { share <= rooms[at] }
+  claim every at, share in result { share == min(rooms[at], max(liters - rooms[..at].sum(), 0)) }
 
   var shares = List<Liters>(), left = liters
   for room in rooms {

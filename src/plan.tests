@@ -36,6 +36,13 @@ test "organic milk isn't proposed for a compartment that's empty but unwashed" {
   expect propose(tanker_after([100], history + [:wash(0)]), :organic, 1, []) == [1]
 }
 
+test "the driver's own choice is filled in the order given" {
+  tanker = tanker_after([100, 100, 100], [collect(1, :conventional, [100, 0, 70])])
+  expect fill_in_order(tanker, [2, 1], 50) == [0, 20, 30]
+  expect fill_in_order(tanker, [1, 2], 50) == [0, 50, 0]
+  expect fill_in_order(tanker, [0, 2], 50) == [0, 0, 30]
+}
+
 // Follows the proposals until a stop doesn't fit, and returns how many did.
 fn drive(edit tanker: Tanker, stops: [Stop]) -> Int {
   for at, next in stops {
