@@ -36,7 +36,7 @@ These hold for any entries, including those read from a file that has been edite
 - A trace has the sample of every pickup whose milk could have reached that compartment since its last wash, through any chain of pumping, and no others.
 - A compartment's milk counts as organic only if no conventional milk could have reached it since its last wash.
 - A compartment is marked as failed if, and only if, since its last wash it has failed a check or been pumped into from one that was marked.
-- A proposal places every liter and fits. It never sends organic milk where conventional milk has been since a wash, conventional milk into organic, or any into a compartment that's marked as failed.
+- There's a proposal if, and only if, the compartments that suit the milk have room for it. It places every liter, fits, and fills each compartment to the top before the next. It never sends organic milk where conventional milk has been since a wash, conventional milk into organic, or any into a compartment that's marked as failed.
 - Compartments that the driver chooses are filled in the order given, each to the top before the next, and no other gets any milk.
 - A pickup or a pumping raises a question if it would cost any organic milk its status, or put failed milk in a sound compartment or sound milk in a failed one. It's then recorded only after the `y` key.
 - Undo leaves every compartment's liters, trace and mark as they were before the last entry, and keeps that entry as struck out.
@@ -44,6 +44,6 @@ These hold for any entries, including those read from a file that has been edite
 - The liters are the chart's own figure at one of its rows, and within half a liter of a straight line between rows. A depth is converted if, and only if, the chart covers it.
 
 ## What's only tested
-- That there's a proposal whenever there's room, and that the proposals fit as many stops as any could. That's compared with a model, for a tanker that starts clean and farms that give what's expected.
+- That the proposals fit as many stops as any could. That's compared with a model, for a tanker that starts clean and farms that give what's expected.
 - The screens and keys, reading what's typed, bottle numbers, and comparing the meter.
 - Saving, including through a crash, a power cut or a full disk.

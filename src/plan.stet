@@ -8,7 +8,8 @@ import ./units { Liters }
 // Returns the liters for each compartment, or none if those that suit this milk don't have room for
 // it. `later` is the stops that are still to come, in order.
 pub fn propose(tanker: Tanker, milk: MilkKind, liters: Liters, later: [Stop]) -> List<Liters>? {
-  claim (result is not none) == (liters <= usable_rooms(tanker, milk).sum())
+  claim (result is not none)
+    == (liters <= range_list(0, tanker.compartments.size).sum(at => room_for(tanker, at, milk)))
   claim if result is some(shares) {
     shares.size == tanker.compartments.size
       and shares.sum() == liters
@@ -38,6 +39,9 @@ pub fn propose(tanker: Tanker, milk: MilkKind, liters: Liters, later: [Stop]) ->
     }
   }
 
+  // Split milk fills each compartment to the top before the next.
+  claim if result is some(shares) { fills_each_to_the_top(tanker, shares) }
+
   rooms = usable_rooms(tanker, milk)
   if liters > rooms.sum() { return none }
 
@@ -47,6 +51,7 @@ pub fn propose(tanker: Tanker, milk: MilkKind, liters: Liters, later: [Stop]) ->
   for choice in 1..1 << rooms.size {
     invariant best.size == rooms.size and best.sum() == liters
     invariant every at, share in best { share <= rooms[at] }
+    invariant fills_each_to_the_top(tanker, best)
 
     chosen_rooms: List<Liters> =
       List.filled_by(rooms.size, at => if is_chosen(choice, at) { rooms[at] } else { 0 })
@@ -101,8 +106,29 @@ spec fn room_in(tanker: Tanker, at: Int) -> Int {
 
 spec fn room_in_all(tanker: Tanker, chosen: [Size]) -> Int { chosen.sum(at => room_in(tanker, at)) }
 
+// The room in a compartment, or 0 if this milk would be spoiled there or would spoil what's there.
+spec fn room_for(tanker: Tanker, at: Int, milk: MilkKind) -> Int {
+  compartment = tanker.compartments.get(at) else return 0
+  is_organic = is_free_of_conventional(tanker.entries, at)
+  if counts_as_failed(tanker.entries, at) { return 0 }
+  if milk == :organic and not is_organic { return 0 }
+  if milk == :conventional and is_organic and compartment.liters > 0 { return 0 }
+  room_in(tanker, at)
+}
+
+spec fn fills_each_to_the_top(tanker: Tanker, shares: [Liters]) -> Bool {
+  every next, share in shares {
+    every at in 0..next {
+      share == 0 or shares[at] == 0 or shares[at] == room_in(tanker, at)
+    }
+  }
+}
+
 // Returns the room that each compartment has for this kind of milk.
 fn usable_rooms(tanker: Tanker, milk: MilkKind) -> List<Liters> {
+  claim result.size == tanker.compartments.size
+  claim every at, room in result { room == room_for(tanker, at, milk) }
+
   List.filled_by(tanker.compartments.size, at => if tanker.suits(at, milk) {
     sound_room(tanker.compartments[at])
   } else {
@@ -121,6 +147,9 @@ fn fill(rooms: [Liters], liters: Liters) -> List<Liters> {
   claim result.size == rooms.size and result.sum() == min(liters, rooms.sum())
   claim every at, share in result { share <= rooms[at] }
   claim every at, share in result { share == min(rooms[at], max(liters - rooms[..at].sum(), 0)) }
+  claim every next, share in result {
+    every at in 0..next { share == 0 or result[at] == rooms[at] }
+  }
 
   var shares = List<Liters>(), left = liters
   for room in rooms {
