@@ -44,6 +44,6 @@ These hold for any entries, including those read from a file that has been edite
 - The liters are the chart's own figure at one of its rows, and within half a liter of a straight line between rows. A depth is converted if, and only if, the chart covers it.
 
 ## What's only tested
-- That the proposals fit as many stops as any could. That's compared with a model, for a tanker that starts clean and farms that give what's expected.
+- That a proposal keeps room for as many later stops as any could, and that ties are broken as NOTES.md says. That's compared with a model that tries every placing, on up to five compartments in any state, with farms that give more or less than expected.
 - The screens and keys, reading what's typed, bottle numbers, and comparing the meter.
 - Saving, including through a crash, a power cut or a full disk.

@@ -1,3 +1,4 @@
+import random
 import ./events { Event }
 import ./route { Capacities }
 import ./samples { collect, deliver, entry, farm, sample_route, tanker_after }
@@ -28,6 +29,19 @@ test "the large compartment is kept for a large organic farm" {
 test "of two choices that fit the later stops, the one with more to spare wins" {
   later = [stop(:organic, 10), stop(:conventional, 48)]
   expect propose(Tanker.new([50, 100]), :conventional, 1, later) == [0, 1]
+}
+
+test "splitting less comes before opening fewer compartments" {
+  tanker = tanker_after([100, 100, 100], [collect(1, :conventional, [70, 70, 0])])
+  expect propose(tanker, :conventional, 50, []) == [0, 0, 50]
+}
+
+test "opening fewer compartments comes before room to spare" {
+  tanker = tanker_after([50, 30, 30, 100], [collect(1, :conventional, [0, 0, 0, 90])])
+  later = [stop(:conventional, 1), stop(:organic, 20)]
+
+  // This leaves 10 L to spare, where opening both of the small compartments would leave 14 L.
+  expect propose(tanker, :conventional, 55, later) == [50, 0, 0, 5]
 }
 
 test "organic milk isn't proposed for a compartment that's empty but unwashed" {
@@ -93,4 +107,150 @@ test "a compartment that has failed its check isn't proposed until it's washed" 
   history: List<Event> = [collect(1, :conventional, [10]), :fail_check(0), deliver(0, 10)]
   expect propose(tanker_after([100], history), :conventional, 1, []) is none
   expect propose(tanker_after([100], history + [:wash(0)]), :conventional, 1, []) == [1]
+}
+
+// A model of a compartment. `walls` is what its milk has counted as since its wash.
+data Tank { capacity: Int, liters: Int, walls: MilkKind?, has_failed: Bool }
+
+fn Tank.room(self) -> Int { @capacity - @liters }
+
+fn Tank.takes(self, milk: MilkKind) -> Bool {
+  if @has_failed { return false }
+  @walls is none or @walls == milk or (@walls == :organic and @liters == 0)
+}
+
+fn poured(tanks: [Tank], milk: MilkKind, shares: [Liters]) -> List<Tank> {
+  List.filled_by(tanks.size, at => if shares[at] == 0 {
+    tanks[at]
+  } else {
+    Tank { ..tanks[at], liters: tanks[at].liters + shares[at], walls: milk }
+  })
+}
+
+// Returns every way to place the milk, by filling the tanks that take it in every order.
+fn placings(tanks: [Tank], milk: MilkKind, liters: Int) -> List<List<Liters>> {
+  if liters == 0 { return [List.filled(tanks.size, 0)] }
+
+  var found = List<List<Liters>>()
+  for at, tank in tanks {
+    if not tank.takes(milk) or tank.room() == 0 { continue }
+    share = min(tank.room(), liters)
+    var others = copy tanks
+    others[at].liters = tank.capacity
+    for rest in placings(others, milk, liters - share) {
+      var shares = rest
+      shares[at] = share
+      found.push_unique(shares)
+    }
+  }
+
+  found
+}
+
+// Gives each tank to each kind of milk in turn, on top of the room that the kinds already have.
+// Returns the most stops that fit, and the most that's then to spare at the tightest of them.
+fn foresee(tanks: [Tank], later: [Stop], organic: Int = 0, conventional: Int = 0) -> (Int, Int) {
+  if tanks.first() is some(tank) {
+    room = MilkKind.all.map(milk => if tank.takes(milk) { tank.room() } else { 0 })
+    return max(
+      foresee(tanks[1..], later, organic + room[Int(MilkKind.organic)], conventional),
+      foresee(tanks[1..], later, organic, conventional + room[Int(MilkKind.conventional)]),
+    )
+  }
+
+  spare = List.filled_by(later.size, at => {
+    milk = later[at].farm.milk
+    needed = later[..=at].filter(next => next.farm.milk == milk).sum(next => next.expected_liters)
+    (if milk is :organic { organic } else { conventional }) - needed
+  })
+
+  fitting = spare.find_where(liters => liters < 0) else later.size
+  (fitting, spare[..fitting].min() else Int.max_value())
+}
+
+// The ranking in NOTES.md, where more is better.
+fn merit(tanks: [Tank], milk: MilkKind, shares: [Liters], later: [Stop]) -> (Int, Int, Int, Int) {
+  (fitting, spare) = foresee(poured(tanks, milk, shares), later)
+  var used = 0, opened = 0
+  for at, tank in tanks {
+    if shares[at] == 0 { continue }
+    used += 1
+    if tank.takes(:organic) and tank.takes(:conventional) { opened += 1 }
+  }
+
+  (fitting, -used, -opened, spare)
+}
+
+// Generated numbers lean toward the ends of their ranges, where few proposals are close, so the
+// tankers and the routes are drawn evenly from a seed.
+fn draw_milk(edit rng: random.Rng) -> MilkKind { MilkKind.all[rng.below(2)] }
+
+fn draw_tanks(edit rng: random.Rng) -> List<Tank> {
+  List.filled_by(2 + rng.below(4), _ => {
+    capacity = 1 + rng.below(12)
+    if rng.below(2) == 0 {
+      return Tank { capacity, liters: 0, walls: none, has_failed: false }
+    }
+
+    liters = if rng.below(3) == 0 { 0 } else { 1 + rng.below(capacity) }
+    Tank { capacity, liters, walls: draw_milk(edit rng), has_failed: rng.below(6) == 0 }
+  })
+}
+
+fn draw_stops(edit rng: random.Rng) -> List<Stop> {
+  List.filled_by(1 + rng.below(5), _ => stop(draw_milk(edit rng), 1 + rng.below(7)))
+}
+
+fn tanker_like(tanks: [Tank]) -> Tanker {
+  var history = List<Event>()
+  for at, tank in tanks {
+    milk = tank.walls else continue
+    shares: List<Liters> =
+      List.filled_by(tanks.size, other => if other == at { max(tank.liters, 1) } else { 0 })
+    history.push(collect(at, milk, shares))
+    if tank.has_failed { history.push(:fail_check(at)) }
+    if tank.liters == 0 { history.push(deliver(at, 1)) }
+  }
+
+  tanker_after(tanks.map(tank => tank.capacity), history)
+}
+
+test "from any tanker, and whatever the farms give, no placing ranks above the proposal" (
+  seed: u64,
+) {
+  var rng = random.new(seed)
+  var tanks = draw_tanks(edit rng), tanker = tanker_like(tanks)
+  stops = draw_stops(edit rng)
+  for at, next in stops {
+    (milk, liters, later) = (next.farm.milk, 1 + rng.below(9), stops[at + 1..])
+    choices = placings(tanks, milk, liters)
+    proposal = propose(tanker, milk, liters, later)
+    expect (proposal is none) == choices.is_empty()
+
+    shares = proposal else continue
+    achieved = merit(tanks, milk, shares, later)
+    expect choices.has(shares)
+    expect achieved == choices.map(choice => merit(tanks, milk, choice, later)).max()
+    expect stops_that_fit(tanker, milk, shares, later) == achieved.0
+
+    tanks = poured(tanks, milk, shares)
+    tanker.record(entry(collect(tanks.size + at, milk, shares)))
+  }
+}
+
+test "the stops that room was kept for do fit, unless a farm gives more than expected" (seed: u64) {
+  var rng = random.new(seed)
+  var tanker = tanker_like(draw_tanks(edit rng))
+  stops = draw_stops(edit rng)
+  var promised = 0
+  for at, next in stops {
+    (milk, later) = (next.farm.milk, stops[at + 1..])
+    shares = propose(tanker, milk, 1 + rng.below(next.expected_liters), later) else {
+      expect at >= promised
+      return
+    }
+
+    promised = max(promised, at + 1 + stops_that_fit(tanker, milk, shares, later))
+    tanker.record(entry(collect(tanker.entries.size, milk, shares)))
+  }
 }
