@@ -41,9 +41,10 @@ These hold for any entries, including those read from a file that has been edite
 - A pickup or a pumping raises a question if it would cost any organic milk its status, or put failed milk in a sound compartment or sound milk in a failed one. It's then recorded only after the `y` key.
 - Undo leaves every compartment's liters, trace and mark as they were before the last entry, and keeps that entry as struck out.
 - An entry or an undo takes effect only once its save has succeeded. Otherwise the docket stays as it was, and there's a warning.
+- The form reads the depth, the temperature and the bottle as they were typed. It refuses a bottle that's in use, and accepts any form with nothing wrong in it.
 - The liters are the chart's own figure at one of its rows, and within half a liter of a straight line between rows. A depth is converted if, and only if, the chart covers it.
 
 ## What's only tested
 - That a proposal keeps room for as many later stops as any could, and that ties are broken as NOTES.md says. That's compared with a model that tries every placing, on up to five compartments in any state, with farms that give more or less than expected.
-- The screens and keys, reading what's typed, bottle numbers, and comparing the meter.
+- The screens and keys, and comparing the meter.
 - Saving, including through a crash, a power cut or a full disk.

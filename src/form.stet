@@ -1,8 +1,8 @@
 // What the driver types at a farm, and how it's checked.
+import ./bottles { bottle_holder, is_in_use }
 import ./chart { liters_at }
 import ./events { Bottle, Reading }
 import ./route { Route, Stop }
-import ./run { bottle_holder }
 import ./tanker { Tanker }
 import ./units { Celsius, Liters, Millimeters }
 
@@ -57,6 +57,25 @@ pub fn Form.reading(self, route: Route, stop: Stop, tanker: Tanker) -> Reading {
     result.farm == stop.farm
       and liters_at(stop.chart, result.depth) == some(result.liters)
       and result.celsius <= result.max_celsius == route.max_celsius
+  }
+
+  // What's read is what was typed.
+  claim if succeeds {
+    @depth.trim().to_int() == some(result.depth)
+      and Celsius.read(@temperature.trim()) == some(result.celsius)
+      and @bottle.trim().parse_digits(10) == some(result.bottle)
+  }
+
+  claim if succeeds { not is_in_use(tanker.entries, result.bottle) }
+
+  // A form with nothing wrong in it is accepted.
+  claim if @depth.trim().to_int() is some(depth)
+      and (liters_at(stop.chart, depth) else 0) > 0
+      and Celsius.read(@temperature.trim()) is some(celsius)
+      and celsius <= route.max_celsius
+      and @bottle.trim().parse_digits(10) is some(bottle)
+      and not is_in_use(tanker.entries, bottle) {
+    succeeds
   }
 
   celsius = @celsius(route)

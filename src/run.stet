@@ -1,7 +1,6 @@
 // How far the tanker has got on one run of the route.
-import ./events { Bottle, Entry, Pickup }
+import ./events { Entry, Pickup }
 import ./route { Farm, Route, Stop }
-import ./tanker { Tanker }
 import ./units { Celsius }
 
 pub type Visit = collected(Pickup) | too_warm(Celsius) | skipped
@@ -48,22 +47,4 @@ pub fn Run.waiting_after(self, route: Route, at: Size) -> List<Size> {
 
 pub fn Run.stops_to_come(self, route: Route, at: Size) -> List<Stop> {
   @waiting_after(route, at).map(other => route.stops[other])
-}
-
-// Returns the farm whose sample is in this bottle. A bottle is in use until its run is over and
-// every compartment that its milk reached has been washed.
-pub fn bottle_holder(tanker: Tanker, bottle: Bottle) -> Farm? {
-  for _, visit in Run.current(tanker.entries).visits {
-    if visit is :collected(pickup) and pickup.reading.bottle == bottle {
-      return pickup.reading.farm
-    }
-  }
-
-  for at in 0..tanker.compartments.size {
-    for sample in tanker.trace(at) {
-      if sample.reading.bottle == bottle { return sample.reading.farm }
-    }
-  }
-
-  none
 }

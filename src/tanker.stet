@@ -43,6 +43,13 @@ pub type Tanker { pub readonly compartments: List<Compartment>, pub readonly ent
     }
   }
 
+  // No milk has gone to a compartment that the tanker doesn't have.
+  claim every at: Size {
+    every source: Size {
+      at < @compartments.size or not could_reach(@entries, source, at)
+    }
+  }
+
   // The compartments that are marked as failed are just those that failed milk could have reached.
   claim every at, compartment in @compartments {
     compartment.has_failed == counts_as_failed(@entries, at)

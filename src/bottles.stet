@@ -1,0 +1,69 @@
+// Which sample bottles are in use. A trace is of no use if one of its bottles stands for two farms.
+import ./events { Bottle, Entry }
+import ./mixing { could_reach }
+import ./route { Farm }
+import ./tanker { Tanker }
+
+spec fn is_in_bottle(entry: Entry, bottle: Int) -> Bool {
+  entry.event is :collect(pickup) and pickup.reading.bottle == bottle
+}
+
+spec fn is_in_last_run(entries: [Entry], source: Int) -> Bool {
+  every later, entry in entries { later <= source or entry.event is not :start_run }
+}
+
+// A pickup's sample is needed until its run is over and its milk has been washed out of every
+// compartment.
+spec fn is_needed(entries: [Entry], source: Int) -> Bool {
+  is_in_last_run(entries, source) or any at: Size { could_reach(entries, source, at) }
+}
+
+pub spec fn is_in_use(entries: [Entry], bottle: Int) -> Bool {
+  any source, entry in entries { is_in_bottle(entry, bottle) and is_needed(entries, source) }
+}
+
+// Returns the farm whose sample is in this bottle, if it's in use.
+pub fn bottle_holder(tanker: Tanker, bottle: Bottle) -> Farm? {
+  claim (result is not none) == is_in_use(tanker.entries, bottle)
+
+  holder_in_last_run(tanker.entries, bottle) else holder_in_traces(tanker, bottle)
+}
+
+fn holder_in_last_run(entries: [Entry], bottle: Bottle) -> Farm? {
+  claim (result is not none) == any source, entry in entries {
+    is_in_bottle(entry, bottle) and is_in_last_run(entries, source)
+  }
+
+  for at, entry in reverse entries {
+    invariant every i in at..entries.size {
+      entries[i].event is not :start_run and not is_in_bottle(entries[i], bottle)
+    }
+
+    if entry.event is :start_run { return none }
+    if entry.event is :collect(pickup) and pickup.reading.bottle == bottle {
+      return pickup.reading.farm
+    }
+  }
+
+  none
+}
+
+fn holder_in_traces(tanker: Tanker, bottle: Bottle) -> Farm? {
+  claim (result is not none) == any source, entry in tanker.entries {
+    is_in_bottle(entry, bottle) and any at: Size { could_reach(tanker.entries, source, at) }
+  }
+
+  for at in 0..tanker.compartments.size {
+    invariant every source, entry in tanker.entries {
+      every done in 0..at {
+        not (is_in_bottle(entry, bottle) and could_reach(tanker.entries, source, done))
+      }
+    }
+
+    if tanker.trace(at).first_where(sample => sample.reading.bottle == bottle) is some(sample) {
+      return sample.reading.farm
+    }
+  }
+
+  none
+}
