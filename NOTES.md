@@ -15,6 +15,8 @@
 5. The form never proposes mixing organic and conventional milk, and never calls milk organic if conventional milk could have reached it.
 6. The liters are the ones that the farm's own tank chart gives for the depth.
 7. An entry that the screen shows as recorded is still there after a crash or a power cut.
+8. A bottle number in a trace stands for one pickup.
+9. The driver is asked before organic milk loses its status, and before failed and sound milk mix.
 
 ## Other rules
 **At a farm**

@@ -42,6 +42,7 @@ These hold for any entries, including those read from a file that has been edite
 - Undo leaves every compartment's liters, trace and mark as they were before the last entry, and keeps that entry as struck out.
 - An entry or an undo takes effect only once its save has succeeded. Otherwise the docket stays as it was, and there's a warning.
 - The form reads the depth, the temperature and the bottle as they were typed. It refuses a bottle that's in use, and accepts any form with nothing wrong in it.
+- No bottle in the traces stands for two pickups. That rests on a check, made again each time that a pickup is recorded, that its bottle is free.
 - The liters are the chart's own figure at one of its rows, and within half a liter of a straight line between rows. A depth is converted if, and only if, the chart covers it.
 
 ## What's only tested

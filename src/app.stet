@@ -1,5 +1,6 @@
 // The state of the interface, and what the driver can do to it.
 import zone { Zone }
+import ./bottles { bottle_holder, took_free_bottles }
 import ./caution { cautions, spoils_milk }
 import ./docket { Docket }
 import ./events { Delivery, Entry, Event, Pickup, Pumping, Reading, WarmMilk }
@@ -126,6 +127,17 @@ fn App.replace_docket(edit self, take changed: Docket) -> Bool {
 
 // If the event is refused or can't be saved, the screen stays as it is, to try again.
 fn App.record(edit self, event: Event, now: Moment) {
+  // The form checked the bottle, and nothing can have been recorded since.
+  require if event is :collect(pickup) {
+    bottle_holder(@docket.tanker, pickup.reading.bottle) is none
+  } else {
+    true
+  }
+
+  claim if took_free_bottles((old @docket).tanker.entries) {
+    took_free_bottles(@docket.tanker.entries)
+  }
+
   claim if Docket.save returned _ {
     @docket.tanker.entries == (old @docket).tanker.entries + [Entry { time: now, event }]
   } else {

@@ -35,6 +35,10 @@ pub fn App.ask_to_undo(edit self) {
 }
 
 fn App.undo(edit self, now: Moment) {
+  claim if took_free_bottles((old @docket).tanker.entries) {
+    took_free_bottles(@docket.tanker.entries)
+  }
+
   claim if Docket.save returned _ {
     identical(@docket.value, (old @docket).without_last_entry(now))
   } else {

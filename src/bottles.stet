@@ -67,3 +67,45 @@ fn holder_in_traces(tanker: Tanker, bottle: Bottle) -> Farm? {
 
   none
 }
+
+// True if no pickup took a bottle that was in use at the time.
+pub spec fn took_free_bottles(entries: [Entry]) -> Bool {
+  every index, entry in entries {
+    if entry.event is :collect(pickup) { not is_in_use(entries[..index], pickup.reading.bottle) }
+  }
+}
+
+// Then a bottle stands for just one pickup, in all of the compartments' traces together.
+pub proof fn a_bottle_stands_for_one_pickup(
+  entries: [Entry],
+  first: Size,
+  second: Size,
+  first_at: Size,
+  bottle: Int,
+) {
+  require took_free_bottles(entries), first < second < entries.size
+  require could_reach(entries, first, first_at), is_in_bottle(entries[first], bottle)
+
+  claim not is_in_bottle(entries[second], bottle)
+
+  was_aboard_earlier(entries, first, first_at, second)
+  prove is_in_bottle(entries[..second][first], bottle) and is_needed(entries[..second], first)
+}
+
+// Milk that has been washed out of every compartment doesn't come back.
+proof fn was_aboard_earlier(entries: [Entry], source: Size, at: Size, count: Size) {
+  require could_reach(entries, source, at), source < count <= entries.size
+
+  claim any then: Size { could_reach(entries[..count], source, then) }
+
+  if count < entries.size {
+    earlier = entries[..entries.size - 1]
+    if entries[entries.size - 1].event is :pump(pumping) and not could_reach(earlier, source, at) {
+      was_aboard_earlier(earlier, source, pumping.from, count)
+    } else {
+      was_aboard_earlier(earlier, source, at, count)
+    }
+
+    prove earlier[..count] == entries[..count]
+  }
+}
