@@ -70,19 +70,28 @@ table milk_style(milk: MilkKind) -> Style {
 }
 
 fn tanker_panel(tanker: Tanker) {
+  var level_width = 18
+  for compartment in tanker.compartments {
+    level_width = max(level_width, level_text(compartment.capacity, compartment.capacity).size)
+  }
+
   ui.panel("Tanker", padding: (1, 0), () => {
-    for at in 0..tanker.compartments.size { compartment_row(tanker, at) }
+    for at in 0..tanker.compartments.size { compartment_row(tanker, at, level_width) }
   })
 }
 
-fn compartment_row(tanker: Tanker, at: Size) {
+fn level_text(liters: Liters, capacity: Liters) -> Text {
+  "{liters.with_commas()} of {liters_text(capacity)}"
+}
+
+fn compartment_row(tanker: Tanker, at: Size, level_width: Size) {
   compartment = tanker.compartments[at]
-  level = "{compartment.liters.with_commas()} of {liters_text(compartment.capacity)}"
+  level = level_text(compartment.liters, compartment.capacity)
   (contents, style) = contents_of(tanker, at)
   ui.row(gap: 2, () => {
     ui.label("{at + 1}", style: strong)
     ui.progress_bar(compartment.liters, compartment.capacity, style: style)
-    ui.label(level, align: :right, width: :fixed(18))
+    ui.label(level, align: :right, width: :fixed(level_width))
     ui.label(contents, style: style, width: :fixed(28))
   })
 }

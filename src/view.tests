@@ -278,6 +278,19 @@ test "a long bottle number is shown in full" {
   expect cab.press("1").contains("5391234567890123")
 }
 
+test "the largest compartment's liters are shown in full" {
+  var cab = Cab.new()
+  tanker = tanker_after([1_000_000], [collect(1, :organic, [1_000_000])])
+  cab.app.docket = Frozen.of(Docket { tanker })
+  expect cab.press("").contains("1,000,000 of 1,000,000 L  organic, 1 sample")
+}
+
+test "a trace that's longer than the screen can be read to its end" {
+  var cab = Cab.new(List.filled_by(40, at => collect(100 + at, :conventional, [1, 0, 0])))
+  expect cab.press("1").contains("since its last wash: 40 samples")
+  for bottle in 101..140 { expect cab.press(down).contains("{bottle} Farm {bottle}") }
+}
+
 // Single keys seldom fill in a form, so some of these are whole answers.
 const moves: List<Text> = [
   "1",
