@@ -1,39 +1,9 @@
-// A Session runs the view with no terminal.
 import system { FakeDisk }
-import zone { Zone }
+import ./cab { Cab, backspace, down, escape, moves, up, with_two_farms }
 import ./docket { Docket }
-import ./events { Event }
-import ./samples { collect, deliver, sample_route, tanker_after }
+import ./samples { collect, deliver, tanker_after }
 
 with Fs, Disk, FileInfo, FileControl = FakeDisk.new()
-
-const down = "\x1b[B"
-const up = "\x1b[A"
-const escape = "\x1b"
-const backspace = "\x7f"
-
-// The program on the sample route, as a driver meets it.
-type Cab { app: App, session: ui.Session }
-
-fn Cab.new(history: [Event] = []) -> Cab {
-  route = sample_route()
-  docket = Docket { tanker: tanker_after(route.compartments, history) }
-  Cab { app: App.new(route, docket, ".", Zone.new_utc()), session: ui.Session.new((80, 24)) }
-}
-
-// Types the keys, and returns what the screen then shows.
-fn Cab.press(edit self, keys: Str) -> ignorable Text {
-  @session.send_keys(keys)
-  frame = @session.render((edit provider) => with ui.View = edit provider {
-    show(edit @app, Moment.epoch())
-  })
-
-  frame.text()
-}
-
-fn Cab.levels(self) -> List<Int> {
-  @app.docket.tanker.compartments.map(compartment => compartment.liters)
-}
 
 test "the screen shows the compartments and the route's farms" {
   screen = Cab.new([collect(1, :organic, [1500, 10, 0]), deliver(1, 10)]).press("")
@@ -150,10 +120,6 @@ test "whatever would spoil milk is recorded after a yes, and not after anything 
   expect not cab.press(each("n", escape)).contains(warning) and cab.levels() == [100, 100, 100]
   cab.press("\ry")
   expect cab.levels() != [100, 100, 100]
-}
-
-fn with_two_farms() -> Cab {
-  Cab.new([collect(71, :conventional, [5000, 0, 0]), collect(72, :conventional, [0, 0, 1000])])
 }
 
 test "a compartment's number shows whose milk is in it" {
@@ -290,37 +256,6 @@ test "a trace that's longer than the screen can be read to its end" {
   expect cab.press("1").contains("since its last wash: 40 samples")
   for bottle in 101..140 { expect cab.press(down).contains("{bottle} Farm {bottle}") }
 }
-
-// Single keys seldom fill in a form, so some of these are whole answers.
-const moves: List<Text> = [
-  "1",
-  "2",
-  "3",
-  "9",
-  "p",
-  "d",
-  "f",
-  "w",
-  "s",
-  "u",
-  "h",
-  "n",
-  "y",
-  "y",
-  "\r",
-  "\r",
-  "\t",
-  escape,
-  up,
-  down,
-  "\r800\r4\r1\r",
-  "\r600\r6\r2\r\r",
-  "\r900\r3\r3\r\r",
-  "\r500\r6.1\r",
-  "1p2\r",
-  "2p3100\r",
-  "1d3300\ry",
-]
 
 test "whatever is typed, the screen can be drawn and the file matches it" (
   choices: List<u8>,
