@@ -1,0 +1,286 @@
+// Presses random keys, and reads the screen after each one. The tanker and the proposals have their
+// own proofs and models, so here they say what the screen should show.
+import random
+import system { FakeDisk }
+import ./app { Placing }
+import ./cab { Cab, escape, moves, with_two_farms }
+import ./chart { liters_at }
+import ./docket { Docket }
+import ./events { Event, Pickup }
+import ./meter { Comparison }
+import ./plan { fill_in_order, propose, stops_that_fit }
+import ./route { Farm, Stop }
+import ./tanker { Sample, Tanker }
+import ./units { Celsius, Liters }
+
+with Fs, Disk, FileInfo, FileControl = FakeDisk.new()
+
+// Returns the screen's lines that have any words, without boxes, bars or extra spaces.
+fn lines_of(screen: Str) -> List<Text> {
+  var plain: Text = screen
+  for mark in ["╭", "╮", "╰", "╯", "│", "─", "█", "░", "▸"] { plain = plain.replace(mark, " ") }
+  plain.lines().map(line => line.words().list().join(" ")).filter(line => not line.is_empty())
+}
+
+fn liters(amount: Int) -> Text { "{amount.with_commas()} L" }
+
+fn samples(count: Int) -> Text { count.with_noun("sample", "samples") }
+
+fn farm_heading(farm: Farm) -> Text { "{farm.name} · supplier {farm.supplier} · {farm.milk.name}" }
+
+fn compartment_line(tanker: Tanker, at: Size) -> Text {
+  (compartment, trace) = (tanker.compartments[at], tanker.trace(at))
+  is_organic = trace.all(sample => sample.reading.farm.milk is :organic)
+  milk = if is_organic { "organic" } else { "conventional" }
+  contents: Text = match (compartment.has_failed, trace.size, compartment.liters) {
+    (true, count, _) => "FAILED, {samples(count)}"
+    (_, 0, _) => "clean"
+    (_, _, 0) => "unwashed after {milk}"
+    (_, count, _) => "{milk}, {samples(count)}"
+  }
+
+  "{at + 1} {compartment.liters.with_commas()} of {liters(compartment.capacity)} {contents}"
+}
+
+fn Cab.time_text(self, time: Moment) -> Text { @app.zone.format("%d/%m/%y %H:%M", time) }
+
+fn Cab.trace_lines(self, title: Str, trace: [Sample]) -> List<Text> {
+  var lines: List<Text> = ["{title}: {samples(trace.size)}", "Bottle Farm Supplier Collected"]
+  for sample in trace {
+    farm = sample.reading.farm
+    lines.push("{sample.reading.bottle} {farm.name} {farm.supplier} {@time_text(sample.time)}")
+  }
+
+  lines
+}
+
+fn Cab.run_events(self) -> List<Event> {
+  var events = List<Event>()
+  for entry in @app.docket.tanker.entries {
+    if entry.event is :start_run { events.clear() } else { events.push(entry.event) }
+  }
+
+  events
+}
+
+// Returns what the list of stops should say of this farm, or none if it's still waiting.
+fn Cab.visit_text(self, farm: Farm) -> Text? {
+  var text: Text? = none
+  for event in @run_events() {
+    match event {
+      :skip(skipped) if skipped == farm => text = "skipped"
+      :refuse(milk) if milk.farm == farm => text = "too warm {milk.celsius}"
+      :collect(Pickup { reading, shares }) if reading.farm == farm => {
+        into =
+          [1, 2, 3].filter(number => shares[number - 1] > 0).map(number => "{number}").join("+")
+        text = "{reading.liters.with_commas()} {reading.celsius} {reading.bottle} {into}"
+      }
+      else => {}
+    }
+  }
+
+  text
+}
+
+fn Cab.stops_lines(self) -> List<Text> {
+  var lines: List<Text> = ["Farm Milk Liters °C Bottle Into"]
+  for stop in @app.route.stops {
+    visit = @visit_text(stop.farm) else "about {stop.expected_liters.with_commas()}"
+    lines.push("{stop.farm.name} {stop.farm.milk.name} {visit}")
+  }
+
+  var collected = 0, delivered = 0, metered = 0
+  for event in @run_events() {
+    if event is :collect(pickup) { collected += pickup.reading.liters }
+    if event is :deliver(delivery) {
+      delivered += delivery.liters
+      metered += delivery.metered
+    }
+  }
+
+  var totals = "Collected {liters(collected)}"
+  if delivered > 0 {
+    comparison = Comparison { docket_liters: delivered, metered }
+    totals.add(", delivered {liters(delivered)}, {comparison.text()}")
+  }
+
+  lines + [totals]
+}
+
+fn steps_text(shares: [Liters], order: [Size]) -> Text {
+  order.map(at => "{liters(shares[at])} into {at + 1}").join(", then ")
+}
+
+fn Cab.placing_lines(self, placing: Placing) -> List<Text> {
+  (tanker, stops, here) = (@app.docket.tanker, @app.route.stops, @app.selected_stop)
+  (farm, reading) = (stops[here].farm, placing.reading)
+  amount = liters_at(stops[here].chart, reading.depth) else panic("the depth is off the chart")
+  var lines: List<Text> = [
+    farm_heading(farm),
+    "{reading.depth} mm = {liters(amount)}, at {reading.celsius} °C, bottle {reading.bottle}",
+  ]
+
+  later: List<Stop> =
+    (stops[here + 1..] + stops[..here]).filter(stop => @visit_text(stop.farm) is none)
+  if propose(tanker, farm.milk, amount, later) is some(shares) {
+    order: List<Size> = [0, 1, 2]
+    lines.push("Proposed: {steps_text(shares, order.filter(at => shares[at] > 0))}.")
+    if later.get(stops_that_fit(tanker, farm.milk, shares, later)) is some(stop) {
+      lines.push("There may be no room left for {stop.farm.name}.")
+    }
+  } else {
+    lines.push("There isn't room for this {farm.milk.name} milk. Make room, or deliver first.")
+  }
+
+  if not placing.chosen.is_empty() {
+    shares = fill_in_order(tanker, placing.chosen, amount)
+    lines.push("Your choice: {steps_text(shares, placing.chosen)}.")
+    if shares.sum() < amount {
+      lines.push("{liters(amount - shares.sum())} still needs a compartment.")
+    }
+  }
+
+  lines + ["To choose for yourself, press the compartments' numbers in the order that"]
+}
+
+// Returns the lines that should come first below the tanker.
+fn Cab.expected_lines(self) -> List<Text> {
+  tanker = @app.docket.tanker
+  match @app.screen {
+    :stops => @stops_lines()
+    :reading => [farm_heading(@app.route.stops[@app.selected_stop].farm)]
+    :placing(placing) => @placing_lines(placing)
+    :compartment(at) => {
+      has_failed = tanker.compartments[at].has_failed
+      state = if has_failed { "failed its check. To test" } else { "since its last wash" }
+      @trace_lines("Compartment {at + 1} {state}", tanker.trace(at))
+    }
+    :pump_target(from) => ["Pump from {from + 1}"]
+    :pump_amount(from, to) => ["Pump from {from + 1} to {to + 1}"]
+    :delivery(at) => ["Deliver compartment {at + 1}"]
+    :history => ["Time Entry"]
+    :past_trace(_) => {
+      chosen = tanker.entries[@app.selected_entry]
+      at = match chosen.event {
+        :deliver(delivery) => delivery.compartment
+        :fail_check(failed) | :wash(failed) => failed
+        else => panic("this entry has no trace")
+      }
+
+      var then = Tanker.new(@app.route.compartments)
+      for entry in tanker.entries[..@app.selected_entry] { then.record(entry) }
+      @trace_lines("Compartment {at + 1} on {@time_text(chosen.time)}", then.trace(at))
+    }
+  }
+}
+
+fn Cab.expect_right_screen(self, lines: [Text]) {
+  expected = List.filled_by(3, at => compartment_line(@app.docket.tanker, at)) + @expected_lines()
+  expect lines[2..].first_items(expected.size) == expected
+}
+
+// Returns the text between `start` and `end` in the line that begins with `start`.
+fn between(lines: [Text], start: Str, end: Str) -> Text? {
+  rest = try lines.filter_map(line => line.strip_prefix(start)).first()
+  Text(rest.cut_text(end).0.trim())
+}
+
+fn number_in(text: Str?) -> Int? { (try text).replace(",", "").to_int() }
+
+// Reads "3,000 L into 3, then 300 L into 2".
+fn shares_in(steps: Str) -> List<Liters> {
+  var shares: List<Liters> = [0, 0, 0]
+  for step in steps.split_text(", then ") {
+    (amount, number) = step.cut_text(" L into ")
+    shares[(number_in(number) else 0) - 1] = number_in(amount) else panic("that isn't a share")
+  }
+
+  shares
+}
+
+// `lines` is what the driver was looking at, before any question covered it.
+fn expect_shown(event: Event, lines: [Text]) {
+  heading = lines[5]
+  match event {
+    :collect(Pickup { reading, shares }) => {
+      expect heading == farm_heading(reading.farm)
+      expect lines[6]
+        == "{reading.depth} mm = {liters(reading.liters)}, at {reading.celsius} °C, bottle {reading.bottle}"
+      steps = between(lines, "Your choice:", ".") else between(lines, "Proposed:", ".")
+      expect steps.map(text => shares_in(text)) == shares
+    }
+    :refuse(milk) => {
+      expect heading == farm_heading(milk.farm)
+      typed = between(lines, "Temperature, °C", "at most") else ""
+      expect Celsius.read(typed) == milk.celsius
+    }
+    :pump(pumping) => {
+      expect heading == "Pump from {pumping.from + 1} to {pumping.to + 1}"
+      typed = number_in(between(lines, "Liters", "or just"))
+      expect (typed else number_in(between(lines, "Liters or just Enter for", "L")))
+        == pumping.liters
+    }
+    :deliver(delivery) => {
+      expect heading == "Deliver compartment {delivery.compartment + 1}"
+      expect number_in(between(lines, "Dairy's meter, L", "the docket")) == delivery.metered
+      expect lines[6].ends_with("the docket has {liters(delivery.liters)}")
+    }
+    :fail_check(at) | :wash(at) => expect heading.starts_with("Compartment {at + 1} ")
+    :skip(_) | :start_run => expect heading.starts_with("Farm Milk")
+  }
+}
+
+// Presses one key. `lines` is the last screen that had no question on it.
+fn Cab.press_and_check(edit self, key: Str, edit lines: List<Text>) {
+  (before, question) = (@app.docket.tanker.entries, @app.question)
+  @now += 1m
+  screen = @press(key)
+
+  after = @app.docket.tanker.entries
+  if after.size > before.size {
+    expect after[..after.size - 1] == before and after[before.size].time == @now
+    expect if question is none { key == "\r" or key == "s" } else { key == "y" }
+    expect_shown(after[before.size].event, lines)
+  } else if after != before {
+    expect after == before[..before.size - 1] and key == "y"
+    expect question?.text.starts_with("Undo this?") == true
+  }
+
+  if after != before { expect Docket.load(".") == @app.docket.value }
+  if @app.question is none {
+    lines = lines_of(screen)
+    @expect_right_screen(lines)
+  }
+}
+
+// These reach the states that the other moves seldom do. The last few begin at the list of stops.
+const more_moves: List<Text> = [
+  "\r\r",
+  "fy",
+  "wy",
+  "d\r",
+  "p1\r",
+  "p3\ry",
+  "d1000\ry",
+  "\r700\r5.5\r4\r",
+  "\r450\r2\r5\r21\r",
+  "\r300\r2\r6\r3\ry",
+  "h\r",
+]
+
+test "after any keys, the screen is right, and what's recorded is what it showed" (seed: u64) {
+  var rng = random.new(seed), cab = with_two_farms()
+  cab.session.resize((80, 40))
+  var lines = lines_of(cab.press(""))
+  all_moves = moves + more_moves + List.filled(6, escape)
+  for _ in 0..60 {
+    move = all_moves[rng.below(all_moves.size)]
+    keys: List<Text> = if move.starts_with(escape) {
+      [move]
+    } else {
+      move.char_list().map(c => "{c}")
+    }
+
+    for key in keys { cab.press_and_check(key, edit lines) }
+  }
+}
