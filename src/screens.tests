@@ -1,15 +1,19 @@
-// Presses random keys, and reads the screen after each one. The tanker and the proposals have their
-// own proofs and models, so here they say what the screen should show.
+// Presses random keys and does random jobs, and reads the screen after each. The tanker, the
+// bottles and the proposals have their own proofs and models, so here they say what should happen.
 import random
 import system { FakeDisk }
-import ./app { Placing }
-import ./cab { Cab, escape, moves, with_two_farms }
+import zone { Zone }
+import ./app { App, Placing }
+import ./bottles { bottle_holder }
+import ./cab { Cab, down, escape, moves, up, with_two_farms }
+import ./caution { cautions }
 import ./chart { liters_at }
 import ./docket { Docket }
-import ./events { Event, Pickup }
+import ./events { Delivery, Event, Pickup, Reading, WarmMilk }
 import ./meter { Comparison }
 import ./plan { fill_in_order, propose, stops_that_fit }
 import ./route { Farm, Stop }
+import ./samples { pump }
 import ./tanker { Sample, Tanker }
 import ./units { Celsius, Liters }
 
@@ -82,6 +86,11 @@ fn Cab.visit_text(self, farm: Farm) -> Text? {
   text
 }
 
+fn Cab.waiting_stops(self, here: Size) -> List<Stop> {
+  stops = @app.route.stops
+  (stops[here + 1..] + stops[..here]).filter(stop => @visit_text(stop.farm) is none)
+}
+
 fn Cab.stops_lines(self) -> List<Text> {
   var lines: List<Text> = ["Farm Milk Liters °C Bottle Into"]
   for stop in @app.route.stops {
@@ -113,6 +122,7 @@ fn steps_text(shares: [Liters], order: [Size]) -> Text {
 
 fn Cab.placing_lines(self, placing: Placing) -> List<Text> {
   (tanker, stops, here) = (@app.docket.tanker, @app.route.stops, @app.selected_stop)
+  later = @waiting_stops(here)
   (farm, reading) = (stops[here].farm, placing.reading)
   amount = liters_at(stops[here].chart, reading.depth) else panic("the depth is off the chart")
   var lines: List<Text> = [
@@ -120,8 +130,6 @@ fn Cab.placing_lines(self, placing: Placing) -> List<Text> {
     "{reading.depth} mm = {liters(amount)}, at {reading.celsius} °C, bottle {reading.bottle}",
   ]
 
-  later: List<Stop> =
-    (stops[here + 1..] + stops[..here]).filter(stop => @visit_text(stop.farm) is none)
   if propose(tanker, farm.milk, amount, later) is some(shares) {
     order: List<Size> = [0, 1, 2]
     lines.push("Proposed: {steps_text(shares, order.filter(at => shares[at] > 0))}.")
@@ -282,5 +290,158 @@ test "after any keys, the screen is right, and what's recorded is what it showed
     }
 
     for key in keys { cab.press_and_check(key, edit lines) }
+  }
+}
+
+// What a job should come to, by what the driver typed.
+type Outcome = nothing | records(Event) | asks(Event) | asks_to_undo
+
+fn outcome_of_moving(tanker: Tanker, event: Event) -> Outcome {
+  if tanker.refusal(event) is not none { return :nothing }
+  if cautions(tanker, event).is_empty() { :records(event) } else { :asks(event) }
+}
+
+// Selects a stop, and returns false if its milk has been collected on this run.
+fn Cab.drive_to(edit self, here: Size) -> Bool {
+  @press(up.repeat(4) + down.repeat(here))
+  farm = @app.route.stops[here].farm
+  not @run_events().any(event => event is :collect(pickup) and pickup.reading.farm == farm)
+}
+
+fn Cab.visit_farm(edit self, edit rng: random.Rng) -> Outcome {
+  here = rng.below(5)
+  is_open = @drive_to(here)
+  expect @press("\r").contains("Dipstick") == is_open
+  if not is_open { return :nothing }
+
+  (tanker, stop) = (@app.docket.tanker, @app.route.stops[here])
+  (depth, bottle) = (90 + rng.below(800), 1 + rng.below(12))
+  temperature = ["-0.5", "3.8", "4", "5.9", "6.0", "6.1"][rng.below(6)]
+  celsius = Celsius.read(temperature) else panic("that's a temperature")
+  @press("{depth}\t{temperature}\t{bottle.zero_pad(rng.below(4))}\r")
+  if temperature == "6.1" { return :asks(:refuse(WarmMilk { farm: stop.farm, celsius })) }
+  amount = liters_at(stop.chart, depth) else return :nothing
+  if bottle_holder(tanker, bottle) is not none { return :nothing }
+
+  var order: List<Size> = [0, 1, 2]
+  rng.shuffle(edit order)
+  order.truncate(if rng.below(2) == 0 { 0 } else { 1 + rng.below(3) })
+  @expect_right_screen(lines_of(@press(order.map(at => "{at + 1}").join(""))))
+  wanted: List<Liters>? = if order.is_empty() {
+    propose(tanker, stop.farm.milk, amount, @waiting_stops(here))
+  } else {
+    fill_in_order(tanker, order, amount)
+  }
+
+  @press("\r")
+  reading = Reading { farm: stop.farm, depth, liters: amount, celsius, max_celsius: 6, bottle }
+  shares = wanted else return :nothing
+  outcome_of_moving(tanker, :collect(Pickup { reading, shares }))
+}
+
+fn Cab.skip_farm(edit self, here: Size) -> Outcome {
+  is_open = @drive_to(here)
+  @press("s")
+  if is_open { :records(:skip(@app.route.stops[here].farm)) } else { :nothing }
+}
+
+fn Cab.pump_from(edit self, from: Size, edit rng: random.Rng) -> Outcome {
+  (tanker, to) = (@app.docket.tanker, rng.below(3))
+  @press("{from + 1}p{to + 1}")
+  most = min(tanker.compartments[from].liters, tanker.compartments[to].room())
+  if from == to or most == 0 { return :nothing }
+
+  typed: Int? = if rng.below(2) == 0 { none } else { rng.below(most + most / 4 + 1) }
+  @press((typed.map(amount => amount.with_commas()) else "") + "\r")
+  outcome_of_moving(tanker, pump(from, to, typed else most))
+}
+
+fn Cab.deliver_from(edit self, at: Size, edit rng: random.Rng) -> Outcome {
+  held = @app.docket.tanker.compartments[at].liters
+  @press("{at + 1}d")
+  if held == 0 { return :nothing }
+
+  // The sample route allows the meter to be one part in 200 out.
+  allowed = held / 200
+  error = [0, allowed, -allowed, allowed + 1, -allowed - 1][rng.below(5)]
+  @press("{held + error}\r")
+  event = Event.deliver(Delivery { compartment: at, liters: held, metered: held + error })
+  if error.abs() <= allowed { :records(event) } else { :asks(event) }
+}
+
+// Begins at the list of stops, and types a job as far as any question.
+fn Cab.start_job(edit self, edit rng: random.Rng) -> Outcome {
+  (tanker, at) = (@app.docket.tanker, rng.below(3))
+  match rng.below(16) {
+    0..=4 => @visit_farm(edit rng)
+    5 => @skip_farm(rng.below(5))
+    6 | 7 => @pump_from(at, edit rng)
+    8..=10 => @deliver_from(at, edit rng)
+    11 => {
+      @press("{at + 1}f")
+      if tanker.trace(at).is_empty() { :nothing } else { :asks(:fail_check(at)) }
+    }
+    12 | 13 => {
+      @press("{at + 1}w")
+      if tanker.compartments[at].liters > 0 { :nothing } else { :asks(:wash(at)) }
+    }
+    14 => {
+      @press("n")
+      :asks(:start_run)
+    }
+    else => {
+      @press("u")
+      if tanker.entries.is_empty() { :nothing } else { :asks_to_undo }
+    }
+  }
+}
+
+fn Cab.events(self) -> List<Event> { @app.docket.tanker.entries.map(entry => entry.event) }
+
+fn Cab.back_to_stops(edit self) {
+  while @app.screen is not :stops { @expect_right_screen(lines_of(@press(escape))) }
+}
+
+test "over days of work, the docket has just what the driver typed and agreed to" (seed: u64) {
+  var rng = random.new(seed), cab = Cab.new(), typed = List<Event>(), undone = List<Event>()
+  cab.session.resize((80, 40))
+  cab.app.docket.save(".")
+  for _ in 0..40 {
+    cab.now += 1h
+    outcome = cab.start_job(edit rng)
+    is_asked = outcome is :asks(_) | :asks_to_undo
+    expect cab.press("").contains("Please check") == is_asked
+
+    is_yes = rng.below(5) > 0
+    if is_asked {
+      expect cab.events() == typed
+      cab.press(if is_yes { "y" } else { "n" })
+    }
+
+    match outcome {
+      :records(event) => typed.push(event)
+      :asks(event) if is_yes => typed.push(event)
+      :asks_to_undo if is_yes => undone.push(typed.remove(typed.size - 1))
+      else => {}
+    }
+
+    expect cab.events() == typed
+    cab.expect_right_screen(lines_of(cab.press("")))
+    cab.back_to_stops()
+  }
+
+  // After a restart, the history has the trace at each entry.
+  cab.app = App.new(cab.app.route.value, Docket.load("."), ".", Zone.new_utc())
+  expect cab.events() == typed
+  expect cab.app.docket.struck_out.map(struck => struck.entry.event) == undone
+  cab.press("h")
+  for event in reverse typed {
+    if event is :deliver(_) | :fail_check(_) | :wash(_) {
+      cab.expect_right_screen(lines_of(cab.press("\r")))
+      expect cab.app.screen is :past_trace(_)
+      cab.press(escape)
+    }
+
+    cab.press(up)
   }
 }
