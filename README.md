@@ -31,21 +31,30 @@ Esc goes back.
 These hold for any entries, including those read from a file that has been edited.
 
 - No compartment holds more than its capacity.
-- No pickup is above the temperature limit that's recorded with it. The form records the route's limit.
+- No pickup is above the temperature limit that's recorded with it.
 - Every liter collected is in a compartment or has been delivered, and each compartment holds what went in less what came out.
 - A trace has the sample of every pickup whose milk could have reached that compartment since its last wash, through any chain of pumping, and no others.
 - A compartment's milk counts as organic only if no conventional milk could have reached it since its last wash.
 - A compartment is marked as failed if, and only if, since its last wash it has failed a check or been pumped into from one that was marked.
 - There's a proposal if, and only if, the compartments that suit the milk have room for it. It places every liter, fits, and fills each compartment to the top before the next. It never sends organic milk where conventional milk has been since a wash, conventional milk into organic, or any into a compartment that's marked as failed.
 - Compartments that the driver chooses are filled in the order given, each to the top before the next, and no other gets any milk.
-- A pickup or a pumping raises a question if it would cost any organic milk its status, or put failed milk in a sound compartment or sound milk in a failed one. It's then recorded only after the `y` key.
 - Undo leaves every compartment's liters, trace and mark as they were before the last entry, and keeps that entry as struck out.
+
+These hold as an entry is made, and aren't checked again when the file is read.
+
+- The form takes the depth, the temperature and the bottle from its fields, and the limit from the route. It refuses a bottle that's in use, and accepts any form with nothing wrong in it.
+- The form's liters are the chart's own figure at one of its rows, and within half a liter of a straight line between rows. A depth is converted if, and only if, the chart covers it.
+- No bottle in the traces stands for two pickups. That rests on a check at run time, as each pickup is recorded, that its bottle is still free.
+- A pickup or a pumping raises a question if it would cost any organic milk its status, or put failed milk in a sound compartment or sound milk in a failed one. It's then recorded only after the `y` key.
 - An entry or an undo takes effect only once its save has succeeded. Otherwise the docket stays as it was, and there's a warning.
-- The form reads the depth, the temperature and the bottle as they were typed. It refuses a bottle that's in use, and accepts any form with nothing wrong in it.
-- No bottle in the traces stands for two pickups. That rests on a check, made again each time that a pickup is recorded, that its bottle is free.
-- The liters are the chart's own figure at one of its rows, and within half a liter of a straight line between rows. A depth is converted if, and only if, the chart covers it.
+
+### Where the proofs stop
+- An edited file opens as long as its entries could have happened. It has no charts, so a pickup of 800 mm and 3,300 L that's edited to 7,000 L, along with its share, opens as 7,000 L. An edit can also raise a pickup's limit, change its farm or kind of milk, repeat a bottle, or remove an entry.
+- The proofs are about what's recorded. Milk that's moved without an entry, or whose entry is undone, is in no trace.
+- They don't rule out a panic. One in the middle of a key's work puts the screen back as it was before that key.
 
 ## What's only tested
 - That a proposal keeps room for as many later stops as any could, and that ties are broken as NOTES.md says. That's compared with a model that tries every placing, on up to five compartments in any state, with farms that give more or less than expected.
-- The screens and keys, and comparing the meter.
-- Saving, including through a crash, a power cut or a full disk.
+- The screens and keys, including the words of each question. Random keys and random jobs on the example route check that the liters, the traces and the proposal on the screen are right, and that what's recorded is what was typed and shown.
+- That a farm is collected once in a run, the run's totals, and comparing the meter.
+- That the file reads back as it was saved, including through a crash, a power cut or a full disk.

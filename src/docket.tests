@@ -24,6 +24,13 @@ test "a file that was edited to break a rule is refused" {
   }
 }
 
+// The file has no chart, and the route's may have changed since. README.md says so.
+test "a pickup's liters are taken from the file if its shares agree with them" {
+  docket = Docket { tanker: tanker_after([8000], [collect(7, :organic, [3300])]) }
+  edited = Docket.from_json(docket.to_json().replace("3300", "7000"))
+  expect edited.tanker.compartments[0].liters == 7000
+}
+
 test "a damaged file doesn't cause a panic" (position: u16, new_byte: u8?) {
   var saved = busy_docket().to_json().into_bytes()
   index = Int(position) % saved.size

@@ -40,12 +40,15 @@ test "it says why it can't start" with scenarios {
     write_file("list.json", "[]")
     write_file("other/docket.json", other_tanker)
     write_file("torn/docket.json", other_tanker[..20])
+    pumping = `{"time":"2026-01-01T06:00:00Z","event":{"pump":{"from":0,"to":1,"liters":5}}}`
+    write_file("edited/docket.json", other_tanker.replace("[]", "[{pumping}]"))
     (arguments, reason) = each(
       ("missing.json other", "can't read the route"),
       ("list.json other", "the route has a mistake"),
       ("route.json tanker", "there's no docket in that folder"),
       ("route.json other", "it's for another tanker"),
       ("route.json torn", "the docket is damaged"),
+      ("route.json edited", "entry 1 can't have happened"),
       ("--new route.json other", "already has a docket"),
       ("--new route.json tanker", "can't use the terminal"),
     )
