@@ -254,7 +254,15 @@ pub fn Tanker.trace(self, at: Size) -> List<Sample> {
     }
   }
 
-  @compartments[at].sources.keys().sorted().map(source => sample_of(@entries[source]))
+  sources = @compartments[at].sources.keys().sorted()
+
+  // These show that each source has a sample. The search for a proof can get stuck without them.
+  prove every source: Size { sources.has(source) == could_reach(@entries, source, at) }
+  prove every source in sources {
+    source < @entries.size and @entries[source].event is :collect(_)
+  }
+
+  sources.map(source => sample_of(@entries[source]))
 }
 
 // Returns what the milk in this compartment counts as, or what any milk that's added to it would.
