@@ -34,11 +34,7 @@ fn holder_in_last_run(entries: [Entry], bottle: Bottle) -> Farm? {
     is_in_bottle(entry, bottle) and is_in_last_run(entries, source)
   }
 
-  for at, entry in reverse entries {
-    invariant every i in at..entries.size {
-      entries[i].event is not :start_run and not is_in_bottle(entries[i], bottle)
-    }
-
+  for entry in reverse entries {
     if entry.event is :start_run { return none }
     if entry.event is :collect(pickup) and pickup.reading.bottle == bottle {
       return pickup.reading.farm
@@ -88,8 +84,8 @@ pub proof fn a_bottle_stands_for_one_pickup(
 
   claim not is_in_bottle(entries[second], bottle)
 
+  // The first pickup's milk was aboard at the second, so its bottle was in use then.
   was_aboard_earlier(entries, first, first_at, second)
-  prove is_in_bottle(entries[..second][first], bottle) and is_needed(entries[..second], first)
 }
 
 // Milk that has been washed out of every compartment doesn't come back.

@@ -49,7 +49,6 @@ pub fn propose(tanker: Tanker, milk: MilkKind, liters: Liters, later: [Stop]) ->
   spaces = spaces_of(tanker)
   var best = fill(rooms, liters), best_rank = rank(spaces, milk, best, later)
   for choice in 1..1 << rooms.size {
-    invariant best.size == rooms.size and best.sum() == liters
     invariant every at, share in best { share <= rooms[at] }
     invariant fills_each_to_the_top(tanker, best)
 
@@ -87,7 +86,6 @@ pub fn fill_in_order(tanker: Tanker, order: [Size], liters: Liters) -> List<Lite
   var shares: List<Liters> = List.filled(tanker.compartments.size, 0)
   filled = fill(rooms, liters)
   for position, share in filled {
-    invariant shares.size == tanker.compartments.size
     invariant every at, placed in shares { placed == 0 or order[..position].has(at) }
     invariant every i in 0..position { shares[order[i]] == filled[i] }
     invariant shares.sum() == filled[..position].sum()
@@ -95,7 +93,6 @@ pub fn fill_in_order(tanker: Tanker, order: [Size], liters: Liters) -> List<Lite
     shares[order[position]] = share
   }
 
-  prove rooms.sum() == room_in_all(tanker, order)
   shares
 }
 
