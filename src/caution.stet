@@ -1,7 +1,7 @@
 // Events that spoil milk. They're still recorded if the driver says that they happened, because a
 // trace would otherwise miss them.
 import ./events { Entry, Event, receivers }
-import ./mixing { counts_as_failed, is_free_of_conventional }
+import ./mixing { counts_as_failed, freedom_after, is_free_of_conventional }
 import ./route { MilkKind }
 import ./tanker { Tanker }
 
@@ -54,6 +54,8 @@ pub fn cautions(tanker: Tanker, event: Event) -> List<Caution> {
     every at in 0..tanker.compartments.size {
       result.has(:mixes_organic(at)) == loses_organic_status(tanker, Entry { time, event }, at)
     }
+  } by {
+    freedom_after(tanker.entries, Entry { time, event }, at)
   }
 
   claim every time: Moment {

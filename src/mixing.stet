@@ -84,3 +84,17 @@ pub proof fn every_failed_drop_is_followed(entries: [Entry], check: Size, path: 
     every_failed_drop_is_followed(entries[..entries.size - 1], check, path)
   }
 }
+
+// How one more entry changes whether a compartment is free of conventional milk. Without this, the
+// proof of `cautions` needs a long search.
+pub proof fn freedom_after(entries: [Entry], entry: Entry, at: Int) {
+  spec was_free = is_free_of_conventional(entries, at)
+  claim is_free_of_conventional(entries + [entry], at) == match entry.event {
+    :collect(pickup) if (pickup.shares.get(at) else 0) > 0 =>
+      was_free and pickup.reading.farm.milk == :organic
+    :pump(pumping) if pumping.to == at =>
+      was_free and is_free_of_conventional(entries, pumping.from)
+    :wash(washed) if washed == at => true
+    else => was_free
+  }
+}
