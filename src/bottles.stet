@@ -101,7 +101,5 @@ proof fn was_aboard_earlier(entries: [Entry], source: Size, at: Size, count: Siz
     } else {
       was_aboard_earlier(earlier, source, at, count)
     }
-
-    prove earlier[..count] == entries[..count]
   }
 }
