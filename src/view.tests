@@ -221,6 +221,12 @@ test "a mistyped stop is undone, and entered again with the same bottle" {
   expect cab.press("\r800\r4\r501\r\r").contains("Collected 3,300 L into 1 from Murphy")
 }
 
+test "an undone stop is entered again at its own farm, even if another was passed by" {
+  var cab = Cab.new()
+  cab.press(down + down + "\r800\r4\r501\r\ruy")
+  expect cab.press("\r900\r4\r501\r\r").contains("Collected 5,500 L into 1 from Walsh")
+}
+
 test "undoing a wash brings its trace back" {
   var cab = Cab.new([collect(71, :conventional, [500, 0, 0]), deliver(0, 500), :wash(0)])
   expect cab.press("1uy").contains("Farm 71")
