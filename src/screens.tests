@@ -402,6 +402,20 @@ fn Cab.back_to_stops(edit self) {
   while @app.screen is not :stops { @expect_right_screen(lines_of(@press(escape))) }
 }
 
+// The driver's next Enter opens the selected farm. `here` was selected before the undo.
+fn Cab.expect_right_stop_after_undo(self, undone: Event, here: Size) {
+  stops = @app.route.stops
+  farm = match undone {
+    :collect(pickup) => pickup.reading.farm
+    :refuse(milk) => milk.farm
+    :skip(skipped) => skipped
+    :start_run => (stops.first_where(stop => @visit_text(stop.farm) is none) else stops[0]).farm
+    :pump(_) | :deliver(_) | :fail_check(_) | :wash(_) => stops[here].farm
+  }
+
+  expect @app.stop().farm == farm
+}
+
 test "over days of work, the docket has just what the driver typed and agreed to" (seed: u64) {
   var rng = random.new(seed), cab = Cab.new(), typed = List<Event>(), undone = List<Event>()
   cab.session.resize((80, 40))
@@ -412,7 +426,7 @@ test "over days of work, the docket has just what the driver typed and agreed to
     is_asked = outcome is :asks(_) | :asks_to_undo
     expect cab.press("").contains("Please check") == is_asked
 
-    is_yes = rng.below(5) > 0
+    (is_yes, here) = (rng.below(5) > 0, cab.app.selected_stop)
     if is_asked {
       expect cab.events() == typed
       cab.press(if is_yes { "y" } else { "n" })
@@ -421,7 +435,11 @@ test "over days of work, the docket has just what the driver typed and agreed to
     match outcome {
       :records(event) => typed.push(event)
       :asks(event) if is_yes => typed.push(event)
-      :asks_to_undo if is_yes => undone.push(typed.remove(typed.size - 1))
+      :asks_to_undo if is_yes => {
+        event = typed.remove(typed.size - 1)
+        cab.expect_right_stop_after_undo(event, here)
+        undone.push(event)
+      }
       else => {}
     }
 
