@@ -36,6 +36,7 @@
 **The docket**
 - A run lasts until the driver starts a new one, whatever the date or the route file. That doesn't change the compartments.
 - Undo takes back the last entry, and can be repeated. Undone entries stay in the file as `struck_out`, and play no part in a trace.
+- Undoing a visit to a farm selects that farm, so that it can be entered again. Undoing work on a compartment leaves the selection alone. On starting up, the first waiting farm is selected.
 - An entry that can't be saved isn't recorded, and can be tried again. If the disk failed only at the very end of the save, the file has that entry until the next save.
 - The program won't start on a docket that's missing, damaged, already open or for different compartments, and exits with 1. Ctrl-C exits with 130.
 - A tanker has 1 to 9 compartments, one for each number key. Liters and millimeters go up to 1,000,000.

@@ -36,6 +36,13 @@ fn App.select_next_waiting_stop(edit self) {
   }
 }
 
+// The farm may be from another route, and then has no stop.
+fn App.select_stop_of(edit self, farm: Farm) {
+  if @route.stops.find_where(stop => stop.farm.supplier == farm.supplier) is some(at) {
+    @selected_stop = at
+  }
+}
+
 const already_collected = "This farm's milk has been collected on this run. For a new run, press n."
 
 fn App.is_stop_collected(self) -> Bool { @run().visit(@stop().farm) is some(:collected(_)) }

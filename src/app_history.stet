@@ -45,9 +45,17 @@ fn App.undo(edit self, now: Moment) {
     identical(@docket.value, (old @docket).value) and @notice is some(notice) and notice.is_warning
   }
 
-  last = @docket.tanker.entries.last() else panic("there was an entry to ask about")
-  notice = Notice { text: "Undone: {event_text(last.event)}." }
+  last = copy @docket.tanker.entries.last() else panic("there was an entry to ask about")
   if not @replace_docket(@docket.without_last_entry(now)) { return }
-  @select_first_waiting_stop()
-  @notice = notice
+
+  // The driver's next Enter is likely to be for the farm that was undone.
+  match last.event {
+    :collect(pickup) => @select_stop_of(pickup.reading.farm)
+    :refuse(milk) => @select_stop_of(milk.farm)
+    :skip(farm) => @select_stop_of(farm)
+    :start_run => @select_first_waiting_stop()
+    :pump(_) | :deliver(_) | :fail_check(_) | :wash(_) => {}
+  }
+
+  @notice = Notice { text: "Undone: {event_text(last.event)}." }
 }
