@@ -26,6 +26,11 @@ test "the large compartment is kept for a large organic farm" {
   expect propose(tanker, :conventional, 60, [stop(:organic, 90)]) == [0, 40, 20]
 }
 
+test "room is kept for the stops beyond one that can't fit" {
+  later = [stop(:conventional, 16_000), stop(:organic, 7000), stop(:organic, 7000)]
+  expect propose(Tanker.new([8000, 6000, 4000]), :conventional, 3000, later) == [0, 0, 3000]
+}
+
 test "of two choices that fit the later stops, the one with more to spare wins" {
   later = [stop(:organic, 10), stop(:conventional, 48)]
   expect propose(Tanker.new([50, 100]), :conventional, 1, later) == [0, 1]
