@@ -108,6 +108,24 @@ test "the proposals fit as many stops as anything could, and never mix the kinds
   }
 }
 
+test "a farm is left behind only if nothing could hold its milk and what came before" (seed: u64) {
+  var rng = random.new(seed)
+  capacities: Capacities = List.filled_by(2 + rng.below(4), _ => 1 + rng.below(12))
+  stops = List.filled_by(8, _ => stop(draw_milk(edit rng), 1 + rng.below(16)))
+  var tanker = Tanker.new(capacities), aboard = [0, 0]
+  for at, next in stops {
+    (milk, liters) = (next.farm.milk, next.expected_liters)
+    var needed = aboard
+    needed[Int(milk)] += liters
+    proposal = propose(tanker, milk, liters, stops[at + 1..])
+    expect (proposal is not none) == can_hold(capacities.map(size => size), needed[0], needed[1])
+
+    shares = proposal else continue
+    tanker.record(entry(collect(at, milk, shares)))
+    aboard = needed
+  }
+}
+
 test "a compartment that has failed its check isn't proposed until it's washed" {
   history: List<Event> = [collect(1, :conventional, [10]), :fail_check(0), deliver(0, 10)]
   expect propose(tanker_after([100], history), :conventional, 1, []) is none
