@@ -24,7 +24,7 @@
 - A farm is collected once in a run. One that was skipped or too warm can be tried again, and no room is kept for it. A farm with two tanks needs two stops, with different supplier numbers.
 - A bottle number is digits, and leading zeros don't count. It can't be used again until its run is over and its milk has been washed out of every compartment.
 - Split milk fills each compartment to the top before the next.
-- Proposals are ranked by how many later stops fit before the first that doesn't, then the fewest compartments for this farm, then the fewest newly opened, and then the most room to spare at the tightest of those stops. A compartment is newly opened if it could have taken either kind of milk. Stops that were passed by count as coming last. Proposals never rely on pumping.
+- Proposals are ranked by which later stops fit, where a nearer stop outweighs all those beyond it, and one that can't fit is taken to be passed by. Then come the fewest compartments for this farm, then the fewest newly opened, and then the most room to spare at the tightest of the stops that fit. A compartment is newly opened if it could have taken either kind of milk. Stops that were passed by count as coming last. Proposals never rely on pumping.
 - An empty compartment that has held conventional milk takes no organic milk until it's washed. One that has held only organic milk can take either.
 
 **Pumping, and at the dairy**

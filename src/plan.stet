@@ -171,13 +171,17 @@ fn spaces_of(tanker: Tanker) -> List<Space> {
   })
 }
 
-// A higher rank is better. What matters most is how many later stops fit, then splitting this
-// farm's milk least, then opening the fewest compartments, and then the margin for error.
-fn rank(spaces: [Space], milk: MilkKind, shares: [Liters], later: [Stop]) -> (Int, Int, Int, Int) {
+// Whether each later stop fits. Lists compare item by item, so a nearer stop outweighs all those
+// beyond it.
+type Fits = List<Bool>
+
+// A higher rank is better. What matters most is which later stops fit, then splitting this farm's
+// milk least, then opening the fewest compartments, and then the margin for error.
+fn rank(spaces: [Space], milk: MilkKind, shares: [Liters], later: [Stop]) -> (Fits, Int, Int, Int) {
   used = receivers(shares)
   opened = used.count(at => spaces[at].only is none)
-  (fitting, margin) = best_outlook(spaces_after(spaces, milk, shares), later)
-  (fitting, -used.size, -opened, margin)
+  (fits, margin) = best_outlook(spaces_after(spaces, milk, shares), later)
+  (fits, -used.size, -opened, margin)
 }
 
 fn spaces_after(spaces: [Space], milk: MilkKind, shares: [Liters]) -> List<Space> {
@@ -189,15 +193,17 @@ fn spaces_after(spaces: [Space], milk: MilkKind, shares: [Liters]) -> List<Space
   after
 }
 
-// Returns how many of the later stops there should be room for once a proposal has been loaded.
+// Returns how many of the later stops should fit once a proposal has been loaded, before the first
+// that doesn't.
 pub fn stops_that_fit(tanker: Tanker, milk: MilkKind, proposal: [Liters], later: [Stop]) -> Int {
-  best_outlook(spaces_after(spaces_of(tanker), milk, proposal), later).0
+  (fits, _) = best_outlook(spaces_after(spaces_of(tanker), milk, proposal), later)
+  fits.find(false) else later.size
 }
 
 // Tries each way of sharing the unopened compartments between the two kinds of milk.
-fn best_outlook(spaces: [Space], later: [Stop]) -> (Int, Int) {
+fn best_outlook(spaces: [Space], later: [Stop]) -> (Fits, Int) {
   unopened = spaces.filter(space => space.only is none)
-  var best = (0, 0)
+  var best: (Fits, Int) = ([], 0)
   for choice in 0..1 << unopened.size {
     var rooms =
       MilkKind.all.map(milk => spaces.sum(space => if space.only == milk { space.room } else { 0 }))
@@ -212,16 +218,17 @@ fn best_outlook(spaces: [Space], later: [Stop]) -> (Int, Int) {
   best
 }
 
-// Given the room for each kind of milk, returns how many stops fit before the first that doesn't,
-// and the least room that any of them leaves for its kind.
-fn outlook(take rooms: List<Int>, later: [Stop]) -> (Int, Int) {
-  var margin = Int.max_value()
-  for count, stop in later {
+// Given the room for each kind of milk, returns which stops fit, and the least room that any of
+// those leaves for its kind. A stop that doesn't fit is passed by.
+fn outlook(take rooms: List<Int>, later: [Stop]) -> (Fits, Int) {
+  var fits = List.filled(later.size, false), margin = Int.max_value()
+  for at, stop in later {
     edit room = rooms[Int(stop.farm.milk)]
+    if stop.expected_liters > room { continue }
+    fits[at] = true
     room -= stop.expected_liters
-    if room < 0 { return (count, margin) }
     margin = min(margin, room)
   }
 
-  (later.size, margin)
+  (fits, margin)
 }

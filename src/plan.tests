@@ -171,8 +171,13 @@ fn placings(tanks: [Tank], milk: MilkKind, liters: Int) -> List<List<Liters>> {
 }
 
 // Gives each tank to each kind of milk in turn, on top of the room that the kinds already have.
-// Returns the most stops that fit, and the most that's then to spare at the tightest of them.
-fn foresee(tanks: [Tank], later: [Stop], organic: Int = 0, conventional: Int = 0) -> (Int, Int) {
+// Returns which stops fit, the nearest first, and the most that's then to spare at the tightest.
+fn foresee(
+  tanks: [Tank],
+  later: [Stop],
+  organic: Int = 0,
+  conventional: Int = 0,
+) -> (List<Bool>, Int) {
   if tanks.first() is some(tank) {
     room = MilkKind.all.map(milk => if tank.takes(milk) { tank.room() } else { 0 })
     return max(
@@ -181,19 +186,27 @@ fn foresee(tanks: [Tank], later: [Stop], organic: Int = 0, conventional: Int = 0
     )
   }
 
-  spare = List.filled_by(later.size, at => {
-    milk = later[at].farm.milk
-    needed = later[..=at].filter(next => next.farm.milk == milk).sum(next => next.expected_liters)
-    (if milk is :organic { organic } else { conventional }) - needed
-  })
+  var collected = List<Stop>(), spare = List<Int>()
+  for next in later {
+    milk = next.farm.milk
+    aboard = collected.filter(other => other.farm.milk == milk).sum(other => other.expected_liters)
+    left = (if milk is :organic { organic } else { conventional }) - aboard - next.expected_liters
+    spare.push(left)
+    if left >= 0 { collected.push(next) }
+  }
 
-  fitting = spare.find_where(liters => liters < 0) else later.size
-  (fitting, spare[..fitting].min() else Int.max_value())
+  tightest = spare.filter(liters => liters >= 0).min() else Int.max_value()
+  (spare.map(liters => liters >= 0), tightest)
 }
 
 // The ranking in NOTES.md, where more is better.
-fn merit(tanks: [Tank], milk: MilkKind, shares: [Liters], later: [Stop]) -> (Int, Int, Int, Int) {
-  (fitting, spare) = foresee(poured(tanks, milk, shares), later)
+fn merit(
+  tanks: [Tank],
+  milk: MilkKind,
+  shares: [Liters],
+  later: [Stop],
+) -> (List<Bool>, Int, Int, Int) {
+  (fits, spare) = foresee(poured(tanks, milk, shares), later)
   var used = 0, opened = 0
   for at, tank in tanks {
     if shares[at] == 0 { continue }
@@ -201,7 +214,7 @@ fn merit(tanks: [Tank], milk: MilkKind, shares: [Liters], later: [Stop]) -> (Int
     if tank.takes(:organic) and tank.takes(:conventional) { opened += 1 }
   }
 
-  (fitting, -used, -opened, spare)
+  (fits, -used, -opened, spare)
 }
 
 // Generated numbers lean toward the ends of their ranges, where few proposals are close, so the
@@ -254,7 +267,7 @@ test "from any tanker, and whatever the farms give, no placing ranks above the p
     achieved = merit(tanks, milk, shares, later)
     expect choices.has(shares)
     expect achieved == choices.map(choice => merit(tanks, milk, choice, later)).max()
-    expect stops_that_fit(tanker, milk, shares, later) == achieved.0
+    expect stops_that_fit(tanker, milk, shares, later) == (achieved.0.find(false) else later.size)
 
     tanks = poured(tanks, milk, shares)
     tanker.record(entry(collect(tanks.size + at, milk, shares)))
