@@ -239,6 +239,18 @@ test "an undo that can't be saved changes nothing" {
   expect cab.app.docket.struck_out.is_empty()
 }
 
+test "a pickup is still in the file if its undo fails at the very end of the save" {
+  var cab = with_two_farms()
+  cab.app.docket.save(".")
+  changes_before = Fs.changes_tried
+  cab.app.docket.save(".")
+
+  // A save's last change is the folder's sync, when the new file is already in place.
+  Fs.failing_changes = [Fs.changes_tried - changes_before - 1]
+  expect cab.press("uy").contains("can't be saved") and cab.levels() == [5000, 0, 1000]
+  expect Docket.load(".").tanker.entries.size == 2
+}
+
 test "the driver is told if a later farm may not fit" {
   expect not Cab.new().press("\r800\r4\r501\r").contains("no room left")
   expect Cab.new().press("\r1200\r4\r501\r").contains("There may be no room left for Brennan")
