@@ -251,6 +251,21 @@ test "a pickup is still in the file if its undo fails at the very end of the sav
   expect Docket.load(".").tanker.entries.size == 2
 }
 
+test "wherever the disk fails, a restart finds what was shown, or the driver was told that it might not" {
+  var cab = with_two_farms()
+  cab.app.docket.save(".")
+  is_lasting = each(false, true)
+  Fs.failing_changes = [each(0..10)] + List.filled(if is_lasting { 50 } else { 0 }, 0)
+  cab.press(each("uy", "\r800\r4\r1\r\r", "1p2\r", "1d5000\r", "1fy"))
+  is_in_doubt = cab.app.notice?.text.contains("may have this change") == true
+  expect is_lasting or not is_in_doubt
+
+  Fs.failing_changes = []
+  if each(false, true) { Disk.restart(each(0..4)) }
+  found = Docket.load(".")
+  expect found == cab.app.docket.value or is_in_doubt
+}
+
 test "the driver is told if a later farm may not fit" {
   expect not Cab.new().press("\r800\r4\r501\r").contains("no room left")
   expect Cab.new().press("\r1200\r4\r501\r").contains("There may be no room left for Brennan")
