@@ -14,7 +14,7 @@
 4. A trace names every farm whose milk could have reached that compartment since its last wash.
 5. The form never proposes mixing organic and conventional milk, and never calls milk organic if conventional milk could have reached it.
 6. The liters are the ones that the farm's own tank chart gives for the depth.
-7. An entry that the screen shows as recorded is still there after a crash or a power cut.
+7. An entry that the screen shows as recorded is still there after a crash or a power cut, unless the driver was warned that the file may have its undo.
 8. A bottle number in a trace stands for one pickup.
 9. The driver is asked before organic milk loses its status, and before failed and sound milk mix.
 
@@ -37,7 +37,7 @@
 - A run lasts until the driver starts a new one, whatever the date or the route file. That doesn't change the compartments.
 - Undo takes back the last entry, and can be repeated. Undone entries stay in the file as `struck_out`, and play no part in a trace.
 - Undoing a visit to a farm selects that farm, so that it can be entered again. Undoing work on a compartment leaves the selection alone. On starting up, the first waiting farm is selected.
-- An entry that can't be saved isn't recorded, and can be tried again. If the disk failed only at the very end of the save, the file has that entry until the next save.
+- An entry or an undo that can't be saved isn't recorded, and can be tried again. If the disk failed only at the very end of the save, the file is put back. If that fails too, the driver is warned that the file may have the change, which it can until the next save.
 - The program won't start on a docket that's missing, damaged, already open or for different compartments, and exits with 1. Ctrl-C exits with 130.
 - A tanker has 1 to 9 compartments, one for each number key. Liters and millimeters go up to 1,000,000.
 - Times are shown in the computer's own zone. The file has them in UTC, and counts compartments from 0.

@@ -57,4 +57,4 @@ These hold as an entry is made, and aren't checked again when the file is read.
 - That a proposal keeps room for each later stop, the nearest first, if any placing could, and that ties are broken as NOTES.md says. That's compared with a model that tries every placing, on up to five compartments in any state, with farms that give more or less than expected.
 - The screens and keys, including the words of each question. Random keys and random jobs on the example route check that the liters, the traces and the proposal on the screen are right, and that what's recorded is what was typed and shown.
 - That a farm is collected once in a run, the run's totals, and comparing the meter.
-- That the file reads back as it was saved, including through a crash, a power cut or a full disk.
+- That the file reads back as it was saved, including through a crash, a power cut or a full disk. After a save has failed, a restart finds what the screen showed, or the driver was warned that it might not.

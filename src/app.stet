@@ -117,7 +117,13 @@ fn App.replace_docket(edit self, take changed: Docket) -> Bool {
   claim identical(@docket.value, if result { old changed } else { (old @docket).value })
 
   changed.save(@folder) catch e {
-    @warn("Not recorded, because it can't be saved: {e}")
+    advice = if @docket.put_back(@folder) {
+      ""
+    } else {
+      " The file may have this change anyway, so check the history if you restart."
+    }
+
+    @warn("Not recorded, because it can't be saved: {e}.{advice}")
     return false
   }
 

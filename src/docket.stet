@@ -101,5 +101,15 @@ pub fn Docket.save(self, folder: Path) {
   io.save(file_in(folder), @to_json())
 }
 
+// A save that fails at its very end has already replaced the file. This puts the docket from before
+// it back, and returns false if the file may still hold another.
+pub fn Docket.put_back(self, folder: Path) -> Bool {
+  is_in_place = (Docket.load(folder) == self) catch _ { false }
+  if is_in_place { return true }
+
+  io.save(file_in(folder), @to_json()) catch _ { return false }
+  true
+}
+
 // Fails if the folder already has a docket.
 pub fn Docket.save_new(self, folder: Path) { io.save_new(file_in(folder), @to_json()) }

@@ -22,6 +22,7 @@ claim never uses App.answer_yes except [view.question_dialog]
 
 // The docket's file changes only by an entry or an undo.
 claim never uses Docket.save except [App.record, App.undo]
+claim never uses Docket.put_back except [App.replace_docket]
 
 // Records the milk that a tanker collects on a route.
 data Options {
