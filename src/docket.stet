@@ -97,6 +97,9 @@ pub fn Docket.load(folder: Path) -> Docket { Docket.from_json(io.read(file_in(fo
 
 pub fn Docket.save(self, folder: Path) {
   claim if succeeds { io.save(durable: true) returned _ }
+  claim before io.save(path, contents, _) {
+    path == file_in(folder) and contents == @to_json().bytes
+  }
 
   io.save(file_in(folder), @to_json())
 }
@@ -104,6 +107,10 @@ pub fn Docket.save(self, folder: Path) {
 // A save that fails at its very end has already replaced the file. This puts the docket from before
 // it back, and returns false if the file may still hold another.
 pub fn Docket.put_back(self, folder: Path) -> Bool {
+  claim before io.save(path, contents, durable) {
+    path == file_in(folder) and contents == @to_json().bytes and durable
+  }
+
   is_in_place = (Docket.load(folder) == self) catch _ { false }
   if is_in_place { return true }
 

@@ -24,6 +24,21 @@ claim never uses App.answer_yes except [view.question_dialog]
 claim never uses Docket.save except [App.record, App.undo]
 claim never uses Docket.put_back except [App.replace_docket]
 
+claim never uses files except [
+  files.read,
+  io.make_folders,
+  io.lock,
+  Docket.save,
+  Docket.save_new,
+  Docket.put_back,
+]
+
+claim never uses Docket.save_new except [start_docket]
+
+// An entry is taken back only by `undo`, and only after a yes.
+claim never uses Docket.without_last_entry except [App.undo]
+claim never uses App.undo except [App.answer_yes]
+
 // Records the milk that a tanker collects on a route.
 data Options {
   route: cli.File,   // a JSON file of the compartments, the limits and the farms
