@@ -79,7 +79,7 @@ fn App.ask(edit self, take text: Text, take event: Event) {
 }
 
 pub fn App.answer_yes(edit self, now: Moment) {
-  question = @question.take() else return
+  question = @question.take() else panic("only a question takes a yes")
   match question.action {
     :record(event) => @record(event, now)
     :undo => @undo(now)
