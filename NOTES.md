@@ -6,6 +6,13 @@
 - **May organic and conventional milk ever be mixed?** The form never proposes it. If the driver does it anyway, the form asks first and then records it, because an unrecorded mixing would be missing from the traces.
 - **Does the pump itself carry milk from one compartment to another?** It's assumed not to. Milk reaches a compartment only from a farm, or by being pumped into it.
 - **Does the dairy meter each compartment, or the whole tanker?** Each compartment, and it's emptied in one go.
+- **When a compartment fails, should milk that was pumped out of it earlier count as failed too?** It doesn't. So if half of compartment 1 is pumped into 2, and 1 then fails, the form may propose 2 for the next farm. Marking it would protect that farm's milk, but might condemn sound milk.
+- **Should the form ask which load a failed check is for?** `f` is always for what has been in the compartment since its last wash. If a result comes after a wash and another pickup, `f` marks the new milk and lists the new farms, and the right samples are only in the history.
+- **How long does the dairy keep a sample?** A bottle can be used again once its run is over and its milk has been washed out. So a trace in the history can name a bottle that now holds another farm's sample. Keeping numbers in use for some days would prevent that, but needs more bottles.
+- **Should milk that was undone stay in a trace?** It doesn't, since undo is for what didn't happen. A driver who undoes a real pumping, and doesn't enter it again, leaves a trace short. Keeping it would have the dairy test farms for every slip of a key.
+- **Does the docket's file have to show tampering?** It doesn't. Edited liters, limits and bottles open as they are, if they could have happened. Showing that would take a signature, with a key that the driver doesn't have.
+- **Is there a lowest believable temperature?** There's none, so a slip such as -38 is accepted as cold milk.
+- **How large is the cab's screen?** It's laid out for 80 by 24. On a much shorter one, Enter can record a proposal that there's no room to show. The list of stops has no supplier numbers, so stops with one name differ only on their forms.
 
 ## Rules that must always hold
 1. No compartment is overfilled.
@@ -15,7 +22,7 @@
 5. The form never proposes mixing organic and conventional milk, and never calls milk organic if conventional milk could have reached it.
 6. The liters are the ones that the farm's own tank chart gives for the depth.
 7. An entry that the screen shows as recorded is still there after a crash or a power cut, unless the driver was warned that the file may have its undo.
-8. A bottle number in a trace stands for one pickup.
+8. A bottle number in the compartments' present traces stands for one pickup.
 9. The driver is asked before organic milk loses its status, and before failed and sound milk mix.
 
 ## Other rules

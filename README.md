@@ -44,17 +44,18 @@ These hold as an entry is made, and aren't checked again when the file is read.
 
 - The form takes the depth, the temperature and the bottle from its fields, and the limit from the route. It refuses a bottle that's in use, and accepts any form with nothing wrong in it.
 - The form's liters are the chart's own figure at one of its rows, and within half a liter of a straight line between rows. A depth is converted if, and only if, the chart covers it.
-- No bottle in the traces stands for two pickups. That rests on a check at run time, as each pickup is recorded, that its bottle is still free.
+- No bottle in the compartments' present traces stands for two pickups. That rests on a check at run time, as each pickup is recorded, that its bottle is still free.
 - A pickup or a pumping raises a question if it would cost any organic milk its status, or put failed milk in a sound compartment or sound milk in a failed one. It's then recorded only after the `y` key.
 - An entry or an undo takes effect only once its save has succeeded. Otherwise the docket stays as it was, and there's a warning.
 
 ### Where the proofs stop
 - An edited file opens as long as its entries could have happened. It has no charts, so a pickup of 800 mm and 3,300 L that's edited to 7,000 L, along with its share, opens as 7,000 L. An edit can also raise a pickup's limit, change its farm or kind of milk, repeat a bottle, or remove an entry.
 - The proofs are about what's recorded. Milk that's moved without an entry, or whose entry is undone, is in no trace.
+- A trace in the history can name a bottle that has been used again since.
 - They don't rule out a panic. One in the middle of a key's work puts the screen back as it was before that key.
 
 ## What's only tested
 - That a proposal keeps room for each later stop, the nearest first, if any placing could, and that ties are broken as NOTES.md says. That's compared with a model that tries every placing, on up to five compartments in any state, with farms that give more or less than expected.
 - The screens and keys, including the words of each question. Random keys and random jobs on the example route check that the liters, the traces and the proposal on the screen are right, and that what's recorded is what was typed and shown.
-- That a farm is collected once in a run, the run's totals, and comparing the meter.
+- That undo selects the farm that was undone, that a farm is collected once in a run, the run's totals, and comparing the meter.
 - That the file reads back as it was saved, including through a crash, a power cut or a full disk. After a save has failed, a restart finds what the screen showed, or the driver was warned that it might not.
