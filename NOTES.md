@@ -1,18 +1,10 @@
 # Notes
 
 ## Open questions about the spec
-- **What's the temperature limit?** The spec gives none, so each route file has to. Milk that's exactly at the limit is accepted.
-- **Can a driver take part of a farm's tank?** The spec has one depth for each stop, so the whole tank is taken or none of it.
-- **May organic and conventional milk ever be mixed?** The form never proposes it. If the driver does it anyway, the form asks first and then records it, because an unrecorded mixing would be missing from the traces.
-- **Does the pump itself carry milk from one compartment to another?** It's assumed not to. Milk reaches a compartment only from a farm, or by being pumped into it.
-- **Does the dairy meter each compartment, or the whole tanker?** Each compartment, and it's emptied in one go.
 - **When a compartment fails, should milk that was pumped out of it earlier count as failed too?** It doesn't. So if half of compartment 1 is pumped into 2, and 1 then fails, the form may propose 2 for the next farm. Marking it would protect that farm's milk, but might condemn sound milk.
 - **Should the form ask which load a failed check is for?** `f` is always for what has been in the compartment since its last wash. If a result comes after a wash and another pickup, `f` marks the new milk and lists the new farms, and the right samples are only in the history.
 - **How long does the dairy keep a sample?** A bottle can be used again once its run is over and its milk has been washed out. So a trace in the history can name a bottle that now holds another farm's sample. Keeping numbers in use for some days would prevent that, but needs more bottles.
-- **Should milk that was undone stay in a trace?** It doesn't, since undo is for what didn't happen. A driver who undoes a real pumping, and doesn't enter it again, leaves a trace short. Keeping it would have the dairy test farms for every slip of a key.
-- **Does the docket's file have to show tampering?** It doesn't. Edited liters, limits and bottles open as they are, if they could have happened. Showing that would take a signature, with a key that the driver doesn't have.
 - **Is there a lowest believable temperature?** There's none, so a slip such as -38 is accepted as cold milk.
-- **How large is the cab's screen?** It's laid out for 80 by 24. On a much shorter one, Enter can record a proposal that there's no room to show. The list of stops has no supplier numbers, so stops with one name differ only on their forms.
 
 ## Rules that must always hold
 1. No compartment is overfilled.
@@ -28,6 +20,7 @@
 ## Other rules
 **At a farm**
 - A depth is in whole millimeters, and a temperature has at most one decimal place. Neither is rounded, and a depth that's off the chart or gives no liters is refused.
+- A farm's tank is taken whole, or not at all.
 - A farm is collected once in a run. One that was skipped or too warm can be tried again, and no room is kept for it. A farm with two tanks needs two stops, with different supplier numbers.
 - A bottle number is digits, and leading zeros don't count. It can't be used again until its run is over and its milk has been washed out of every compartment.
 - Split milk fills each compartment to the top before the next.
@@ -35,9 +28,10 @@
 - An empty compartment that has held conventional milk takes no organic milk until it's washed. One that has held only organic milk can take either.
 
 **Pumping, and at the dairy**
-- Pumping any amount carries the whole trace across. Only a wash clears a trace, and only an empty compartment can be washed.
+- Pumping any amount carries the whole trace across, and the pump carries no milk of its own. Only a wash clears a trace, and only an empty compartment can be washed.
 - A failed check doesn't empty the compartment. Milk that's dumped is entered as a delivery.
 - The mark of a failed check stays until a wash, and goes with any later pumping. Milk that was pumped out before the check isn't marked. Mixing marked and unmarked milk needs a yes.
+- Each compartment is metered by itself, and emptied in one go.
 - A meter reading beyond the tolerance needs a yes. Its percentage is shown rounded up.
 
 **The docket**

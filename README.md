@@ -6,6 +6,8 @@ A full-screen form for the driver of a milk tanker. At each farm it converts the
     tmp/docket --new examples/route.json tmp/tanker    # The first time, with the tanker empty and washed.
     tmp/docket examples/route.json tmp/tanker          # Every time after that.
 
+The screen has to be at least 80 columns by 24 rows.
+
 Each entry is saved in that folder as it's made. Keep one folder for each tanker, whatever route it drives, since traces carry on from day to day.
 
 To try it, press Enter, and type `800`, `3.8` and `501` with Enter after each. It proposes 3,300 L into compartment 1, and Enter records that. Then `1` shows whose milk is in there.
@@ -23,7 +25,7 @@ Esc goes back.
 [examples/route.json](examples/route.json) has every field.
 
 - `compartments` is each one's capacity in liters.
-- `max_celsius` is the temperature limit.
+- `max_celsius` is the temperature limit. Milk that's exactly at the limit is accepted.
 - `tolerance_percent` is how far the dairy's meter may be from the docket before the form queries it. It's 0.5 if it's left out.
 - Each of the `stops` has a `farm`, its `expected_liters`, which are used to keep room for it, and its tank's `chart`, as rows of `[millimeters, liters]`.
 
