@@ -4,6 +4,7 @@ import extra/term_ui as ui
 import ./app { App }
 import ./docket { Docket }
 import ./events { Event }
+import ./route { Route }
 import ./samples { collect, sample_route, tanker_after }
 import ./view
 
@@ -12,11 +13,12 @@ pub const up = "\x1b[A"
 pub const escape = "\x1b"
 pub const backspace = "\x7f"
 
-// The program on the sample route, as a driver meets it.
+// The program as a driver meets it.
 pub data Cab { app: App, session: ui.Session, now: Moment = Moment.epoch() }
 
-pub fn Cab.new(history: [Event] = []) -> Cab {
-  route = sample_route()
+pub fn Cab.new(history: [Event] = []) -> Cab { Cab.on(sample_route(), history) }
+
+pub fn Cab.on(route: Route, history: [Event] = []) -> Cab {
   docket = Docket { tanker: tanker_after(route.compartments, history) }
   Cab { app: App.new(route, docket, ".", Zone.new_utc()), session: ui.Session.new((80, 24)) }
 }
@@ -32,6 +34,11 @@ pub fn Cab.press(edit self, keys: Str) -> ignorable Text {
     @session.render((edit provider) => with ui.View = edit provider { view.show(edit @app, @now) })
 
   frame.text()
+}
+
+pub fn Cab.restart(edit self) {
+  docket = Docket.load(".") catch _ { panic("the docket didn't open") }
+  @app = App.new(@app.route.value, docket, ".", Zone.new_utc())
 }
 
 pub fn Cab.levels(self) -> List<Int> {

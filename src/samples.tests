@@ -1,6 +1,6 @@
 // What several files of tests share.
 import ./events { Bottle, Delivery, Entry, Event, Pickup, Pumping, Reading }
-import ./route { Capacities, Farm, MilkKind, Name, Route }
+import ./route { Capacities, Farm, MilkKind, Name, Route, Stop }
 import ./tanker { Tanker }
 import ./units { Liters }
 
@@ -12,6 +12,17 @@ pub fn sample_route() -> Route {
 
 pub fn farm(supplier: Name, milk: MilkKind) -> Farm {
   Farm { supplier, name: "Farm {supplier}", milk }
+}
+
+// Farms A, B and C are conventional, and have a liter to the millimeter.
+pub fn plain_route() -> Route {
+  stops = ["A", "B", "C"].map(supplier => Stop {
+    farm: farm(supplier, :conventional),
+    expected_liters: 1000,
+    chart: [(0, 0), (10_000, 10_000)],
+  })
+
+  Route { name: "Plain", compartments: [8000, 6000, 4000], max_celsius: 6, stops }
 }
 
 // Cold milk from a farm whose supplier number is its bottle's.

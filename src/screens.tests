@@ -2,8 +2,7 @@
 // bottles and the proposals have their own proofs and models, so here they say what should happen.
 import random
 import system { FakeDisk }
-import zone { Zone }
-import ./app { App, Placing }
+import ./app { Placing }
 import ./bottles { bottle_holder }
 import ./cab { Cab, down, escape, moves, up, with_two_farms }
 import ./caution { cautions }
@@ -449,7 +448,7 @@ test "over days of work, the docket has just what the driver typed and agreed to
   }
 
   // After a restart, the history has the trace at each entry.
-  cab.app = App.new(cab.app.route.value, Docket.load("."), ".", Zone.new_utc())
+  cab.restart()
   expect cab.events() == typed
   expect cab.app.docket.struck_out.map(struck => struck.entry.event) == undone
   cab.press("h")
