@@ -45,6 +45,28 @@ pub spec fn counts_as_failed(entries: [Entry], at: Int) -> Bool {
   }
 }
 
+// True if `event`, coming after `earlier`, fails a load whose trace had the pickup at index
+// `source`.
+pub spec fn fails_pickup(earlier: [Entry], event: Event, source: Int) -> Bool {
+  event is :fail_check(at) and could_reach(earlier, source, at)
+}
+
+// True if the pickup at index `source` is one of any failed load's.
+pub spec fn is_failed_pickup(entries: [Entry], source: Int) -> Bool {
+  claim if result { 0 <= source < entries.size }
+
+  last = entries.last() else return false
+  earlier = entries[..entries.size - 1]
+  fails_pickup(earlier, last.event, source) or is_failed_pickup(earlier, source)
+}
+
+// True if, after all of `entries`, the trace of compartment `at` has a pickup of a failed load.
+pub spec fn has_failed_pickup(entries: [Entry], at: Int) -> Bool {
+  any source: Size {
+    could_reach(entries, source, at) and is_failed_pickup(entries, source)
+  }
+}
+
 // True if a drop of milk that's in compartment `from` before this event can be in `to` after it.
 spec fn can_carry(event: Event, from: Int, to: Int) -> Bool {
   if from == to { return not (event is :wash(washed) and washed == from) }

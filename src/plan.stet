@@ -1,6 +1,6 @@
 // Proposes compartments for a farm's milk.
 import ./events { receivers }
-import ./mixing { counts_as_failed, is_free_of_conventional }
+import ./mixing { counts_as_failed, has_failed_pickup, is_free_of_conventional }
 import ./route { MilkKind, Stop }
 import ./tanker { Compartment, Tanker }
 import ./units { Liters }
@@ -21,6 +21,13 @@ pub fn propose(tanker: Tanker, milk: MilkKind, liters: Liters, later: [Stop]) ->
   claim if result is some(shares) {
     every at, share in shares {
       if counts_as_failed(tanker.entries, at) { share == 0 }
+    }
+  }
+
+  // Good milk isn't sent on top of milk from a failed load, however that got there.
+  claim if result is some(shares) {
+    every at, share in shares {
+      if has_failed_pickup(tanker.entries, at) { share == 0 }
     }
   }
 
