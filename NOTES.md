@@ -1,7 +1,6 @@
 # Notes
 
 ## Open questions about the spec
-- **When a compartment fails, should milk that was pumped out of it earlier count as failed too?** It doesn't. So if half of compartment 1 is pumped into 2, and 1 then fails, the form may propose 2 for the next farm. Marking it would protect that farm's milk, but might condemn sound milk.
 - **Should the form ask which load a failed check is for?** `f` is always for what has been in the compartment since its last wash. If a result comes after a wash and another pickup, `f` marks the new milk and lists the new farms, and the right samples are only in the history.
 - **How long does the dairy keep a sample?** A bottle can be used again once its run is over and its milk has been washed out. So a trace in the history can name a bottle that now holds another farm's sample. Keeping numbers in use for some days would prevent that, but needs more bottles.
 - **Is there a lowest believable temperature?** There's none, so a slip such as -38 is accepted as cold milk.
@@ -15,7 +14,8 @@
 6. The liters are the ones that the farm's own tank chart gives for the depth.
 7. An entry that the screen shows as recorded is still there after a crash or a power cut, unless the driver was warned that the file may have its undo.
 8. A bottle number in the compartments' present traces stands for one pickup.
-9. The driver is asked before organic milk loses its status, and before failed and sound milk mix.
+9. The driver is asked before organic milk loses its status, and before failed, suspect and sound milk mix.
+10. The form never proposes a compartment whose trace has a pickup of a failed load.
 
 ## Other rules
 **At a farm**
@@ -30,7 +30,9 @@
 **Pumping, and at the dairy**
 - Pumping any amount carries the whole trace across, and the pump carries no milk of its own. Only a wash clears a trace, and only an empty compartment can be washed.
 - A failed check doesn't empty the compartment. Milk that's dumped is entered as a delivery.
-- The mark of a failed check stays until a wash, and goes with any later pumping. Milk that was pumped out before the check isn't marked. Mixing marked and unmarked milk needs a yes.
+- FAILED stays until a wash, and goes with any later pumping.
+- A failed load's pickups are those in its trace when it was checked. A compartment that isn't FAILED is SUSPECT while its trace has any of them, so only its own wash, or an undo, clears that. It's delivered as usual, and can fail a check of its own.
+- A FAILED or SUSPECT compartment is never proposed, and its room doesn't count for later stops. A pickup into it needs a yes, and so does pumping between compartments whose marks differ.
 - Each compartment is metered by itself, and emptied in one go.
 - A meter reading beyond the tolerance needs a yes. Its percentage is shown rounded up.
 

@@ -21,6 +21,8 @@ To try it, press Enter, and type `800`, `3.8` and `501` with Enter after each. I
 
 Esc goes back.
 
+The tanker's list shows FAILED for a compartment that has failed a check, or has been pumped into from a FAILED one. It shows SUSPECT for any other whose trace has a pickup of a failed load. Neither is proposed until it's washed.
+
 ## The route file
 [examples/route.json](examples/route.json) has every field.
 
@@ -37,8 +39,8 @@ These hold for any entries, including those read from a file that has been edite
 - Every liter collected is in a compartment or has been delivered, and each compartment holds what went in less what came out.
 - A trace has the sample of every pickup whose milk could have reached that compartment since its last wash, through any chain of pumping, and no others.
 - A compartment's milk counts as organic only if no conventional milk could have reached it since its last wash.
-- A compartment is marked as failed if, and only if, since its last wash it has failed a check or been pumped into from one that was marked.
-- There's a proposal if, and only if, the compartments that suit the milk have room for it. It places every liter, fits, and fills each compartment to the top before the next. It never sends organic milk where conventional milk has been since a wash, conventional milk into organic, or any into a compartment that's marked as failed.
+- A compartment is FAILED if, and only if, since its last wash it has failed a check or been pumped into from one that was FAILED. Any other is SUSPECT if, and only if, its trace has a pickup that was in a failed load's trace when that was checked.
+- There's a proposal if, and only if, the compartments that suit the milk have room for it. It places every liter, fits, and fills each compartment to the top before the next. It never sends organic milk where conventional milk has been since a wash, conventional milk into organic, or any into a compartment that's FAILED or whose trace has a pickup of a failed load.
 - Compartments that the driver chooses are filled in the order given, each to the top before the next, and no other gets any milk.
 - Undo leaves every compartment's liters, trace and mark as they were before the last entry, and keeps that entry as struck out.
 
@@ -47,7 +49,7 @@ These hold as an entry is made, and aren't checked again when the file is read.
 - The form takes the depth, the temperature and the bottle from its fields, and the limit from the route. It refuses a bottle that's in use, and accepts any form with nothing wrong in it.
 - The form's liters are the chart's own figure at one of its rows, and within half a liter of a straight line between rows. A depth is converted if, and only if, the chart covers it.
 - No bottle in the compartments' present traces stands for two pickups. That rests on a check at run time, as each pickup is recorded, that its bottle is still free.
-- A pickup or a pumping raises a question if it would cost any organic milk its status, or put failed milk in a sound compartment or sound milk in a failed one. It's then recorded only after the `y` key.
+- A pickup or a pumping raises a question if it would cost any organic milk its status. So does a pickup into a FAILED or SUSPECT compartment, and pumping between two whose marks differ. It's then recorded only after the `y` key.
 - An entry or an undo takes effect only once its save has succeeded. Otherwise the docket stays as it was, and there's a warning.
 
 ### Where the proofs stop

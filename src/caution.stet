@@ -1,11 +1,17 @@
 // Events that spoil milk. They're still recorded if the driver says that they happened, because a
 // trace would otherwise miss them.
 import ./events { Entry, Event, receivers }
-import ./mixing { counts_as_failed, freedom_after, is_free_of_conventional }
+import ./mixing {
+  counts_as_failed, failed_pickups_after, freedom_after, has_failed_pickup, is_free_of_conventional,
+  is_suspect,
+}
 import ./route { MilkKind }
-import ./tanker { Tanker }
+import ./tanker { Mark, Tanker }
 
-pub type Caution = mixes_organic(compartment: Size) | mixes_failed(compartment: Size)
+pub type Caution =
+  | mixes_organic(compartment: Size)
+  | mixes_failed(compartment: Size)
+  | mixes_suspect(compartment: Size)
 
 // True if organic milk is in compartment `at`, or this entry puts some there, and afterward that
 // milk no longer counts as organic.
@@ -37,9 +43,25 @@ spec fn spreads_failure(tanker: Tanker, entry: Entry, at: Size) -> Bool {
     and entry.event is not :fail_check(_)
 }
 
+// True if this entry adds milk to compartment `at`, which is suspect afterward, although the
+// compartment or the added milk had nothing from a failed load.
+spec fn spreads_suspicion(tanker: Tanker, entry: Entry, at: Size) -> Bool {
+  is_sound_involved = match entry.event {
+    :collect(pickup) => (pickup.shares.get(at) else 0) > 0
+    :pump(pumping) => pumping.to == at
+      and not (has_failed_pickup(tanker.entries, at)
+        and has_failed_pickup(tanker.entries, pumping.from))
+    else => false
+  }
+
+  is_sound_involved and is_suspect(tanker.entries + [entry], at)
+}
+
 pub spec fn spoils_milk(tanker: Tanker, entry: Entry) -> Bool {
   any at in 0..tanker.compartments.size {
-    loses_organic_status(tanker, entry, at) or spreads_failure(tanker, entry, at)
+    loses_organic_status(tanker, entry, at)
+      or spreads_failure(tanker, entry, at)
+      or spreads_suspicion(tanker, entry, at)
   }
 }
 
@@ -64,28 +86,46 @@ pub fn cautions(tanker: Tanker, event: Event) -> List<Caution> {
     }
   }
 
+  claim every time: Moment {
+    every at in 0..tanker.compartments.size {
+      result.has(:mixes_suspect(at)) == spreads_suspicion(tanker, Entry { time, event }, at)
+    }
+  } by {
+    failed_pickups_after(tanker.entries, Entry { time, event }, at)
+  }
+
+  // Nothing goes unasked from a farm into a marked compartment, or between different marks.
+  claim if event is :collect(pickup) and result.is_empty() {
+    every at, share in pickup.shares { share == 0 or tanker.mark(at) == :unmarked }
+  }
+
+  claim if event is :pump(pumping) and result.is_empty() {
+    tanker.mark(pumping.from) == tanker.mark(pumping.to)
+  }
+
   match event {
     :collect(pickup) => receivers(pickup.shares)
-      .flat_map(at => cautions_for_adding(tanker, at, pickup.reading.farm.milk, has_failed: false))
+      .flat_map(at => cautions_for_adding(tanker, at, pickup.reading.farm.milk, :unmarked))
     :pump(pumping) => cautions_for_adding(
       tanker,
       pumping.to,
       tanker.milk_in(pumping.from),
-      tanker.compartments[pumping.from].has_failed,
+      tanker.mark(pumping.from),
     )
     :refuse(_) | :skip(_) | :deliver(_) | :fail_check(_) | :wash(_) | :start_run => []
   }
 }
 
-// `milk` and `has_failed` describe the milk that's added.
-fn cautions_for_adding(
-  tanker: Tanker,
-  at: Size,
-  milk: MilkKind,
-  has_failed: Bool,
-) -> List<Caution> {
+// `milk` and `mark` describe the milk that's added.
+fn cautions_for_adding(tanker: Tanker, at: Size, milk: MilkKind, mark: Mark) -> List<Caution> {
   var found = List<Caution>()
   if not tanker.suits(at, milk) { found.push(:mixes_organic(at)) }
-  if tanker.compartments[at].has_failed != has_failed { found.push(:mixes_failed(at)) }
+  held = tanker.mark(at)
+  if held != mark {
+    found.push(
+      if held is :failed or mark is :failed { :mixes_failed(at) } else { :mixes_suspect(at) }
+    )
+  }
+
   found
 }

@@ -67,6 +67,10 @@ pub spec fn has_failed_pickup(entries: [Entry], at: Int) -> Bool {
   }
 }
 
+pub spec fn is_suspect(entries: [Entry], at: Int) -> Bool {
+  has_failed_pickup(entries, at) and not counts_as_failed(entries, at)
+}
+
 // True if a drop of milk that's in compartment `from` before this event can be in `to` after it.
 spec fn can_carry(event: Event, from: Int, to: Int) -> Bool {
   if from == to { return not (event is :wash(washed) and washed == from) }
@@ -118,5 +122,14 @@ pub proof fn freedom_after(entries: [Entry], entry: Entry, at: Int) {
       was_free and is_free_of_conventional(entries, pumping.from)
     :wash(washed) if washed == at => true
     else => was_free
+  }
+}
+
+// How moving milk changes whether a compartment has a failed pickup. This shortens that proof too.
+pub proof fn failed_pickups_after(entries: [Entry], entry: Entry, at: Int) {
+  spec (had, has) = (has_failed_pickup(entries, at), has_failed_pickup(entries + [entry], at))
+  claim if entry.event is :collect(_) { has == had }
+  claim if entry.event is :pump(pumping) and pumping.to == at {
+    has == (had or has_failed_pickup(entries, pumping.from))
   }
 }

@@ -2,7 +2,7 @@
 import ./events { receivers }
 import ./mixing { counts_as_failed, has_failed_pickup, is_free_of_conventional }
 import ./route { MilkKind, Stop }
-import ./tanker { Compartment, Tanker }
+import ./tanker { Tanker }
 import ./units { Liters }
 
 // Returns the liters for each compartment, or none if those that suit this milk don't have room for
@@ -114,7 +114,7 @@ spec fn room_in_all(tanker: Tanker, chosen: [Size]) -> Int { chosen.sum(at => ro
 spec fn room_for(tanker: Tanker, at: Int, milk: MilkKind) -> Int {
   compartment = tanker.compartments.get(at) else return 0
   is_organic = is_free_of_conventional(tanker.entries, at)
-  if counts_as_failed(tanker.entries, at) { return 0 }
+  if counts_as_failed(tanker.entries, at) or has_failed_pickup(tanker.entries, at) { return 0 }
   if milk == :organic and not is_organic { return 0 }
   if milk == :conventional and is_organic and compartment.liters > 0 { return 0 }
   room_in(tanker, at)
@@ -134,15 +134,15 @@ fn usable_rooms(tanker: Tanker, milk: MilkKind) -> List<Liters> {
   claim every at, room in result { room == room_for(tanker, at, milk) }
 
   List.filled_by(tanker.compartments.size, at => if tanker.suits(at, milk) {
-    sound_room(tanker.compartments[at])
+    sound_room(tanker, at)
   } else {
     0
   })
 }
 
-// Good milk would be lost in a compartment that has failed its check.
-fn sound_room(compartment: Compartment) -> Liters {
-  if compartment.has_failed { 0 } else { compartment.room() }
+// Good milk would be lost in a compartment that's failed or suspect.
+fn sound_room(tanker: Tanker, at: Size) -> Liters {
+  if tanker.mark(at) is :unmarked { tanker.compartments[at].room() } else { 0 }
 }
 
 // Fills each room to the top before starting the next. A driver has no meter, so that's the only
@@ -173,7 +173,7 @@ data Space { room: Int, only: MilkKind? }
 
 fn spaces_of(tanker: Tanker) -> List<Space> {
   List.filled_by(tanker.compartments.size, at => Space {
-    room: sound_room(tanker.compartments[at]),
+    room: sound_room(tanker, at),
     only: if MilkKind.all.all(milk => tanker.suits(at, milk)) { none } else { tanker.milk_in(at) },
   })
 }

@@ -2,6 +2,7 @@ import random
 import ./events { Event }
 import ./route { Capacities }
 import ./samples { collect, deliver, entry, farm, sample_route, tanker_after }
+import ./tanker { Mark }
 
 fn stop(milk: MilkKind, expected_liters: Liters) -> Stop {
   Stop { farm: farm("1", milk), expected_liters, chart: [(0, 0), (1, 1)] }
@@ -132,13 +133,20 @@ test "a compartment that has failed its check isn't proposed until it's washed" 
   expect propose(tanker_after([100], history + [:wash(0)]), :conventional, 1, []) == [1]
 }
 
+test "a suspect compartment isn't proposed, and its room doesn't count for later stops" {
+  tanker = tanker_after([100, 100, 100], [collect(1, :conventional, [10, 10, 0]), :fail_check(0)])
+  expect propose(tanker, :conventional, 101, []) is none
+  expect stops_that_fit(tanker, :conventional, [0, 0, 60], [stop(:conventional, 40)]) == 1
+  expect stops_that_fit(tanker, :conventional, [0, 0, 60], [stop(:conventional, 41)]) == 0
+}
+
 // A model of a compartment. `walls` is what its milk has counted as since its wash.
-data Tank { capacity: Int, liters: Int, walls: MilkKind?, has_failed: Bool }
+data Tank { capacity: Int, liters: Int, walls: MilkKind?, mark: Mark }
 
 fn Tank.room(self) -> Int { @capacity - @liters }
 
 fn Tank.takes(self, milk: MilkKind) -> Bool {
-  if @has_failed { return false }
+  if @mark is not :unmarked { return false }
   @walls is none or @walls == milk or (@walls == :organic and @liters == 0)
 }
 
@@ -222,14 +230,20 @@ fn merit(
 fn draw_milk(edit rng: random.Rng) -> MilkKind { MilkKind.all[rng.below(2)] }
 
 fn draw_tanks(edit rng: random.Rng) -> List<Tank> {
-  List.filled_by(2 + rng.below(4), _ => {
+  List.filled_by(2 + rng.below(4), at => {
     capacity = 1 + rng.below(12)
     if rng.below(2) == 0 {
-      return Tank { capacity, liters: 0, walls: none, has_failed: false }
+      return Tank { capacity, liters: 0, walls: none, mark: :unmarked }
     }
 
     liters = if rng.below(3) == 0 { 0 } else { 1 + rng.below(capacity) }
-    Tank { capacity, liters, walls: draw_milk(edit rng), has_failed: rng.below(6) == 0 }
+    mark: Mark = match rng.below(6) {
+      0 => :failed
+      1 if at > 0 => :suspect
+      else => :unmarked
+    }
+
+    Tank { capacity, liters, walls: draw_milk(edit rng), mark }
   })
 }
 
@@ -237,14 +251,17 @@ fn draw_stops(edit rng: random.Rng) -> List<Stop> {
   List.filled_by(1 + rng.below(5), _ => stop(draw_milk(edit rng), 1 + rng.below(7)))
 }
 
+// A tank becomes suspect by sharing its pickup with the first, which then fails and is washed.
 fn tanker_like(tanks: [Tank]) -> Tanker {
   var history = List<Event>()
-  for at, tank in tanks {
+  for at, tank in reverse tanks {
     milk = tank.walls else continue
-    shares: List<Liters> =
+    var shares: List<Liters> =
       List.filled_by(tanks.size, other => if other == at { max(tank.liters, 1) } else { 0 })
+    if tank.mark is :suspect { shares[0] = 1 }
     history.push(collect(at, milk, shares))
-    if tank.has_failed { history.push(:fail_check(at)) }
+    if tank.mark is :suspect { history.extend([:fail_check(0), deliver(0, 1), :wash(0)]) }
+    if tank.mark is :failed { history.push(:fail_check(at)) }
     if tank.liters == 0 { history.push(deliver(at, 1)) }
   }
 

@@ -35,8 +35,9 @@ fn compartment_line(tanker: Tanker, at: Size) -> Text {
   (compartment, trace) = (tanker.compartments[at], tanker.trace(at))
   is_organic = trace.all(sample => sample.reading.farm.milk is :organic)
   milk = if is_organic { "organic" } else { "conventional" }
-  contents: Text = match (compartment.has_failed, trace.size, compartment.liters) {
-    (true, count, _) => "FAILED, {samples(count)}"
+  contents: Text = match (tanker.mark(at), trace.size, compartment.liters) {
+    (:failed, count, _) => "FAILED, {samples(count)}"
+    (:suspect, count, _) => "SUSPECT, {samples(count)}"
     (_, 0, _) => "clean"
     (_, _, 0) => "unwashed after {milk}"
     (_, count, _) => "{milk}, {samples(count)}"

@@ -1,7 +1,9 @@
 // A tanker's compartments, and everything that has happened to them. `Tanker.record` is the only
 // way to change one.
 import ./events { Delivery, Entry, Event, Pickup, Pumping, Reading }
-import ./mixing { could_reach, counts_as_failed, is_free_of_conventional }
+import ./mixing {
+  could_reach, counts_as_failed, is_failed_pickup, is_free_of_conventional, is_suspect,
+}
 import ./route { Capacities, Capacity, MilkKind }
 import ./units { Liters }
 
@@ -17,7 +19,12 @@ pub data Compartment {
 
 pub fn Compartment.room(self) -> Int { @capacity - @liters }
 
-pub type Tanker { pub readonly compartments: List<Compartment>, pub readonly entries: List<Entry> }
+pub type Tanker {
+  pub readonly compartments: List<Compartment>,
+  pub readonly entries: List<Entry>,
+  // The pickups of every load that has failed a check, by their index in the entries.
+  failed_pickups: Set<Size> = Set(),
+}
   // No compartment is overfilled.
   claim every compartment in @compartments { compartment.liters <= compartment.capacity }
 
@@ -53,6 +60,11 @@ pub type Tanker { pub readonly compartments: List<Compartment>, pub readonly ent
   // The compartments that are marked as failed are just those that failed milk could have reached.
   claim every at, compartment in @compartments {
     compartment.has_failed == counts_as_failed(@entries, at)
+  }
+
+  // The failed pickups are just those that were in a failed load's trace when it was checked.
+  claim every source: Size {
+    @failed_pickups.has(source) == is_failed_pickup(@entries, source)
   }
 
 spec fn collected(event: Event) -> Int {
@@ -185,7 +197,10 @@ pub fn Tanker.record(edit self, entry: Entry) {
     :collect(pickup) => load(edit @compartments, pickup.shares, source: @entries.size)
     :pump(pumping) => transfer(edit @compartments, pumping)
     :deliver(delivery) => @compartments[delivery.compartment].liters = 0
-    :fail_check(at) => @compartments[at].has_failed = true
+    :fail_check(at) => {
+      @compartments[at].has_failed = true
+      @failed_pickups.add_all(@compartments[at].sources)
+    }
     :wash(at) => @compartments[at] = Compartment { capacity: @compartments[at].capacity }
     :refuse(_) | :skip(_) | :start_run => {}
   }
@@ -263,6 +278,19 @@ pub fn Tanker.trace(self, at: Size) -> List<Sample> {
   }
 
   sources.map(source => sample_of(@entries[source]))
+}
+
+pub type Mark = unmarked | suspect | failed
+
+pub fn Tanker.mark(self, at: Size) -> Mark {
+  require at < @compartments.size
+
+  claim (result == :failed) == counts_as_failed(@entries, at)
+  claim (result == :suspect) == is_suspect(@entries, at)
+
+  compartment = @compartments[at]
+  if compartment.has_failed { return :failed }
+  if compartment.sources.has_any(@failed_pickups) { :suspect } else { :unmarked }
 }
 
 // Returns what the milk in this compartment counts as, or what any milk that's added to it would.

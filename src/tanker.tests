@@ -109,19 +109,42 @@ test "organic milk needs a compartment that no conventional milk has been in sin
     == [:conventional]
 }
 
-// Returns which of three compartments are marked as failed.
-fn marks_after(history: [Event]) -> List<Bool> {
-  tanker_after([100, 100, 100], history).compartments.map(compartment => compartment.has_failed)
+// Returns the marks of three compartments.
+fn marks_after(history: [Event]) -> List<Mark> {
+  tanker = tanker_after([100, 100, 100], history)
+  List.filled_by(3, at => tanker.mark(at))
 }
 
 test "the mark of a failed check goes with later pumping, and stays until a wash" {
   failed: List<Event> = [collect(1, :conventional, [10, 0, 0]), pump(0, 1, 5), :fail_check(0)]
-  expect marks_after(failed) == [true, false, false]
-  expect marks_after(failed + [pump(1, 0, 5)]) == [true, false, false]
+  expect marks_after(failed) == [:failed, :suspect, :unmarked]
+  expect marks_after(failed + [pump(1, 0, 5)]) == [:failed, :suspect, :unmarked]
 
   emptied = failed + [pump(0, 2, 5), :start_run]
-  expect marks_after(emptied) == [true, false, true]
-  expect marks_after(emptied + [:wash(0)]) == [false, false, true]
+  expect marks_after(emptied) == [:failed, :suspect, :failed]
+  expect marks_after(emptied + [:wash(0)]) == [:unmarked, :suspect, :failed]
+}
+
+test "a pickup that came after the check isn't the failed load's, until a check of its own" {
+  added: List<Event> = [
+    collect(1, :conventional, [10, 0, 0]),
+    :fail_check(0),
+    collect(2, :conventional, [10, 10, 0]),
+  ]
+  expect marks_after(added) == [:failed, :unmarked, :unmarked]
+  expect marks_after(added + [:fail_check(0)]) == [:failed, :suspect, :unmarked]
+}
+
+test "a washed compartment is suspect if the failed load's milk comes back" {
+  history: List<Event> = [
+    collect(1, :conventional, [10, 10, 0]),
+    :fail_check(0),
+    deliver(0, 10),
+    :wash(0),
+    pump(1, 0, 1),
+  ]
+  expect marks_after(history) == [:suspect, :suspect, :unmarked]
+  expect marks_after(history + [:fail_check(1)]) == [:suspect, :failed, :unmarked]
 }
 
 type Place = Int where 0 <= it <= 2
@@ -143,6 +166,15 @@ type Taint = sample(bottle: Int) | conventional | failure
 data Vat { liters: List<Set<Taint>> = [], walls: Set<Taint> = Set() }
 
 fn Vat.room(self) -> Int { 8 - @liters.size }
+
+fn Vat.bottles(self) -> List<Int> {
+  @walls.filter_map(taint => if taint is :sample(number) { number } else { none }).sorted()
+}
+
+fn Vat.mark(self, failed_bottles: [Int]) -> Mark {
+  if @walls.has(:failure) { return :failed }
+  if @bottles().any(bottle => failed_bottles.has(bottle)) { :suspect } else { :unmarked }
+}
 
 fn Vat.pour_in(edit self, liters: [Set<Taint>]) {
   for liter in liters { @walls.add_all(liter) }
@@ -185,7 +217,7 @@ fn take_step(edit vats: List<Vat>, step: Step, bottle: Int) -> Bool {
 }
 
 test "the tanker agrees with a model that follows each liter" (steps: List<Step>) {
-  var tanker = Tanker.new([8, 8, 8]), vats = List.filled(3, Vat {})
+  var tanker = Tanker.new([8, 8, 8]), vats = List.filled(3, Vat {}), failed_bottles = List<Int>()
   for bottle, step in steps {
     event: Event = match step {
       :load(at, amount, milk) => collect(bottle, milk, only_into(at, amount))
@@ -202,11 +234,11 @@ test "the tanker agrees with a model that follows each liter" (steps: List<Step>
       expect tanker.record(entry(event)) fails _
     }
 
+    if step is :condemn(at) { failed_bottles += vats[at].bottles() }
     for at, vat in vats {
-      bottles = vat.walls.filter_map(taint => if taint is :sample(number) { number } else { none })
       expect tanker.compartments[at].liters == vat.liters.size
-      expect tanker.trace(at).map(sample => Int(sample.reading.bottle)) == bottles.sorted()
-      expect tanker.compartments[at].has_failed == vat.walls.has(:failure)
+      expect tanker.trace(at).map(sample => Int(sample.reading.bottle)) == vat.bottles()
+      expect tanker.mark(at) == vat.mark(failed_bottles)
       expect (tanker.milk_in(at) is :conventional) == vat.walls.has(:conventional)
     }
   }

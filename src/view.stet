@@ -100,7 +100,12 @@ fn contents_of(tanker: Tanker, at: Size) -> (Text, Style) {
   compartment = tanker.compartments[at]
   milk = tanker.milk_in(at)
   samples = compartment.sources.size.with_noun("sample", "samples")
-  if compartment.has_failed { return ("FAILED, {samples}", alarm) }
+  match tanker.mark(at) {
+    :failed => return ("FAILED, {samples}", alarm)
+    :suspect => return ("SUSPECT, {samples}", alarm)
+    :unmarked => {}
+  }
+
   if compartment.sources.is_empty() { return ("clean", Style {}) }
   if compartment.liters == 0 { return ("unwashed after {milk.title}", muted) }
   ("{milk.title}, {samples}", milk_style(milk))

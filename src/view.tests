@@ -111,7 +111,8 @@ test "whatever would spoil milk is recorded after a yes, and not after anything 
     ("3p1\r", "compartment 1 will count as"),
   )
   var cab = Cab.new([
-    collect(7, :conventional, [100, 0, 100]),
+    collect(6, :conventional, [100, 0, 0]),
+    collect(7, :conventional, [0, 0, 100]),
     collect(8, :organic, [0, 100, 0]),
     :fail_check(2),
   ])

@@ -43,5 +43,7 @@ pub fn caution_text(caution: Caution) -> Text {
     :mixes_organic(at) => "Organic and conventional milk will mix in compartment {at + 1}, and none of it will count as organic."
     :mixes_failed(at) =>
       "All of the milk in compartment {at + 1} will count as having failed its check."
+    :mixes_suspect(at) =>
+      "All of the milk in compartment {at + 1} will be suspect, as some may be from a failed load."
   }
 }
