@@ -30,6 +30,12 @@ fn Cab.states(edit self) -> List<Text> {
   rows.map(row => Text(row.cut(' ').0.trim_suffix(",")))
 }
 
+// Returns the bottle and the farm in each row of the list of samples.
+fn Cab.listed(edit self) -> List<Text> {
+  rows = @press("").lines().map(line => line.trim_prefix("│").words().list())
+  rows.filter(row => row.get(1) == "Farm" and row[0] != "Bottle").map(row => "{row[0]} {row[2]}")
+}
+
 fn Cab.entry_count(self) -> Int { @app.docket.tanker.entries.size }
 
 fn failed_after_pumping() -> Cab {
@@ -77,4 +83,53 @@ test "pumping between different marks needs a yes, and carries the worse one acr
   expect cab.work("1p2100\r").contains("Record it anyway?") and cab.levels() == [500, 400, 100]
   cab.press("y")
   expect cab.states() == ["FAILED", "FAILED", "SUSPECT"]
+}
+
+// A's milk is delivered from 1 at 00:05, and B's goes in after a wash, on the next run.
+fn washed_and_used_again(second_bottle: Int) -> Cab {
+  var cab = Cab.on(plain_route())
+  cab.collect(farm_a, 1000, 11, "1")
+  cab.now += 5m
+  cab.work("1d1000\r")
+  cab.now += 1h
+  cab.work("1wy")
+  cab.work("ny")
+  cab.collect(farm_b, 1000, second_bottle, "1")
+  cab
+}
+
+test "a result that comes after a wash lists the delivered load, and leaves the new milk alone" {
+  var cab = washed_and_used_again(12)
+  expect cab.work("h" + up.repeat(2) + "f").contains("Choose a delivery")
+  expect cab.press(up + "f").contains("Please check")
+  cab.press("n")
+  expect cab.entry_count() == 5
+
+  cab.press("fy")
+  expect cab.listed() == ["11 A"] and cab.states() == ["conventional", "clean", "clean"]
+
+  cab.restart()
+  expect cab.press("h")
+    .contains("01:05 Compartment 1's delivery on 01/01/70 00:05 failed its check")
+  expect cab.press("\r").contains("Compartment 1 on 01/01/70 00:05: 1 sample")
+  expect cab.listed() == ["11 A"] and cab.states() == ["conventional", "clean", "clean"]
+}
+
+test "a late result fails a compartment that hasn't been washed since, from now" {
+  var cab = Cab.on(plain_route())
+  cab.collect(farm_a, 1000, 11, "1")
+  cab.work("1d1000\r")
+  cab.collect(farm_b, 1000, 12, "1")
+  cab.work("1p3300\r")
+  cab.work("h" + up.repeat(2) + "fy")
+  expect cab.listed() == ["11 A"] and cab.states() == ["FAILED", "clean", "SUSPECT"]
+
+  expect cab.work("uy").contains("Undone: Compartment 1's delivery on")
+  expect cab.states() == ["conventional", "clean", "conventional"]
+}
+
+test "the question about a compartment's check says how to fail an earlier load" {
+  var cab = washed_and_used_again(12)
+  cab.work("1f")
+  expect cab.app.question?.text.contains("An earlier load is failed from the history") == true
 }
