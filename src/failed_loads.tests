@@ -1,7 +1,10 @@
 // Which milk and which samples a failed check reaches, as the driver sees it.
+import random
 import system { FakeDisk }
 import ./cab { Cab, down, escape, up }
-import ./samples { plain_route }
+import ./events { Event }
+import ./samples { collect, deliver, entry, plain_route, pump }
+import ./tanker { Tanker }
 
 with Fs, Disk, FileInfo, FileControl = FakeDisk.new()
 
@@ -132,4 +135,63 @@ test "the question about a compartment's check says how to fail an earlier load"
   var cab = washed_and_used_again(12)
   cab.work("1f")
   expect cab.app.question?.text.contains("An earlier load is failed from the history") == true
+}
+
+// Each pickup has a bottle of its own. The event may be one that can't happen.
+fn draw_event(tanker: Tanker, edit rng: random.Rng) -> Event {
+  at = rng.below(3)
+  held = tanker.compartments[at].liters
+  match rng.below(8) {
+    0 | 1 => collect(tanker.entries.size, :conventional, List.filled_by(3, _ => 10 * rng.below(2)))
+    2 | 3 => pump(at, rng.below(3), rng.below(held + 1))
+    else => if held > 0 { deliver(at, held) } else { :wash(at) }
+  }
+}
+
+// Returns the rows that a compartment's list of samples should have.
+fn Cab.aboard(self, at: Size) -> List<Text> {
+  @app.docket.tanker.trace(at)
+    .map(sample => "{sample.reading.bottle} {sample.reading.farm.supplier}")
+}
+
+// What was noted of a load as it was delivered, and since.
+data Load { entry: Size, compartment: Size, rows: List<Text>, is_washed_since: Bool = false }
+
+fn Cab.fail_and_check(edit self, load: Load) {
+  before = @states()
+  @work("h" + up.repeat(@entry_count() - 1 - load.entry) + "fy")
+  expect @listed() == load.rows
+
+  for at, state in @states() {
+    has_its_milk = @aboard(at).any(row => load.rows.has(row))
+    if at == load.compartment and not load.is_washed_since {
+      expect state == "FAILED" and has_its_milk
+    } else {
+      expect state == if has_its_milk and before[at] != "FAILED" { "SUSPECT" } else { before[at] }
+    }
+  }
+}
+
+// The clock stands still, so a delivery can't be told from another by its time.
+test "however late a result comes, it lists that load's samples and marks only its milk" (
+  seed: u64,
+) {
+  var rng = random.new(seed), cab = Cab.on(plain_route()), loads = List<Load>()
+  cab.session.resize((80, 60))
+  for _ in 0..50 {
+    var docket = copy cab.app.docket.value
+    event = draw_event(docket.tanker, edit rng)
+    docket.tanker.record(entry(event)) catch _ { continue }
+    if event is :deliver(delivery) {
+      at = delivery.compartment
+      loads.push(Load { entry: cab.entry_count(), compartment: at, rows: cab.aboard(at) })
+    }
+
+    for edit load in loads {
+      if event == :wash(load.compartment) { load.is_washed_since = true }
+    }
+
+    cab.app.docket = Frozen.of(docket)
+    if rng.below(8) == 0 and rng.choice(loads) is some(load) { cab.fail_and_check(load) }
+  }
 }
