@@ -1,7 +1,6 @@
 # Notes
 
 ## Open questions about the spec
-- **Should the form ask which load a failed check is for?** `f` is always for what has been in the compartment since its last wash. If a result comes after a wash and another pickup, `f` marks the new milk and lists the new farms, and the right samples are only in the history.
 - **How long does the dairy keep a sample?** A bottle can be used again once its run is over and its milk has been washed out. So a trace in the history can name a bottle that now holds another farm's sample. Keeping numbers in use for some days would prevent that, but needs more bottles.
 - **Is there a lowest believable temperature?** There's none, so a slip such as -38 is accepted as cold milk.
 
@@ -16,6 +15,8 @@
 8. A bottle number in the compartments' present traces stands for one pickup.
 9. The driver is asked before organic milk loses its status, and before failed, suspect and sound milk mix.
 10. The form never proposes a compartment whose trace has a pickup of a failed load.
+11. A failed check, on time or late, never marks a compartment whose trace has none of that load's pickups.
+12. A late result lists exactly the pickups that could have reached that load.
 
 ## Other rules
 **At a farm**
@@ -31,7 +32,8 @@
 - Pumping any amount carries the whole trace across, and the pump carries no milk of its own. Only a wash clears a trace, and only an empty compartment can be washed.
 - A failed check doesn't empty the compartment. Milk that's dumped is entered as a delivery.
 - FAILED stays until a wash, and goes with any later pumping.
-- A failed load's pickups are those in its trace when it was checked. A compartment that isn't FAILED is SUSPECT while its trace has any of them, so only its own wash, or an undo, clears that. It's delivered as usual, and can fail a check of its own.
+- A late result makes its compartment FAILED only if that hasn't been washed since the delivery. That's from the time of the result, so pumping in between doesn't carry FAILED. A delivery can be failed more than once.
+- A failed load's pickups are those in its trace when it was checked, or for a late result, when it was delivered. A compartment that isn't FAILED is SUSPECT while its trace has any of them, so only its own wash, or an undo, clears that. It's delivered as usual, and can fail a check of its own.
 - A FAILED or SUSPECT compartment is never proposed, and its room doesn't count for later stops. A pickup into it needs a yes, and so does pumping between compartments whose marks differ.
 - Each compartment is metered by itself, and emptied in one go.
 - A meter reading beyond the tolerance needs a yes. Its percentage is shown rounded up.
@@ -43,4 +45,4 @@
 - An entry or an undo that can't be saved isn't recorded, and can be tried again. If the disk failed only at the very end of the save, the file is put back. If that fails too, the driver is warned that the file may have the change, which it can until the next save.
 - The program won't start on a docket that's missing, damaged, already open or for different compartments, and exits with 1. Ctrl-C exits with 130.
 - A tanker has 1 to 9 compartments, one for each number key. Liters and millimeters go up to 1,000,000.
-- Times are shown in the computer's own zone. The file has them in UTC, and counts compartments from 0.
+- Times are shown in the computer's own zone. The file has them in UTC, and counts compartments and entries from 0.

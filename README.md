@@ -17,7 +17,7 @@ To try it, press Enter, and type `800`, `3.8` and `501` with Enter after each. I
 | The stops | Up and Down choose a farm, Enter collects from it and `s` skips it. `1` to `9` open a compartment. `u` undoes the last entry, `h` shows the history, `n` starts a new run of the route and `q` quits. |
 | A proposal | Enter records it. To use other compartments, first press their numbers in the order that you'll fill them. |
 | A compartment | This lists its trace. `p` records pumping from it, `d` its delivery, `f` a failed quality check and `w` a wash. |
-| The history | Enter on a delivery, a failed check or a wash shows the trace as it was then, for a result that comes late. |
+| The history | Enter on a delivery, a failed check or a wash shows the trace as it was then. For a result that comes late, `f` on a delivery records that its load failed, and lists the samples to test. Enter on that result lists them again. |
 
 Esc goes back.
 
@@ -39,7 +39,7 @@ These hold for any entries, including those read from a file that has been edite
 - Every liter collected is in a compartment or has been delivered, and each compartment holds what went in less what came out.
 - A trace has the sample of every pickup whose milk could have reached that compartment since its last wash, through any chain of pumping, and no others.
 - A compartment's milk counts as organic only if no conventional milk could have reached it since its last wash.
-- A compartment is FAILED if, and only if, since its last wash it has failed a check or been pumped into from one that was FAILED. Any other is SUSPECT if, and only if, its trace has a pickup that was in a failed load's trace when that was checked.
+- A compartment is FAILED if, and only if, since its last wash it has failed a check, made a delivery that has failed, or been pumped into from one that was FAILED. Any other is SUSPECT if, and only if, its trace has a pickup that was in a failed load's trace at its check, or for a late result, at its delivery.
 - There's a proposal if, and only if, the compartments that suit the milk have room for it. It places every liter, fits, and fills each compartment to the top before the next. It never sends organic milk where conventional milk has been since a wash, conventional milk into organic, or any into a compartment that's FAILED or whose trace has a pickup of a failed load.
 - Compartments that the driver chooses are filled in the order given, each to the top before the next, and no other gets any milk.
 - Undo leaves every compartment's liters, trace and mark as they were before the last entry, and keeps that entry as struck out.

@@ -10,7 +10,7 @@ import ./route { Farm, Route, Stop }
 import ./run { Run }
 import ./tanker { Refusal, Sample }
 import ./units { Liters, celsius_text, liters_text }
-import ./words { caution_text, event_text, refusal_text }
+import ./words { caution_text, event_text, refusal_text, time_text }
 
 part app_compartments, app_farms, app_history
 
@@ -157,16 +157,19 @@ fn App.record(edit self, event: Event, now: Moment) {
   match event {
     :collect(_) | :refuse(_) | :skip(_) => @select_next_waiting_stop()
     :start_run => @select_first_waiting_stop()
-    :pump(_) | :deliver(_) | :fail_check(_) | :wash(_) => {}
+    :pump(_) | :deliver(_) | :fail_check(_) | :fail_delivery(_) | :wash(_) => {}
   }
 
-  @go_to(screen_after(event))
-  @notice = Notice { text: "{event_text(event)}." }
+  @go_to(@screen_after(event))
+  @notice = Notice { text: "{event_text(@zone.value, event)}." }
 }
 
-table screen_after(event: Event) -> Screen {
-  :collect(_) or :refuse(_) or :skip(_) or :start_run => :stops
-  :pump(pumping)                                      => :compartment(pumping.to)
-  :deliver(delivery)                                  => :compartment(delivery.compartment)
-  :fail_check(at) or :wash(at)                        => :compartment(at)
+fn App.screen_after(self, event: Event) -> Screen {
+  match event {
+    :collect(_) | :refuse(_) | :skip(_) | :start_run => :stops
+    :pump(pumping) => :compartment(pumping.to)
+    :deliver(delivery) => :compartment(delivery.compartment)
+    :fail_check(at) | :wash(at) => :compartment(at)
+    :fail_delivery(late) => :past_trace(@trace_before(late.delivery, late.compartment))
+  }
 }

@@ -67,7 +67,7 @@ pub fn App.fail_check(edit self, at: Size) {
   }
 
   @ask(
-    "Has compartment {at + 1} failed its quality check? It won't be proposed again until it's washed.",
+    "Has compartment {at + 1} failed its quality check? It won't be proposed again until it's washed. An earlier load is failed from the history, with f on its delivery.",
     :fail_check(at),
   )
 }

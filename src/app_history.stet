@@ -6,22 +6,35 @@ pub fn App.open_history(edit self) {
   @go_to(:history)
 }
 
-// A laboratory's result may come after the compartment has been washed and used again.
 pub fn App.open_past_trace(edit self) {
   entry = @docket.tanker.entries.get(@selected_entry) else return
-  at = match entry.event {
-    :deliver(delivery) => delivery.compartment
-    :fail_check(failed) => failed
-    :wash(washed) => washed
+  past = match entry.event {
+    :deliver(delivery) => @trace_before(@selected_entry, delivery.compartment)
+    :fail_check(at) | :wash(at) => @trace_before(@selected_entry, at)
+    :fail_delivery(late) => @trace_before(late.delivery, late.compartment)
     :collect(_) | :refuse(_) | :skip(_) | :pump(_) | :start_run =>
       return @warn("Choose a delivery, a failed check or a wash.")
   }
 
-  samples = @docket.tanker_before(@selected_entry).trace(at)
-  @go_to(:past_trace(PastTrace { compartment: at, time: entry.time, samples }))
+  @go_to(:past_trace(past))
 }
 
 pub data PastTrace { compartment: Size, time: Moment, samples: List<Sample> }
+
+// Returns a compartment's trace as it was just before the entry at this index.
+fn App.trace_before(self, index: Size, at: Size) -> PastTrace {
+  samples = @docket.tanker_before(index).trace(at)
+  PastTrace { compartment: at, time: @docket.tanker.entries[index].time, samples }
+}
+
+// A laboratory's result may come after the compartment has been washed and used again.
+pub fn App.fail_delivery(edit self) {
+  late = @docket.tanker.late_result_for(@selected_entry) else return @refuse(:no_such_delivery)
+  @ask(
+    "Has the load delivered from compartment {late.compartment + 1} on {time_text(@zone.value, late.delivered_at)} failed its quality check?",
+    :fail_delivery(late),
+  )
+}
 
 pub fn App.ask_to_undo(edit self) {
   last = @docket.tanker.entries.last() else return @warn("There's nothing to undo.")
@@ -31,7 +44,10 @@ pub fn App.ask_to_undo(edit self) {
     ""
   }
 
-  @question = Question { text: "Undo this? {event_text(last.event)}.{advice}", action: :undo }
+  @question = Question {
+    text: "Undo this? {event_text(@zone.value, last.event)}.{advice}",
+    action: :undo,
+  }
 }
 
 fn App.undo(edit self, now: Moment) {
@@ -54,8 +70,8 @@ fn App.undo(edit self, now: Moment) {
     :refuse(milk) => @select_stop_of(milk.farm)
     :skip(farm) => @select_stop_of(farm)
     :start_run => @select_first_waiting_stop()
-    :pump(_) | :deliver(_) | :fail_check(_) | :wash(_) => {}
+    :pump(_) | :deliver(_) | :fail_check(_) | :fail_delivery(_) | :wash(_) => {}
   }
 
-  @notice = Notice { text: "Undone: {event_text(last.event)}." }
+  @notice = Notice { text: "Undone: {event_text(@zone.value, last.event)}." }
 }

@@ -40,7 +40,7 @@ spec fn spreads_failure(tanker: Tanker, entry: Entry, at: Size) -> Bool {
 
   (not counts_as_failed(tanker.entries, at) or is_sound_added)
     and counts_as_failed(tanker.entries + [entry], at)
-    and entry.event is not :fail_check(_)
+    and entry.event is not :fail_check(_) | :fail_delivery(_)
 }
 
 // True if this entry adds milk to compartment `at`, which is suspect afterward, although the
@@ -112,7 +112,13 @@ pub fn cautions(tanker: Tanker, event: Event) -> List<Caution> {
       tanker.milk_in(pumping.from),
       tanker.mark(pumping.from),
     )
-    :refuse(_) | :skip(_) | :deliver(_) | :fail_check(_) | :wash(_) | :start_run => []
+    :refuse(_)
+      | :skip(_)
+      | :deliver(_)
+      | :fail_check(_)
+      | :fail_delivery(_)
+      | :wash(_)
+      | :start_run => []
   }
 }
 

@@ -1,10 +1,16 @@
-import ./samples { collect, deliver, pump, tanker_after }
+import ./samples { collect, deliver, fail_delivery, pump, tanker_after }
 
 fn busy_docket() -> Docket {
   Docket {
     tanker: tanker_after(
       [100, 50],
-      [collect(7, :organic, [60, 0]), pump(0, 1, 50), deliver(0, 10), :wash(0)],
+      [
+        collect(7, :organic, [60, 0]),
+        pump(0, 1, 50),
+        deliver(0, 10),
+        fail_delivery(2, 0),
+        :wash(0),
+      ],
     ),
   }
 }
@@ -18,6 +24,9 @@ test "a file that was edited to break a rule is refused" {
     ("[100,50]", "[100,49]", 2),
     (`"celsius":4.0`, `"celsius":6.1`, 1),
     ("[60,0]", "[59,0]", 1),
+    (`"delivery":2`, `"delivery":1`, 4),
+    (`"delivery":2,"compartment":0`, `"delivery":2,"compartment":1`, 4),
+    (`"delivered_at":"1970`, `"delivered_at":"1971`, 4),
   )
   expect Docket.from_json(busy_docket().to_json().replace(from, to)) fails ImpossibleEntry {
     number: entry_number,

@@ -40,6 +40,10 @@ pub fn Delivery.comparison(self) -> Comparison {
   Comparison { docket_liters: @liters, metered: @metered }
 }
 
+// A failed check of a load that was delivered earlier. `delivery` is that delivery's index in the
+// entries, since two can have the same time.
+pub data LateResult { delivery: Size, compartment: Size, delivered_at: Moment }
+
 // Milk that was left at the farm because it was too warm.
 pub data WarmMilk { farm: Farm, celsius: Celsius }
 
@@ -50,6 +54,7 @@ pub type Event =
   | pump(Pumping)
   | deliver(Delivery)
   | fail_check(compartment: Size)
+  | fail_delivery(LateResult)
   | wash(compartment: Size)
   | start_run
 

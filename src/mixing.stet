@@ -28,16 +28,26 @@ pub spec fn is_free_of_conventional(entries: [Entry], at: Int) -> Bool {
   }
 }
 
-// True if, after all of `entries`, compartment `at` has failed a check since its last wash, or has
-// been pumped into from one that had by then.
+pub spec fn is_washed_since(entries: [Entry], index: Int, at: Int) -> Bool {
+  any later, entry in entries {
+    later > index and entry.event is :wash(washed) and washed == at
+  }
+}
+
+// True if, after all of `entries`, a load of compartment `at` from since its last wash has failed a
+// check, or it has been pumped into from one where that was so by then.
 pub spec fn counts_as_failed(entries: [Entry], at: Int) -> Bool {
   // Nothing is condemned without a failed check.
-  claim if result { entries.any(entry => entry.event is :fail_check(_)) }
+  claim if result {
+    entries.any(entry => entry.event is :fail_check(_) | :fail_delivery(_))
+  }
 
   last = entries.last() else return false
   earlier = entries[..entries.size - 1]
   match last.event {
     :fail_check(failed) if failed == at => true
+    :fail_delivery(late)
+      if late.compartment == at and not is_washed_since(earlier, late.delivery, at) => true
     :pump(pumping) if pumping.to == at =>
       counts_as_failed(earlier, at) or counts_as_failed(earlier, pumping.from)
     :wash(washed) if washed == at => false
@@ -48,7 +58,14 @@ pub spec fn counts_as_failed(entries: [Entry], at: Int) -> Bool {
 // True if `event`, coming after `earlier`, fails a load whose trace had the pickup at index
 // `source`.
 pub spec fn fails_pickup(earlier: [Entry], event: Event, source: Int) -> Bool {
-  event is :fail_check(at) and could_reach(earlier, source, at)
+  claim if result { 0 <= source < earlier.size }
+
+  match event {
+    :fail_check(at) => could_reach(earlier, source, at)
+    :fail_delivery(late) => late.delivery < earlier.size
+      and could_reach(earlier[..late.delivery], source, late.compartment)
+    else => false
+  }
 }
 
 // True if the pickup at index `source` is one of any failed load's.

@@ -1,5 +1,5 @@
 // What several files of tests share.
-import ./events { Bottle, Delivery, Entry, Event, Pickup, Pumping, Reading }
+import ./events { Bottle, Delivery, Entry, Event, LateResult, Pickup, Pumping, Reading }
 import ./route { Capacities, Farm, MilkKind, Name, Route, Stop }
 import ./tanker { Tanker }
 import ./units { Liters }
@@ -47,6 +47,10 @@ pub fn pump(from: Size, to: Size, liters: Liters) -> Event { :pump(Pumping { fro
 
 pub fn deliver(compartment: Size, liters: Liters) -> Event {
   :deliver(Delivery { compartment, liters, metered: liters })
+}
+
+pub fn fail_delivery(delivery: Size, compartment: Size) -> Event {
+  :fail_delivery(LateResult { delivery, compartment, delivered_at: Moment.epoch() })
 }
 
 pub fn entry(event: Event) -> Entry { Entry { time: Moment.epoch(), event } }

@@ -8,7 +8,7 @@ import ./cab { Cab, down, escape, moves, up, with_two_farms }
 import ./caution { cautions }
 import ./chart { liters_at }
 import ./docket { Docket }
-import ./events { Delivery, Event, Pickup, Reading, WarmMilk }
+import ./events { Delivery, Event, LateResult, Pickup, Reading, WarmMilk }
 import ./meter { Comparison }
 import ./plan { fill_in_order, propose, stops_that_fit }
 import ./route { Farm, Stop }
@@ -168,7 +168,9 @@ fn Cab.expected_lines(self) -> List<Text> {
     :delivery(at) => ["Deliver compartment {at + 1}"]
     :history => ["Time Entry"]
     :past_trace(_) => {
-      chosen = tanker.entries[@app.selected_entry]
+      selected = tanker.entries[@app.selected_entry].event
+      index = if selected is :fail_delivery(late) { late.delivery } else { @app.selected_entry }
+      chosen = tanker.entries[index]
       at = match chosen.event {
         :deliver(delivery) => delivery.compartment
         :fail_check(failed) | :wash(failed) => failed
@@ -176,7 +178,7 @@ fn Cab.expected_lines(self) -> List<Text> {
       }
 
       var then = Tanker.new(@app.route.compartments)
-      for entry in tanker.entries[..@app.selected_entry] { then.record(entry) }
+      for entry in tanker.entries[..index] { then.record(entry) }
       @trace_lines("Compartment {at + 1} on {@time_text(chosen.time)}", then.trace(at))
     }
   }
@@ -234,6 +236,7 @@ fn expect_shown(event: Event, lines: [Text]) {
       expect lines[6].ends_with("the docket has {liters(delivery.liters)}")
     }
     :fail_check(at) | :wash(at) => expect heading.starts_with("Compartment {at + 1} ")
+    :fail_delivery(_) => expect heading == "Time Entry"
     :skip(_) | :start_run => expect heading.starts_with("Farm Milk")
   }
 }
@@ -274,6 +277,7 @@ const more_moves: List<Text> = [
   "\r450\r2\r5\r21\r",
   "\r300\r2\r6\r3\ry",
   "h\r",
+  "hfy",
 ]
 
 test "after any keys, the screen is right, and what's recorded is what it showed" (seed: u64) {
@@ -369,10 +373,25 @@ fn Cab.deliver_from(edit self, at: Size, edit rng: random.Rng) -> Outcome {
   if error.abs() <= allowed { :records(event) } else { :asks(event) }
 }
 
+// Mostly chooses a delivery, if there has been one.
+fn Cab.fail_from_history(edit self, edit rng: random.Rng) -> Outcome {
+  entries = @app.docket.tanker.entries
+  indexes: List<Size> = List.filled_by(entries.size, index => index)
+  choices = indexes.filter(index => entries[index].event is :deliver(_) or rng.below(10) == 0)
+  index = rng.choice(choices) else return :nothing
+  @press("h" + up.repeat(entries.size - 1 - index) + "f")
+  :deliver(delivery) = entries[index].event else return :nothing
+  :asks(:fail_delivery(LateResult {
+    delivery: index,
+    compartment: delivery.compartment,
+    delivered_at: entries[index].time,
+  }))
+}
+
 // Begins at the list of stops, and types a job as far as any question.
 fn Cab.start_job(edit self, edit rng: random.Rng) -> Outcome {
   (tanker, at) = (@app.docket.tanker, rng.below(3))
-  match rng.below(16) {
+  match rng.below(17) {
     0..=4 => @visit_farm(edit rng)
     5 => @skip_farm(rng.below(5))
     6 | 7 => @pump_from(at, edit rng)
@@ -389,6 +408,7 @@ fn Cab.start_job(edit self, edit rng: random.Rng) -> Outcome {
       @press("n")
       :asks(:start_run)
     }
+    15 => @fail_from_history(edit rng)
     else => {
       @press("u")
       if tanker.entries.is_empty() { :nothing } else { :asks_to_undo }
@@ -410,7 +430,7 @@ fn Cab.expect_right_stop_after_undo(self, undone: Event, here: Size) {
     :refuse(milk) => milk.farm
     :skip(skipped) => skipped
     :start_run => (stops.first_where(stop => @visit_text(stop.farm) is none) else stops[0]).farm
-    :pump(_) | :deliver(_) | :fail_check(_) | :wash(_) => stops[here].farm
+    :pump(_) | :deliver(_) | :fail_check(_) | :fail_delivery(_) | :wash(_) => stops[here].farm
   }
 
   expect @app.stop().farm == farm
@@ -454,7 +474,7 @@ test "over days of work, the docket has just what the driver typed and agreed to
   expect cab.app.docket.struck_out.map(struck => struck.entry.event) == undone
   cab.press("h")
   for event in reverse typed {
-    if event is :deliver(_) | :fail_check(_) | :wash(_) {
+    if event is :deliver(_) | :fail_check(_) | :fail_delivery(_) | :wash(_) {
       cab.expect_right_screen(lines_of(cab.press("\r")))
       expect cab.app.screen is :past_trace(_)
       cab.press(escape)

@@ -1,8 +1,9 @@
 // A tanker's compartments, and everything that has happened to them. `Tanker.record` is the only
 // way to change one.
-import ./events { Delivery, Entry, Event, Pickup, Pumping, Reading }
+import ./events { Delivery, Entry, Event, LateResult, Pickup, Pumping, Reading, receivers }
 import ./mixing {
   could_reach, counts_as_failed, is_failed_pickup, is_free_of_conventional, is_suspect,
+  is_washed_since,
 }
 import ./route { Capacities, Capacity, MilkKind }
 import ./units { Liters }
@@ -13,7 +14,8 @@ pub data Compartment {
   // The pickups whose milk could have reached it since its last wash, by their index in the
   // entries.
   sources: Set<Size> = Set(),
-  // Since its last wash, it has failed a quality check or been pumped into from one that had.
+  // A load from since its last wash has failed a quality check, or it has been pumped into from a
+  // compartment where one had.
   has_failed: Bool = false,
 }
 
@@ -89,6 +91,7 @@ pub type Refusal =
   | too_warm
   | no_milk
   | no_such_compartment
+  | no_such_delivery
   | same_compartment
   | no_room(compartment: Size)
   | not_enough_milk(compartment: Size)
@@ -116,7 +119,7 @@ pub proof fn entries_decide_the_state(a: Tanker, b: Tanker, capacities: [Capacit
 }
 
 // Says when an event has to be accepted, so that a tanker that refused everything wouldn't do.
-spec fn is_possible(compartments: [Compartment], event: Event) -> Bool {
+spec fn is_possible(compartments: [Compartment], entries: [Entry], event: Event) -> Bool {
   match event {
     :collect(pickup) => pickup.reading.celsius <= pickup.reading.max_celsius
       and pickup.shares.sum() == pickup.reading.liters > 0
@@ -131,6 +134,11 @@ spec fn is_possible(compartments: [Compartment], event: Event) -> Bool {
     :deliver(delivery) => delivery.compartment < compartments.size
       and delivery.liters == compartments[delivery.compartment].liters > 0
     :fail_check(at) => at < compartments.size
+    :fail_delivery(late) => late.compartment < compartments.size
+      and late.delivery < entries.size
+      and entries[late.delivery].time == late.delivered_at
+      and entries[late.delivery].event is :deliver(delivery)
+      and delivery.compartment == late.compartment
     :wash(at) => at < compartments.size and compartments[at].liters == 0
     :refuse(_) | :skip(_) | :start_run => true
   }
@@ -138,13 +146,14 @@ spec fn is_possible(compartments: [Compartment], event: Event) -> Bool {
 
 // Returns why this event can't happen now, or none if it can.
 pub fn Tanker.refusal(self, event: Event) -> Refusal? {
-  claim (result is none) == is_possible(@compartments, event)
+  claim (result is none) == is_possible(@compartments, @entries, event)
 
   match event {
     :collect(pickup) => @pickup_refusal(pickup)
     :pump(pumping) => @pumping_refusal(pumping)
     :deliver(delivery) => @delivery_refusal(delivery)
     :fail_check(at) => if at < @compartments.size { none } else { :no_such_compartment }
+    :fail_delivery(late) => @late_result_refusal(late)
     :wash(at) => @wash_refusal(at)
     :refuse(_) | :skip(_) | :start_run => none
   }
@@ -179,13 +188,25 @@ fn Tanker.delivery_refusal(self, delivery: Delivery) -> Refusal? {
   none
 }
 
+fn Tanker.late_result_refusal(self, late: LateResult) -> Refusal? {
+  if late.compartment >= @compartments.size { return :no_such_compartment }
+  if @late_result_for(late.delivery) == late { none } else { :no_such_delivery }
+}
+
+// Returns the result that would fail the entry at this index, or none if that isn't a delivery.
+pub fn Tanker.late_result_for(self, index: Size) -> LateResult? {
+  entry = try @entries.get(index)
+  :deliver(delivery) = entry.event else return none
+  LateResult { delivery: index, compartment: delivery.compartment, delivered_at: entry.time }
+}
+
 fn Tanker.wash_refusal(self, at: Size) -> Refusal? {
   compartment = @compartments.get(at) else return :no_such_compartment
   if compartment.liters > 0 { :not_empty(at) } else { none }
 }
 
 pub fn Tanker.record(edit self, entry: Entry) {
-  claim succeeds == is_possible(old @compartments, entry.event)
+  claim succeeds == is_possible(old @compartments, old @entries, entry.event)
   claim if succeeds { @entries == old @entries + [entry] } else { identical(self, old self) }
   claim @compartments.size == (old @compartments).size
   claim every at, compartment in @compartments {
@@ -200,6 +221,11 @@ pub fn Tanker.record(edit self, entry: Entry) {
     :fail_check(at) => {
       @compartments[at].has_failed = true
       @failed_pickups.add_all(@compartments[at].sources)
+    }
+    :fail_delivery(late) => {
+      at = late.compartment
+      if not has_wash_after(@entries, late.delivery, at) { @compartments[at].has_failed = true }
+      @failed_pickups.add_all(sources_after(@entries[..late.delivery], at))
     }
     :wash(at) => @compartments[at] = Compartment { capacity: @compartments[at].capacity }
     :refuse(_) | :skip(_) | :start_run => {}
@@ -239,6 +265,40 @@ fn transfer(edit compartments: List<Compartment>, pumping: Pumping) {
   compartments[pumping.to].liters += pumping.liters
   compartments[pumping.to].sources.add_all(carried)
   if compartments[pumping.from].has_failed { compartments[pumping.to].has_failed = true }
+}
+
+fn has_wash_after(entries: [Entry], index: Size, at: Size) -> Bool {
+  claim result == is_washed_since(entries, index, at)
+
+  entries[index + 1..].any(entry => entry.event is :wash(washed) and washed == at)
+}
+
+// Returns the sources that compartment `at` had after these entries. It follows the milk backward,
+// only as far as the washes, so that a late result doesn't replay years of entries.
+fn sources_after(entries: [Entry], at: Size) -> Set<Size> {
+  claim every source: Size { result.has(source) == could_reach(entries, source, at) }
+
+  // Whatever is in an `upstream` compartment at this point goes on to reach `at`.
+  var sources = Set<Size>(), upstream = Set.of([at])
+  for index, entry in reverse entries {
+    invariant every source: Size {
+      could_reach(entries, source, at)
+        == (sources.has(source) or any other: Size {
+          upstream.has(other) and could_reach(entries[..index], source, other)
+        })
+    }
+
+    if upstream.is_empty() { return sources }
+    match entry.event {
+      :collect(pickup) if receivers(pickup.shares).any(other => upstream.has(other)) =>
+        sources.add(index)
+      :pump(pumping) if upstream.has(pumping.to) => upstream.add(pumping.from)
+      :wash(washed) => upstream.swap_remove(washed)
+      else => {}
+    }
+  }
+
+  sources
 }
 
 // A bottle to test, and when it was filled.

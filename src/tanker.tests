@@ -1,4 +1,4 @@
-import ./samples { collect, deliver, entry, pickup, pump, tanker_after }
+import ./samples { collect, deliver, entry, fail_delivery, pickup, pump, tanker_after }
 
 fn levels(tanker: Tanker) -> List<Int> {
   tanker.compartments.map(compartment => compartment.liters)
@@ -47,6 +47,9 @@ test "what can't happen is refused with its reason, and changes nothing" {
     (:wash(0), :not_empty(0)),
     (:wash(2), :no_such_compartment),
     (:fail_check(2), :no_such_compartment),
+    (fail_delivery(0, 0), :no_such_delivery),
+    (fail_delivery(1, 0), :no_such_delivery),
+    (fail_delivery(0, 2), :no_such_compartment),
     (pump(2, 0, 1), :no_such_compartment),
   ]
   for (event, reason) in cases {
@@ -145,6 +148,20 @@ test "a washed compartment is suspect if the failed load's milk comes back" {
   ]
   expect marks_after(history) == [:suspect, :suspect, :unmarked]
   expect marks_after(history + [:fail_check(1)]) == [:suspect, :failed, :unmarked]
+}
+
+test "a late result follows its load's pickups back through pumping and washes" {
+  history: List<Event> = [
+    collect(1, :conventional, [0, 10, 10]),
+    pump(1, 0, 10),
+    :wash(1),
+    collect(2, :conventional, [0, 10, 0]),
+    deliver(0, 10),
+  ]
+  late = fail_delivery(4, 0)
+  expect marks_after(history + [late]) == [:failed, :unmarked, :suspect]
+  expect marks_after(history + [:wash(0), late]) == [:unmarked, :unmarked, :suspect]
+  expect marks_after(history + [:wash(0), pump(2, 0, 1), late]) == [:suspect, :unmarked, :suspect]
 }
 
 type Place = Int where 0 <= it <= 2

@@ -9,7 +9,7 @@ import ./route { Farm, MilkKind, Stop }
 import ./run { Run, Visit }
 import ./tanker { Sample, Tanker }
 import ./units { Liters, celsius_text, liters_text }
-import ./words { compartments_text, event_text }
+import ./words { compartments_text, event_text, time_text }
 
 part view_compartments, view_farms, view_history
 
@@ -120,8 +120,6 @@ fn fitted_column(title: Str, cells: [Text], align: ui.Align) -> ui.TableColumn {
 }
 
 fn time_column(title: Str) -> ui.TableColumn { ui.TableColumn { title, width: :fixed(14) } }
-
-fn time_text(app: App, time: Moment) -> Text { app.zone.format("%d/%m/%y %H:%M", time) }
 
 // A line of a form, which returns true when Enter is pressed in it.
 fn field_row(name: Str, title: Str, edit value: Text, hint: Str) -> Bool {

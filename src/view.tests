@@ -213,6 +213,10 @@ test "a delivery can still be traced after its compartment has been washed and u
 
 test "an empty history has nothing to trace" { expect Cab.new().press("h\r").contains("Entry") }
 
+test "an empty history has nothing to fail" {
+  expect Cab.new().press("hf").contains("Choose a delivery")
+}
+
 test "a mistyped stop is undone, and entered again with the same bottle" {
   var cab = Cab.new()
   expect cab.press("u").contains("nothing to undo")
@@ -231,6 +235,15 @@ test "an undone stop is entered again at its own farm, even if another was passe
 test "undoing a wash brings its trace back" {
   var cab = Cab.new([collect(71, :conventional, [500, 0, 0]), deliver(0, 500), :wash(0)])
   expect cab.press("1uy").contains("Farm 71")
+}
+
+test "a late result that can't be saved marks nothing, and can be tried again" {
+  var cab = Cab.new([collect(71, :conventional, [500, 0, 0]), deliver(0, 500)])
+  Fs.free_bytes = 0
+  screen = cab.press("hfy")
+  expect screen.contains("Not recorded") and not screen.contains("FAILED")
+  Fs.free_bytes = 1 << 20
+  expect cab.press("fy").contains("FAILED")
 }
 
 test "an undo that can't be saved changes nothing" {

@@ -22,7 +22,7 @@ fn sample_list(edit app: App, title: Str, samples: [Sample]) {
           "{reading.bottle}",
           reading.farm.name,
           reading.farm.supplier,
-          time_text(app, time),
+          time_text(app.zone.value, time),
         ]
         ui.label(cells[column], style: milk_style(reading.farm.milk), align: columns[column].align)
       },

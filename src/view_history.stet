@@ -7,17 +7,20 @@ fn history_screen(edit app: App) {
   selected = app.selected_entry
   app.selected_entry = ui.table_list("entries", columns, entries.size, selected, (row, column) => {
     Entry { time, event } = entries[row]
-    ui.label(if column == 0 { time_text(app, time) } else { event_text(event) })
+    ui.label(
+      if column == 0 { time_text(app.zone.value, time) } else { event_text(app.zone.value, event) }
+    )
   })
 
   if ui.is_pressed(:enter, help: "trace at that time") { app.open_past_trace() }
+  if ui.is_pressed(:char('f'), help: "failed delivery") { app.fail_delivery() }
   if ui.is_pressed(:escape, help: "back") { app.go_to(:stops) }
 }
 
 fn past_trace_screen(edit app: App, past: PastTrace) {
   sample_list(
     edit app,
-    "Compartment {past.compartment + 1} on {time_text(app, past.time)}",
+    "Compartment {past.compartment + 1} on {time_text(app.zone.value, past.time)}",
     past.samples,
   )
   if ui.is_pressed(:escape, help: "back") { app.go_to(:history) }

@@ -1,4 +1,5 @@
 // How events and refusals are put to the driver.
+import zone { Zone }
 import ./caution { Caution }
 import ./events { Event, receivers }
 import ./tanker { Refusal, Tanker }
@@ -9,7 +10,11 @@ pub fn compartments_text(shares: [Liters]) -> Text {
   receivers(shares).map(at => "{at + 1}").join("+")
 }
 
-pub fn event_text(event: Event) -> Text {
+pub fn time_text(local_zone: Zone, time: Moment) -> Text {
+  local_zone.format("%d/%m/%y %H:%M", time)
+}
+
+pub fn event_text(local_zone: Zone, event: Event) -> Text {
   match event {
     :collect(pickup) => "Collected {liters_text(pickup.reading.liters)} into {compartments_text(pickup.shares)} from {pickup.reading.farm.name}"
     :refuse(milk) => "Refused milk at {celsius_text(milk.celsius)} from {milk.farm.name}"
@@ -18,6 +23,7 @@ pub fn event_text(event: Event) -> Text {
       "Pumped {liters_text(pumping.liters)} from {pumping.from + 1} to {pumping.to + 1}"
     :deliver(delivery) => "Delivered {liters_text(delivery.liters)} from {delivery.compartment + 1}, {delivery.comparison().text()}"
     :fail_check(at) => "Compartment {at + 1} failed its quality check"
+    :fail_delivery(late) => "Compartment {late.compartment + 1}'s delivery on {time_text(local_zone, late.delivered_at)} failed its check"
     :wash(at) => "Washed compartment {at + 1}"
     :start_run => "Started a new run"
   }
@@ -28,6 +34,7 @@ pub fn refusal_text(tanker: Tanker, refusal: Refusal) -> Text {
     :too_warm => "The milk is above the temperature limit."
     :no_milk => "There's no milk to move."
     :no_such_compartment => "There's no such compartment."
+    :no_such_delivery => "Choose a delivery."
     :same_compartment => "Choose a different compartment."
     :no_room(at) =>
       "Compartment {at + 1} only has room for {liters_text(tanker.compartments[at].room())}."
