@@ -40,6 +40,8 @@ These hold for any entries, including those read from a file that has been edite
 - A trace has the sample of every pickup whose milk could have reached that compartment since its last wash, through any chain of pumping, and no others.
 - A compartment's milk counts as organic only if no conventional milk could have reached it since its last wash.
 - A compartment is FAILED if, and only if, since its last wash it has failed a check, made a delivery that has failed, or been pumped into from one that was FAILED. Any other is SUSPECT if, and only if, its trace has a pickup that was in a failed load's trace at its check, or for a late result, at its delivery.
+- A failed check, on time or late, changes no compartment's mark unless its trace has one of that load's pickups. That's for a load with any pickups. That `f` refuses a clean compartment is only tested.
+- The samples that a late result lists, when it's recorded and at Enter, are just the pickups that could have reached that load. Drawing the list is only tested.
 - There's a proposal if, and only if, the compartments that suit the milk have room for it. It places every liter, fits, and fills each compartment to the top before the next. It never sends organic milk where conventional milk has been since a wash, conventional milk into organic, or any into a compartment that's FAILED or whose trace has a pickup of a failed load.
 - Compartments that the driver chooses are filled in the order given, each to the top before the next, and no other gets any milk.
 - Undo leaves every compartment's liters, trace and mark as they were before the last entry, and keeps that entry as struck out.

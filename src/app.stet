@@ -3,12 +3,12 @@ import zone { Zone }
 import ./bottles { bottle_holder, took_free_bottles }
 import ./caution { cautions, spoils_milk }
 import ./docket { Docket }
-import ./events { Delivery, Entry, Event, Pickup, Pumping, Reading, WarmMilk }
+import ./events { Delivery, Entry, Event, LateResult, Pickup, Pumping, Reading, WarmMilk }
 import ./form { Field, Form, Mistake, TooWarm }
 import ./plan
 import ./route { Farm, Route, Stop }
 import ./run { Run }
-import ./tanker { Refusal, Sample }
+import ./tanker { Refusal, Sample, is_trace }
 import ./units { Liters, celsius_text, liters_text }
 import ./words { caution_text, event_text, refusal_text, time_text }
 
@@ -148,6 +148,10 @@ fn App.record(edit self, event: Event, now: Moment) {
     @docket.tanker.entries == (old @docket).tanker.entries + [Entry { time: now, event }]
   } else {
     identical(@docket.value, (old @docket).value) and @notice is some(notice) and notice.is_warning
+  }
+
+  claim if Docket.save returned _ and event is :fail_delivery(late) {
+    lists_load(@screen, @docket.tanker.entries, late)
   }
 
   var changed: Docket = @docket.value

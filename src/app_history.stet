@@ -6,7 +6,19 @@ pub fn App.open_history(edit self) {
   @go_to(:history)
 }
 
+// True if the screen lists just the pickups that could have reached the load of this late result.
+spec fn lists_load(screen: Screen, entries: [Entry], late: LateResult) -> Bool {
+  screen is :past_trace(past)
+    and late.delivery < entries.size
+    and is_trace(past.samples, entries[..late.delivery], late.compartment)
+}
+
 pub fn App.open_past_trace(edit self) {
+  claim if (old @docket).tanker.entries.get(old @selected_entry) is some(entry)
+      and entry.event is :fail_delivery(late) {
+    lists_load(@screen, @docket.tanker.entries, late)
+  }
+
   entry = @docket.tanker.entries.get(@selected_entry) else return
   past = match entry.event {
     :deliver(delivery) => @trace_before(@selected_entry, delivery.compartment)
@@ -23,6 +35,10 @@ pub data PastTrace { compartment: Size, time: Moment, samples: List<Sample> }
 
 // Returns a compartment's trace as it was just before the entry at this index.
 fn App.trace_before(self, index: Size, at: Size) -> PastTrace {
+  require index < @docket.tanker.entries.size
+
+  claim is_trace(result.samples, @docket.tanker.entries[..index], at)
+
   samples = @docket.tanker_before(index).trace(at)
   PastTrace { compartment: at, time: @docket.tanker.entries[index].time, samples }
 }

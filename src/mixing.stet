@@ -128,6 +128,47 @@ pub proof fn every_failed_drop_is_followed(entries: [Entry], check: Size, path: 
   }
 }
 
+// A failed check, on time or late, changes the mark only of a compartment whose trace has one of
+// that load's pickups. `known` is any one of those.
+pub proof fn a_check_marks_only_its_own_milk(
+  entries: [Entry],
+  check: Entry,
+  known: Size,
+  at: Size,
+) {
+  require fails_pickup(entries, check.event, known)
+  require if check.event is :fail_delivery(late) {
+    entries[late.delivery].event is :deliver(_)
+  } else {
+    true
+  }
+
+  require every source: Size {
+    not (fails_pickup(entries, check.event, source) and could_reach(entries, source, at))
+  }
+
+  claim counts_as_failed(entries + [check], at) == counts_as_failed(entries, at)
+  claim is_suspect(entries + [check], at) == is_suspect(entries, at)
+
+  if check.event is :fail_delivery(late)
+      and not is_washed_since(entries, late.delivery, late.compartment) {
+    stays_until_a_wash(entries, known, late.delivery, late.compartment)
+  }
+}
+
+proof fn stays_until_a_wash(entries: [Entry], source: Size, index: Size, at: Size) {
+  require index < entries.size,
+    entries[index].event is :deliver(_),
+    could_reach(entries[..index], source, at)
+  require not is_washed_since(entries, index, at)
+
+  claim could_reach(entries, source, at)
+
+  if index < entries.size - 1 {
+    stays_until_a_wash(entries[..entries.size - 1], source, index, at)
+  }
+}
+
 // How one more entry changes whether a compartment is free of conventional milk. Without this, the
 // proof of `cautions` needs a long search.
 pub proof fn freedom_after(entries: [Entry], entry: Entry, at: Int) {

@@ -309,25 +309,31 @@ fn sample_of(entry: Entry) -> Sample {
   Sample { time: entry.time, reading: pickup.reading }
 }
 
+pub spec fn is_trace(samples: [Sample], entries: [Entry], at: Int) -> Bool {
+  is_complete = every source, entry in entries {
+    if entry.event is :collect(pickup) and could_reach(entries, source, at) {
+      samples.has(Sample { time: entry.time, reading: pickup.reading })
+    }
+  }
+
+  // No farm comes under suspicion without cause.
+  is_fair = every sample in samples {
+    any source, entry in entries {
+      could_reach(entries, source, at)
+        and entry.event is :collect(pickup)
+        and pickup.reading == sample.reading
+    }
+  }
+
+  is_complete and is_fair
+}
+
 // Returns the sample of each pickup whose milk could have reached this compartment since its last
 // wash, the earliest first.
 pub fn Tanker.trace(self, at: Size) -> List<Sample> {
   require at < @compartments.size
 
-  claim every source, entry in @entries {
-    if entry.event is :collect(pickup) and could_reach(@entries, source, at) {
-      result.has(Sample { time: entry.time, reading: pickup.reading })
-    }
-  }
-
-  // No farm comes under suspicion without cause.
-  claim every sample in result {
-    any source, entry in @entries {
-      could_reach(@entries, source, at)
-        and entry.event is :collect(pickup)
-        and pickup.reading == sample.reading
-    }
-  }
+  claim is_trace(result, @entries, at)
 
   sources = @compartments[at].sources.keys().sorted()
 
