@@ -33,10 +33,12 @@ fn Cab.states(edit self) -> List<Text> {
   rows.map(row => Text(row.cut(' ').0.trim_suffix(",")))
 }
 
-// Returns the bottle and the farm in each row of the list of samples.
+// Returns the bottle and the farm in each row of the list of samples, and whether it says "reused".
 fn Cab.listed(edit self) -> List<Text> {
   rows = @press("").lines().map(line => line.trim_prefix("│").words().list())
-  rows.filter(row => row.get(1) == "Farm" and row[0] != "Bottle").map(row => "{row[0]} {row[2]}")
+  rows
+    .filter(row => row.get(1) == "Farm" and row[0] != "Bottle")
+    .map(row => "{row[0]} {row[2]}" + if row.has("reused") { " reused" } else { "" })
 }
 
 fn Cab.entry_count(self) -> Int { @app.docket.tanker.entries.size }
@@ -135,6 +137,18 @@ test "the question about a compartment's check says how to fail an earlier load"
   var cab = washed_and_used_again(12)
   cab.work("1f")
   expect cab.app.question?.text.contains("An earlier load is failed from the history") == true
+}
+
+test "an old trace says that its bottle has been reused, until that's undone" {
+  var cab = washed_and_used_again(11)
+  cab.work("h" + up.repeat(3) + "\r")
+  expect cab.listed() == ["11 A reused"]
+  cab.work("1")
+  expect cab.listed() == ["11 B"]
+
+  cab.work("uy")
+  cab.work("h" + up.repeat(2) + "\r")
+  expect cab.listed() == ["11 A"]
 }
 
 // Each pickup has a bottle of its own. The event may be one that can't happen.
