@@ -3,7 +3,7 @@ import random
 import system { FakeDisk }
 import ./cab { Cab, down, escape, up }
 import ./events { Event }
-import ./samples { collect, deliver, entry, plain_route, pump }
+import ./samples { collect, deliver, entry, fail_delivery, plain_route, pump }
 import ./tanker { Tanker }
 
 with Fs, Disk, FileInfo, FileControl = FakeDisk.new()
@@ -207,5 +207,52 @@ test "however late a result comes, it lists that load's samples and marks only i
 
     cab.app.docket = Frozen.of(docket)
     if rng.below(8) == 0 and rng.choice(loads) is some(load) { cab.fail_and_check(load) }
+  }
+}
+
+// Checks each row of the list on the screen. A pickup's supplier number is its index in `events`.
+fn Cab.expect_reuse_is_shown(edit self, events: [Event]) {
+  for row in @listed() {
+    words = row.words().list()
+    source = words[1].to_int() else panic("that's an index")
+    is_reused = events[source + 1..].any(
+      event => event is :collect(pickup) and "{pickup.reading.bottle}" == words[0]
+    )
+    expect row.ends_with("reused") == is_reused
+  }
+}
+
+// The bottles repeat at any time, as they could in an edited file.
+test "in every list, a row says reused just when a later pickup has its bottle" (seed: u64) {
+  var rng = random.new(seed), tanker = Tanker.new([8000, 6000, 4000])
+  for _ in 0..30 {
+    var event = draw_event(tanker, edit rng)
+    if edit event is :collect(pickup) { pickup.reading.bottle = rng.below(5) }
+    if rng.below(4) == 0
+        and tanker.entries.find_last_where(made => made.event is :deliver(_)) is some(index)
+        and tanker.entries[index].event is :deliver(delivery) {
+      event = fail_delivery(index, delivery.compartment)
+    }
+
+    tanker.record(entry(event)) catch _ { continue }
+  }
+
+  events = tanker.entries.map(made => made.event)
+  var cab = Cab.on(plain_route(), events)
+  cab.session.resize((80, 40))
+  for keys in ["1", "2", "3"] {
+    cab.work(keys)
+    cab.expect_reuse_is_shown(events)
+  }
+
+  cab.work("h")
+  for event in reverse events {
+    if event is :deliver(_) | :fail_delivery(_) | :wash(_) {
+      cab.press("\r")
+      cab.expect_reuse_is_shown(events)
+      cab.press(escape)
+    }
+
+    cab.press(up)
   }
 }
