@@ -1,7 +1,6 @@
 # Notes
 
 ## Open questions about the spec
-- **How long does the dairy keep a sample?** A bottle can be used again once its run is over and its milk has been washed out. So a trace in the history can name a bottle that now holds another farm's sample. Keeping numbers in use for some days would prevent that, but needs more bottles.
 - **Is there a lowest believable temperature?** There's none, so a slip such as -38 is accepted as cold milk.
 
 ## Rules that must always hold

@@ -23,6 +23,8 @@ Esc goes back.
 
 The tanker's list shows FAILED for a compartment that has failed a check, or has been pumped into from a FAILED one. It shows SUSPECT for any other whose trace has a pickup of a failed load. Neither is proposed until it's washed.
 
+In a list of samples, a row says "reused" if a later pickup has the same bottle number. That bottle no longer has this row's milk.
+
 ## The route file
 [examples/route.json](examples/route.json) has every field.
 
@@ -42,6 +44,7 @@ These hold for any entries, including those read from a file that has been edite
 - A compartment is FAILED if, and only if, since its last wash it has failed a check, made a delivery that has failed, or been pumped into from one that was FAILED. Any other is SUSPECT if, and only if, its trace has a pickup that was in a failed load's trace at its check, or for a late result, at its delivery.
 - A failed check, on time or late, changes no compartment's mark unless its trace has one of that load's pickups. That's for a load with any pickups. That `f` refuses a clean compartment is only tested.
 - The samples that a late result lists, when it's recorded and at Enter, are just the pickups that could have reached that load. Drawing the list is only tested.
+- A sample counts as reused if, and only if, a later pickup has its bottle. Putting the word in its row is only tested.
 - There's a proposal if, and only if, the compartments that suit the milk have room for it. It places every liter, fits, and fills each compartment to the top before the next. It never sends organic milk where conventional milk has been since a wash, conventional milk into organic, or any into a compartment that's FAILED or whose trace has a pickup of a failed load.
 - Compartments that the driver chooses are filled in the order given, each to the top before the next, and no other gets any milk.
 - Undo leaves every compartment's liters, trace and mark as they were before the last entry, and keeps that entry as struck out.
@@ -57,7 +60,6 @@ These hold as an entry is made, and aren't checked again when the file is read.
 ### Where the proofs stop
 - An edited file opens as long as its entries could have happened. It has no charts, so a pickup of 800 mm and 3,300 L that's edited to 7,000 L, along with its share, opens as 7,000 L. An edit can also raise a pickup's limit, change its farm or kind of milk, repeat a bottle, or remove an entry.
 - The proofs are about what's recorded. Milk that's moved without an entry, or whose entry is undone, is in no trace.
-- A trace in the history can name a bottle that has been used again since.
 - They don't rule out a panic. One in the middle of a key's work puts the screen back as it was before that key.
 
 ## What's only tested

@@ -2,7 +2,7 @@
 import ./events { Bottle, Entry }
 import ./mixing { could_reach }
 import ./route { Farm }
-import ./tanker { Tanker }
+import ./tanker { Sample, Tanker }
 
 spec fn is_in_bottle(entry: Entry, bottle: Int) -> Bool {
   entry.event is :collect(pickup) and pickup.reading.bottle == bottle
@@ -62,6 +62,34 @@ fn holder_in_traces(tanker: Tanker, bottle: Bottle) -> Farm? {
   }
 
   none
+}
+
+// Returns, for each sample, whether a later pickup has its bottle.
+pub fn are_reused(entries: [Entry], samples: [Sample]) -> List<Bool> {
+  claim result.size == samples.size
+  claim every row, sample in samples {
+    result[row] == any later, entry in entries {
+      later > sample.source and is_in_bottle(entry, sample.reading.bottle)
+    }
+  }
+
+  earliest = samples.map(sample => sample.source).min() else return []
+  var last_uses = Map<Bottle, Size>()
+  for index in earliest..entries.size {
+    invariant every bottle, last in last_uses {
+      last < index and is_in_bottle(entries[last], bottle)
+    }
+
+    invariant every done in earliest..index {
+      if entries[done].event is :collect(pickup) {
+        last_uses.get(pickup.reading.bottle) is some(last) and last >= done
+      }
+    }
+
+    if entries[index].event is :collect(pickup) { last_uses[pickup.reading.bottle] = index }
+  }
+
+  samples.map(sample => last_uses.get(sample.reading.bottle) is some(last) and last > sample.source)
 }
 
 // True if no pickup took a bottle that was in use at the time.

@@ -52,7 +52,12 @@ fn Cab.trace_lines(self, title: Str, trace: [Sample]) -> List<Text> {
   var lines: List<Text> = ["{title}: {samples(trace.size)}", "Bottle Farm Supplier Collected"]
   for sample in trace {
     farm = sample.reading.farm
-    lines.push("{sample.reading.bottle} {farm.name} {farm.supplier} {@time_text(sample.time)}")
+    is_reused = @events()[sample.source + 1..]
+      .any(event => event is :collect(pickup) and pickup.reading.bottle == sample.reading.bottle)
+    remark = if is_reused { " reused" } else { "" }
+    lines.push(
+      "{sample.reading.bottle} {farm.name} {farm.supplier} {@time_text(sample.time)}{remark}"
+    )
   }
 
   lines

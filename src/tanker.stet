@@ -301,28 +301,27 @@ fn sources_after(entries: [Entry], at: Size) -> Set<Size> {
   sources
 }
 
-// A bottle to test, and when it was filled.
-pub data Sample { time: Moment, reading: Reading }
+// A bottle to test, and when it was filled. `source` is its pickup's index in the entries.
+pub data Sample { source: Size, time: Moment, reading: Reading }
 
-fn sample_of(entry: Entry) -> Sample {
+fn sample_of(entries: [Entry], source: Size) -> Sample {
+  entry = entries[source]
   :collect(pickup) = entry.event else panic("only a pickup is a source")
-  Sample { time: entry.time, reading: pickup.reading }
+  Sample { source, time: entry.time, reading: pickup.reading }
 }
 
 pub spec fn is_trace(samples: [Sample], entries: [Entry], at: Int) -> Bool {
   is_complete = every source, entry in entries {
     if entry.event is :collect(pickup) and could_reach(entries, source, at) {
-      samples.has(Sample { time: entry.time, reading: pickup.reading })
+      samples.has(Sample { source, time: entry.time, reading: pickup.reading })
     }
   }
 
   // No farm comes under suspicion without cause.
   is_fair = every sample in samples {
-    any source, entry in entries {
-      could_reach(entries, source, at)
-        and entry.event is :collect(pickup)
-        and pickup.reading == sample.reading
-    }
+    could_reach(entries, sample.source, at)
+      and entries[sample.source].event is :collect(pickup)
+      and pickup.reading == sample.reading
   }
 
   is_complete and is_fair
@@ -343,7 +342,7 @@ pub fn Tanker.trace(self, at: Size) -> List<Sample> {
     source < @entries.size and @entries[source].event is :collect(_)
   }
 
-  sources.map(source => sample_of(@entries[source]))
+  sources.map(source => sample_of(@entries, source))
 }
 
 pub type Mark = unmarked | suspect | failed

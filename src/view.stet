@@ -2,6 +2,7 @@
 import extra/term_ui as ui
 import extra/tui { Style }
 import ./app { App, PastTrace, Placing }
+import ./bottles { are_reused }
 import ./events { Entry, receivers }
 import ./form { Field }
 import ./meter { Comparison }

@@ -2,11 +2,14 @@
 part of view
 
 fn sample_list(edit app: App, title: Str, samples: [Sample]) {
+  remarks: List<Text> = are_reused(app.docket.tanker.entries, samples)
+    .map(is_reused => if is_reused { "reused" } else { "" })
   columns = [
     fitted_column("Bottle", samples.map(sample => "{sample.reading.bottle}"), :right),
     ui.TableColumn { title: "Farm" },
     fitted_column("Supplier", samples.map(sample => "{sample.reading.farm.supplier}"), :left),
     time_column("Collected"),
+    fitted_column("", remarks, :right),
   ]
 
   ui.panel("{title}: {samples.size.with_noun("sample", "samples")}", height: :fill, () => {
@@ -17,12 +20,13 @@ fn sample_list(edit app: App, title: Str, samples: [Sample]) {
       samples.size,
       selected,
       (row, column) => {
-        Sample { time, reading } = samples[row]
+        Sample { time, reading, .. } = samples[row]
         cells: List<Text> = [
           "{reading.bottle}",
           reading.farm.name,
           reading.farm.supplier,
           time_text(app.zone.value, time),
+          remarks[row],
         ]
         ui.label(cells[column], style: milk_style(reading.farm.milk), align: columns[column].align)
       },
