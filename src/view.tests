@@ -1,7 +1,7 @@
 import system { FakeDisk }
 import ./cab { Cab, backspace, down, escape, moves, up, with_two_farms }
 import ./docket { Docket }
-import ./samples { collect, deliver, tanker_after }
+import ./samples { collect, deliver, plain_route, tanker_after }
 
 with Fs, Disk, FileInfo, FileControl = FakeDisk.new()
 
@@ -48,6 +48,20 @@ test "warm milk isn't collected" {
   expect cab.press("n\t501\r\r").contains("Don't take this milk")
   expect cab.press("y").contains("too warm  6.1")
   expect cab.levels() == [0, 0, 0] and cab.app.selected_stop == 1
+}
+
+test "a temperature at which milk would be frozen is refused at its field" {
+  var cab = Cab.on(plain_route())
+  temperature = each("-38", "-0.6")
+  screen = cab.press(each("\r1000\r{temperature}\r", "\r1000\t{temperature}\t11\r"))
+  expect screen.contains("Milk freezes") and cab.session.focused_name() == "temperature"
+  cab.press("\t11\r\r")
+  expect cab.app.docket.tanker.entries.is_empty() and cab.app.question is none
+}
+
+test "milk that's just above freezing is accepted" {
+  var cab = Cab.on(plain_route())
+  expect cab.press("\r1000\r{each("-0.5", "0")}\r11\r\r").contains("Collected 1,000 L into")
 }
 
 test "a farm whose milk has cooled can be collected after all" {
