@@ -59,6 +59,9 @@ pub fn Form.reading(self, route: Route, stop: Stop, tanker: Tanker) -> Reading {
       and result.celsius <= result.max_celsius == route.max_celsius
   }
 
+  // No reading is colder than milk can be.
+  claim if succeeds { result.celsius >= -0.5 }
+
   // What's read is what was typed.
   claim if succeeds {
     @depth.trim().to_int() == some(result.depth)
