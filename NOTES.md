@@ -1,7 +1,7 @@
 # Notes
 
 ## Open questions about the spec
-- **Is there a lowest believable temperature?** There's none, so a slip such as -38 is accepted as cold milk.
+There are none.
 
 ## Rules that must always hold
 1. No compartment is overfilled.
@@ -20,6 +20,7 @@
 ## Other rules
 **At a farm**
 - A depth is in whole millimeters, and a temperature has at most one decimal place. Neither is rounded, and a depth that's off the chart or gives no liters is refused.
+- A temperature below -0.5 °C is refused at its field, and nothing is recorded. A docket that already has one still opens.
 - A farm's tank is taken whole, or not at all.
 - A farm is collected once in a run. One that was skipped or too warm can be tried again, and no room is kept for it. A farm with two tanks needs two stops, with different supplier numbers.
 - A bottle number is digits, and leading zeros don't count. It can't be used again until its run is over and its milk has been washed out of every compartment.

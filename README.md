@@ -51,7 +51,7 @@ These hold for any entries, including those read from a file that has been edite
 
 These hold as an entry is made, and aren't checked again when the file is read.
 
-- The form takes the depth, the temperature and the bottle from its fields, and the limit from the route. It refuses a bottle that's in use, and accepts any form with nothing wrong in it.
+- The form takes the depth, the temperature and the bottle from its fields, and the limit from the route. It refuses a temperature below -0.5 °C and a bottle that's in use, and accepts any form with nothing wrong in it.
 - The form's liters are the chart's own figure at one of its rows, and within half a liter of a straight line between rows. A depth is converted if, and only if, the chart covers it.
 - No bottle in the compartments' present traces stands for two pickups. That rests on a check at run time, as each pickup is recorded, that its bottle is still free.
 - A pickup or a pumping raises a question if it would cost any organic milk its status. So does a pickup into a FAILED or SUSPECT compartment, and pumping between two whose marks differ. It's then recorded only after the `y` key.

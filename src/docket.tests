@@ -19,6 +19,15 @@ test "a docket reads back as it was saved" {
   expect Docket.from_json(busy_docket().to_json()) == busy_docket()
 }
 
+// This was written before there were suspect compartments, late results or a lowest temperature.
+const older_file = `{"compartments":[8000,6000,4000],"entries":[{"time":"2027-01-07T10:54:07.357755Z","event":{"collect":{"reading":{"farm":{"supplier":"1041","name":"Murphy, Ballygiblin","milk":"conventional"},"depth":800,"liters":3300,"celsius":-38.0,"max_celsius":6.0,"bottle":11},"shares":[3300,0,0]}}},{"time":"2027-01-07T10:54:07.985940Z","event":{"pump":{"from":0,"to":1,"liters":500}}},{"time":"2027-01-07T10:54:08.361262Z","event":{"fail_check":0}}],"struck_out":[]}`
+
+test "an older docket opens with a temperature that's now refused, and gets today's marks" {
+  tanker = Docket.from_json(older_file).tanker
+  expect tanker.trace(1)[0].reading.celsius == -38
+  expect List.filled_by(3, at => tanker.mark(at)) == [:failed, :suspect, :unmarked]
+}
+
 test "a file that was edited to break a rule is refused" {
   (from, to, entry_number) = each(
     ("[100,50]", "[100,49]", 2),

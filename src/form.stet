@@ -4,7 +4,7 @@ import ./chart { liters_at }
 import ./events { Bottle, Reading }
 import ./route { Route, Stop }
 import ./tanker { Tanker }
-import ./units { Celsius, Liters, Millimeters }
+import ./units { Celsius, Liters, Millimeters, celsius_text }
 
 pub type Field = depth | temperature | bottle
 
@@ -28,11 +28,21 @@ pub fn Form.depth_and_liters(self, stop: Stop) -> (Millimeters, Liters) {
   (depth, liters)
 }
 
+// Milk freezes at about this, so a lower reading is a slip, and could hide warm milk.
+const min_celsius: Celsius = -0.5
+
 // A second decimal place is refused, since rounding could take a reading under the limit.
 fn Form.celsius(self, route: Route) -> Celsius {
   celsius = Celsius.read(@temperature.trim()) else fail Mistake {
     field: :temperature,
     message: "Type the temperature to one decimal place, as in 3.8.",
+  }
+
+  if celsius < min_celsius {
+    fail Mistake {
+      field: :temperature,
+      message: "Milk freezes below {celsius_text(min_celsius)}, so check the temperature.",
+    }
   }
 
   if celsius > route.max_celsius { fail TooWarm { celsius } }
@@ -75,7 +85,7 @@ pub fn Form.reading(self, route: Route, stop: Stop, tanker: Tanker) -> Reading {
   claim if @depth.trim().to_int() is some(depth)
       and (liters_at(stop.chart, depth) else 0) > 0
       and Celsius.read(@temperature.trim()) is some(celsius)
-      and celsius <= route.max_celsius
+      and -0.5 <= celsius <= route.max_celsius
       and @bottle.trim().parse_digits(10) is some(bottle)
       and not is_in_use(tanker.entries, bottle) {
     succeeds
