@@ -13,6 +13,18 @@ test "the screen shows the compartments and the route's farms" {
   expect screen.contains("0 of 4,000 L  clean")
 }
 
+test "two stops with one name are told apart by their supplier numbers" {
+  var route = plain_route()
+  for at, supplier in ["1041", "1042"] {
+    route.stops[at].farm = Farm { supplier, name: "Murphy, Ballygiblin", milk: :conventional }
+  }
+
+  var cab = Cab.on(route)
+  rows =
+    cab.press("\r1000\r-0.5\r11\r\r").lines().filter(row => row.starts_with("Murphy, Ballygiblin "))
+  expect rows.size == 2 and rows[0].contains(" 1041 ") and rows[1].contains(" 1042 ")
+}
+
 test "a stop is measured, placed and saved" {
   var cab = Cab.new()
   expect cab.press("\r800").contains("= 3,300 L")
