@@ -97,10 +97,10 @@ fn Cab.waiting_stops(self, here: Size) -> List<Stop> {
 }
 
 fn Cab.stops_lines(self) -> List<Text> {
-  var lines: List<Text> = ["Farm Milk Liters °C Bottle Into"]
+  var lines: List<Text> = ["Farm No. Milk Liters °C Bottle Into"]
   for stop in @app.route.stops {
     visit = @visit_text(stop.farm) else "about {stop.expected_liters.with_commas()}"
-    lines.push("{stop.farm.name} {stop.farm.milk.name} {visit}")
+    lines.push("{stop.farm.name} {stop.farm.supplier} {stop.farm.milk.name} {visit}")
   }
 
   var collected = 0, delivered = 0, metered = 0
@@ -242,7 +242,7 @@ fn expect_shown(event: Event, lines: [Text]) {
     }
     :fail_check(at) | :wash(at) => expect heading.starts_with("Compartment {at + 1} ")
     :fail_delivery(_) => expect heading == "Time Entry"
-    :skip(_) | :start_run => expect heading.starts_with("Farm Milk")
+    :skip(_) | :start_run => expect heading.starts_with("Farm No. Milk")
   }
 }
 
