@@ -14,7 +14,7 @@ To try it, press Enter, and type `800`, `3.8` and `501` with Enter after each. I
 
 | Screen | Keys |
 |-|-|
-| The stops | Up and Down choose a farm, Enter collects from it and `s` skips it. `1` to `9` open a compartment. `u` undoes the last entry, `h` shows the history, `n` starts a new run of the route and `q` quits. |
+| The stops | This lists each farm with its supplier number. Up and Down choose a farm, Enter collects from it and `s` skips it. `1` to `9` open a compartment. `u` undoes the last entry, `h` shows the history, `n` starts a new run of the route and `q` quits. |
 | A proposal | Enter records it. To use other compartments, first press their numbers in the order that you'll fill them. |
 | A compartment | This lists its trace. `p` records pumping from it, `d` its delivery, `f` a failed quality check and `w` a wash. |
 | The history | Enter on a delivery, a failed check or a wash shows the trace as it was then. For a result that comes late, `f` on a delivery records that its load failed, and lists the samples to test. Enter on that result lists them again. |

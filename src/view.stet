@@ -112,12 +112,14 @@ fn contents_of(tanker: Tanker, at: Size) -> (Text, Style) {
   ("{milk.title}, {samples}", milk_style(milk))
 }
 
-// A column that's wide enough for every cell, since part of a number is no use.
+// A column that's wide enough for every cell, since part of a number is no use. Figures
+// that are aligned right get a space more, to set them apart.
 fn fitted_column(title: Str, cells: [Text], align: ui.Align) -> ui.TableColumn {
   from title
 
   widest = cells.map(cell => cell.char_count()).max() else 0
-  ui.TableColumn { title, width: :fixed(max(widest, title.char_count()) + 1), align }
+  padding = if align is :right { 1 } else { 0 }
+  ui.TableColumn { title, width: :fixed(max(widest, title.char_count()) + padding), align }
 }
 
 fn time_column(title: Str) -> ui.TableColumn { ui.TableColumn { title, width: :fixed(14) } }

@@ -4,7 +4,8 @@ part of view
 fn stop_list(edit app: App, run: Run) {
   stops = app.route.stops
   rows = stops.map(
-    stop => [stop.farm.name, Text(stop.farm.milk.title)] + visit_cells(stop, run.visit(stop.farm))
+    stop => [stop.farm.name, stop.farm.supplier, Text(stop.farm.milk.title)]
+      + visit_cells(stop, run.visit(stop.farm))
   )
   var columns: List<ui.TableColumn> = [ui.TableColumn { title: "Farm" }]
   for (title, align) in stop_details {
@@ -27,6 +28,7 @@ fn stop_list(edit app: App, run: Run) {
 }
 
 const stop_details: List<(Text, ui.Align)> = [
+  ("No.", :left),
   ("Milk", :left),
   ("Liters", :right),
   ("°C", :right),
