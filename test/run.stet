@@ -1,5 +1,6 @@
 // Types into the built program, PROGRAM, on a terminal of its own. It drives one stop to the dairy,
-// with nine compartments, a long route and years of entries in the docket.
+// with nine compartments, a long route and years of entries in the docket. Then it fails the oldest
+// delivery.
 import exec
 import io
 import net
@@ -9,6 +10,7 @@ import extra/tui
 
 const stop_count = 500
 const earlier_loads = 20_000
+const time = "2026-01-01T06:00:00Z"
 
 fn farm_json(number: Int) -> Text {
   milk = if number % 5 == 0 { "organic" } else { "conventional" }
@@ -33,10 +35,14 @@ fn write_files() {
     events.push("\{\"collect\":\{\"reading\":\{{reading}},\"shares\":[5,0,0,0,0,0,0,0,0]}}")
     events.push(`{"deliver":{"compartment":0,"liters":5,"metered":5}}`)
     events.push(`{"wash":0}`)
+    if number % 10 == 9 {
+      late = "\"delivery\":{events.size - 2},\"compartment\":0,\"delivered_at\":\"{time}\""
+      events.push("\{\"fail_delivery\":\{{late}}}")
+    }
   }
 
   events.push(`"start_run"`)
-  entries = events.map(event => "\{\"time\":\"2026-01-01T06:00:00Z\",\"event\":{event}}")
+  entries = events.map(event => "\{\"time\":\"{time}\",\"event\":{event}}")
   io.make_folders("tanker")
   io.save("tanker/docket.json", "\{{compartments},\"entries\":[{entries.join(",")}]}")
 }
@@ -76,7 +82,7 @@ fn main() {
   write_files()
   drive([
     ("", "Collected 0 L"),
-    ("\r600\r3.8\r7\r", "Proposed: 3,000 L into 1."),
+    ("\r600\r3.8\r0\r", "Proposed: 3,000 L into 1."),
     ("\r", "Collected 3,000 L into 1 from Farm 0."),
     ("1p2\r", "Pumped 3,000 L from 1 to 2."),
     ("\x1b", "q quit"),
@@ -86,6 +92,9 @@ fn main() {
     ("2fy", "Compartment 2 failed its check. To test: 1 sample"),
     ("d2990\r", "10 L short"),
     ("uy", "Undone"),
+    ("\x1b", "q quit"),
+    ("h\x1b[H\x1b[Bfy", "reused"),
+    ("\x1b", "f failed delivery"),
     ("\x1b", "q quit"),
   ])
 }
