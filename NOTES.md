@@ -1,7 +1,7 @@
 # Notes
 
 ## Open questions about the spec
-There are none.
+- **Should the history show that a delivered load shared a pickup with a failed one?** It doesn't, since only compartments are marked. So if a farm's milk is split between 1 and 2, both are delivered and washed, and 1's load then fails, nothing points to 2's delivery. Its trace does list that farm.
 
 ## Rules that must always hold
 1. No compartment is overfilled.

@@ -63,7 +63,8 @@ These hold as an entry is made, and aren't checked again when the file is read.
 - They don't rule out a panic. One in the middle of a key's work puts the screen back as it was before that key.
 
 ## What's only tested
-- That a proposal keeps room for each later stop, the nearest first, if any placing could, and that ties are broken as NOTES.md says. That's compared with a model that tries every placing, on up to five compartments in any state, with farms that give more or less than expected.
+- That a proposal keeps room for each later stop, the nearest first, if any placing could, counting none in a FAILED or SUSPECT compartment, and that ties are broken as NOTES.md says. That's compared with a model that tries every placing, on up to five compartments in any state, with farms that give more or less than expected.
 - The screens and keys, including the words of each question. Random keys and random jobs on the example route check that the liters, the traces and the proposal on the screen are right, and that what's recorded is what was typed and shown.
+- That a late result is for the delivery that the driver chose, and needs a yes. Drawn days check its list and its marks on the screen.
 - That undo selects the farm that was undone, that a farm is collected once in a run, the run's totals, and comparing the meter.
-- That the file reads back as it was saved, including through a crash, a power cut or a full disk. After a save has failed, a restart finds what the screen showed, or the driver was warned that it might not.
+- That an older docket opens, and that the file reads back as it was saved, including through a crash, a power cut or a full disk. After a save has failed, a restart finds what the screen showed, or the driver was warned that it might not.
