@@ -152,6 +152,7 @@ pub proof fn a_check_marks_only_its_own_milk(
 
   if check.event is :fail_delivery(late)
       and not is_washed_since(entries, late.delivery, late.compartment) {
+    // The compartment becomes FAILED, and it still has the load's milk on its walls.
     stays_until_a_wash(entries, known, late.delivery, late.compartment)
   }
 }

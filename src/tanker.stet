@@ -59,12 +59,13 @@ pub type Tanker {
     }
   }
 
-  // The compartments that are marked as failed are just those that failed milk could have reached.
+  // The compartments that are marked as failed are just those that a failed check, or pumping after
+  // one, has reached.
   claim every at, compartment in @compartments {
     compartment.has_failed == counts_as_failed(@entries, at)
   }
 
-  // The failed pickups are just those that were in a failed load's trace when it was checked.
+  // The failed pickups are just those that were in a failed load's trace.
   claim every source: Size {
     @failed_pickups.has(source) == is_failed_pickup(@entries, source)
   }
@@ -336,8 +337,10 @@ pub fn Tanker.trace(self, at: Size) -> List<Sample> {
 
   sources = @compartments[at].sources.keys().sorted()
 
-  // These show that each source has a sample. The search for a proof can get stuck without them.
+  // The search for a proof can get stuck without these steps.
   prove every source: Size { sources.has(source) == could_reach(@entries, source, at) }
+
+  // So each source has a sample.
   prove every source in sources {
     source < @entries.size and @entries[source].event is :collect(_)
   }
