@@ -1,7 +1,7 @@
 # Notes
 
 ## Open questions about the spec
-- **Should the history show that a delivered load shared a pickup with a failed one?** It doesn't, since only compartments are marked. So if a farm's milk is split between 1 and 2, both are delivered and washed, and 1's load then fails, nothing points to 2's delivery. Its trace does list that farm.
+None.
 
 ## Rules that must always hold
 1. No compartment is overfilled.
@@ -9,20 +9,24 @@
 3. Every liter collected is assigned to a compartment, and stays in one until it's delivered.
 4. A trace names every farm whose milk could have reached that compartment since its last wash.
 5. The form never proposes mixing organic and conventional milk, and never calls milk organic if conventional milk could have reached it.
-6. The liters are the ones that the farm's own tank chart gives for the depth.
+6. A pickup's liters and the liters left add up to what the farm's own tank chart gives for its first depth.
 7. An entry that the screen shows as recorded is still there after a crash or a power cut, unless the driver was warned that the file may have its undo.
 8. A bottle number in the compartments' present traces stands for one pickup.
 9. The driver is asked before organic milk loses its status, and before failed, suspect and sound milk mix.
-10. The form never proposes a compartment whose trace has a pickup of a failed load.
-11. A failed check, on time or late, never marks a compartment whose trace has none of that load's pickups.
+10. A compartment whose trace has any part of a failed load's tankful is marked, and is never proposed.
+11. A failed check, on time or late, never marks a compartment whose trace has no part of that load's tankfuls.
 12. A late result lists exactly the pickups that could have reached that load.
+13. The advised depth always fits, and no lower depth on the chart does.
 
 ## Other rules
 **At a farm**
 - A depth is in whole millimeters, and a temperature has at most one decimal place. Neither is rounded, and a depth that's off the chart or gives no liters is refused.
 - A temperature below -0.5 °C is refused at its field, and nothing is recorded. A docket that already has one still opens.
-- A farm's tank is taken whole, or not at all.
-- A farm is collected once in a run. One that was skipped or too warm can be tried again, and no room is kept for it. A farm with two tanks needs two stops, with different supplier numbers.
+- A part of a tank is the chart's liters for the first depth less the chart's for the depth after, each rounded by itself. A depth after that isn't whole, is off the chart, takes nothing or leaves nothing is refused at its field. Both depths are saved.
+- The advised depth counts all the room that a proposal may use, with none held back for later stops, or else the room in the driver's own choice. There's none if no depth would take anything.
+- A farm with milk left is still waiting, and expects the liters left. No room is kept for them in its own proposal, or if they're suspect.
+- Coming back is a pickup of its own, with its own depth, temperature and bottle. Finding fewer liters than were left needs a yes.
+- A farm is done for the run once its tank is emptied. One that was skipped or too warm can be tried again, and no room is kept for it, but its row keeps any liters taken and left. A farm with two tanks needs two stops, with different supplier numbers.
 - A bottle number is digits, and leading zeros don't count. It can't be used again until its run is over and its milk has been washed out of every compartment.
 - Split milk fills each compartment to the top before the next.
 - Proposals are ranked by which later stops fit, where a nearer stop outweighs all those beyond it, and one that can't fit is taken to be passed by. Then come the fewest compartments for this farm, then the fewest newly opened, and then the most room to spare at the tightest of the stops that fit. A compartment is newly opened if it could have taken either kind of milk. Stops that were passed by count as coming last. Proposals never rely on pumping.
@@ -33,13 +37,16 @@
 - A failed check doesn't empty the compartment. Milk that's dumped is entered as a delivery.
 - FAILED stays until a wash, and goes with any later pumping.
 - A late result makes its compartment FAILED only if that hasn't been washed since the delivery. That's from the time of the result, so pumping in between doesn't carry FAILED. A delivery can be failed more than once.
-- A failed load's pickups are those in its trace when it was checked, or for a late result, when it was delivered. A compartment that isn't FAILED is SUSPECT while its trace has any of them, so only its own wash, or an undo, clears that. It's delivered as usual, and can fail a check of its own.
+- A failed load's pickups are those in its trace when it was checked, or for a late result, when it was delivered. Only those are listed as its samples.
+- All of a farm's pickups in one run are one tankful. If any is a failed load's, they all count as that load's, whichever came first and however late the result. A compartment that isn't FAILED is SUSPECT while its trace has any of them, so only its own wash, or an undo, clears that. It's delivered as usual, and can fail a check of its own.
+- Nothing is proposed for the rest of a suspect tankful. It goes where the driver chooses, and needs a yes.
+- In the history, a delivery says "suspect" if its trace at that delivery had a pickup that now counts as a failed load's. That includes the failed delivery itself.
 - A FAILED or SUSPECT compartment is never proposed, and its room doesn't count for later stops. A pickup into it needs a yes, and so does pumping between compartments whose marks differ.
 - Each compartment is metered by itself, and emptied in one go.
 - A meter reading beyond the tolerance needs a yes. Its percentage is shown rounded up.
 
 **The docket**
-- A run lasts until the driver starts a new one, whatever the date or the route file. That doesn't change the compartments.
+- A run lasts until the driver starts a new one, whatever the date or the route file. That doesn't change the compartments, but it forgets the milk left at farms, so its question names each such farm and its liters.
 - Undo takes back the last entry, and can be repeated. Undone entries stay in the file as `struck_out`, and play no part in a trace.
 - Undoing a visit to a farm selects that farm, so that it can be entered again. Undoing work on a compartment leaves the selection alone. On starting up, the first waiting farm is selected.
 - An entry or an undo that can't be saved isn't recorded, and can be tried again. If the disk failed only at the very end of the save, the file is put back. If that fails too, the driver is warned that the file may have the change, which it can until the next save.
