@@ -4,7 +4,7 @@ import ./bottles { bottle_holder, took_free_bottles }
 import ./caution { cautions, spoils_milk }
 import ./docket { Docket }
 import ./events { Delivery, Entry, Event, LateResult, Pickup, Pumping, Reading, WarmMilk }
-import ./form { Field, Form, Mistake, TooWarm }
+import ./form { Field, Form, Mistake, TooWarm, pumped_down }
 import ./plan
 import ./route { Farm, Route, Stop }
 import ./run { Run }
@@ -18,6 +18,7 @@ pub type Screen =
   | stops
   | reading
   | placing(Placing)
+  | depth_after(Placing)
   | compartment(at: Size)
   | pump_target(from: Size)
   | pump_amount(from: Size, to: Size)
@@ -45,6 +46,7 @@ pub data App {
   selected_entry: Size = 0,
   form: Form = Form {},
   typed_liters: Text = "",
+  typed_depth_after: Text = "",
   notice: Notice? = none,
   question: Question? = none,
 }

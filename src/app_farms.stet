@@ -100,13 +100,30 @@ fn App.check_field(edit self, field: Field) {
     return @form.check(field, @route.value, @stop(), @docket.tanker)
   }
 
-  reading = @form.reading(@route.value, @stop(), @docket.tanker)
+  @go_to(:placing(@placing_for(@form.reading(@route.value, @stop(), @docket.tanker))))
+}
+
+fn App.placing_for(self, take reading: Reading) -> Placing {
   later = @run().stops_to_come(@route.value, @selected_stop)
   proposal = plan.propose(@docket.tanker, reading.farm.milk, reading.liters, later)
   fitting =
     proposal.map(shares => plan.stops_that_fit(@docket.tanker, reading.farm.milk, shares, later))
   full_at: Farm? = if fitting is some(count) { later.get(count)?.farm } else { none }
-  @go_to(:placing(Placing { reading, proposal, full_at }))
+  Placing { reading, proposal, full_at }
+}
+
+pub fn App.start_leaving_some(edit self, take placing: Placing) {
+  @typed_depth_after.clear()
+  @go_to(:depth_after(placing))
+}
+
+// The driver's own choice of compartments stays, since the depth may have been chosen to fill them.
+pub fn App.leave_some(edit self, placing: Placing) {
+  reading = pumped_down(placing.reading, @stop().chart, @typed_depth_after) catch mistake {
+    return @warn(mistake.message)
+  }
+
+  @go_to(:placing(Placing { ..@placing_for(reading), chosen: placing.chosen }))
 }
 
 pub fn App.collect(edit self, placing: Placing, now: Moment) {

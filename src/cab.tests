@@ -45,6 +45,38 @@ pub fn Cab.levels(self) -> List<Int> {
   @app.docket.tanker.compartments.map(compartment => compartment.liters)
 }
 
+// Goes back to the list of stops, and types the keys there.
+pub fn Cab.work(edit self, keys: Str) -> ignorable Text {
+  while @app.screen is not :stops { @press(escape) }
+  @press(keys)
+}
+
+// Fills in a farm's form, as far as its proposal.
+pub fn Cab.measure(edit self, stop: Size, depth: Int, bottle: Int) -> ignorable Text {
+  @work(up.repeat(2) + down.repeat(stop) + "\r{depth}\r4\r{bottle}\r")
+}
+
+pub fn Cab.collect(edit self, stop: Size, liters: Int, bottle: Int, into: Str) {
+  @measure(stop, liters, bottle)
+  expect @press("{into}\r").contains("Collected {liters.with_commas()} L into")
+}
+
+// Returns the first word that the tanker's list has for each compartment's contents.
+pub fn Cab.states(edit self) -> List<Text> {
+  rows = @press("").lines()[2..5].map(row => row.cut_text(" L  ").1 else panic("it's covered"))
+  rows.map(row => Text(row.cut(' ').0.trim_suffix(",")))
+}
+
+// Returns the bottle and the farm in each row of the list of samples, and whether it says "reused".
+pub fn Cab.listed(edit self) -> List<Text> {
+  rows = @press("").lines().map(line => line.trim_prefix("│").words().list())
+  rows
+    .filter(row => row.get(1) == "Farm" and row[0] != "Bottle")
+    .map(row => "{row[0]} {row[2]}" + if row.has("reused") { " reused" } else { "" })
+}
+
+pub fn Cab.entry_count(self) -> Int { @app.docket.tanker.entries.size }
+
 // Single keys seldom fill in a form, so some of these are whole answers.
 pub const moves: List<Text> = [
   "1",

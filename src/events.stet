@@ -5,16 +5,26 @@ import ./units { Celsius, Liters, Millimeters }
 
 pub type Bottle = Int where it >= 0
 
+// What stayed in a farm's tank, and the dipstick's depth after pumping.
+pub data Rest { depth: Millimeters, liters: Liters } where liters > 0
+
 // What the driver found at a farm. It has its own copy of the farm, the liters and the limit, so
 // that a later change to the route file doesn't change what was recorded.
 pub data Reading {
   farm: Farm,
   depth: Millimeters,
+  // The liters that are taken, which are all of them unless there's a `rest`.
   liters: Liters,
   celsius: Celsius,
   max_celsius: Celsius,
   bottle: Bottle,
+  rest: Rest? = none,
 }
+
+pub fn Reading.liters_left(self) -> Liters { @rest?.liters else 0 }
+
+// The liters that were in the tank at the first depth.
+pub fn Reading.liters_found(self) -> Int { @liters + @liters_left() }
 
 // `shares` has the liters that went into each compartment.
 pub data Pickup { reading: Reading, shares: List<Liters> }

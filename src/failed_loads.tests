@@ -1,7 +1,7 @@
 // Which milk and which samples a failed check reaches, as the driver sees it.
 import random
 import system { FakeDisk }
-import ./cab { Cab, down, escape, up }
+import ./cab { Cab, escape, up }
 import ./events { Event }
 import ./samples { collect, deliver, entry, fail_delivery, plain_route, pump }
 import ./tanker { Tanker }
@@ -10,38 +10,6 @@ with Fs, Disk, FileInfo, FileControl = FakeDisk.new()
 
 const farm_a = 0
 const farm_b = 1
-
-// Goes back to the list of stops, and types the keys there.
-fn Cab.work(edit self, keys: Str) -> ignorable Text {
-  while @app.screen is not :stops { @press(escape) }
-  @press(keys)
-}
-
-// Fills in a farm's form, as far as its proposal.
-fn Cab.measure(edit self, stop: Size, liters: Int, bottle: Int) -> ignorable Text {
-  @work(up.repeat(2) + down.repeat(stop) + "\r{liters}\r4\r{bottle}\r")
-}
-
-fn Cab.collect(edit self, stop: Size, liters: Int, bottle: Int, into: Str) {
-  @measure(stop, liters, bottle)
-  expect @press("{into}\r").contains("Collected {liters.with_commas()} L into")
-}
-
-// Returns the first word that the tanker's list has for each compartment's contents.
-fn Cab.states(edit self) -> List<Text> {
-  rows = @press("").lines()[2..5].map(row => row.cut_text(" L  ").1 else panic("it's covered"))
-  rows.map(row => Text(row.cut(' ').0.trim_suffix(",")))
-}
-
-// Returns the bottle and the farm in each row of the list of samples, and whether it says "reused".
-fn Cab.listed(edit self) -> List<Text> {
-  rows = @press("").lines().map(line => line.trim_prefix("│").words().list())
-  rows
-    .filter(row => row.get(1) == "Farm" and row[0] != "Bottle")
-    .map(row => "{row[0]} {row[2]}" + if row.has("reused") { " reused" } else { "" })
-}
-
-fn Cab.entry_count(self) -> Int { @app.docket.tanker.entries.size }
 
 fn failed_after_pumping() -> Cab {
   var cab = Cab.on(plain_route())

@@ -1,7 +1,7 @@
 // What the driver types at a farm, and how it's checked.
 import ./bottles { bottle_holder, is_in_use }
-import ./chart { liters_at }
-import ./events { Bottle, Reading }
+import ./chart { Chart, liters_at }
+import ./events { Bottle, Reading, Rest }
 import ./route { Route, Stop }
 import ./tanker { Tanker }
 import ./units { Celsius, Liters, Millimeters, celsius_text }
@@ -13,14 +13,19 @@ pub data Form { depth: Text = "", temperature: Text = "", bottle: Text = "" }
 pub data Mistake { field: Field, message: Text }
 pub data TooWarm { celsius: Celsius }
 
-pub fn Form.depth_and_liters(self, stop: Stop) -> (Millimeters, Liters) {
-  depth = @depth.trim().to_int()
+fn measure(chart: Chart, typed: Str) -> (Millimeters, Liters) {
+  depth = typed.trim().to_int()
     else fail Mistake { field: :depth, message: "Type the depth in whole millimeters." }
-  liters = liters_at(stop.chart, depth) else {
-    range = "{stop.chart[0].0} to {stop.chart[stop.chart.size - 1].0} mm"
+  liters = liters_at(chart, depth) else {
+    range = "{chart[0].0} to {chart[chart.size - 1].0} mm"
     fail Mistake { field: :depth, message: "This farm's chart only covers {range}." }
   }
 
+  (depth, liters)
+}
+
+pub fn Form.depth_and_liters(self, stop: Stop) -> (Millimeters, Liters) {
+  (depth, liters) = measure(stop.chart, @depth)
   if liters == 0 {
     fail Mistake { field: :depth, message: "At that depth there's no milk." }
   }
@@ -66,6 +71,7 @@ pub fn Form.reading(self, route: Route, stop: Stop, tanker: Tanker) -> Reading {
   claim if succeeds {
     result.farm == stop.farm
       and liters_at(stop.chart, result.depth) == some(result.liters)
+      and result.rest is none
       and result.celsius <= result.max_celsius == route.max_celsius
   }
 
@@ -104,4 +110,45 @@ pub fn Form.check(self, field: Field, route: Route, stop: Stop, tanker: Tanker) 
     :temperature => _ = @celsius(route)
     :bottle => _ = @free_bottle(tanker)
   }
+}
+
+// Returns the reading for pumping down to the depth that was typed, or for the whole tank if
+// nothing was.
+pub fn pumped_down(reading: Reading, chart: Chart, typed: Str) -> Reading {
+  // The liters taken and the liters left add up to the chart's for the first depth.
+  claim if succeeds {
+    liters_at(chart, reading.depth) is some(found) and result.liters + result.liters_left() == found
+  }
+
+  claim if succeeds {
+    result == Reading { ..reading, liters: result.liters, rest: result.rest }
+  }
+
+  claim if succeeds { (result.rest is none) == typed.is_blank() }
+  claim if succeeds and result.rest is some(rest) {
+    typed.trim().to_int() == some(rest.depth) and liters_at(chart, rest.depth) == some(rest.liters)
+  }
+
+  // A depth is accepted just when it takes something and leaves something.
+  claim succeeds
+    == (typed.is_blank()
+      or (typed.trim().to_int() is some(depth)
+        and 0 < (liters_at(chart, depth) else 0) < (liters_at(chart, reading.depth) else 0)))
+
+  found = liters_at(chart, reading.depth) else panic("the reading was made with this chart")
+  if typed.is_blank() { return Reading { ..reading, liters: found, rest: none } }
+
+  (depth, left) = measure(chart, typed)
+  if left >= found {
+    fail Mistake { field: :depth, message: "That depth takes no milk." }
+  }
+
+  if left == 0 {
+    fail Mistake {
+      field: :depth,
+      message: "That depth leaves no milk. For the whole tank, leave this empty.",
+    }
+  }
+
+  Reading { ..reading, liters: found - left, rest: Rest { depth, liters: left } }
 }

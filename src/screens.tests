@@ -163,6 +163,7 @@ fn Cab.expected_lines(self) -> List<Text> {
     :stops => @stops_lines()
     :reading => [farm_heading(@app.route.stops[@app.selected_stop].farm)]
     :placing(placing) => @placing_lines(placing)
+    :depth_after(placing) => @placing_lines(placing).first_items(2)
     :compartment(at) => {
       has_failed = tanker.compartments[at].has_failed
       state = if has_failed { "failed its check. To test" } else { "since its last wash" }

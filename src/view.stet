@@ -3,7 +3,7 @@ import extra/term_ui as ui
 import extra/tui { Style }
 import ./app { App, PastTrace, Placing }
 import ./bottles { are_reused }
-import ./events { Entry, receivers }
+import ./events { Entry, Reading, receivers }
 import ./form { Field }
 import ./meter { Comparison }
 import ./route { Farm, MilkKind, Stop }
@@ -30,6 +30,7 @@ pub fn show(edit app: App, now: Moment) {
     :stops => stops_screen(edit app, now)
     :reading => reading_screen(edit app)
     :placing(placing) => placing_screen(edit app, placing, now)
+    :depth_after(placing) => depth_after_screen(edit app, placing)
     :compartment(at) => compartment_screen(edit app, at)
     :pump_target(from) => pump_target_screen(edit app, from)
     :pump_amount(from, to) => pump_amount_screen(edit app, from, to, now)

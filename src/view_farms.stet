@@ -1,4 +1,4 @@
-// The list of stops, and the two screens of a stop.
+// The list of stops, and the screens of a stop.
 part of view
 
 fn stop_list(edit app: App, run: Run) {
@@ -92,12 +92,21 @@ fn reading_screen(edit app: App) {
   if ui.is_pressed(:escape, help: "cancel") { app.go_to(:stops) }
 }
 
+fn reading_text(reading: Reading) -> Text {
+  "{reading.depth} mm = {liters_text(reading.liters_found())}, at {celsius_text(reading.celsius)}, bottle {reading.bottle}"
+}
+
 fn placing_screen(edit app: App, placing: Placing, now: Moment) {
   reading = placing.reading
   ui.panel(farm_title(reading.farm), height: :fill, padding: (1, 0), () => {
-    ui.label(
-      "{reading.depth} mm = {liters_text(reading.liters)}, at {celsius_text(reading.celsius)}, bottle {reading.bottle}"
-    )
+    ui.label(reading_text(reading))
+    if reading.rest is some(rest) {
+      ui.label(
+        "Down to {rest.depth} mm: {liters_text(reading.liters)} taken, {liters_text(rest.liters)} left",
+        style: strong,
+      )
+    }
+
     if placing.proposal is some(shares) {
       style = if placing.chosen.is_empty() { strong } else { muted }
       ui.text("Proposed: {shares_text(shares, receivers(shares))}.", style: style)
@@ -127,7 +136,20 @@ fn placing_screen(edit app: App, placing: Placing, now: Moment) {
 
   if pressed_compartment(app.docket.tanker) is some(at) { app.go_to(:placing(placing.toggled(at))) }
   if ui.is_pressed(:enter, help: "record") { app.collect(placing, now) }
+  if ui.is_pressed(:char('l'), help: "leave some") { app.start_leaving_some(placing) }
   if ui.is_pressed(:escape, help: "back") { app.go_to(:reading) }
+}
+
+fn depth_after_screen(edit app: App, placing: Placing) {
+  hint = "or just Enter for the whole tank"
+  ui.panel(farm_title(placing.reading.farm), height: :fill, padding: (1, 0), () => {
+    ui.label(reading_text(placing.reading))
+    if field_row("depth_after", "Depth after, mm", edit app.typed_depth_after, hint) {
+      app.leave_some(placing)
+    }
+  })
+
+  if ui.is_pressed(:escape, help: "back") { app.go_to(:placing(placing)) }
 }
 
 fn shares_text(shares: [Liters], order: [Size]) -> Text {

@@ -1,7 +1,7 @@
 // How events and refusals are put to the driver.
 import zone { Zone }
 import ./caution { Caution }
-import ./events { Event, receivers }
+import ./events { Event, Reading, receivers }
 import ./tanker { Refusal, Tanker }
 import ./units { Liters, celsius_text, liters_text }
 
@@ -14,9 +14,14 @@ pub fn time_text(local_zone: Zone, time: Moment) -> Text {
   local_zone.format("%d/%m/%y %H:%M", time)
 }
 
+fn amount_text(reading: Reading) -> Text {
+  rest = reading.rest else return liters_text(reading.liters)
+  "{liters_text(reading.liters)} ({liters_text(rest.liters)} left)"
+}
+
 pub fn event_text(local_zone: Zone, event: Event) -> Text {
   match event {
-    :collect(pickup) => "Collected {liters_text(pickup.reading.liters)} into {compartments_text(pickup.shares)} from {pickup.reading.farm.name}"
+    :collect(pickup) => "Collected {amount_text(pickup.reading)} into {compartments_text(pickup.shares)} from {pickup.reading.farm.name}"
     :refuse(milk) => "Refused milk at {celsius_text(milk.celsius)} from {milk.farm.name}"
     :skip(farm) => "Skipped {farm.name}"
     :pump(pumping) =>
