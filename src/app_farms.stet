@@ -27,7 +27,7 @@ pub fn App.stop(self) -> read Stop { @route.stops[@selected_stop] }
 
 fn App.select_first_waiting_stop(edit self) {
   run = @run()
-  @selected_stop = @route.stops.find_where(stop => run.visit(stop.farm) is none) else 0
+  @selected_stop = @route.stops.find_where(stop => run.is_waiting(stop.farm)) else 0
 }
 
 fn App.select_next_waiting_stop(edit self) {
@@ -45,9 +45,9 @@ fn App.select_stop_of(edit self, farm: Farm) {
 
 const already_collected = "This farm's milk has been collected on this run. For a new run, press n."
 
-fn App.is_stop_collected(self) -> Bool { @run().visit(@stop().farm) is some(:collected(_)) }
+fn App.is_stop_collected(self) -> Bool { @run().is_emptied(@stop().farm) }
 
-// A farm that was skipped or whose milk was too warm can be tried again.
+// A farm can be tried again until its tank has been emptied.
 pub fn App.open_stop(edit self) {
   if @is_stop_collected() { return @warn(already_collected) }
   @form = Form {}

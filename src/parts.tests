@@ -1,6 +1,6 @@
 // Taking part of a farm's tank, as the driver sees it.
 import system { FakeDisk }
-import ./cab { Cab, escape }
+import ./cab { Cab, down, escape, up }
 import ./events { Rest }
 import ./route { Capacities, Route, Stop }
 import ./samples { farm, plain_route }
@@ -74,4 +74,108 @@ test "a part goes where the driver chose, before or after its depth, and is ques
   expect cab.press("\r").contains("Record it anyway?") and cab.levels() == [0, 1000]
   cab.press("y")
   expect cab.levels() == [0, 1850]
+}
+
+// Returns what the list of stops has after this supplier's name, number and kind of milk.
+fn Cab.row(edit self, supplier: Str) -> Text {
+  rows = @work("").lines().map(line => line.words().list())
+  row = rows.first_where(words => words.get(1) == supplier) else panic("it has no row")
+  row[4..].join(" ")
+}
+
+fn after_a_part() -> Cab {
+  var cab = cab_with([3000])
+  cab.measure(farm_m, 1000, 11)
+  cab.press("l313\r\r")
+  cab
+}
+
+fn after_delivering_a_part() -> Cab {
+  var cab = after_a_part()
+  cab.work("1d2998\r")
+  cab
+}
+
+test "a farm with milk left shows both figures, and is still waiting after a restart" {
+  var cab = after_a_part()
+  expect cab.app.selected_stop == farm_a
+  cab.restart()
+  expect cab.row("M") == "2,998 1,152 4.0 11 1" and cab.app.selected_stop == farm_m
+}
+
+test "the rest is a pickup of its own, which empties the tank until it's undone" {
+  var cab = after_delivering_a_part()
+  expect cab.measure(farm_m, 313, 11).contains("Bottle 11 already has the sample")
+  cab.measure(farm_m, 313, 12)
+  expect cab.press("\r").contains("Collected 1,152 L into 1 from Farm M.")
+  expect cab.row("M") == "4,150 4.0 12 1" and not cab.press("").contains("Left")
+  expect cab.work(up + each("\r", "s")).contains("has been collected on this run")
+  cab.work("1")
+  expect cab.listed() == ["11 M", "12 M"]
+
+  cab.work(down + "uy")
+  expect cab.app.selected_stop == farm_m and cab.row("M") == "2,998 1,152 4.0 11 1"
+}
+
+test "the rest can be taken in parts too" {
+  var cab = after_delivering_a_part()
+  cab.measure(farm_m, 313, 12)
+  expect cab.press("l100\r\r").contains("Collected 3,850 L")
+  expect cab.row("M") == "3,850 300 4.0 12 1"
+}
+
+test "a farm that's skipped or too warm keeps both figures, and can be tried again" {
+  var cab = after_delivering_a_part()
+  (keys, remark) = each(("s", "skipped"), ("\r313\r6.1\ry", "6.1 too warm"))
+  cab.work(up + keys)
+  cab.restart()
+  expect cab.row("M") == "2,998 1,152 {remark}" and cab.app.selected_stop == farm_a
+  cab.measure(farm_m, 313, 12)
+  expect cab.press("\r").contains("Collected 4,150 L")
+}
+
+// A is organic, and is followed by B. 1,000 L of its 5,000 L have filled compartment 3.
+fn with_organic_milk_left() -> Cab {
+  var route = Route { ..plain_route(), compartments: [5000, 3000, 1000] }
+  route.stops.truncate(2)
+  route.stops[0].farm.milk = :organic
+  var cab = Cab.on(route)
+  cab.measure(0, 5000, 11)
+  expect cab.press("l4000\r3\r").contains("Collected 1,000 L (4,000 L left) into 3")
+  cab
+}
+
+test "room is kept for the liters left, until the farm is skipped or too warm" {
+  var cab = with_organic_milk_left()
+  screen = cab.measure(1, 2000, 12)
+  expect screen.contains("Proposed: 2,000 L into 2.") and not screen.contains("no room left")
+  tight = cab.measure(1, 4500, 12)
+  expect tight.contains("Proposed: 4,500 L into 1.") and tight.contains("no room left for Farm A")
+
+  cab.work(up + each("s", "\r4000\r6.1\ry"))
+  freed = cab.measure(1, 4500, 12)
+  expect freed.contains("Proposed: 4,500 L into 1.") and not freed.contains("no room left")
+}
+
+test "a farm's own proposal keeps no room for what it leaves" {
+  var cab = cab_with([5000])
+  cab.measure(farm_m, 1200, 11)
+  screen = cab.press("l800\r")
+  expect screen.contains("Proposed: 1,700 L into 1.") and not screen.contains("no room left")
+}
+
+test "both figures are whole on a small screen, however long the rest of the row is" {
+  var route = Route { ..plain_route(), compartments: List.filled(9, 100_000) }
+  route.stops[0].farm.name = "Ballygiblin ".repeat(9)
+  route.stops[0].chart = [(0, 0), (1000, 1_000_000)]
+  var cab = Cab.on(route)
+  cab.measure(0, 1000, Int.max_value())
+  cab.press("l123\r\r" + each("", up + "s", up + "\r123\r6.1\ry"))
+  expect cab.press("").contains(" 877,000 123,000 ")
+}
+
+test "the example's longest name is still whole beside the liters left" {
+  var cab = Cab.new()
+  screen = cab.press("\r1200\r4\r501\rl313\r\r")
+  expect screen.contains("3,848 1,152") and screen.contains("Ó Súilleabháin, Kilbehenny")
 }

@@ -1,13 +1,17 @@
 // How far the tanker has got on one run of the route.
 import ./events { Entry, Pickup }
 import ./route { Farm, Route, Stop }
-import ./units { Celsius }
+import ./units { Celsius, Liters }
 
 pub type Visit = collected(Pickup) | too_warm(Celsius) | skipped
+
+// The liters of all of a farm's pickups in this run, and those that the last one left.
+pub data Tally { farm: Farm, taken: Int, left: Liters }
 
 pub type Run {
   // The last visit to each farm, by its supplier number.
   visits: Map<Text, Visit> = Map(),
+  tallies: Map<Text, Tally> = Map(),
   pub readonly collected: Int = 0,
   pub readonly delivered: Int = 0,
   pub readonly metered: Int = 0,
@@ -19,8 +23,11 @@ pub fn Run.current(entries: [Entry]) -> Run {
   for entry in entries[start..] {
     match entry.event {
       :collect(pickup) => {
-        run.visits[pickup.reading.farm.supplier] = :collected(pickup)
-        run.collected += pickup.reading.liters
+        (farm, liters) = (pickup.reading.farm, pickup.reading.liters)
+        taken = (run.tally(farm)?.taken else 0) + liters
+        run.tallies[farm.supplier] = Tally { farm, taken, left: pickup.reading.liters_left() }
+        run.visits[farm.supplier] = :collected(pickup)
+        run.collected += liters
       }
       :refuse(milk) => run.visits[milk.farm.supplier] = :too_warm(milk.celsius)
       :skip(farm) => run.visits[farm.supplier] = :skipped
@@ -37,14 +44,38 @@ pub fn Run.current(entries: [Entry]) -> Run {
 
 pub fn Run.visit(self, farm: Farm) -> Visit? { @visits.get(farm.supplier) }
 
-// Returns the positions of the other stops that haven't been visited, in the order that the driver
-// will reach them from stop `at`. Any that were passed by come last.
+pub fn Run.tally(self, farm: Farm) -> Tally? { @tallies.get(farm.supplier) }
+
+// Returns none unless the farm's last pickup left some milk.
+pub fn Run.liters_left(self, farm: Farm) -> Liters? {
+  left = try @tally(farm)?.left
+  if left > 0 { left } else { none }
+}
+
+pub fn Run.is_waiting(self, farm: Farm) -> Bool {
+  match @visit(farm) {
+    none => true
+    some(:collected(pickup)) => pickup.reading.rest is not none
+    some(:too_warm(_) | :skipped) => false
+  }
+}
+
+pub fn Run.is_emptied(self, farm: Farm) -> Bool {
+  @visit(farm) is some(:collected(pickup)) and pickup.reading.rest is none
+}
+
+// Returns the positions of the other stops that are waiting, in the order that the driver will
+// reach them from stop `at`. Any that were passed by come last.
 pub fn Run.waiting_after(self, route: Route, at: Size) -> List<Size> {
   count = route.stops.size
   others: List<Size> = List.filled_by(count - 1, step => (at + 1 + step) % count)
-  others.filter(other => @visit(route.stops[other].farm) is none)
+  others.filter(other => @is_waiting(route.stops[other].farm))
 }
 
+// A farm that has had a part taken expects the liters that were left.
 pub fn Run.stops_to_come(self, route: Route, at: Size) -> List<Stop> {
-  @waiting_after(route, at).map(other => route.stops[other])
+  @waiting_after(route, at).map(other => {
+    stop = route.stops[other]
+    Stop { ..stop, expected_liters: @liters_left(stop.farm) else stop.expected_liters }
+  })
 }

@@ -7,7 +7,7 @@ import ./events { Entry, Reading, receivers }
 import ./form { Field }
 import ./meter { Comparison }
 import ./route { Farm, MilkKind, Stop }
-import ./run { Run, Visit }
+import ./run { Run }
 import ./tanker { Sample, Tanker }
 import ./units { Liters, celsius_text, liters_text }
 import ./words { compartments_text, event_text, time_text }
@@ -114,12 +114,17 @@ fn contents_of(tanker: Tanker, at: Size) -> (Text, Style) {
 }
 
 // A column that's wide enough for every cell, since part of a number is no use. Figures
-// that are aligned right get a space more, to set them apart.
-fn fitted_column(title: Str, cells: [Text], align: ui.Align) -> ui.TableColumn {
+// that are aligned right get a space more, to set them apart, unless room is tight.
+fn fitted_column(
+  title: Str,
+  cells: [Text],
+  align: ui.Align,
+  is_tight: Bool = false,
+) -> ui.TableColumn {
   from title
 
   widest = cells.map(cell => cell.char_count()).max() else 0
-  padding = if align is :right { 1 } else { 0 }
+  padding = if align is :right and not is_tight { 1 } else { 0 }
   ui.TableColumn { title, width: :fixed(max(widest, title.char_count()) + padding), align }
 }
 

@@ -5,11 +5,17 @@ fn stop_list(edit app: App, run: Run) {
   stops = app.route.stops
   rows = stops.map(
     stop => [stop.farm.name, stop.farm.supplier, Text(stop.farm.milk.title)]
-      + visit_cells(stop, run.visit(stop.farm))
+      + visit_cells(stop, run)
   )
-  var columns: List<ui.TableColumn> = [ui.TableColumn { title: "Farm" }]
-  for (title, align) in stop_details {
-    columns.push(fitted_column(title, rows.map(cells => cells[columns.size]), align))
+
+  // The liters left get a column only while there are any, and the figures close up to make room.
+  has_leftovers = stops.any(stop => run.liters_left(stop.farm) is not none)
+  var columns: List<ui.TableColumn> = [ui.TableColumn { title: "Farm" }], shown: List<Size> = [0]
+  for at, (title, align) in stop_details {
+    if title == left_title and not has_leftovers { continue }
+    cells = rows.map(row => row[at + 1])
+    columns.push(fitted_column(title, cells, align, is_tight: has_leftovers))
+    shown.push(at + 1)
   }
 
   app.selected_stop = ui.table_list(
@@ -19,7 +25,7 @@ fn stop_list(edit app: App, run: Run) {
     app.selected_stop,
     (row, column) => {
       ui.label(
-        rows[row][column],
+        rows[row][shown[column]],
         style: milk_style(stops[row].farm.milk),
         align: columns[column].align,
       )
@@ -27,10 +33,13 @@ fn stop_list(edit app: App, run: Run) {
   )
 }
 
+const left_title = "Left"
+
 const stop_details: List<(Text, ui.Align)> = [
   ("No.", :left),
   ("Milk", :left),
   ("Liters", :right),
+  (left_title, :right),
   ("°C", :right),
   ("Bottle", :right),
   ("Into", :right),
@@ -58,13 +67,19 @@ fn totals_line(app: App, run: Run) {
   ui.text("{collected}, delivered {liters_text(run.delivered)}, {comparison.text()}", style: style)
 }
 
-fn visit_cells(stop: Stop, visit: Visit?) -> List<Text> {
-  match visit {
-    none => ["about {stop.expected_liters.with_commas()}", "", "", ""]
-    some(:skipped) => ["skipped", "", "", ""]
-    some(:too_warm(celsius)) => ["too warm", "{celsius}", "", ""]
+// The liters are the whole run's, and the other cells are the last visit's.
+fn visit_cells(stop: Stop, run: Run) -> List<Text> {
+  taken: Text = run.tally(stop.farm)?.taken.with_commas() else ""
+  left: Text = run.liters_left(stop.farm)?.with_commas() else ""
+  match run.visit(stop.farm) {
+    none => ["about {stop.expected_liters.with_commas()}", "", "", "", ""]
+    some(:skipped) if taken.is_empty() => ["skipped", "", "", "", ""]
+    some(:skipped) => [taken, left, "", "skipped", ""]
+    some(:too_warm(celsius)) if taken.is_empty() => ["too warm", "", "{celsius}", "", ""]
+    some(:too_warm(celsius)) => [taken, left, "{celsius}", "too warm", ""]
     some(:collected(pickup)) => [
-      pickup.reading.liters.with_commas(),
+      taken,
+      left,
       "{pickup.reading.celsius}",
       "{pickup.reading.bottle}",
       compartments_text(pickup.shares),
