@@ -10,7 +10,7 @@ import ./route { Farm, Route, Stop }
 import ./run { Run }
 import ./tanker { Refusal, Sample, is_trace }
 import ./units { Liters, celsius_text, liters_text }
-import ./words { caution_text, event_text, refusal_text, time_text }
+import ./words { caution_text, event_text, leftover_text, refusal_text, shortfall_text, time_text }
 
 part app_compartments, app_farms, app_history
 
@@ -88,25 +88,32 @@ pub fn App.answer_yes(edit self, now: Moment) {
   }
 }
 
-// Records the event, but asks first if it spoils any milk.
+// Records the event, but asks first if it spoils any milk, or if some that was left has gone.
 fn App.submit(edit self, event: Event, now: Moment) {
   spec is_allowed = (old @docket).tanker.refusal(event) is none
   spec spoils = spoils_milk((old @docket).tanker, Entry { time: now, event })
-  claim if is_allowed and spoils {
+  spec is_short = event is :collect(pickup)
+    and Run.current((old @docket).tanker.entries).liters_left(pickup.reading.farm) is some(left)
+    and pickup.reading.liters + pickup.reading.liters_left() < left
+  claim if is_allowed and (spoils or is_short) {
     App.record never called
       and identical(@docket, old @docket)
       and @question is some(question)
       and question.action == :record(event)
   }
 
-  claim if is_allowed and not spoils { App.record called }
+  claim if is_allowed and not spoils and not is_short { App.record called }
   claim before App.record(_, recorded, _) { is_allowed and recorded == event }
 
   if @docket.tanker.refusal(event) is some(refusal) { return @refuse(refusal) }
 
-  found = cautions(@docket.tanker, event)
-  if found.is_empty() { return @record(event, now) }
-  @ask("{found.map(caution => caution_text(caution)).join(" ")} Record it anyway?", event)
+  var doubts = cautions(@docket.tanker, event).map(caution => caution_text(caution))
+  if event is :collect(pickup) and @run().shortfall(pickup.reading) is some(shortfall) {
+    doubts.insert(0, shortfall_text(shortfall))
+  }
+
+  if doubts.is_empty() { return @record(event, now) }
+  @ask("{doubts.join(" ")} Record it anyway?", event)
 }
 
 // Saves the changed docket before showing it, and returns false if it couldn't.

@@ -60,10 +60,11 @@ pub fn App.skip_stop(edit self, now: Moment) {
 }
 
 pub fn App.start_run(edit self) {
-  @ask(
-    "Start a new run? Every farm will be waiting again. The compartments and their traces stay as they are.",
-    :start_run,
-  )
+  var text = "Start a new run? Every farm will be waiting again. The compartments and their traces stay as they are."
+  leftovers = @run().leftovers()
+  if not leftovers.is_empty() { text.add("\n\nThe form will forget the milk that was left:") }
+  for tally in leftovers { text.add("\n{leftover_text(tally)}") }
+  @ask(text, :start_run)
 }
 
 table next_field(field: Field) -> Field? {

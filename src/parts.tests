@@ -1,9 +1,9 @@
 // Taking part of a farm's tank, as the driver sees it.
 import system { FakeDisk }
 import ./cab { Cab, down, escape, up }
-import ./events { Rest }
+import ./events { Event, Rest }
 import ./route { Capacities, Route, Stop }
-import ./samples { farm, plain_route }
+import ./samples { farm, pickup, plain_route }
 
 with Fs, Disk, FileInfo, FileControl = FakeDisk.new()
 
@@ -34,9 +34,9 @@ test "a part that fits is proposed and recorded, with both of its depths" {
   cab.restart()
   expect cab.press("").contains("Collected 2,998 L") and cab.levels() == [2998]
   expect cab.press("h").contains("Collected 2,998 L (1,152 L left) into 1 from Farm M")
-  expect cab.app.docket.tanker.entries[0].event is :collect(pickup)
-    and pickup.reading.depth == 1000
-    and pickup.reading.rest == Rest { depth: 313, liters: 1152 }
+  expect cab.app.docket.tanker.entries[0].event is :collect(saved)
+    and saved.reading.depth == 1000
+    and saved.reading.rest == Rest { depth: 313, liters: 1152 }
 }
 
 test "a depth after has to be whole and on the chart, take something and leave something" {
@@ -178,4 +178,61 @@ test "the example's longest name is still whole beside the liters left" {
   var cab = Cab.new()
   screen = cab.press("\r1200\r4\r501\rl313\r\r")
   expect screen.contains("3,848 1,152") and screen.contains("Ó Súilleabháin, Kilbehenny")
+}
+
+test "finding fewer liters than were left gives both figures, and needs a yes" {
+  var cab = after_delivering_a_part()
+  cab.measure(farm_m, 300, 12)
+  screen = cab.press(each("\r", "l200\r\r"))
+  expect screen.contains("You left 1,152 L here, but found only 1,100 L.")
+  cab.press("\rn")
+  expect cab.entry_count() == 2
+  cab.press("\ry")
+  expect cab.entry_count() == 3
+}
+
+test "finding as much as was left, or more, isn't questioned, however little is taken" {
+  var cab = after_delivering_a_part()
+  cab.measure(farm_m, each(313, 400), 12)
+  cab.press(each("\r", "l312\r\r"))
+  expect cab.entry_count() == 3
+}
+
+test "the question about fewer liters doesn't hide one about spoiling milk" {
+  var cab = with_organic_milk_left()
+  cab.collect(1, 1000, 12, "1")
+  cab.measure(0, 3999, 13)
+  screen = cab.press("1\r")
+  expect screen.contains("found only 3,999 L") and screen.contains("will mix")
+}
+
+test "a new run names the milk that was left, and then forgets it until it's undone" {
+  var cab = after_delivering_a_part()
+  cab.work(up + each("", "s", "\r313\r6.1\ry"))
+  cab.collect(farm_a, 100, 12, "1")
+  cab.measure(2, 1000, 13)
+  screen = cab.press("l70\r\rn")
+  expect screen.contains("1,152 L at Farm M (M)") and screen.contains("70 L at Farm B (B)")
+  expect not screen.contains("at Farm A")
+
+  cab.press("y")
+  expect cab.row("M") == "about 1,000" and not cab.press("n").contains("forget")
+  cab.press("n")
+  cab.measure(farm_m, 300, 14)
+  expect cab.press("\r").contains("Collected 1,100 L into 1")
+  cab.press("uyuy")
+  expect cab.row("M").starts_with("2,998 1,152")
+}
+
+fn part_from(supplier: Size) -> Event {
+  var part = pickup(supplier, :conventional, [1, 0, 0])
+  part.reading.rest = Rest { depth: 9, liters: 9 }
+  :collect(part)
+}
+
+test "a new run's question can be read to its end, and has farms from another route" {
+  var cab = Cab.on(plain_route(), List.filled_by(30, supplier => part_from(supplier)))
+  expect cab.press("n").contains("9 L at Farm 0 (0)")
+  page_down = "\x1b[6~"
+  expect cab.press(page_down).contains("9 L at Farm 29 (29)")
 }

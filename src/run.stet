@@ -1,5 +1,5 @@
 // How far the tanker has got on one run of the route.
-import ./events { Entry, Pickup }
+import ./events { Entry, Pickup, Reading }
 import ./route { Farm, Route, Stop }
 import ./units { Celsius, Liters }
 
@@ -7,6 +7,8 @@ pub type Visit = collected(Pickup) | too_warm(Celsius) | skipped
 
 // The liters of all of a farm's pickups in this run, and those that the last one left.
 pub data Tally { farm: Farm, taken: Int, left: Liters }
+
+pub data Shortfall { left: Liters, found: Int }
 
 pub type Run {
   // The last visit to each farm, by its supplier number.
@@ -50,6 +52,15 @@ pub fn Run.tally(self, farm: Farm) -> Tally? { @tallies.get(farm.supplier) }
 pub fn Run.liters_left(self, farm: Farm) -> Liters? {
   left = try @tally(farm)?.left
   if left > 0 { left } else { none }
+}
+
+// Returns every farm that has milk left, even one that's no longer in the route file.
+pub fn Run.leftovers(self) -> List<Tally> { @tallies.values().filter(tally => tally.left > 0) }
+
+// Returns none unless the reading finds fewer liters than were left at its farm.
+pub fn Run.shortfall(self, reading: Reading) -> Shortfall? {
+  (left, found) = (try @liters_left(reading.farm), reading.liters_found())
+  if found < left { Shortfall { left, found } } else { none }
 }
 
 pub fn Run.is_waiting(self, farm: Farm) -> Bool {

@@ -2,6 +2,7 @@
 import zone { Zone }
 import ./caution { Caution }
 import ./events { Event, Reading, receivers }
+import ./run { Shortfall, Tally }
 import ./tanker { Refusal, Tanker }
 import ./units { Liters, celsius_text, liters_text }
 
@@ -58,4 +59,13 @@ pub fn caution_text(caution: Caution) -> Text {
     :mixes_suspect(at) =>
       "All of the milk in compartment {at + 1} will be suspect, as some may be from a failed load."
   }
+}
+
+pub fn shortfall_text(shortfall: Shortfall) -> Text {
+  "You left {liters_text(shortfall.left)} here, but found only {liters_text(shortfall.found)}."
+}
+
+// The supplier number is given too, since two farms can have the same name.
+pub fn leftover_text(tally: Tally) -> Text {
+  "{liters_text(tally.left)} at {tally.farm.name} ({tally.farm.supplier})"
 }
