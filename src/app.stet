@@ -2,6 +2,7 @@
 import zone { Zone }
 import ./bottles { bottle_holder, took_free_bottles }
 import ./caution { cautions, spoils_milk }
+import ./chart { Advice, advise, is_best_advice, liters_at, liters_on_chart }
 import ./docket { Docket }
 import ./events { Delivery, Entry, Event, LateResult, Pickup, Pumping, Reading, WarmMilk }
 import ./form { Field, Form, Mistake, TooWarm, pumped_down }

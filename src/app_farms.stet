@@ -16,6 +16,32 @@ pub fn App.shares(self, placing: Placing) -> List<Liters>? {
   plan.fill_in_order(@docket.tanker, placing.chosen, placing.reading.liters)
 }
 
+// Returns where to stop pumping, if the milk doesn't fit.
+pub fn App.advice(self, placing: Placing) -> Advice? {
+  spec allowed = if placing.chosen.is_empty() {
+    plan.room_for_all(@docket.tanker, placing.reading.farm.milk)
+  } else {
+    plan.room_in_all(@docket.tanker, placing.chosen)
+  }
+
+  claim if placing.reading.liters <= allowed {
+    result is none
+  } else {
+    liters_at(@stop().chart, placing.reading.depth) is some(found)
+      and is_best_advice(result, @stop().chart, found, allowed)
+  }
+
+  (tanker, chart, reading) = (@docket.tanker, @stop().chart, placing.reading)
+  room = if placing.chosen.is_empty() {
+    plan.room_to_propose(tanker, reading.farm.milk)
+  } else {
+    placing.chosen.sum(at => tanker.compartments[at].room())
+  }
+
+  if reading.liters <= room { return none }
+  advise(chart, liters_on_chart(chart, reading.depth), room)
+}
+
 pub fn Placing.toggled(self, at: Size) -> Placing {
   chosen = if @chosen.has(at) { @chosen.filter(other => other != at) } else { @chosen + [at] }
   Placing { ..self, chosen }

@@ -50,3 +50,46 @@ fn interpolate(low: (Millimeters, Liters), high: (Millimeters, Liters), depth: I
   span = high.0 - low.0
   low.1 + (2 * (high.1 - low.1) * (depth - low.0) + span) / (2 * span)
 }
+
+// Where to stop pumping, and the liters that takes.
+pub data Advice { depth: Millimeters, liters: Liters }
+
+// True if `depth` is on the chart, and pumping down to it from `found` liters takes at most `room`.
+spec fn fits(chart: Chart, found: Int, depth: Millimeters, room: Int) -> Bool {
+  liters_at(chart, depth) is some(left) and found - left <= room
+}
+
+// True if the advised depth takes some milk and fits, and no lower one fits. With no advice, it's
+// true if no depth that fits would take any.
+pub spec fn is_best_advice(advice: Advice?, chart: Chart, found: Int, room: Int) -> Bool {
+  best = advice else return every depth: Millimeters {
+    if fits(chart, found, depth, room) { (liters_at(chart, depth) else 0) >= found }
+  }
+
+  liters_at(chart, best.depth) is some(left)
+    and best.liters == found - left
+    and 0 < best.liters <= room
+    and every lower: Millimeters { lower >= best.depth or not fits(chart, found, lower, room) }
+}
+
+// Returns the lowest depth that a tank of `found` liters can be pumped down to, or none if there's
+// no room for what any depth would take.
+pub fn advise(chart: Chart, found: Liters, room: Int) -> Advice? {
+  require found <= chart[chart.size - 1].1, room >= 0
+
+  claim is_best_advice(result, chart, found, room)
+
+  // A chart may have a million depths, so the range is halved. `high` always fits.
+  var low: Millimeters = chart[0].0, high: Millimeters = chart[chart.size - 1].0
+  while low < high {
+    middle = (low + high) / 2
+    if found - liters_on_chart(chart, middle) <= room { high = middle } else { low = middle + 1 }
+  }
+
+  liters = found - liters_on_chart(chart, high)
+  if liters > 0 { Advice { depth: high, liters } } else { none }
+}
+
+pub fn liters_on_chart(chart: Chart, depth: Millimeters) -> Liters {
+  liters_at(chart, depth) else panic("the depth is on the chart")
+}

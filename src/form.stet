@@ -1,6 +1,6 @@
 // What the driver types at a farm, and how it's checked.
 import ./bottles { bottle_holder, is_in_use }
-import ./chart { Chart, liters_at }
+import ./chart { Chart, liters_at, liters_on_chart }
 import ./events { Bottle, Reading, Rest }
 import ./route { Route, Stop }
 import ./tanker { Tanker }
@@ -135,7 +135,7 @@ pub fn pumped_down(reading: Reading, chart: Chart, typed: Str) -> Reading {
       or (typed.trim().to_int() is some(depth)
         and 0 < (liters_at(chart, depth) else 0) < (liters_at(chart, reading.depth) else 0)))
 
-  found = liters_at(chart, reading.depth) else panic("the reading was made with this chart")
+  found = liters_on_chart(chart, reading.depth)
   if typed.is_blank() { return Reading { ..reading, liters: found, rest: none } }
 
   (depth, left) = measure(chart, typed)

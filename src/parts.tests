@@ -236,3 +236,42 @@ test "a new run's question can be read to its end, and has farms from another ro
   page_down = "\x1b[6~"
   expect cab.press(page_down).contains("9 L at Farm 29 (29)")
 }
+
+test "milk that doesn't fit gets the lowest depth that would" {
+  var cab = cab_with([3000])
+  advice = "You can pump down to 313 mm, taking 2,998 L."
+  expect cab.measure(farm_m, 1000, 11).contains(advice)
+  expect cab.press("l312\r").contains(advice)
+  expect not cab.press("l313\r").contains("You can pump")
+}
+
+test "no depth is advised if the least that one takes is too much" {
+  var cab = cab_with([3])
+  screen = cab.measure(farm_m, 1000, 11) + cab.press("1")
+  expect screen.contains("There isn't room") and not screen.contains("You can pump")
+}
+
+test "the advice counts no room that's failed or organic, and holds none back" {
+  var cab = with_organic_milk_left()
+  cab.work("3p2400\r")
+  expect cab.measure(1, 9000, 12).contains("down to 4000 mm, taking 5,000 L.")
+
+  var other = cab_with([8000, 600, 400])
+  other.collect(farm_a, 1000, 11, "1")
+  other.work("1fy")
+  expect other.measure(2, 1001, 12).contains("down to 1 mm, taking 1,000 L.")
+}
+
+test "once the driver has chosen compartments, the advice is for those" {
+  var cab = with_organic_milk_left()
+  expect not cab.measure(1, 4500, 12).contains("You can pump")
+  expect cab.press("2").contains("down to 1500 mm, taking 3,000 L.")
+  expect not cab.press("1").contains("You can pump")
+  expect cab.press("1l1500\r\r").contains("Collected 3,000 L (1,500 L left) into 2")
+}
+
+test "the advice is on a small screen with nine compartments" {
+  var cab = cab_with(List.filled(9, 1000))
+  cab.measure(farm_a, 9500, 11)
+  expect cab.press("l600\r12345678\r").contains("down to 1500 mm, taking 8,000 L.")
+}

@@ -8,8 +8,7 @@ import ./units { Liters }
 // Returns the liters for each compartment, or none if those that suit this milk don't have room for
 // it. `later` is the stops that are still to come, in order.
 pub fn propose(tanker: Tanker, milk: MilkKind, liters: Liters, later: [Stop]) -> List<Liters>? {
-  claim (result is not none)
-    == (liters <= range_list(0, tanker.compartments.size).sum(at => room_for(tanker, at, milk)))
+  claim (result is not none) == (liters <= room_for_all(tanker, milk))
   claim if result is some(shares) {
     shares.size == tanker.compartments.size
       and shares.sum() == liters
@@ -103,12 +102,21 @@ pub fn fill_in_order(tanker: Tanker, order: [Size], liters: Liters) -> List<Lite
   shares
 }
 
+// Returns all the room that a proposal may use, with none held back for later stops.
+pub fn room_to_propose(tanker: Tanker, milk: MilkKind) -> Int {
+  claim result == room_for_all(tanker, milk)
+
+  usable_rooms(tanker, milk).sum()
+}
+
 spec fn room_in(tanker: Tanker, at: Int) -> Int {
   compartment = tanker.compartments.get(at) else return 0
   compartment.capacity - compartment.liters
 }
 
-spec fn room_in_all(tanker: Tanker, chosen: [Size]) -> Int { chosen.sum(at => room_in(tanker, at)) }
+pub spec fn room_in_all(tanker: Tanker, chosen: [Size]) -> Int {
+  chosen.sum(at => room_in(tanker, at))
+}
 
 // The room in a compartment, or 0 if this milk would be spoiled there or would spoil what's there.
 spec fn room_for(tanker: Tanker, at: Int, milk: MilkKind) -> Int {
@@ -118,6 +126,10 @@ spec fn room_for(tanker: Tanker, at: Int, milk: MilkKind) -> Int {
   if milk == :organic and not is_organic { return 0 }
   if milk == :conventional and is_organic and compartment.liters > 0 { return 0 }
   room_in(tanker, at)
+}
+
+pub spec fn room_for_all(tanker: Tanker, milk: MilkKind) -> Int {
+  range_list(0, tanker.compartments.size).sum(at => room_for(tanker, at, milk))
 }
 
 spec fn fills_each_to_the_top(tanker: Tanker, shares: [Liters]) -> Bool {

@@ -149,6 +149,14 @@ fn placing_screen(edit app: App, placing: Placing, now: Moment) {
     )
   })
 
+  // This is below the panel, so that a long list of compartments can't crowd it out.
+  if app.advice(placing) is some(advice) {
+    ui.text(
+      "You can pump down to {advice.depth} mm, taking {liters_text(advice.liters)}. Press l to enter the depth.",
+      style: strong,
+    )
+  }
+
   if pressed_compartment(app.docket.tanker) is some(at) { app.go_to(:placing(placing.toggled(at))) }
   if ui.is_pressed(:enter, help: "record") { app.collect(placing, now) }
   if ui.is_pressed(:char('l'), help: "leave some") { app.start_leaving_some(placing) }
