@@ -2,10 +2,10 @@
 // trace would otherwise miss them.
 import ./events { Entry, Event, receivers }
 import ./mixing {
-  counts_as_failed, failed_pickups_after, freedom_after, has_failed_pickup, is_free_of_conventional,
+  counts_as_failed, failed_parts_after, freedom_after, has_failed_part, is_free_of_conventional,
   is_suspect,
 }
-import ./route { MilkKind }
+import ./route { Farm, MilkKind }
 import ./tanker { Mark, Tanker }
 
 pub type Caution =
@@ -43,14 +43,14 @@ spec fn spreads_failure(tanker: Tanker, entry: Entry, at: Size) -> Bool {
     and entry.event is not :fail_check(_) | :fail_delivery(_)
 }
 
-// True if this entry adds milk to compartment `at`, which is suspect afterward, although the
-// compartment or the added milk had nothing from a failed load.
+// True if this entry adds milk to compartment `at`, which is suspect afterward, and either the milk
+// is from a farm or one of the two compartments had nothing from a failed load.
 spec fn spreads_suspicion(tanker: Tanker, entry: Entry, at: Size) -> Bool {
   is_sound_involved = match entry.event {
     :collect(pickup) => (pickup.shares.get(at) else 0) > 0
     :pump(pumping) => pumping.to == at
-      and not (has_failed_pickup(tanker.entries, at)
-        and has_failed_pickup(tanker.entries, pumping.from))
+      and not (has_failed_part(tanker.entries, at)
+        and has_failed_part(tanker.entries, pumping.from))
     else => false
   }
 
@@ -91,7 +91,7 @@ pub fn cautions(tanker: Tanker, event: Event) -> List<Caution> {
       result.has(:mixes_suspect(at)) == spreads_suspicion(tanker, Entry { time, event }, at)
     }
   } by {
-    failed_pickups_after(tanker.entries, Entry { time, event }, at)
+    failed_parts_after(tanker.entries, Entry { time, event }, at)
   }
 
   // Nothing goes unasked from a farm into a marked compartment, or between different marks.
@@ -99,13 +99,18 @@ pub fn cautions(tanker: Tanker, event: Event) -> List<Caution> {
     every at, share in pickup.shares { share == 0 or tanker.mark(at) == :unmarked }
   }
 
+  // Nor does any of a suspect tankful come aboard unasked.
+  claim if event is :collect(pickup) and tanker.is_tank_suspect(pickup.reading.farm) {
+    not result.is_empty()
+  }
+
   claim if event is :pump(pumping) and result.is_empty() {
     tanker.mark(pumping.from) == tanker.mark(pumping.to)
   }
 
   match event {
-    :collect(pickup) => receivers(pickup.shares)
-      .flat_map(at => cautions_for_adding(tanker, at, pickup.reading.farm.milk, :unmarked))
+    :collect(pickup) =>
+      receivers(pickup.shares).flat_map(at => cautions_for_loading(tanker, at, pickup.reading.farm))
     :pump(pumping) => cautions_for_adding(
       tanker,
       pumping.to,
@@ -120,6 +125,16 @@ pub fn cautions(tanker: Tanker, event: Event) -> List<Caution> {
       | :wash(_)
       | :start_run => []
   }
+}
+
+// Suspect milk from a farm is asked about wherever it goes, even into a suspect compartment.
+fn cautions_for_loading(tanker: Tanker, at: Size, farm: Farm) -> List<Caution> {
+  var found = cautions_for_adding(tanker, at, farm.milk, :unmarked)
+  if tanker.is_tank_suspect(farm) and tanker.mark(at) is :unmarked {
+    found.push(:mixes_suspect(at))
+  }
+
+  found
 }
 
 // `milk` and `mark` describe the milk that's added.

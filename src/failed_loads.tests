@@ -224,3 +224,50 @@ test "in every list, a row says reused just when a later pickup has its bottle" 
     cab.press(up)
   }
 }
+
+fn Cab.collect_part(edit self, stop: Size, depth: Int, depth_after: Int, bottle: Int, into: Str) {
+  @measure(stop, depth, bottle)
+  expect @press("l{depth_after}\r{into}\r").contains("left) into {into}")
+}
+
+test "a failed check reaches the other parts of its tankful, but doesn't list their samples" {
+  var cab = Cab.on(plain_route())
+  cab.collect_part(farm_a, 3000, 2000, 11, "1")
+  cab.collect(farm_b, 1000, 12, "3")
+  cab.collect(farm_a, 2000, 13, "2")
+  cab.work(each("", "ny") + "1fy")
+  expect cab.listed() == ["11 A"] and cab.states() == ["FAILED", "SUSPECT", "conventional"]
+
+  cab.work("uy2fy")
+  expect cab.listed() == ["13 A"]
+  cab.restart()
+  expect cab.states() == ["SUSPECT", "FAILED", "conventional"]
+}
+
+// 1,000 L of A's 3,000 L have been delivered from 1, which has been washed, and have then failed.
+fn with_suspect_milk_left() -> Cab {
+  var cab = Cab.on(plain_route())
+  cab.collect_part(farm_a, 3000, 2000, 11, "1")
+  cab.work("1d1000\rwy")
+  cab.work("h" + up + "fy")
+  cab
+}
+
+test "the rest of a suspect tankful needs a yes wherever it goes, and marks that compartment" {
+  var cab = with_suspect_milk_left()
+  cab.measure(farm_a, 2000, 12)
+  expect cab.press("2l500\r\r").contains("will be suspect") and cab.levels() == [0, 0, 0]
+  cab.press("y")
+  expect cab.states() == ["clean", "SUSPECT", "clean"]
+
+  cab.measure(farm_a, 500, 13)
+  expect cab.press("2\r").contains("will be suspect") and cab.levels() == [0, 1500, 0]
+}
+
+test "a farm's milk on another run is another tankful" {
+  var cab = with_suspect_milk_left()
+  cab.work("ny")
+  expect cab.measure(farm_a, 2000, 12).contains("Proposed: 2,000 L into")
+  expect cab.press("\r").contains("Collected 2,000 L into")
+  expect not cab.states().any(state => state == "SUSPECT" or state == "FAILED")
+}

@@ -77,15 +77,44 @@ pub spec fn is_failed_pickup(entries: [Entry], source: Int) -> Bool {
   fails_pickup(earlier, last.event, source) or is_failed_pickup(earlier, source)
 }
 
-// True if, after all of `entries`, the trace of compartment `at` has a pickup of a failed load.
-pub spec fn has_failed_pickup(entries: [Entry], at: Int) -> Bool {
+// Runs are numbered from 0. An index of `entries.size` gives the run that's going on now.
+pub spec fn run_of(entries: [Entry], index: Int) -> Int {
+  if index <= 0 { return 0 }
+  entries[..min(index, entries.size)].count(entry => entry.event is :start_run)
+}
+
+// All of a farm's pickups in one run are one tankful. True if the entry at index `source` is one.
+pub spec fn is_part_of(entries: [Entry], source: Int, run: Int, supplier: Str) -> Bool {
+  0 <= source < entries.size
+    and entries[source].event is :collect(pickup)
+    and pickup.reading.farm.supplier == supplier
+    and run_of(entries, source) == run
+}
+
+// True if any part of this tankful is a failed load's pickup.
+pub spec fn is_failed_tankful(entries: [Entry], run: Int, supplier: Str) -> Bool {
+  any part: Size {
+    is_part_of(entries, part, run, supplier) and is_failed_pickup(entries, part)
+  }
+}
+
+// True if the pickup at index `source` is any part of a failed load's tankful.
+pub spec fn is_failed_part(entries: [Entry], source: Int) -> Bool {
+  0 <= source < entries.size
+    and entries[source].event is :collect(pickup)
+    and is_failed_tankful(entries, run_of(entries, source), pickup.reading.farm.supplier)
+}
+
+// True if, after all of `entries`, the trace of compartment `at` has any part of a failed load's
+// tankful.
+pub spec fn has_failed_part(entries: [Entry], at: Int) -> Bool {
   any source: Size {
-    could_reach(entries, source, at) and is_failed_pickup(entries, source)
+    could_reach(entries, source, at) and is_failed_part(entries, source)
   }
 }
 
 pub spec fn is_suspect(entries: [Entry], at: Int) -> Bool {
-  has_failed_pickup(entries, at) and not counts_as_failed(entries, at)
+  has_failed_part(entries, at) and not counts_as_failed(entries, at)
 }
 
 // True if a drop of milk that's in compartment `from` before this event can be in `to` after it.
@@ -128,8 +157,14 @@ pub proof fn every_failed_drop_is_followed(entries: [Entry], check: Size, path: 
   }
 }
 
-// A failed check, on time or late, changes the mark only of a compartment whose trace has one of
-// that load's pickups. `known` is any one of those.
+spec fn is_same_tankful(entries: [Entry], a: Int, b: Int) -> Bool {
+  0 <= a < entries.size
+    and entries[a].event is :collect(pickup)
+    and is_part_of(entries, b, run_of(entries, a), pickup.reading.farm.supplier)
+}
+
+// A failed check, on time or late, changes the mark only of a compartment whose trace has a part of
+// one of that load's tankfuls. `known` is any one of the load's pickups.
 pub proof fn a_check_marks_only_its_own_milk(
   entries: [Entry],
   check: Entry,
@@ -144,7 +179,11 @@ pub proof fn a_check_marks_only_its_own_milk(
   }
 
   require every source: Size {
-    not (fails_pickup(entries, check.event, source) and could_reach(entries, source, at))
+    every part: Size {
+      not (fails_pickup(entries, check.event, source)
+        and is_same_tankful(entries, part, source)
+        and could_reach(entries, part, at))
+    }
   }
 
   claim counts_as_failed(entries + [check], at) == counts_as_failed(entries, at)
@@ -184,11 +223,21 @@ pub proof fn freedom_after(entries: [Entry], entry: Entry, at: Int) {
   }
 }
 
-// How moving milk changes whether a compartment has a failed pickup. This shortens that proof too.
-pub proof fn failed_pickups_after(entries: [Entry], entry: Entry, at: Int) {
-  spec (had, has) = (has_failed_pickup(entries, at), has_failed_pickup(entries + [entry], at))
-  claim if entry.event is :collect(_) { has == had }
+// How moving milk changes whether a compartment has a failed part. This shortens that proof too.
+pub proof fn failed_parts_after(entries: [Entry], entry: Entry, at: Int) {
+  spec (had, has) = (has_failed_part(entries, at), has_failed_part(entries + [entry], at))
+  claim if entry.event is :collect(pickup) {
+    has
+      == (had
+        or ((pickup.shares.get(at) else 0) > 0
+          and is_failed_tankful(
+            entries,
+            run_of(entries, entries.size),
+            pickup.reading.farm.supplier,
+          )))
+  }
+
   claim if entry.event is :pump(pumping) and pumping.to == at {
-    has == (had or has_failed_pickup(entries, pumping.from))
+    has == (had or has_failed_part(entries, pumping.from))
   }
 }

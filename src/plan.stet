@@ -1,6 +1,6 @@
 // Proposes compartments for a farm's milk.
 import ./events { receivers }
-import ./mixing { counts_as_failed, has_failed_pickup, is_free_of_conventional }
+import ./mixing { counts_as_failed, has_failed_part, is_free_of_conventional }
 import ./route { MilkKind, Stop }
 import ./tanker { Tanker }
 import ./units { Liters }
@@ -26,7 +26,7 @@ pub fn propose(tanker: Tanker, milk: MilkKind, liters: Liters, later: [Stop]) ->
   // Good milk isn't sent on top of milk from a failed load, however that got there.
   claim if result is some(shares) {
     every at, share in shares {
-      if has_failed_pickup(tanker.entries, at) { share == 0 }
+      if has_failed_part(tanker.entries, at) { share == 0 }
     }
   }
 
@@ -122,7 +122,7 @@ pub spec fn room_in_all(tanker: Tanker, chosen: [Size]) -> Int {
 spec fn room_for(tanker: Tanker, at: Int, milk: MilkKind) -> Int {
   compartment = tanker.compartments.get(at) else return 0
   is_organic = is_free_of_conventional(tanker.entries, at)
-  if counts_as_failed(tanker.entries, at) or has_failed_pickup(tanker.entries, at) { return 0 }
+  if counts_as_failed(tanker.entries, at) or has_failed_part(tanker.entries, at) { return 0 }
   if milk == :organic and not is_organic { return 0 }
   if milk == :conventional and is_organic and compartment.liters > 0 { return 0 }
   room_in(tanker, at)

@@ -304,6 +304,6 @@ test "the stops that room was kept for do fit, unless a farm gives more than exp
     }
 
     promised = max(promised, at + 1 + stops_that_fit(tanker, milk, shares, later))
-    tanker.record(entry(collect(tanker.entries.size, milk, shares)))
+    tanker.record(entry(collect(tanker.compartments.size + at, milk, shares)))
   }
 }

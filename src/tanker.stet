@@ -2,10 +2,10 @@
 // way to change one.
 import ./events { Delivery, Entry, Event, LateResult, Pickup, Pumping, Reading, receivers }
 import ./mixing {
-  could_reach, counts_as_failed, is_failed_pickup, is_free_of_conventional, is_suspect,
-  is_washed_since,
+  could_reach, counts_as_failed, is_failed_part, is_failed_tankful, is_free_of_conventional,
+  is_suspect, is_washed_since, run_of,
 }
-import ./route { Capacities, Capacity, MilkKind }
+import ./route { Capacities, Capacity, Farm, MilkKind }
 import ./units { Liters }
 
 pub data Compartment {
@@ -21,11 +21,17 @@ pub data Compartment {
 
 pub fn Compartment.room(self) -> Int { @capacity - @liters }
 
+// All of a farm's pickups in one run, which are one milk.
+data Tankful { run: Size, supplier: Text }
+
 pub type Tanker {
   pub readonly compartments: List<Compartment>,
   pub readonly entries: List<Entry>,
-  // The pickups of every load that has failed a check, by their index in the entries.
-  failed_pickups: Set<Size> = Set(),
+  // The number of the run that's going on, and of the one that each entry was made in.
+  run: Size = 0,
+  runs: List<Size> = [],
+  // The tankfuls that any failed load had a pickup from.
+  failed_tankfuls: Set<Tankful> = Set(),
 }
   // No compartment is overfilled.
   claim every compartment in @compartments { compartment.liters <= compartment.capacity }
@@ -65,9 +71,12 @@ pub type Tanker {
     compartment.has_failed == counts_as_failed(@entries, at)
   }
 
-  // The failed pickups are just those that were in a failed load's trace.
-  claim every source: Size {
-    @failed_pickups.has(source) == is_failed_pickup(@entries, source)
+  claim @run == run_of(@entries, @entries.size) and @runs.size == @entries.size
+  claim every index, run in @runs { run == run_of(@entries, index) }
+
+  // The failed tankfuls are just those with a part that was in a failed load's trace.
+  claim every tankful: Tankful {
+    @failed_tankfuls.has(tankful) == is_failed_tankful(@entries, tankful.run, tankful.supplier)
   }
 
 spec fn collected(event: Event) -> Int {
@@ -221,18 +230,30 @@ pub fn Tanker.record(edit self, entry: Entry) {
     :deliver(delivery) => @compartments[delivery.compartment].liters = 0
     :fail_check(at) => {
       @compartments[at].has_failed = true
-      @failed_pickups.add_all(@compartments[at].sources)
+      @failed_tankfuls.add_all(tankfuls_of(@entries, @runs, @compartments[at].sources))
     }
     :fail_delivery(late) => {
       at = late.compartment
       if not has_wash_after(@entries, late.delivery, at) { @compartments[at].has_failed = true }
-      @failed_pickups.add_all(sources_after(@entries[..late.delivery], at))
+      sources = sources_after(@entries[..late.delivery], at)
+      @failed_tankfuls.add_all(tankfuls_of(@entries, @runs, sources))
     }
     :wash(at) => @compartments[at] = Compartment { capacity: @compartments[at].capacity }
     :refuse(_) | :skip(_) | :start_run => {}
   }
 
+  @runs.push(@run)
+  if entry.event is :start_run { @run += 1 }
   @entries.push(entry)
+}
+
+fn tankful_of(entries: [Entry], runs: [Size], source: Size) -> Tankful {
+  :collect(pickup) = entries[source].event else panic("only a pickup is a source")
+  Tankful { run: runs[source], supplier: pickup.reading.farm.supplier }
+}
+
+fn tankfuls_of(entries: [Entry], runs: [Size], sources: Set<Size>) -> Set<Tankful> {
+  Set.of(sources.map(source => tankful_of(entries, runs, source)))
 }
 
 fn load(edit compartments: List<Compartment>, shares: [Liters], source: Size) {
@@ -358,7 +379,20 @@ pub fn Tanker.mark(self, at: Size) -> Mark {
 
   compartment = @compartments[at]
   if compartment.has_failed { return :failed }
-  if compartment.sources.has_any(@failed_pickups) { :suspect } else { :unmarked }
+  if compartment.sources.any(source => @is_failed_source(source)) { :suspect } else { :unmarked }
+}
+
+fn Tanker.is_failed_source(self, source: Size) -> Bool {
+  claim result == is_failed_part(@entries, source)
+
+  @failed_tankfuls.has(tankful_of(@entries, @runs, source))
+}
+
+// True if a failed load had some of what's in this farm's tank on this run.
+pub fn Tanker.is_tank_suspect(self, farm: Farm) -> Bool {
+  claim result == is_failed_tankful(@entries, run_of(@entries, @entries.size), farm.supplier)
+
+  @failed_tankfuls.has(Tankful { run: @run, supplier: farm.supplier })
 }
 
 // Returns what the milk in this compartment counts as, or what any milk that's added to it would.

@@ -174,6 +174,7 @@ type Step =
   | unload(Place)
   | condemn(Place)
   | rinse(Place)
+  | start_run
 
 // What milk can pick up from other milk.
 type Taint = sample(bottle: Int) | conventional | failure
@@ -188,9 +189,9 @@ fn Vat.bottles(self) -> List<Int> {
   @walls.filter_map(taint => if taint is :sample(number) { number } else { none }).sorted()
 }
 
-fn Vat.mark(self, failed_bottles: [Int]) -> Mark {
+fn Vat.mark(self, suspect_bottles: [Int]) -> Mark {
   if @walls.has(:failure) { return :failed }
-  if @bottles().any(bottle => failed_bottles.has(bottle)) { :suspect } else { :unmarked }
+  if @bottles().any(bottle => suspect_bottles.has(bottle)) { :suspect } else { :unmarked }
 }
 
 fn Vat.pour_in(edit self, liters: [Set<Taint>]) {
@@ -227,24 +228,36 @@ fn take_step(edit vats: List<Vat>, step: Step, bottle: Int) -> Bool {
       for edit liter in vats[at].liters { liter.add(:failure) }
     }
     :rinse(at) if vats[at].liters.is_empty() => vats[at].walls.clear()
+    :start_run => {}
     else => return false
   }
 
   true
 }
 
-test "the tanker agrees with a model that follows each liter" (steps: List<Step>) {
+// `farms` has the farm of each of the first steps. Any step beyond those has a farm of its own.
+test "the tanker agrees with a model that follows each liter" (
+  steps: List<Step>,
+  farms: List<Place>,
+) {
   var tanker = Tanker.new([8, 8, 8]), vats = List.filled(3, Vat {}), failed_bottles = List<Int>()
+
+  // The run and the farm of each bottle.
+  var tankfuls = List<(Int, Int)>()
   for bottle, step in steps {
-    event: Event = match step {
+    supplier: Int = farms.get(bottle) else (3 + bottle)
+    tankfuls.push((steps[..bottle].count(done => done is :start_run), supplier))
+    var event: Event = match step {
       :load(at, amount, milk) => collect(bottle, milk, only_into(at, amount))
       :split(shares, milk) => collect(bottle, milk, shares.map(share => share))
       :move(from, to, amount) => pump(from, to, amount)
       :unload(at) => deliver(at, vats[at].liters.size)
       :condemn(at) => :fail_check(at)
       :rinse(at) => :wash(at)
+      :start_run => :start_run
     }
 
+    if edit event is :collect(milk) { milk.reading.farm.supplier = "{supplier}" }
     if take_step(edit vats, step, bottle) {
       tanker.record(entry(event))
     } else {
@@ -252,10 +265,13 @@ test "the tanker agrees with a model that follows each liter" (steps: List<Step>
     }
 
     if step is :condemn(at) { failed_bottles += vats[at].bottles() }
+    suspect_bottles: List<Int> = List
+      .filled_by(tankfuls.size, other => other)
+      .filter(other => failed_bottles.any(failed => tankfuls[failed] == tankfuls[other]))
     for at, vat in vats {
       expect tanker.compartments[at].liters == vat.liters.size
       expect tanker.trace(at).map(sample => Int(sample.reading.bottle)) == vat.bottles()
-      expect tanker.mark(at) == vat.mark(failed_bottles)
+      expect tanker.mark(at) == vat.mark(suspect_bottles)
       expect (tanker.milk_in(at) is :conventional) == vat.walls.has(:conventional)
     }
   }
