@@ -18,10 +18,12 @@ pub fn App.shares(self, placing: Placing) -> List<Liters>? {
 
 // Returns where to stop pumping, if the milk doesn't fit.
 pub fn App.advice(self, placing: Placing) -> Advice? {
-  spec allowed = if placing.chosen.is_empty() {
-    plan.room_for_all(@docket.tanker, placing.reading.farm.milk)
-  } else {
+  spec allowed = if not placing.chosen.is_empty() {
     plan.room_in_all(@docket.tanker, placing.chosen)
+  } else if @docket.tanker.is_tank_suspect(placing.reading.farm) {
+    0
+  } else {
+    plan.room_for_all(@docket.tanker, placing.reading.farm.milk)
   }
 
   claim if placing.reading.liters <= allowed {
@@ -32,10 +34,12 @@ pub fn App.advice(self, placing: Placing) -> Advice? {
   }
 
   (tanker, chart, reading) = (@docket.tanker, @stop().chart, placing.reading)
-  room = if placing.chosen.is_empty() {
-    plan.room_to_propose(tanker, reading.farm.milk)
-  } else {
+  room = if not placing.chosen.is_empty() {
     placing.chosen.sum(at => tanker.compartments[at].room())
+  } else if tanker.is_tank_suspect(reading.farm) {
+    0
+  } else {
+    plan.room_to_propose(tanker, reading.farm.milk)
   }
 
   if reading.liters <= room { return none }
@@ -131,7 +135,20 @@ fn App.check_field(edit self, field: Field) {
 }
 
 fn App.placing_for(self, take reading: Reading) -> Placing {
-  later = @run().stops_to_come(@route.value, @selected_stop)
+  claim result.reading == old reading and result.chosen.is_empty()
+
+  // Nothing is proposed for suspect milk, and any other gets a proposal just when there's room.
+  claim (result.proposal is not none)
+    == (not @docket.tanker.is_tank_suspect(result.reading.farm)
+      and result.reading.liters <= plan.room_for_all(@docket.tanker, result.reading.farm.milk))
+
+  if @docket.tanker.is_tank_suspect(reading.farm) {
+    return Placing { reading, proposal: none, full_at: none }
+  }
+
+  later = @run()
+    .stops_to_come(@route.value, @selected_stop)
+    .filter(stop => not @docket.tanker.is_tank_suspect(stop.farm))
   proposal = plan.propose(@docket.tanker, reading.farm.milk, reading.liters, later)
   fitting =
     proposal.map(shares => plan.stops_that_fit(@docket.tanker, reading.farm.milk, shares, later))

@@ -253,6 +253,31 @@ fn with_suspect_milk_left() -> Cab {
   cab
 }
 
+test "the rest of a suspect tankful gets no proposal, and no advice until there's a choice" {
+  var cab = with_suspect_milk_left()
+  cab.restart()
+  expect cab.work("\r").contains("This milk is suspect")
+  screen = cab.measure(farm_a, each(2000, 5000), 12) + cab.press("l1000\r")
+  expect screen.contains("This milk is suspect") and not screen.contains("Proposed:")
+  expect not screen.contains("You can pump") and not screen.contains("There isn't room")
+  cab.press("\r")
+  expect cab.entry_count() == 4 and cab.app.question is none
+
+  cab.measure(farm_a, 5000, 12)
+  expect cab.press("3").contains("down to 1000 mm, taking 4,000 L.")
+  cab.work("uy")
+  expect cab.measure(farm_a, 2000, 12).contains("Proposed: 2,000 L into")
+}
+
+test "no room is kept for suspect milk that was left at a farm" {
+  var cab = with_suspect_milk_left()
+  cab.collect(2, 8000, 12, "1")
+  expect not cab.measure(farm_b, 9000, 13).contains("no room left")
+  cab.work("uyuy")
+  cab.collect(2, 8000, 12, "1")
+  expect cab.measure(farm_b, 9000, 13).contains("no room left for Farm A")
+}
+
 test "the rest of a suspect tankful needs a yes wherever it goes, and marks that compartment" {
   var cab = with_suspect_milk_left()
   cab.measure(farm_a, 2000, 12)

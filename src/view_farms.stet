@@ -89,10 +89,13 @@ fn visit_cells(stop: Stop, run: Run) -> List<Text> {
 
 fn farm_title(farm: Farm) -> Text { "{farm.name} · supplier {farm.supplier} · {farm.milk.title}" }
 
+const suspect_milk = "This milk is suspect, as part of it was in a failed load."
+
 fn reading_screen(edit app: App) {
   stop = app.stop()
   measured: Text = "= {liters_text(app.form.depth_and_liters(stop).1)}" catch _ { "" }
   limit = "at most {app.route.max_celsius}"
+  is_suspect = app.docket.tanker.is_tank_suspect(stop.farm)
   var entered: Field? = none
   ui.panel(farm_title(stop.farm), height: :fill, padding: (1, 0), () => {
     if field_row("depth", "Dipstick, mm", edit app.form.depth, measured) { entered = :depth }
@@ -101,6 +104,7 @@ fn reading_screen(edit app: App) {
     }
 
     if field_row("bottle", "Sample bottle", edit app.form.bottle, "") { entered = :bottle }
+    if is_suspect { ui.text(suspect_milk, style: alarm) }
   })
 
   if entered is some(field) { ui.focus(app.enter_field(field).name) }
@@ -128,6 +132,8 @@ fn placing_screen(edit app: App, placing: Placing, now: Moment) {
       if placing.full_at is some(farm) {
         ui.text("There may be no room left for {farm.name}.", style: Style { color: :yellow })
       }
+    } else if app.docket.tanker.is_tank_suspect(reading.farm) {
+      ui.text("{suspect_milk} Nothing is proposed.", style: alarm)
     } else {
       ui.text(
         "There isn't room for this {reading.farm.milk.title} milk. Make room, or deliver first.",
