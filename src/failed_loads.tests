@@ -119,6 +119,32 @@ test "an old trace says that its bottle has been reused, until that's undone" {
   expect cab.listed() == ["11 A"]
 }
 
+// Returns whether the history says "suspect" of each delivery, the earliest first.
+fn Cab.suspect_deliveries(edit self) -> List<Bool> {
+  @work("h").lines().filter(row => row.contains("Delivered")).map(row => row.contains("suspect"))
+}
+
+test "the history says which deliveries had milk from a failed load, until that's undone" {
+  var cab = Cab.on(plain_route())
+  cab.collect(farm_a, 9000, 11, "12")
+  cab.collect(farm_b, 1000, 12, "3")
+  cab.work("1d8000\rwy2d1000\rwy3d1000\rwy")
+  cab.work("h" + up.repeat(5) + "fy")
+  cab.restart()
+  expect cab.suspect_deliveries() == [true, true, false]
+  cab.work("uy")
+  expect cab.suspect_deliveries() == [false, false, false]
+}
+
+test "a part that's already at the dairy is suspect once the rest fails, with its meter's figures" {
+  var cab = Cab.on(plain_route())
+  cab.collect_part(farm_a, 3000, 2000, 11, "1")
+  cab.work("1d1002\rwy")
+  cab.collect(farm_a, 2000, 12, "1")
+  cab.work("1fy")
+  expect cab.suspect_deliveries() == [true] and cab.press("").contains("(0.20%)")
+}
+
 // Each pickup has a bottle of its own. The event may be one that can't happen.
 fn draw_event(tanker: Tanker, edit rng: random.Rng) -> Event {
   at = rng.below(3)
@@ -176,6 +202,49 @@ test "however late a result comes, it lists that load's samples and marks only i
     cab.app.docket = Frozen.of(docket)
     if rng.below(8) == 0 and rng.choice(loads) is some(load) { cab.fail_and_check(load) }
   }
+}
+
+// Returns the run and the supplier of each pickup in a compartment's trace.
+fn tankfuls_in(tanker: Tanker, at: Size) -> List<(Int, Text)> {
+  tanker.trace(at).map(
+    sample => (
+      tanker.entries[..sample.source].count(made => made.event is :start_run),
+      sample.reading.farm.supplier,
+    )
+  )
+}
+
+test "with farms that are visited again, marks and suspect deliveries follow the tankfuls" (
+  seed: u64,
+) {
+  var rng = random.new(seed), tanker = Tanker.new([8000, 6000, 4000])
+  var delivered = List<(Size, List<(Int, Text)>)>(), failed = List<(Int, Text)>()
+  for _ in 0..50 {
+    var event = draw_event(tanker, edit rng)
+    if edit event is :collect(pickup) { pickup.reading.farm.supplier = "{rng.below(4)}" }
+    if rng.below(12) == 0 { event = :start_run }
+    if rng.below(40) == 0 { event = :fail_check(rng.below(3)) }
+    if rng.below(20) == 0 and rng.choice(delivered) is some((index, tankfuls)) {
+      event = :fail_delivery(tanker.late_result_for(index) else panic("that's a delivery"))
+      failed += tankfuls
+    }
+
+    tanker.record(entry(event)) catch _ { continue }
+    if event is :fail_check(at) { failed += tankfuls_in(tanker, at) }
+    if event is :deliver(delivery) {
+      delivered.push((tanker.entries.size - 1, tankfuls_in(tanker, delivery.compartment)))
+    }
+
+    for at, compartment in tanker.compartments {
+      has_failed_milk = tankfuls_in(tanker, at).any(tankful => failed.has(tankful))
+      expect (tanker.mark(at) is :suspect) == (has_failed_milk and not compartment.has_failed)
+    }
+  }
+
+  var cab = Cab.on(plain_route(), tanker.entries.map(made => made.event))
+  cab.session.resize((80, 70))
+  expect cab.suspect_deliveries()
+    == delivered.map(((_, tankfuls)) => tankfuls.any(tankful => failed.has(tankful)))
 }
 
 // Checks each row of the list on the screen. A pickup's supplier number is its index in `events`.

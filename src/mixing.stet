@@ -117,6 +117,14 @@ pub spec fn is_suspect(entries: [Entry], at: Int) -> Bool {
   has_failed_part(entries, at) and not counts_as_failed(entries, at)
 }
 
+// True if, after the first `count` entries, the trace of compartment `at` had a pickup that counts
+// as a failed load's after all of them.
+pub spec fn had_failed_part(entries: [Entry], count: Int, at: Int) -> Bool {
+  0 <= count <= entries.size and any source: Size {
+    could_reach(entries[..count], source, at) and is_failed_part(entries, source)
+  }
+}
+
 // True if a drop of milk that's in compartment `from` before this event can be in `to` after it.
 spec fn can_carry(event: Event, from: Int, to: Int) -> Bool {
   if from == to { return not (event is :wash(washed) and washed == from) }

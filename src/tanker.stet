@@ -2,8 +2,8 @@
 // way to change one.
 import ./events { Delivery, Entry, Event, LateResult, Pickup, Pumping, Reading, receivers }
 import ./mixing {
-  could_reach, counts_as_failed, is_failed_part, is_failed_tankful, is_free_of_conventional,
-  is_suspect, is_washed_since, run_of,
+  could_reach, counts_as_failed, had_failed_part, is_failed_part, is_failed_tankful,
+  is_free_of_conventional, is_suspect, is_washed_since, run_of,
 }
 import ./route { Capacities, Capacity, Farm, MilkKind }
 import ./units { Liters }
@@ -393,6 +393,29 @@ pub fn Tanker.is_tank_suspect(self, farm: Farm) -> Bool {
   claim result == is_failed_tankful(@entries, run_of(@entries, @entries.size), farm.supplier)
 
   @failed_tankfuls.has(Tankful { run: @run, supplier: farm.supplier })
+}
+
+// Returns the index of each delivery whose trace had a pickup that now counts as a failed load's.
+pub fn Tanker.suspect_deliveries(self) -> Set<Size> {
+  claim every index, entry in @entries {
+    result.has(index)
+      == (entry.event is :deliver(delivery)
+        and had_failed_part(@entries, index, delivery.compartment))
+  }
+
+  // `tainted` is the compartments that have such a pickup at this point.
+  var deliveries = Set<Size>(), tainted = Set<Size>()
+  for index, entry in @entries {
+    match entry.event {
+      :collect(pickup) if @is_failed_source(index) => tainted.extend(receivers(pickup.shares))
+      :pump(pumping) if tainted.has(pumping.from) => tainted.add(pumping.to)
+      :wash(washed) => tainted.swap_remove(washed)
+      :deliver(delivery) if tainted.has(delivery.compartment) => deliveries.add(index)
+      else => {}
+    }
+  }
+
+  deliveries
 }
 
 // Returns what the milk in this compartment counts as, or what any milk that's added to it would.

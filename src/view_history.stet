@@ -4,12 +4,15 @@ part of view
 fn history_screen(edit app: App) {
   entries = app.docket.tanker.entries
   columns = [time_column("Time"), ui.TableColumn { title: "Entry" }]
+  suspect = app.docket.tanker.suspect_deliveries()
   selected = app.selected_entry
   app.selected_entry = ui.table_list("entries", columns, entries.size, selected, (row, column) => {
     Entry { time, event } = entries[row]
-    ui.label(
-      if column == 0 { time_text(app.zone.value, time) } else { event_text(app.zone.value, event) }
-    )
+    if column == 0 { return ui.label(time_text(app.zone.value, time)) }
+
+    // A suspect delivery wraps, so that the word doesn't push the meter's figures off the screen.
+    text = event_text(app.zone.value, event)
+    if suspect.has(row) { ui.text("suspect: {text}", style: alarm) } else { ui.label(text) }
   })
 
   if ui.is_pressed(:enter, help: "trace at that time") { app.open_past_trace() }
