@@ -90,6 +90,7 @@ pub const moves: List<Text> = [
   "s",
   "u",
   "h",
+  "l",
   "n",
   "y",
   "y",

@@ -8,7 +8,7 @@ import ./cab { Cab, down, escape, moves, up, with_two_farms }
 import ./caution { cautions }
 import ./chart { liters_at }
 import ./docket { Docket }
-import ./events { Delivery, Event, LateResult, Pickup, Reading, WarmMilk }
+import ./events { Delivery, Event, LateResult, Pickup, Reading, Rest, WarmMilk }
 import ./meter { Comparison }
 import ./plan { fill_in_order, propose, stops_that_fit }
 import ./route { Farm, Stop }
@@ -72,17 +72,43 @@ fn Cab.run_events(self) -> List<Event> {
   events
 }
 
-// Returns what the list of stops should say of this farm, or none if it's still waiting.
+fn Cab.parts_of(self, farm: Farm) -> List<Reading> {
+  @run_events().filter_map(event => if event is :collect(pickup) and pickup.reading.farm == farm {
+    pickup.reading
+  } else {
+    none
+  })
+}
+
+fn Cab.left_at(self, farm: Farm) -> Liters? { (try (try @parts_of(farm).last()).rest).liters }
+
+fn Cab.has_leftovers(self) -> Bool {
+  @app.route.stops.any(stop => @left_at(stop.farm) is not none)
+}
+
+// Returns what the list of stops should say of this farm, or none if it hasn't been visited.
 fn Cab.visit_text(self, farm: Farm) -> Text? {
+  var figures = @parts_of(farm).sum(part => part.liters).with_commas()
+  left = @left_at(farm)
+  if left is some(amount) { figures.add(" {amount.with_commas()}") }
+
   var text: Text? = none
   for event in @run_events() {
     match event {
-      :skip(skipped) if skipped == farm => text = "skipped"
-      :refuse(milk) if milk.farm == farm => text = "too warm {milk.celsius}"
+      :skip(skipped) if skipped == farm => text = if left is none {
+        "skipped"
+      } else {
+        "{figures} skipped"
+      }
+      :refuse(milk) if milk.farm == farm => text = if left is none {
+        "too warm {milk.celsius}"
+      } else {
+        "{figures} {milk.celsius} too warm"
+      }
       :collect(Pickup { reading, shares }) if reading.farm == farm => {
         into =
           [1, 2, 3].filter(number => shares[number - 1] > 0).map(number => "{number}").join("+")
-        text = "{reading.liters.with_commas()} {reading.celsius} {reading.bottle} {into}"
+        text = "{figures} {reading.celsius} {reading.bottle} {into}"
       }
       else => {}
     }
@@ -91,13 +117,22 @@ fn Cab.visit_text(self, farm: Farm) -> Text? {
   text
 }
 
+fn Cab.is_waiting(self, farm: Farm) -> Bool {
+  text = @visit_text(farm) else return true
+  @left_at(farm) is not none and not text.ends_with("skipped") and not text.ends_with("too warm")
+}
+
+// Returns the stops that room is kept for.
 fn Cab.waiting_stops(self, here: Size) -> List<Stop> {
   stops = @app.route.stops
-  (stops[here + 1..] + stops[..here]).filter(stop => @visit_text(stop.farm) is none)
+  (stops[here + 1..] + stops[..here])
+    .filter(stop => @is_waiting(stop.farm) and not @app.docket.tanker.is_tank_suspect(stop.farm))
+    .map(stop => Stop { ..stop, expected_liters: @left_at(stop.farm) else stop.expected_liters })
 }
 
 fn Cab.stops_lines(self) -> List<Text> {
-  var lines: List<Text> = ["Farm No. Milk Liters °C Bottle Into"]
+  left = if @has_leftovers() { " Left" } else { "" }
+  var lines: List<Text> = ["Farm No. Milk Liters{left} °C Bottle Into"]
   for stop in @app.route.stops {
     visit = @visit_text(stop.farm) else "about {stop.expected_liters.with_commas()}"
     lines.push("{stop.farm.name} {stop.farm.supplier} {stop.farm.milk.name} {visit}")
@@ -129,13 +164,22 @@ fn Cab.placing_lines(self, placing: Placing) -> List<Text> {
   (tanker, stops, here) = (@app.docket.tanker, @app.route.stops, @app.selected_stop)
   later = @waiting_stops(here)
   (farm, reading) = (stops[here].farm, placing.reading)
-  amount = liters_at(stops[here].chart, reading.depth) else panic("the depth is off the chart")
+  found = liters_at(stops[here].chart, reading.depth) else panic("the depth is off the chart")
   var lines: List<Text> = [
     farm_heading(farm),
-    "{reading.depth} mm = {liters(amount)}, at {reading.celsius} °C, bottle {reading.bottle}",
+    "{reading.depth} mm = {liters(found)}, at {reading.celsius} °C, bottle {reading.bottle}",
   ]
 
-  if propose(tanker, farm.milk, amount, later) is some(shares) {
+  var amount = found
+  if reading.rest is some(rest) {
+    left = liters_at(stops[here].chart, rest.depth) else panic("the depth is off the chart")
+    amount -= left
+    lines.push("Down to {rest.depth} mm: {liters(amount)} taken, {liters(left)} left")
+  }
+
+  if tanker.is_tank_suspect(farm) {
+    lines.push("This milk is suspect: part of it was in a failed load. Nothing is proposed.")
+  } else if propose(tanker, farm.milk, amount, later) is some(shares) {
     order: List<Size> = [0, 1, 2]
     lines.push("Proposed: {steps_text(shares, order.filter(at => shares[at] > 0))}.")
     if later.get(stops_that_fit(tanker, farm.milk, shares, later)) is some(stop) {
@@ -154,6 +198,30 @@ fn Cab.placing_lines(self, placing: Placing) -> List<Text> {
   }
 
   lines + ["To choose for yourself, press the compartments' numbers in the order that"]
+}
+
+fn Cab.fits(self, placing: Placing, amount: Liters) -> Bool {
+  (tanker, farm) = (@app.docket.tanker, placing.reading.farm)
+  if not placing.chosen.is_empty() {
+    return fill_in_order(tanker, placing.chosen, amount).sum() == amount
+  }
+
+  not tanker.is_tank_suspect(farm) and propose(tanker, farm.milk, amount, []) is not none
+}
+
+// Tries every depth, from the bottom of the chart.
+fn Cab.advice_line(self) -> Text? {
+  :placing(placing) = @app.screen else return none
+  if @fits(placing, placing.reading.liters) { return none }
+  (chart, first) = (@app.stop().chart, placing.reading.depth)
+  for depth in chart[0].0..first {
+    amount = (try liters_at(chart, first)) - (try liters_at(chart, depth))
+    if amount > 0 and @fits(placing, amount) {
+      return "You can pump down to {depth} mm, taking {liters(amount)}. Press l to enter the depth."
+    }
+  }
+
+  none
 }
 
 // Returns the lines that should come first below the tanker.
@@ -192,7 +260,20 @@ fn Cab.expected_lines(self) -> List<Text> {
 
 fn Cab.expect_right_screen(self, lines: [Text]) {
   expected = List.filled_by(3, at => compartment_line(@app.docket.tanker, at)) + @expected_lines()
-  expect lines[2..].first_items(expected.size) == expected
+  var shown = copy lines[2..].first_items(expected.size)
+
+  // A long name may be cut to make room for the liters left.
+  if @app.screen is :stops and @has_leftovers() {
+    for at, stop in @app.route.stops {
+      edit row = shown[4 + at]
+      if row.cut_text("…") is (start, some(rest)) and stop.farm.name.starts_with(start) {
+        row = "{stop.farm.name}{rest}"
+      }
+    }
+  }
+
+  expect shown == expected
+  expect lines.first_where(line => line.starts_with("You can pump")) == @advice_line()
 }
 
 // Returns the text between `start` and `end` in the line that begins with `start`.
@@ -221,7 +302,10 @@ fn expect_shown(event: Event, lines: [Text]) {
     :collect(Pickup { reading, shares }) => {
       expect heading == farm_heading(reading.farm)
       expect lines[6]
-        == "{reading.depth} mm = {liters(reading.liters)}, at {reading.celsius} °C, bottle {reading.bottle}"
+        == "{reading.depth} mm = {liters(reading.liters_found())}, at {reading.celsius} °C, bottle {reading.bottle}"
+      expect between(lines, "Down to", " left") == reading.rest.map(
+        rest => "{rest.depth} mm: {liters(reading.liters)} taken, {liters(rest.liters)}"
+      )
       steps = between(lines, "Your choice:", ".") else between(lines, "Proposed:", ".")
       expect steps.map(text => shares_in(text)) == shares
     }
@@ -282,6 +366,8 @@ const more_moves: List<Text> = [
   "\r700\r5.5\r4\r",
   "\r450\r2\r5\r21\r",
   "\r300\r2\r6\r3\ry",
+  "l200\r",
+  "\r900\r4\r7\rl400\r\r",
   "h\r",
   "hfy",
 ]
@@ -311,11 +397,11 @@ fn outcome_of_moving(tanker: Tanker, event: Event) -> Outcome {
   if cautions(tanker, event).is_empty() { :records(event) } else { :asks(event) }
 }
 
-// Selects a stop, and returns false if its milk has been collected on this run.
+// Selects a stop, and returns false if its tank has been emptied on this run.
 fn Cab.drive_to(edit self, here: Size) -> Bool {
   @press(up.repeat(4) + down.repeat(here))
   farm = @app.route.stops[here].farm
-  not @run_events().any(event => event is :collect(pickup) and pickup.reading.farm == farm)
+  @parts_of(farm).all(part => part.rest is not none)
 }
 
 fn Cab.visit_farm(edit self, edit rng: random.Rng) -> Outcome {
@@ -330,23 +416,47 @@ fn Cab.visit_farm(edit self, edit rng: random.Rng) -> Outcome {
   celsius = Celsius.read(temperature) else panic("that's a temperature")
   @press("{depth}\t{temperature}\t{bottle.zero_pad(rng.below(4))}\r")
   if temperature == "6.1" { return :asks(:refuse(WarmMilk { farm: stop.farm, celsius })) }
-  amount = liters_at(stop.chart, depth) else return :nothing
+  found = liters_at(stop.chart, depth) else return :nothing
   if bottle_holder(tanker, bottle) is not none { return :nothing }
+
+  var rest: Rest? = none
+  if rng.below(2) == 0 {
+    depth_after = 90 + rng.below(depth - 80)
+    @press("l{depth_after}\r")
+    left = liters_at(stop.chart, depth_after) else return :nothing
+    if left >= found { return :nothing }
+    rest = Rest { depth: depth_after, liters: left }
+  }
+
+  amount = found - (rest?.liters else 0)
+  is_short = found < (@left_at(stop.farm) else 0)
 
   var order: List<Size> = [0, 1, 2]
   rng.shuffle(edit order)
   order.truncate(if rng.below(2) == 0 { 0 } else { 1 + rng.below(3) })
   @expect_right_screen(lines_of(@press(order.map(at => "{at + 1}").join(""))))
-  wanted: List<Liters>? = if order.is_empty() {
-    propose(tanker, stop.farm.milk, amount, @waiting_stops(here))
-  } else {
+  wanted: List<Liters>? = if not order.is_empty() {
     fill_in_order(tanker, order, amount)
+  } else if tanker.is_tank_suspect(stop.farm) {
+    none
+  } else {
+    propose(tanker, stop.farm.milk, amount, @waiting_stops(here))
   }
 
   @press("\r")
-  reading = Reading { farm: stop.farm, depth, liters: amount, celsius, max_celsius: 6, bottle }
+  reading = Reading {
+    farm: stop.farm,
+    depth,
+    liters: amount,
+    celsius,
+    max_celsius: 6,
+    bottle,
+    rest,
+  }
+
   shares = wanted else return :nothing
-  outcome_of_moving(tanker, :collect(Pickup { reading, shares }))
+  outcome = outcome_of_moving(tanker, :collect(Pickup { reading, shares }))
+  if is_short and outcome is :records(event) { :asks(event) } else { outcome }
 }
 
 fn Cab.skip_farm(edit self, here: Size) -> Outcome {
@@ -435,7 +545,7 @@ fn Cab.expect_right_stop_after_undo(self, undone: Event, here: Size) {
     :collect(pickup) => pickup.reading.farm
     :refuse(milk) => milk.farm
     :skip(skipped) => skipped
-    :start_run => (stops.first_where(stop => @visit_text(stop.farm) is none) else stops[0]).farm
+    :start_run => (stops.first_where(stop => @is_waiting(stop.farm)) else stops[0]).farm
     :pump(_) | :deliver(_) | :fail_check(_) | :fail_delivery(_) | :wash(_) => stops[here].farm
   }
 

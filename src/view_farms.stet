@@ -89,7 +89,7 @@ fn visit_cells(stop: Stop, run: Run) -> List<Text> {
 
 fn farm_title(farm: Farm) -> Text { "{farm.name} · supplier {farm.supplier} · {farm.milk.title}" }
 
-const suspect_milk = "This milk is suspect, as part of it was in a failed load."
+const suspect_milk = "This milk is suspect: part of it was in a failed load."
 
 fn reading_screen(edit app: App) {
   stop = app.stop()
