@@ -1,6 +1,6 @@
 // Types into the built program, PROGRAM, on a terminal of its own. It drives one stop to the dairy,
 // with nine compartments, a long route and years of entries in the docket. Then it fails the oldest
-// delivery.
+// delivery, and takes the largest tank in two parts.
 import exec
 import io
 import net
@@ -19,7 +19,7 @@ fn farm_json(number: Int) -> Text {
 
 fn write_files() {
   compartments = "\"compartments\":[{List.filled(9, "1000000").join(",")}]"
-  chart = List.filled_by(2000, depth => "[{depth},{depth * 5}]").join(",")
+  chart = List.filled_by(2000, depth => "[{depth},{depth * 5}]").join(",") + ",[1000000,1000000]"
   stops = List.filled_by(
     stop_count,
     number => "\{\"farm\":{farm_json(number)},\"expected_liters\":3000,\"chart\":[{chart}]}",
@@ -95,6 +95,17 @@ fn main() {
     ("\x1b", "q quit"),
     ("h\x1b[H\x1b[Bfy", "reused"),
     ("\x1b", "f failed delivery"),
+    ("\x1b[H", "suspect: Delivered 5 L from 1"),
+    ("\x1b", "q quit"),
+  ])
+  drive([
+    ("", "Collected 3,000 L"),
+    ("\r1000000\r3.8\r1\r2", "taking 997,000 L"),
+    ("l2000\r", "990,004 L taken, 9,996 L left"),
+    ("\r", "Record it anyway?"),
+    ("y", "990,004 9,996"),
+    ("\x1b[A\r2000\r3.8\r2\r3\r", "Collected 1,003,000 L"),
+    ("3fy", "Compartment 3 failed its check. To test: 1 sample"),
     ("\x1b", "q quit"),
   ])
 }
