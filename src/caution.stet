@@ -69,10 +69,6 @@ pub fn cautions(tanker: Tanker, event: Event) -> List<Caution> {
   require tanker.refusal(event) is none
 
   claim every time: Moment {
-    result.is_empty() != spoils_milk(tanker, Entry { time, event })
-  }
-
-  claim every time: Moment {
     every at in 0..tanker.compartments.size {
       result.has(:mixes_organic(at)) == loses_organic_status(tanker, Entry { time, event }, at)
     }
@@ -92,6 +88,10 @@ pub fn cautions(tanker: Tanker, event: Event) -> List<Caution> {
     }
   } by {
     failed_parts_after(tanker.entries, Entry { time, event }, at)
+  }
+
+  claim every time: Moment {
+    result.is_empty() != spoils_milk(tanker, Entry { time, event })
   }
 
   // Nothing goes unasked from a farm into a marked compartment, or between different marks.
@@ -129,6 +129,18 @@ pub fn cautions(tanker: Tanker, event: Event) -> List<Caution> {
 
 // Suspect milk from a farm is asked about wherever it goes, even into a suspect compartment.
 fn cautions_for_loading(tanker: Tanker, at: Size, farm: Farm) -> List<Caution> {
+  require at < tanker.compartments.size
+
+  claim every caution: Caution {
+    result.has(caution) == match caution {
+      :mixes_organic(other) => other == at and not tanker.suits(at, farm.milk)
+      :mixes_failed(other) => other == at and tanker.mark(at) is :failed
+      :mixes_suspect(other) => other == at
+        and (tanker.mark(at) is :suspect
+          or (tanker.mark(at) is :unmarked and tanker.is_tank_suspect(farm)))
+    }
+  }
+
   var found = cautions_for_adding(tanker, at, farm.milk, :unmarked)
   if tanker.is_tank_suspect(farm) and tanker.mark(at) is :unmarked {
     found.push(:mixes_suspect(at))

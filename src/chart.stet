@@ -82,8 +82,25 @@ pub fn advise(chart: Chart, found: Liters, room: Int) -> Advice? {
   // A chart may have a million depths, so the range is halved. `high` always fits.
   var low: Millimeters = chart[0].0, high: Millimeters = chart[chart.size - 1].0
   while low < high {
+    invariant chart[0].0 <= low <= high and fits(chart, found, high, room)
+    invariant every lower: Millimeters { lower >= low or not fits(chart, found, lower, room) }
+
     middle = (low + high) / 2
+    prove every lower: Millimeters {
+      if lower <= middle and fits(chart, found, lower, room) { fits(chart, found, middle, room) }
+    } by {
+      deeper_is_no_less(chart, lower, middle)
+    }
+
     if found - liters_on_chart(chart, middle) <= room { high = middle } else { low = middle + 1 }
+  }
+
+  prove every depth: Millimeters {
+    if depth >= high and liters_at(chart, depth) is some(left) {
+      left >= (liters_at(chart, high) else 0)
+    }
+  } by {
+    deeper_is_no_less(chart, high, depth)
   }
 
   liters = found - liters_on_chart(chart, high)
@@ -92,4 +109,31 @@ pub fn advise(chart: Chart, found: Liters, room: Int) -> Advice? {
 
 pub fn liters_on_chart(chart: Chart, depth: Millimeters) -> Liters {
   liters_at(chart, depth) else panic("the depth is on the chart")
+}
+
+// Rounding never gives a greater depth fewer liters.
+proof fn deeper_is_no_less(chart: Chart, low: Millimeters, high: Millimeters) {
+  require chart[0].0 <= low <= high <= chart[chart.size - 1].0
+
+  claim (liters_at(chart, low) else 0) <= (liters_at(chart, high) else 0)
+
+  if low < high {
+    deeper_is_no_less(chart, low, high - 1)
+    row = chart.find_where(row => row.0 >= high) else return
+    (less, more) = (liters_at(chart, high - 1) else 0, liters_at(chart, high) else 0)
+    line_does_not_fall(chart[row - 1], chart[row], high, less, more)
+  }
+}
+
+proof fn line_does_not_fall(
+  low: (Millimeters, Liters),
+  high: (Millimeters, Liters),
+  depth: Int,
+  less: Int,
+  more: Int,
+) {
+  require low.0 < high.0, low.1 <= high.1
+  require is_near_line(low, high, depth - 1, less), is_near_line(low, high, depth, more)
+
+  claim less <= more
 }

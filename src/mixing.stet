@@ -231,6 +231,23 @@ pub proof fn freedom_after(entries: [Entry], entry: Entry, at: Int) {
   }
 }
 
+// A tankful joins the failed ones only when a check fails one of its parts.
+pub proof fn failed_tankful_after(entries: [Entry], entry: Entry, run: Int, supplier: Str) {
+  claim is_failed_tankful(entries + [entry], run, supplier)
+    == (is_failed_tankful(entries, run, supplier) or any part: Size {
+      is_part_of(entries, part, run, supplier) and fails_pickup(entries, entry.event, part)
+    })
+
+  prove every part in 0..entries.size {
+    is_part_of(entries + [entry], part, run, supplier) == is_part_of(entries, part, run, supplier)
+  }
+
+  prove every part: Size {
+    is_failed_pickup(entries + [entry], part)
+      == (is_failed_pickup(entries, part) or fails_pickup(entries, entry.event, part))
+  }
+}
+
 // How moving milk changes whether a compartment has a failed part. This shortens that proof too.
 pub proof fn failed_parts_after(entries: [Entry], entry: Entry, at: Int) {
   spec (had, has) = (has_failed_part(entries, at), has_failed_part(entries + [entry], at))

@@ -2,8 +2,8 @@
 // way to change one.
 import ./events { Delivery, Entry, Event, LateResult, Pickup, Pumping, Reading, receivers }
 import ./mixing {
-  could_reach, counts_as_failed, had_failed_part, is_failed_part, is_failed_tankful,
-  is_free_of_conventional, is_suspect, is_washed_since, run_of,
+  could_reach, counts_as_failed, failed_tankful_after, is_part_of, had_failed_part, is_failed_part,
+  is_failed_tankful, is_free_of_conventional, is_suspect, is_washed_since, run_of,
 }
 import ./route { Capacities, Capacity, Farm, MilkKind }
 import ./units { Liters }
@@ -242,6 +242,13 @@ pub fn Tanker.record(edit self, entry: Entry) {
     :refuse(_) | :skip(_) | :start_run => {}
   }
 
+  prove every tankful: Tankful {
+    @failed_tankfuls.has(tankful)
+      == is_failed_tankful(@entries + [entry], tankful.run, tankful.supplier)
+  } by {
+    failed_tankful_after(@entries, entry, tankful.run, tankful.supplier)
+  }
+
   @runs.push(@run)
   if entry.event is :start_run { @run += 1 }
   @entries.push(entry)
@@ -253,6 +260,15 @@ fn tankful_of(entries: [Entry], runs: [Size], source: Size) -> Tankful {
 }
 
 fn tankfuls_of(entries: [Entry], runs: [Size], sources: Set<Size>) -> Set<Tankful> {
+  proved require runs.size == entries.size,
+    every index, run in runs { run == run_of(entries, index) }
+
+  claim every tankful: Tankful {
+    result.has(tankful) == any part: Size {
+      sources.has(part) and is_part_of(entries, part, tankful.run, tankful.supplier)
+    }
+  }
+
   Set.of(sources.map(source => tankful_of(entries, runs, source)))
 }
 
@@ -406,6 +422,25 @@ pub fn Tanker.suspect_deliveries(self) -> Set<Size> {
   // `tainted` is the compartments that have such a pickup at this point.
   var deliveries = Set<Size>(), tainted = Set<Size>()
   for index, entry in @entries {
+    invariant every at: Size { tainted.has(at) == had_failed_part(@entries, index, at) }
+    invariant every done, made in @entries {
+      deliveries.has(done)
+        == (done < index
+          and made.event is :deliver(delivery)
+          and had_failed_part(@entries, done, delivery.compartment))
+    }
+
+    prove every at: Size {
+      had_failed_part(@entries, index + 1, at) == match entry.event {
+        :collect(pickup) if (pickup.shares.get(at) else 0) > 0 =>
+          had_failed_part(@entries, index, at) or is_failed_part(@entries, index)
+        :pump(pumping) if pumping.to == at =>
+          had_failed_part(@entries, index, at) or had_failed_part(@entries, index, pumping.from)
+        :wash(washed) if washed == at => false
+        else => had_failed_part(@entries, index, at)
+      }
+    }
+
     match entry.event {
       :collect(pickup) if @is_failed_source(index) => tainted.extend(receivers(pickup.shares))
       :pump(pumping) if tainted.has(pumping.from) => tainted.add(pumping.to)
