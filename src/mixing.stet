@@ -171,6 +171,38 @@ spec fn is_same_tankful(entries: [Entry], a: Int, b: Int) -> Bool {
     and is_part_of(entries, b, run_of(entries, a), pickup.reading.farm.supplier)
 }
 
+// Two pickups are one tankful just when they're from one supplier, with no new run between them.
+pub proof fn a_tankful_lasts_for_a_run(entries: [Entry], first: Size, second: Size) {
+  require first <= second < entries.size
+
+  claim if entries[first].event is :collect(a) and entries[second].event is :collect(b) {
+    is_same_tankful(entries, first, second)
+      == (a.reading.farm.supplier == b.reading.farm.supplier
+        and every i in first..second { entries[i].event is not :start_run })
+  }
+
+  runs_between(entries, first, second)
+}
+
+proof fn runs_between(entries: [Entry], first: Size, second: Size) {
+  require first <= second <= entries.size
+
+  claim run_of(entries, first) <= run_of(entries, second)
+  claim (run_of(entries, first) == run_of(entries, second))
+    == every i in first..second { entries[i].event is not :start_run }
+
+  if first < second { runs_between(entries, first, second - 1) }
+}
+
+// No compartment with milk from a failed load's tankful goes unmarked, whichever part came first.
+pub proof fn every_part_is_marked(entries: [Entry], failed: Size, part: Size, at: Size) {
+  require is_failed_pickup(entries, failed), could_reach(entries, part, at)
+  require is_same_tankful(entries, failed, part)
+
+  claim has_failed_part(entries, at)
+  claim counts_as_failed(entries, at) or is_suspect(entries, at)
+}
+
 // A failed check, on time or late, changes the mark only of a compartment whose trace has a part of
 // one of that load's tankfuls. `known` is any one of the load's pickups.
 pub proof fn a_check_marks_only_its_own_milk(
