@@ -1,7 +1,7 @@
 # Notes
 
 ## Open questions about the spec
-None.
+- **Should a farm be closed off when the milk that was left has all gone,** as when another tanker took it? A depth that gives no liters is still refused, so the driver can only skip the farm. Its row and the new run's question then still give the liters left.
 
 ## Rules that must always hold
 1. No compartment is overfilled.
@@ -27,6 +27,8 @@ None.
 - A farm with milk left is still waiting, and expects the liters left. No room is kept for them in its own proposal, or if they're suspect.
 - Coming back is a pickup of its own, with its own depth, temperature and bottle. Finding fewer liters than were left needs a yes.
 - A farm is done for the run once its tank is emptied. One that was skipped or too warm can be tried again, and no room is kept for it, but its row keeps any liters taken and left. A farm with two tanks needs two stops, with different supplier numbers.
+- A farm's row has the liters of all its pickups in the run, and the temperature, bottle and compartments of its last. The list has a Left column only while some farm has milk left.
+- The driver's own choice of compartments stays when the depth after is entered. Going back to the first form drops both.
 - A bottle number is digits, and leading zeros don't count. It can't be used again until its run is over and its milk has been washed out of every compartment.
 - Split milk fills each compartment to the top before the next.
 - Proposals are ranked by which later stops fit, where a nearer stop outweighs all those beyond it, and one that can't fit is taken to be passed by. Then come the fewest compartments for this farm, then the fewest newly opened, and then the most room to spare at the tightest of the stops that fit. A compartment is newly opened if it could have taken either kind of milk. Stops that were passed by count as coming last. Proposals never rely on pumping.
