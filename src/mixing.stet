@@ -180,18 +180,6 @@ pub proof fn a_tankful_lasts_for_a_run(entries: [Entry], first: Size, second: Si
       == (a.reading.farm.supplier == b.reading.farm.supplier
         and every i in first..second { entries[i].event is not :start_run })
   }
-
-  runs_between(entries, first, second)
-}
-
-proof fn runs_between(entries: [Entry], first: Size, second: Size) {
-  require first <= second <= entries.size
-
-  claim run_of(entries, first) <= run_of(entries, second)
-  claim (run_of(entries, first) == run_of(entries, second))
-    == every i in first..second { entries[i].event is not :start_run }
-
-  if first < second { runs_between(entries, first, second - 1) }
 }
 
 // No compartment with milk from a failed load's tankful goes unmarked, whichever part came first.
@@ -269,15 +257,6 @@ pub proof fn failed_tankful_after(entries: [Entry], entry: Entry, run: Int, supp
     == (is_failed_tankful(entries, run, supplier) or any part: Size {
       is_part_of(entries, part, run, supplier) and fails_pickup(entries, entry.event, part)
     })
-
-  prove every part in 0..entries.size {
-    is_part_of(entries + [entry], part, run, supplier) == is_part_of(entries, part, run, supplier)
-  }
-
-  prove every part: Size {
-    is_failed_pickup(entries + [entry], part)
-      == (is_failed_pickup(entries, part) or fails_pickup(entries, entry.event, part))
-  }
 }
 
 // How moving milk changes whether a compartment has a failed part. This shortens that proof too.
