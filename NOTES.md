@@ -1,7 +1,7 @@
 # Notes
 
 ## Open questions about the spec
-- **Should a farm be closed off when the milk that was left has all gone,** as when another tanker took it? A depth that gives no liters is still refused, so the driver can only skip the farm. Its row and the new run's question then still give the liters left.
+- **May a correction give two pickups in the present traces one bottle number?** The ticket lets any pickup take any number, but rule 8 outranks it, so that one correction is refused. Two numbers that were swapped therefore take three corrections, by way of a spare number. If you'd rather be asked, rule 8 has to give way.
 
 ## Rules that must always hold
 1. No compartment is overfilled.
@@ -17,6 +17,8 @@
 11. A failed check, on time or late, never marks a compartment whose trace has no part of that load's tankfuls.
 12. A late result lists exactly the pickups that could have reached that load.
 13. The advised depth always fits, and no lower depth on the chart does.
+14. Every list of samples gives each pickup's latest bottle number.
+15. A correction changes no liters, time or mark, and no trace gains or loses a pickup.
 
 ## Other rules
 **At a farm**
@@ -26,10 +28,10 @@
 - The advised depth counts all the room that a proposal may use, with none held back for later stops, or else the room in the driver's own choice. There's none if no depth would take anything.
 - A farm with milk left is still waiting, and expects the liters left. No room is kept for them in its own proposal, or if they're suspect.
 - Coming back is a pickup of its own, with its own depth, temperature and bottle. Finding fewer liters than were left needs a yes.
-- A farm is done for the run once its tank is emptied. One that was skipped or too warm can be tried again, and no room is kept for it, but its row keeps any liters taken and left. A farm with two tanks needs two stops, with different supplier numbers.
+- A farm is done for the run once its tank is emptied. One that was skipped or too warm can be tried again, and no room is kept for it, but its row keeps any liters taken and left. That's so even if the milk that was left has all gone: the driver skips the farm, and it isn't closed off. A farm with two tanks needs two stops, with different supplier numbers.
 - A farm's row has the liters of all its pickups in the run, and the temperature, bottle and compartments of its last. The list has a Left column only while some farm has milk left.
 - The driver's own choice of compartments stays when the depth after is entered. Going back to the first form drops both.
-- A bottle number is digits, and leading zeros don't count. It can't be used again until its run is over and its milk has been washed out of every compartment.
+- A bottle number is digits, and leading zeros don't count. A pickup can't use it again until its run is over and its milk has been washed out of every compartment. That goes by the corrected numbers.
 - Split milk fills each compartment to the top before the next.
 - Proposals are ranked by which later stops fit, where a nearer stop outweighs all those beyond it, and one that can't fit is taken to be passed by. Then come the fewest compartments for this farm, then the fewest newly opened, and then the most room to spare at the tightest of the stops that fit. A compartment is newly opened if it could have taken either kind of milk. Stops that were passed by count as coming last. Proposals never rely on pumping.
 - An empty compartment that has held conventional milk takes no organic milk until it's washed. One that has held only organic milk can take either.
@@ -46,6 +48,13 @@
 - A FAILED or SUSPECT compartment is never proposed, and its room doesn't count for later stops. A pickup into it needs a yes, and so does pumping between compartments whose marks differ.
 - Each compartment is metered by itself, and emptied in one go.
 - A meter reading beyond the tolerance needs a yes. Its percentage is shown rounded up.
+
+**Correcting a bottle number**
+- Any pickup can be corrected, at any time and more than once. The number is typed as at a farm, and needs no yes. The number that it already has records nothing.
+- A number is refused if the pickup is in a present trace, and so is another pickup with that number. Any other is accepted, even one that a new pickup couldn't use.
+- A correction is an entry of its own, with the farm, its supplier number and both bottle numbers. The pickup's entry stays in the file as it was made.
+- "Reused" goes by the corrected numbers, in the order that the pickups were made, whenever they were corrected.
+- Afterward the history still has the pickup selected. Neither a correction nor its undo changes the selected farm.
 
 **The docket**
 - A run lasts until the driver starts a new one, whatever the date or the route file. That doesn't change the compartments, but it forgets the milk left at farms, so its question names each such farm and its liters.
