@@ -171,7 +171,12 @@ fn App.record(edit self, event: Event, now: Moment) {
   match event {
     :collect(_) | :refuse(_) | :skip(_) => @select_next_waiting_stop()
     :start_run => @select_first_waiting_stop()
-    :pump(_) | :deliver(_) | :fail_check(_) | :fail_delivery(_) | :wash(_) => {}
+    :pump(_)
+      | :deliver(_)
+      | :fail_check(_)
+      | :fail_delivery(_)
+      | :wash(_)
+      | :correct_bottle(_) => {}
   }
 
   @go_to(@screen_after(event))
@@ -185,5 +190,6 @@ fn App.screen_after(self, event: Event) -> Screen {
     :deliver(delivery) => :compartment(delivery.compartment)
     :fail_check(at) | :wash(at) => :compartment(at)
     :fail_delivery(late) => :past_trace(@trace_before(late.delivery, late.compartment))
+    :correct_bottle(_) => :history
   }
 }

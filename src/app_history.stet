@@ -24,7 +24,7 @@ pub fn App.open_past_trace(edit self) {
     :deliver(delivery) => @trace_before(@selected_entry, delivery.compartment)
     :fail_check(at) | :wash(at) => @trace_before(@selected_entry, at)
     :fail_delivery(late) => @trace_before(late.delivery, late.compartment)
-    :collect(_) | :refuse(_) | :skip(_) | :pump(_) | :start_run =>
+    :collect(_) | :refuse(_) | :skip(_) | :pump(_) | :start_run | :correct_bottle(_) =>
       return @warn("Choose a delivery, a failed check or a wash.")
   }
 
@@ -86,7 +86,12 @@ fn App.undo(edit self, now: Moment) {
     :refuse(milk) => @select_stop_of(milk.farm)
     :skip(farm) => @select_stop_of(farm)
     :start_run => @select_first_waiting_stop()
-    :pump(_) | :deliver(_) | :fail_check(_) | :fail_delivery(_) | :wash(_) => {}
+    :pump(_)
+      | :deliver(_)
+      | :fail_check(_)
+      | :fail_delivery(_)
+      | :wash(_)
+      | :correct_bottle(_) => {}
   }
 
   @notice = Notice { text: "Undone: {event_text(@zone.value, last.event)}." }

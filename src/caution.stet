@@ -123,7 +123,8 @@ pub fn cautions(tanker: Tanker, event: Event) -> List<Caution> {
       | :fail_check(_)
       | :fail_delivery(_)
       | :wash(_)
-      | :start_run => []
+      | :start_run
+      | :correct_bottle(_) => []
   }
 }
 

@@ -1,4 +1,4 @@
-import ./samples { collect, deliver, fail_delivery, pump, tanker_after }
+import ./samples { collect, correct, deliver, fail_delivery, pump, tanker_after }
 
 fn busy_docket() -> Docket {
   Docket {
@@ -26,6 +26,15 @@ test "an older docket opens with a temperature that's now refused, and gets toda
   tanker = Docket.from_json(older_file).tanker
   expect tanker.trace(1)[0].reading.celsius == -38
   expect List.filled_by(3, at => tanker.mark(at)) == [:failed, :suspect, :unmarked]
+}
+
+test "a correction reads back, unless it was edited not to match its pickup" {
+  history = [collect(7, :conventional, [10]), correct(0, first: 7, from: 7, to: 8)]
+  saved = Docket { tanker: tanker_after([100], history) }.to_json()
+  expect Docket.from_json(saved).tanker.bottle_of(0) == 8
+
+  (from, to) = each((`"source":0`, `"source":1`), (`"from":7`, `"from":6`), (`"to":8`, `"to":7`))
+  expect Docket.from_json(saved.replace(from, to)) fails ImpossibleEntry { number: 2 }
 }
 
 test "a file that was edited to break a rule is refused" {

@@ -54,6 +54,10 @@ pub fn Delivery.comparison(self) -> Comparison {
 // entries, since two can have the same time.
 pub data LateResult { delivery: Size, compartment: Size, delivered_at: Moment }
 
+// The right bottle number for the pickup whose index in the entries is `source`. That entry stays
+// as it was made.
+pub data Correction { source: Size, farm: Farm, from: Bottle, to: Bottle }
+
 // Milk that was left at the farm because it was too warm.
 pub data WarmMilk { farm: Farm, celsius: Celsius }
 
@@ -67,5 +71,6 @@ pub type Event =
   | fail_delivery(LateResult)
   | wash(compartment: Size)
   | start_run
+  | correct_bottle(Correction)
 
 pub data Entry { time: Moment, event: Event }

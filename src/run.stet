@@ -37,7 +37,12 @@ pub fn Run.current(entries: [Entry]) -> Run {
         run.delivered += delivery.liters
         run.metered += delivery.metered
       }
-      :pump(_) | :fail_check(_) | :fail_delivery(_) | :wash(_) | :start_run => {}
+      :pump(_)
+        | :fail_check(_)
+        | :fail_delivery(_)
+        | :wash(_)
+        | :start_run
+        | :correct_bottle(_) => {}
     }
   }
 

@@ -1,5 +1,5 @@
 // What several files of tests share.
-import ./events { Bottle, Delivery, Entry, Event, LateResult, Pickup, Pumping, Reading }
+import ./events { Bottle, Correction, Delivery, Entry, Event, LateResult, Pickup, Pumping, Reading }
 import ./route { Capacities, Farm, MilkKind, Name, Route, Stop }
 import ./tanker { Tanker }
 import ./units { Liters }
@@ -51,6 +51,11 @@ pub fn deliver(compartment: Size, liters: Liters) -> Event {
 
 pub fn fail_delivery(delivery: Size, compartment: Size) -> Event {
   :fail_delivery(LateResult { delivery, compartment, delivered_at: Moment.epoch() })
+}
+
+// Corrects a pickup that `collect` made with bottle `first` and conventional milk.
+pub fn correct(source: Size, first: Bottle, from: Bottle, to: Bottle) -> Event {
+  :correct_bottle(Correction { source, farm: farm("{first}", :conventional), from, to })
 }
 
 pub fn entry(event: Event) -> Entry { Entry { time: Moment.epoch(), event } }

@@ -327,6 +327,7 @@ fn expect_shown(event: Event, lines: [Text]) {
     }
     :fail_check(at) | :wash(at) => expect heading.starts_with("Compartment {at + 1} ")
     :fail_delivery(_) => expect heading == "Time Entry"
+    :correct_bottle(_) => panic("no key makes a correction")
     :skip(_) | :start_run => expect heading.starts_with("Farm No. Milk")
   }
 }
@@ -546,7 +547,8 @@ fn Cab.expect_right_stop_after_undo(self, undone: Event, here: Size) {
     :refuse(milk) => milk.farm
     :skip(skipped) => skipped
     :start_run => (stops.first_where(stop => @is_waiting(stop.farm)) else stops[0]).farm
-    :pump(_) | :deliver(_) | :fail_check(_) | :fail_delivery(_) | :wash(_) => stops[here].farm
+    :pump(_) | :deliver(_) | :fail_check(_) | :fail_delivery(_) | :wash(_) | :correct_bottle(_) =>
+      stops[here].farm
   }
 
   expect @app.stop().farm == farm

@@ -1,6 +1,9 @@
 // A tanker's compartments, and everything that has happened to them. `Tanker.record` is the only
 // way to change one.
-import ./events { Delivery, Entry, Event, LateResult, Pickup, Pumping, Reading, receivers }
+import ./corrections { is_in_bottle, last_correction }
+import ./events {
+  Bottle, Correction, Delivery, Entry, Event, LateResult, Pickup, Pumping, Reading, receivers,
+}
 import ./mixing {
   could_reach, counts_as_failed, failed_tankful_after, is_part_of, had_failed_part, is_failed_part,
   is_failed_tankful, is_free_of_conventional, is_suspect, is_washed_since, run_of,
@@ -32,6 +35,8 @@ pub type Tanker {
   runs: List<Size> = [],
   // The tankfuls that any failed load had a pickup from.
   failed_tankfuls: Set<Tankful> = Set(),
+  // The latest number of each pickup that has been corrected, by its index in the entries.
+  corrected_bottles: Map<Size, Bottle> = Map(),
 }
   // No compartment is overfilled.
   claim every compartment in @compartments { compartment.liters <= compartment.capacity }
@@ -79,6 +84,10 @@ pub type Tanker {
     @failed_tankfuls.has(tankful) == is_failed_tankful(@entries, tankful.run, tankful.supplier)
   }
 
+  claim every source: Size {
+    @corrected_bottles.get(source) == last_correction(@entries, source)
+  }
+
 spec fn collected(event: Event) -> Int {
   if event is :collect(pickup) { pickup.reading.liters } else { 0 }
 }
@@ -102,6 +111,8 @@ pub type Refusal =
   | no_milk
   | no_such_compartment
   | no_such_delivery
+  | no_such_pickup
+  | same_bottle
   | same_compartment
   | no_room(compartment: Size)
   | not_enough_milk(compartment: Size)
@@ -150,6 +161,10 @@ spec fn is_possible(compartments: [Compartment], entries: [Entry], event: Event)
       and entries[late.delivery].event is :deliver(delivery)
       and delivery.compartment == late.compartment
     :wash(at) => at < compartments.size and compartments[at].liters == 0
+    :correct_bottle(correction) => is_in_bottle(entries, correction.source, correction.from)
+      and entries[correction.source].event is :collect(pickup)
+      and pickup.reading.farm == correction.farm
+      and correction.to != correction.from
     :refuse(_) | :skip(_) | :start_run => true
   }
 }
@@ -165,6 +180,7 @@ pub fn Tanker.refusal(self, event: Event) -> Refusal? {
     :fail_check(at) => if at < @compartments.size { none } else { :no_such_compartment }
     :fail_delivery(late) => @late_result_refusal(late)
     :wash(at) => @wash_refusal(at)
+    :correct_bottle(correction) => @correction_refusal(correction)
     :refuse(_) | :skip(_) | :start_run => none
   }
 }
@@ -215,6 +231,16 @@ fn Tanker.wash_refusal(self, at: Size) -> Refusal? {
   if compartment.liters > 0 { :not_empty(at) } else { none }
 }
 
+fn Tanker.correction_refusal(self, correction: Correction) -> Refusal? {
+  entry = @entries.get(correction.source) else return :no_such_pickup
+  :collect(pickup) = entry.event else return :no_such_pickup
+  if correction.farm != pickup.reading.farm or correction.from != @bottle_of(correction.source) {
+    return :no_such_pickup
+  }
+
+  if correction.to == correction.from { :same_bottle } else { none }
+}
+
 pub fn Tanker.record(edit self, entry: Entry) {
   claim succeeds == is_possible(old @compartments, old @entries, entry.event)
   claim if succeeds { @entries == old @entries + [entry] } else { identical(self, old self) }
@@ -239,6 +265,7 @@ pub fn Tanker.record(edit self, entry: Entry) {
       @failed_tankfuls.add_all(tankfuls_of(@entries, @runs, sources))
     }
     :wash(at) => @compartments[at] = Compartment { capacity: @compartments[at].capacity }
+    :correct_bottle(correction) => @corrected_bottles[correction.source] = correction.to
     :refuse(_) | :skip(_) | :start_run => {}
   }
 
@@ -337,6 +364,14 @@ fn sources_after(entries: [Entry], at: Size) -> Set<Size> {
   }
 
   sources
+}
+
+// Returns the latest bottle number of the pickup at this index.
+pub fn Tanker.bottle_of(self, source: Size) -> Bottle {
+  claim is_in_bottle(@entries, source, result)
+
+  :collect(pickup) = @entries[source].event else panic("only a pickup has a bottle")
+  @corrected_bottles.get(source) else pickup.reading.bottle
 }
 
 // A bottle to test, and when it was filled. `source` is its pickup's index in the entries.

@@ -1,4 +1,4 @@
-import ./samples { collect, deliver, entry, fail_delivery, pickup, pump, tanker_after }
+import ./samples { collect, correct, deliver, entry, fail_delivery, pickup, pump, tanker_after }
 
 fn levels(tanker: Tanker) -> List<Int> {
   tanker.compartments.map(compartment => compartment.liters)
@@ -51,6 +51,10 @@ test "what can't happen is refused with its reason, and changes nothing" {
     (fail_delivery(1, 0), :no_such_delivery),
     (fail_delivery(0, 2), :no_such_compartment),
     (pump(2, 0, 1), :no_such_compartment),
+    (correct(0, first: 1, from: 1, to: 1), :same_bottle),
+    (correct(0, first: 1, from: 2, to: 3), :no_such_pickup),
+    (correct(0, first: 2, from: 1, to: 3), :no_such_pickup),
+    (correct(1, first: 1, from: 1, to: 3), :no_such_pickup),
   ]
   for (event, reason) in cases {
     var tanker = half_full()
@@ -58,6 +62,17 @@ test "what can't happen is refused with its reason, and changes nothing" {
     expect tanker.record(entry(event)) fails _
     expect tanker == half_full()
   }
+}
+
+test "a pickup has its last correction's number, and the next has to start from that" {
+  var tanker = half_full()
+  tanker.record(entry(correct(0, first: 1, from: 1, to: 2)))
+  expect tanker.bottle_of(0) == 2
+  expect tanker.refusal(correct(0, first: 1, from: 1, to: 3)) == :no_such_pickup
+  expect tanker.refusal(correct(1, first: 1, from: 2, to: 3)) == :no_such_pickup
+
+  tanker.record(entry(correct(0, first: 1, from: 2, to: 1)))
+  expect tanker.bottle_of(0) == 1 and tanker.compartments == half_full().compartments
 }
 
 // Returns the bottles in each of three compartments' traces.

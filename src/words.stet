@@ -2,6 +2,7 @@
 import zone { Zone }
 import ./caution { Caution }
 import ./events { Event, Reading, receivers }
+import ./route { Farm }
 import ./run { Shortfall, Tally }
 import ./tanker { Refusal, Tanker }
 import ./units { Liters, celsius_text, liters_text }
@@ -32,6 +33,8 @@ pub fn event_text(local_zone: Zone, event: Event) -> Text {
     :fail_delivery(late) => "Compartment {late.compartment + 1}'s delivery on {time_text(local_zone, late.delivered_at)} failed its check"
     :wash(at) => "Washed compartment {at + 1}"
     :start_run => "Started a new run"
+    :correct_bottle(correction) =>
+      "Corrected bottle {correction.from} to {correction.to} for {farm_text(correction.farm)}"
   }
 }
 
@@ -41,6 +44,8 @@ pub fn refusal_text(tanker: Tanker, refusal: Refusal) -> Text {
     :no_milk => "There's no milk to move."
     :no_such_compartment => "There's no such compartment."
     :no_such_delivery => "Choose a delivery."
+    :no_such_pickup => "Choose a pickup."
+    :same_bottle => "The pickup already has that number, so nothing was recorded."
     :same_compartment => "Choose a different compartment."
     :no_room(at) =>
       "Compartment {at + 1} only has room for {liters_text(tanker.compartments[at].room())}."
@@ -66,6 +71,8 @@ pub fn shortfall_text(shortfall: Shortfall) -> Text {
 }
 
 // The supplier number is given too, since two farms can have the same name.
+fn farm_text(farm: Farm) -> Text { "{farm.name} ({farm.supplier})" }
+
 pub fn leftover_text(tally: Tally) -> Text {
-  "{liters_text(tally.left)} at {tally.farm.name} ({tally.farm.supplier})"
+  "{liters_text(tally.left)} at {farm_text(tally.farm)}"
 }
