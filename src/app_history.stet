@@ -10,7 +10,7 @@ pub fn App.open_history(edit self) {
 spec fn lists_load(screen: Screen, entries: [Entry], late: LateResult) -> Bool {
   screen is :past_trace(past)
     and late.delivery < entries.size
-    and is_trace(past.samples, entries[..late.delivery], late.compartment)
+    and is_trace(past.samples, entries, late.delivery, late.compartment)
 }
 
 pub fn App.open_past_trace(edit self) {
@@ -37,9 +37,9 @@ pub data PastTrace { compartment: Size, time: Moment, samples: List<Sample> }
 fn App.trace_before(self, index: Size, at: Size) -> PastTrace {
   require index < @docket.tanker.entries.size
 
-  claim is_trace(result.samples, @docket.tanker.entries[..index], at)
+  claim is_trace(result.samples, @docket.tanker.entries, index, at)
 
-  samples = @docket.tanker_before(index).trace(at)
+  samples = @docket.tanker.trace_before(index, at)
   PastTrace { compartment: at, time: @docket.tanker.entries[index].time, samples }
 }
 

@@ -40,7 +40,7 @@ fn replay(capacities: Capacities, entries: [Entry]) -> Tanker {
 }
 
 // Returns the tanker as it was just before the entry at this index.
-pub fn Docket.tanker_before(self, index: Size) -> Tanker {
+fn Docket.tanker_before(self, index: Size) -> Tanker {
   require index < @tanker.entries.size
 
   claim result.entries == @tanker.entries[..index] and result.has_capacities(@capacities())

@@ -374,27 +374,43 @@ pub fn Tanker.bottle_of(self, source: Size) -> Bottle {
   @corrected_bottles.get(source) else pickup.reading.bottle
 }
 
-// A bottle to test, and when it was filled. `source` is its pickup's index in the entries.
+// A bottle to test, and when it was filled. `source` is its pickup's index in the entries, and
+// `reading` has that pickup's latest bottle number.
 pub data Sample { source: Size, time: Moment, reading: Reading }
 
-fn sample_of(entries: [Entry], source: Size) -> Sample {
-  entry = entries[source]
-  :collect(pickup) = entry.event else panic("only a pickup is a source")
-  Sample { source, time: entry.time, reading: pickup.reading }
+// True if the sample is its pickup as that was recorded, but with its latest bottle number.
+pub spec fn is_up_to_date(sample: Sample, entries: [Entry]) -> Bool {
+  is_in_bottle(entries, sample.source, sample.reading.bottle)
+    and entries[sample.source].time == sample.time
+    and entries[sample.source].event is :collect(pickup)
+    and sample.reading == Reading { ..pickup.reading, bottle: sample.reading.bottle }
 }
 
-pub spec fn is_trace(samples: [Sample], entries: [Entry], at: Int) -> Bool {
-  is_complete = every source, entry in entries {
-    if entry.event is :collect(pickup) and could_reach(entries, source, at) {
-      samples.has(Sample { source, time: entry.time, reading: pickup.reading })
+fn Tanker.sample_of(self, source: Size) -> Sample {
+  claim result.source == source and is_up_to_date(result, @entries)
+
+  entry = @entries[source]
+  :collect(pickup) = entry.event else panic("only a pickup is a source")
+  Sample {
+    source,
+    time: entry.time,
+    reading: Reading { ..pickup.reading, bottle: @bottle_of(source) },
+  }
+}
+
+// True if the samples are the trace of compartment `at` after the first `count` entries, with the
+// bottle numbers that they have after all of them.
+pub spec fn is_trace(samples: [Sample], entries: [Entry], count: Size, at: Int) -> Bool {
+  if count > entries.size { return false }
+  is_complete = every source: Size {
+    if could_reach(entries[..count], source, at) {
+      any sample in samples { sample.source == source }
     }
   }
 
   // No farm comes under suspicion without cause.
   is_fair = every sample in samples {
-    could_reach(entries, sample.source, at)
-      and entries[sample.source].event is :collect(pickup)
-      and pickup.reading == sample.reading
+    could_reach(entries[..count], sample.source, at) and is_up_to_date(sample, entries)
   }
 
   is_complete and is_fair
@@ -405,19 +421,33 @@ pub spec fn is_trace(samples: [Sample], entries: [Entry], at: Int) -> Bool {
 pub fn Tanker.trace(self, at: Size) -> List<Sample> {
   require at < @compartments.size
 
-  claim is_trace(result, @entries, at)
+  claim is_trace(result, @entries, @entries.size, at)
 
-  sources = @compartments[at].sources.keys().sorted()
+  @samples_of(@compartments[at].sources)
+}
 
-  // The search for a proof can get stuck without these steps.
-  prove every source: Size { sources.has(source) == could_reach(@entries, source, at) }
+// Returns a compartment's trace as it was just before the entry at this index, but with today's
+// bottle numbers.
+pub fn Tanker.trace_before(self, index: Size, at: Size) -> List<Sample> {
+  require index < @entries.size
 
-  // So each source has a sample.
-  prove every source in sources {
-    source < @entries.size and @entries[source].event is :collect(_)
+  claim is_trace(result, @entries, index, at)
+
+  @samples_of(sources_after(@entries[..index], at))
+}
+
+fn Tanker.samples_of(self, sources: Set<Size>) -> List<Sample> {
+  claim every sample in result {
+    sources.has(sample.source) and is_up_to_date(sample, @entries)
   }
 
-  sources.map(source => sample_of(@entries, source))
+  claim every source: Size {
+    if sources.has(source) {
+      any sample in result { sample.source == source }
+    }
+  }
+
+  sources.keys().sorted().map(source => @sample_of(source))
 }
 
 pub type Mark = unmarked | suspect | failed
