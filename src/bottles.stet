@@ -1,12 +1,9 @@
 // Which sample bottles are in use. A trace is of no use if one of its bottles stands for two farms.
+import ./corrections { is_in_bottle }
 import ./events { Bottle, Entry }
 import ./mixing { could_reach }
 import ./route { Farm }
 import ./tanker { Sample, Tanker }
-
-spec fn is_in_bottle(entry: Entry, bottle: Int) -> Bool {
-  entry.event is :collect(pickup) and pickup.reading.bottle == bottle
-}
 
 spec fn is_in_last_run(entries: [Entry], source: Int) -> Bool {
   every later, entry in entries { later <= source or entry.event is not :start_run }
@@ -19,24 +16,26 @@ spec fn is_needed(entries: [Entry], source: Int) -> Bool {
 }
 
 pub spec fn is_in_use(entries: [Entry], bottle: Int) -> Bool {
-  any source, entry in entries { is_in_bottle(entry, bottle) and is_needed(entries, source) }
+  any source: Size {
+    is_in_bottle(entries, source, bottle) and is_needed(entries, source)
+  }
 }
 
 // Returns the farm whose sample is in this bottle, if it's in use.
 pub fn bottle_holder(tanker: Tanker, bottle: Bottle) -> Farm? {
   claim (result is not none) == is_in_use(tanker.entries, bottle)
 
-  holder_in_last_run(tanker.entries, bottle) else holder_in_traces(tanker, bottle)
+  holder_in_last_run(tanker, bottle) else holder_in_traces(tanker, bottle)
 }
 
-fn holder_in_last_run(entries: [Entry], bottle: Bottle) -> Farm? {
-  claim (result is not none) == any source, entry in entries {
-    is_in_bottle(entry, bottle) and is_in_last_run(entries, source)
+fn holder_in_last_run(tanker: Tanker, bottle: Bottle) -> Farm? {
+  claim (result is not none) == any source: Size {
+    is_in_bottle(tanker.entries, source, bottle) and is_in_last_run(tanker.entries, source)
   }
 
-  for entry in reverse entries {
+  for index, entry in reverse tanker.entries {
     if entry.event is :start_run { return none }
-    if entry.event is :collect(pickup) and pickup.reading.bottle == bottle {
+    if entry.event is :collect(pickup) and tanker.bottle_of(index) == bottle {
       return pickup.reading.farm
     }
   }
@@ -45,14 +44,16 @@ fn holder_in_last_run(entries: [Entry], bottle: Bottle) -> Farm? {
 }
 
 fn holder_in_traces(tanker: Tanker, bottle: Bottle) -> Farm? {
-  claim (result is not none) == any source, entry in tanker.entries {
-    is_in_bottle(entry, bottle) and any at: Size { could_reach(tanker.entries, source, at) }
+  claim (result is not none) == any source: Size {
+    is_in_bottle(tanker.entries, source, bottle)
+      and any at: Size { could_reach(tanker.entries, source, at) }
   }
 
   for at in 0..tanker.compartments.size {
-    invariant every source, entry in tanker.entries {
+    invariant every source: Size {
       every done in 0..at {
-        not (is_in_bottle(entry, bottle) and could_reach(tanker.entries, source, done))
+        not (is_in_bottle(tanker.entries, source, bottle)
+          and could_reach(tanker.entries, source, done))
       }
     }
 
@@ -65,28 +66,31 @@ fn holder_in_traces(tanker: Tanker, bottle: Bottle) -> Farm? {
 }
 
 // Returns, for each sample, whether a later pickup has its bottle.
-pub fn are_reused(entries: [Entry], samples: [Sample]) -> List<Bool> {
+pub fn are_reused(tanker: Tanker, samples: [Sample]) -> List<Bool> {
   claim result.size == samples.size
   claim every row, sample in samples {
-    result[row] == any later, entry in entries {
-      later > sample.source and is_in_bottle(entry, sample.reading.bottle)
+    result[row] == any later: Size {
+      later > sample.source and is_in_bottle(tanker.entries, later, sample.reading.bottle)
     }
   }
 
+  entries = tanker.entries
   earliest = samples.map(sample => sample.source).min() else return []
   var last_uses = Map<Bottle, Size>()
   for index in earliest..entries.size {
     invariant every bottle, last in last_uses {
-      last < index and is_in_bottle(entries[last], bottle)
+      last < index and is_in_bottle(entries, last, bottle)
     }
 
     invariant every done in earliest..index {
-      if entries[done].event is :collect(pickup) {
-        last_uses.get(pickup.reading.bottle) is some(last) and last >= done
+      every bottle: Bottle {
+        if is_in_bottle(entries, done, bottle) {
+          last_uses.get(bottle) is some(last) and last >= done
+        }
       }
     }
 
-    if entries[index].event is :collect(pickup) { last_uses[pickup.reading.bottle] = index }
+    if entries[index].event is :collect(_) { last_uses[tanker.bottle_of(index)] = index }
   }
 
   samples.map(sample => last_uses.get(sample.reading.bottle) is some(last) and last > sample.source)
@@ -108,9 +112,9 @@ pub proof fn a_bottle_stands_for_one_pickup(
   bottle: Int,
 ) {
   require took_free_bottles(entries), first < second < entries.size
-  require could_reach(entries, first, first_at), is_in_bottle(entries[first], bottle)
+  require could_reach(entries, first, first_at), is_in_bottle(entries, first, bottle)
 
-  claim not is_in_bottle(entries[second], bottle)
+  claim not is_in_bottle(entries, second, bottle)
 
   // The first pickup's milk was aboard at the second, so its bottle was in use then.
   was_aboard_earlier(entries, first, first_at, second)

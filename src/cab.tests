@@ -75,6 +75,13 @@ pub fn Cab.listed(edit self) -> List<Text> {
     .map(row => "{row[0]} {row[2]}" + if row.has("reused") { " reused" } else { "" })
 }
 
+// Returns what the list of stops has after this supplier's name, number and kind of milk.
+pub fn Cab.row(edit self, supplier: Str) -> Text {
+  rows = @work("").lines().map(line => line.words().list())
+  row = rows.first_where(words => words.get(1) == supplier) else panic("it has no row")
+  row[4..].join(" ")
+}
+
 pub fn Cab.entry_count(self) -> Int { @app.docket.tanker.entries.size }
 
 // Single keys seldom fill in a form, so some of these are whole answers.

@@ -21,3 +21,12 @@ test "every list of samples has a pickup's latest number, even a list from befor
   cab.work(each("2", "h{up.repeat(each(1, 2, 4, 5))}\r"))
   expect cab.listed() == ["31 11"]
 }
+
+test "a farm's row has its pickup's latest number" {
+  var cab = Cab.new([
+    :start_run,
+    collect(1041, :conventional, [1000, 0, 0]),
+    correct(1, first: 1041, from: 1041, to: 510),
+  ])
+  expect cab.row("Ballygiblin") == "1,000 4.0 510 1"
+}

@@ -76,13 +76,6 @@ test "a part goes where the driver chose, before or after its depth, and is ques
   expect cab.levels() == [0, 1850]
 }
 
-// Returns what the list of stops has after this supplier's name, number and kind of milk.
-fn Cab.row(edit self, supplier: Str) -> Text {
-  rows = @work("").lines().map(line => line.words().list())
-  row = rows.first_where(words => words.get(1) == supplier) else panic("it has no row")
-  row[4..].join(" ")
-}
-
 fn after_a_part() -> Cab {
   var cab = cab_with([3000])
   cab.measure(farm_m, 1000, 11)

@@ -3,7 +3,8 @@ import ./events { Entry, Pickup, Reading }
 import ./route { Farm, Route, Stop }
 import ./units { Celsius, Liters }
 
-pub type Visit = collected(Pickup) | too_warm(Celsius) | skipped
+// `source` is the pickup's index in the entries.
+pub type Visit = collected(source: Size, pickup: Pickup) | too_warm(Celsius) | skipped
 
 // The liters of all of a farm's pickups in this run, and those that the last one left.
 pub data Tally { farm: Farm, taken: Int, left: Liters }
@@ -22,13 +23,13 @@ pub type Run {
 pub fn Run.current(entries: [Entry]) -> Run {
   start = entries.find_last_where(entry => entry.event is :start_run) else 0
   var run = Run {}
-  for entry in entries[start..] {
-    match entry.event {
+  for index in start..entries.size {
+    match entries[index].event {
       :collect(pickup) => {
         (farm, liters) = (pickup.reading.farm, pickup.reading.liters)
         taken = (run.tally(farm)?.taken else 0) + liters
         run.tallies[farm.supplier] = Tally { farm, taken, left: pickup.reading.liters_left() }
-        run.visits[farm.supplier] = :collected(pickup)
+        run.visits[farm.supplier] = :collected(index, pickup)
         run.collected += liters
       }
       :refuse(milk) => run.visits[milk.farm.supplier] = :too_warm(milk.celsius)
@@ -71,13 +72,13 @@ pub fn Run.shortfall(self, reading: Reading) -> Shortfall? {
 pub fn Run.is_waiting(self, farm: Farm) -> Bool {
   match @visit(farm) {
     none => true
-    some(:collected(pickup)) => pickup.reading.rest is not none
+    some(:collected(_, pickup)) => pickup.reading.rest is not none
     some(:too_warm(_) | :skipped) => false
   }
 }
 
 pub fn Run.is_emptied(self, farm: Farm) -> Bool {
-  @visit(farm) is some(:collected(pickup)) and pickup.reading.rest is none
+  @visit(farm) is some(:collected(_, pickup)) and pickup.reading.rest is none
 }
 
 // Returns the positions of the other stops that are waiting, in the order that the driver will

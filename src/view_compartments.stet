@@ -2,8 +2,8 @@
 part of view
 
 fn sample_list(edit app: App, title: Str, samples: [Sample]) {
-  remarks: List<Text> = are_reused(app.docket.tanker.entries, samples)
-    .map(is_reused => if is_reused { "reused" } else { "" })
+  remarks: List<Text> =
+    are_reused(app.docket.tanker, samples).map(is_reused => if is_reused { "reused" } else { "" })
   columns = [
     fitted_column("Bottle", samples.map(sample => "{sample.reading.bottle}"), :right),
     ui.TableColumn { title: "Farm" },

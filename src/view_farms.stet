@@ -5,7 +5,7 @@ fn stop_list(edit app: App, run: Run) {
   stops = app.route.stops
   rows = stops.map(
     stop => [stop.farm.name, stop.farm.supplier, Text(stop.farm.milk.title)]
-      + visit_cells(stop, run)
+      + visit_cells(stop, run, app.docket.tanker)
   )
 
   // The liters left get a column only while there are any, and the figures close up to make room.
@@ -68,7 +68,7 @@ fn totals_line(app: App, run: Run) {
 }
 
 // The liters are the whole run's, and the other cells are the last visit's.
-fn visit_cells(stop: Stop, run: Run) -> List<Text> {
+fn visit_cells(stop: Stop, run: Run, tanker: Tanker) -> List<Text> {
   taken: Text = run.tally(stop.farm)?.taken.with_commas() else ""
   left: Text = run.liters_left(stop.farm)?.with_commas() else ""
   match run.visit(stop.farm) {
@@ -77,11 +77,11 @@ fn visit_cells(stop: Stop, run: Run) -> List<Text> {
     some(:skipped) => [taken, left, "", "skipped", ""]
     some(:too_warm(celsius)) if taken.is_empty() => ["too warm", "", "{celsius}", "", ""]
     some(:too_warm(celsius)) => [taken, left, "{celsius}", "too warm", ""]
-    some(:collected(pickup)) => [
+    some(:collected(source, pickup)) => [
       taken,
       left,
       "{pickup.reading.celsius}",
-      "{pickup.reading.bottle}",
+      "{tanker.bottle_of(source)}",
       compartments_text(pickup.shares),
     ]
   }
