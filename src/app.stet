@@ -1,6 +1,6 @@
 // The state of the interface, and what the driver can do to it.
 import zone { Zone }
-import ./bottles { bottle_holder, took_free_bottles }
+import ./bottles { bottle_holder, clashing_farm, took_free_bottles }
 import ./caution { cautions, spoils_milk }
 import ./chart { Advice, advise, is_best_advice, liters_at, liters_on_chart }
 import ./docket { Docket }
@@ -144,10 +144,10 @@ fn App.replace_docket(edit self, take changed: Docket) -> Bool {
 // If the event is refused or can't be saved, the screen stays as it is, to try again.
 fn App.record(edit self, event: Event, now: Moment) {
   // The form checked the bottle, and nothing can have been recorded since.
-  require if event is :collect(pickup) {
-    bottle_holder(@docket.tanker, pickup.reading.bottle) is none
-  } else {
-    true
+  require match event {
+    :collect(pickup) => bottle_holder(@docket.tanker, pickup.reading.bottle) is none
+    :correct_bottle(correction) => clashing_farm(@docket.tanker, correction) is none
+    else => true
   }
 
   claim if took_free_bottles((old @docket).tanker.entries) {

@@ -1,6 +1,6 @@
 // Which sample bottles are in use. A trace is of no use if one of its bottles stands for two farms.
 import ./corrections { is_in_bottle }
-import ./events { Bottle, Entry }
+import ./events { Bottle, Correction, Entry }
 import ./mixing { could_reach }
 import ./route { Farm }
 import ./tanker { Sample, Tanker }
@@ -9,10 +9,14 @@ spec fn is_in_last_run(entries: [Entry], source: Int) -> Bool {
   every later, entry in entries { later <= source or entry.event is not :start_run }
 }
 
+spec fn is_aboard(entries: [Entry], source: Int) -> Bool {
+  any at: Size { could_reach(entries, source, at) }
+}
+
 // A pickup's sample is needed until its run is over and its milk has been washed out of every
 // compartment.
 spec fn is_needed(entries: [Entry], source: Int) -> Bool {
-  is_in_last_run(entries, source) or any at: Size { could_reach(entries, source, at) }
+  is_in_last_run(entries, source) or is_aboard(entries, source)
 }
 
 pub spec fn is_in_use(entries: [Entry], bottle: Int) -> Bool {
@@ -45,8 +49,7 @@ fn holder_in_last_run(tanker: Tanker, bottle: Bottle) -> Farm? {
 
 fn holder_in_traces(tanker: Tanker, bottle: Bottle) -> Farm? {
   claim (result is not none) == any source: Size {
-    is_in_bottle(tanker.entries, source, bottle)
-      and any at: Size { could_reach(tanker.entries, source, at) }
+    is_in_bottle(tanker.entries, source, bottle) and is_aboard(tanker.entries, source)
   }
 
   for at in 0..tanker.compartments.size {
@@ -63,6 +66,25 @@ fn holder_in_traces(tanker: Tanker, bottle: Bottle) -> Farm? {
   }
 
   none
+}
+
+// True if the corrected pickup is in a present trace, and so is a pickup with its new number.
+pub spec fn would_share_bottle(entries: [Entry], correction: Correction) -> Bool {
+  is_aboard(entries, correction.source) and any other: Size {
+    is_in_bottle(entries, other, correction.to) and is_aboard(entries, other)
+  }
+}
+
+// Returns the farm that a correction would share its bottle with in the present traces. A bottle
+// that's in use in any other way doesn't stop one, since it says what has already happened.
+pub fn clashing_farm(tanker: Tanker, correction: Correction) -> Farm? {
+  claim (result is not none) == would_share_bottle(tanker.entries, correction)
+
+  if not tanker.compartments.any(compartment => compartment.sources.has(correction.source)) {
+    return none
+  }
+
+  holder_in_traces(tanker, correction.to)
 }
 
 // Returns, for each sample, whether a later pickup has its bottle.
@@ -96,10 +118,14 @@ pub fn are_reused(tanker: Tanker, samples: [Sample]) -> List<Bool> {
   samples.map(sample => last_uses.get(sample.reading.bottle) is some(last) and last > sample.source)
 }
 
-// True if no pickup took a bottle that was in use at the time.
+// True if no pickup took a bottle that was in use at the time, and no correction shared one.
 pub spec fn took_free_bottles(entries: [Entry]) -> Bool {
   every index, entry in entries {
-    if entry.event is :collect(pickup) { not is_in_use(entries[..index], pickup.reading.bottle) }
+    match entry.event {
+      :collect(pickup) => not is_in_use(entries[..index], pickup.reading.bottle)
+      :correct_bottle(correction) => not would_share_bottle(entries[..index], correction)
+      else => true
+    }
   }
 }
 

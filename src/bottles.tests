@@ -55,3 +55,23 @@ test "reuse goes by the corrected numbers, in the order of the pickups" {
   tanker = tanker_after([100], history + corrections)
   expect are_reused(tanker, tanker.trace_before(1, 0) + tanker.trace(0)) == expected
 }
+
+test "a correction clashes just when both pickups are in the present traces" {
+  var history: List<Event> = [
+    collect(7, :conventional, [10, 0]),
+    collect(8, :conventional, [0, 10]),
+  ]
+  washed: List<Size> = each([], [0], [1], [0, 1])
+  for at in 0..2 {
+    history.push(deliver(at, 10))
+    if washed.has(at) { history.push(:wash(at)) }
+  }
+
+  if each(false, true) { history.push(:start_run) }
+  tanker = tanker_after([100, 100], history)
+  (source, from, to) = each((0, 7, 8), (1, 8, 7))
+  correction = Correction { source, farm: farm("{from}", :conventional), from, to }
+  expected: Farm? = if washed.is_empty() { farm("{to}", :conventional) } else { none }
+  expect clashing_farm(tanker, correction) == expected
+  expect clashing_farm(tanker, Correction { ..correction, to: 9 }) is none
+}
