@@ -4,14 +4,18 @@ import ./bottles { bottle_holder, clashing_farm, took_free_bottles }
 import ./caution { cautions, spoils_milk }
 import ./chart { Advice, advise, is_best_advice, liters_at, liters_on_chart }
 import ./docket { Docket }
-import ./events { Delivery, Entry, Event, LateResult, Pickup, Pumping, Reading, WarmMilk }
-import ./form { Field, Form, Mistake, TooWarm, pumped_down }
+import ./events {
+  Correction, Delivery, Entry, Event, LateResult, Pickup, Pumping, Reading, WarmMilk,
+}
+import ./form { Field, Form, Mistake, TooWarm, parse_bottle, pumped_down }
 import ./plan
 import ./route { Farm, Route, Stop }
 import ./run { Run }
 import ./tanker { Refusal, Sample, is_trace }
 import ./units { Liters, celsius_text, liters_text }
-import ./words { caution_text, event_text, leftover_text, refusal_text, shortfall_text, time_text }
+import ./words {
+  caution_text, clash_text, event_text, leftover_text, refusal_text, shortfall_text, time_text,
+}
 
 part app_compartments, app_farms, app_history
 
@@ -26,6 +30,7 @@ pub type Screen =
   | delivery(at: Size)
   | history
   | past_trace(PastTrace)
+  | correction(source: Size)
 
 pub data Notice { text: Text, is_warning: Bool = false }
 
@@ -48,6 +53,7 @@ pub data App {
   form: Form = Form {},
   typed_liters: Text = "",
   typed_depth_after: Text = "",
+  typed_bottle: Text = "",
   notice: Notice? = none,
   question: Question? = none,
 }

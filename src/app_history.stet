@@ -52,6 +52,29 @@ pub fn App.fail_delivery(edit self) {
   )
 }
 
+pub fn App.start_correction(edit self) {
+  if @docket.tanker.entries.get(@selected_entry)?.event is not some(:collect(_)) {
+    return @refuse(:no_such_pickup)
+  }
+
+  @typed_bottle.clear()
+  @go_to(:correction(@selected_entry))
+}
+
+// `source` is the pickup's index in the entries.
+pub fn App.correct_bottle(edit self, source: Size, now: Moment) {
+  to = parse_bottle(@typed_bottle) catch mistake { return @warn(mistake.message) }
+  reading = @docket.tanker.sample_of(source).reading
+  if to == reading.bottle {
+    @go_to(:history)
+    return @refuse(:same_bottle)
+  }
+
+  correction = Correction { source, farm: reading.farm, from: reading.bottle, to }
+  if clashing_farm(@docket.tanker, correction) is some(farm) { return @warn(clash_text(to, farm)) }
+  @submit(:correct_bottle(correction), now)
+}
+
 pub fn App.ask_to_undo(edit self) {
   last = @docket.tanker.entries.last() else return @warn("There's nothing to undo.")
   advice = if last.event is :collect(_) | :pump(_) {

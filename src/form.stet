@@ -54,9 +54,13 @@ fn Form.celsius(self, route: Route) -> Celsius {
   celsius
 }
 
-fn Form.free_bottle(self, tanker: Tanker) -> Bottle {
-  bottle = @bottle.trim().parse_digits(10)
+pub fn parse_bottle(typed: Str) -> Bottle {
+  typed.trim().parse_digits(10)
     else fail Mistake { field: :bottle, message: "Type the number on the sample bottle." }
+}
+
+fn Form.free_bottle(self, tanker: Tanker) -> Bottle {
+  bottle = parse_bottle(@bottle)
   if bottle_holder(tanker, bottle) is some(farm) {
     fail Mistake {
       field: :bottle,

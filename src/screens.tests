@@ -241,6 +241,7 @@ fn Cab.expected_lines(self) -> List<Text> {
     :pump_amount(from, to) => ["Pump from {from + 1} to {to + 1}"]
     :delivery(at) => ["Deliver compartment {at + 1}"]
     :history => ["Time Entry"]
+    :correction(_) => panic("no move starts a correction")
     :past_trace(_) => {
       selected = tanker.entries[@app.selected_entry].event
       index = if selected is :fail_delivery(late) { late.delivery } else { @app.selected_entry }
@@ -327,7 +328,7 @@ fn expect_shown(event: Event, lines: [Text]) {
     }
     :fail_check(at) | :wash(at) => expect heading.starts_with("Compartment {at + 1} ")
     :fail_delivery(_) => expect heading == "Time Entry"
-    :correct_bottle(_) => panic("no key makes a correction")
+    :correct_bottle(_) => panic("no move makes a correction")
     :skip(_) | :start_run => expect heading.starts_with("Farm No. Milk")
   }
 }

@@ -386,7 +386,7 @@ pub spec fn is_up_to_date(sample: Sample, entries: [Entry]) -> Bool {
     and sample.reading == Reading { ..pickup.reading, bottle: sample.reading.bottle }
 }
 
-fn Tanker.sample_of(self, source: Size) -> Sample {
+pub fn Tanker.sample_of(self, source: Size) -> Sample {
   claim result.source == source and is_up_to_date(result, @entries)
 
   entry = @entries[source]

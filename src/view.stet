@@ -37,6 +37,7 @@ pub fn show(edit app: App, now: Moment) {
     :delivery(at) => delivery_screen(edit app, at, now)
     :history => history_screen(edit app)
     :past_trace(past) => past_trace_screen(edit app, past)
+    :correction(source) => correction_screen(edit app, source, now)
   }
 
   if app.notice is some(notice) {

@@ -1,7 +1,7 @@
 // How events and refusals are put to the driver.
 import zone { Zone }
 import ./caution { Caution }
-import ./events { Event, Reading, receivers }
+import ./events { Bottle, Event, Reading, receivers }
 import ./route { Farm }
 import ./run { Shortfall, Tally }
 import ./tanker { Refusal, Tanker }
@@ -75,4 +75,8 @@ fn farm_text(farm: Farm) -> Text { "{farm.name} ({farm.supplier})" }
 
 pub fn leftover_text(tally: Tally) -> Text {
   "{liters_text(tally.left)} at {farm_text(tally.farm)}"
+}
+
+pub fn clash_text(bottle: Bottle, holder: Farm) -> Text {
+  "Bottle {bottle} already has the sample from {farm_text(holder)}. If that's wrong too, correct it first. To swap two numbers, give one a spare number for now."
 }
