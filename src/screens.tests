@@ -8,7 +8,7 @@ import ./cab { Cab, down, escape, moves, up, with_two_farms }
 import ./caution { cautions }
 import ./chart { liters_at }
 import ./docket { Docket }
-import ./events { Delivery, Event, LateResult, Pickup, Reading, Rest, WarmMilk }
+import ./events { Bottle, Correction, Delivery, Event, LateResult, Pickup, Reading, Rest, WarmMilk }
 import ./meter { Comparison }
 import ./plan { fill_in_order, propose, stops_that_fit }
 import ./route { Farm, Stop }
@@ -48,16 +48,31 @@ fn compartment_line(tanker: Tanker, at: Size) -> Text {
 
 fn Cab.time_text(self, time: Moment) -> Text { @app.zone.format("%d/%m/%y %H:%M", time) }
 
+// Returns the entries' events as if each bottle number had been typed right at the farm.
+fn Cab.corrected_events(self) -> List<Event> {
+  var events = @events()
+  for event in @events() {
+    if event is :correct_bottle(correction) and edit events[correction.source] is :collect(pickup) {
+      pickup.reading.bottle = correction.to
+    }
+  }
+
+  events
+}
+
+fn Cab.corrected_reading(self, source: Size) -> Reading {
+  :collect(pickup) = @corrected_events()[source] else panic("that isn't a pickup")
+  pickup.reading
+}
+
 fn Cab.trace_lines(self, title: Str, trace: [Sample]) -> List<Text> {
   var lines: List<Text> = ["{title}: {samples(trace.size)}", "Bottle Farm Supplier Collected"]
   for sample in trace {
-    farm = sample.reading.farm
-    is_reused = @events()[sample.source + 1..]
-      .any(event => event is :collect(pickup) and pickup.reading.bottle == sample.reading.bottle)
+    Reading { farm, bottle, .. } = @corrected_reading(sample.source)
+    is_reused = @corrected_events()[sample.source + 1..]
+      .any(event => event is :collect(pickup) and pickup.reading.bottle == bottle)
     remark = if is_reused { " reused" } else { "" }
-    lines.push(
-      "{sample.reading.bottle} {farm.name} {farm.supplier} {@time_text(sample.time)}{remark}"
-    )
+    lines.push("{bottle} {farm.name} {farm.supplier} {@time_text(sample.time)}{remark}")
   }
 
   lines
@@ -65,8 +80,8 @@ fn Cab.trace_lines(self, title: Str, trace: [Sample]) -> List<Text> {
 
 fn Cab.run_events(self) -> List<Event> {
   var events = List<Event>()
-  for entry in @app.docket.tanker.entries {
-    if entry.event is :start_run { events.clear() } else { events.push(entry.event) }
+  for event in @corrected_events() {
+    if event is :start_run { events.clear() } else { events.push(event) }
   }
 
   events
@@ -241,7 +256,11 @@ fn Cab.expected_lines(self) -> List<Text> {
     :pump_amount(from, to) => ["Pump from {from + 1} to {to + 1}"]
     :delivery(at) => ["Deliver compartment {at + 1}"]
     :history => ["Time Entry"]
-    :correction(_) => panic("no move starts a correction")
+    :correction(_) => {
+      reading = @corrected_reading(@app.selected_entry)
+      time = @time_text(tanker.entries[@app.selected_entry].time)
+      [farm_heading(reading.farm), "Collected on {time}, bottle {reading.bottle}"]
+    }
     :past_trace(_) => {
       selected = tanker.entries[@app.selected_entry].event
       index = if selected is :fail_delivery(late) { late.delivery } else { @app.selected_entry }
@@ -328,7 +347,11 @@ fn expect_shown(event: Event, lines: [Text]) {
     }
     :fail_check(at) | :wash(at) => expect heading.starts_with("Compartment {at + 1} ")
     :fail_delivery(_) => expect heading == "Time Entry"
-    :correct_bottle(_) => panic("no move makes a correction")
+    :correct_bottle(correction) => {
+      expect heading == farm_heading(correction.farm)
+      expect lines[6].ends_with("bottle {correction.from}")
+      expect number_in(lines[7].strip_prefix("Right number ")) == correction.to
+    }
     :skip(_) | :start_run => expect heading.starts_with("Farm No. Milk")
   }
 }
@@ -372,6 +395,9 @@ const more_moves: List<Text> = [
   "\r900\r4\r7\rl400\r\r",
   "h\r",
   "hfy",
+  "hb",
+  "hb1\r",
+  "hb072\r",
 ]
 
 test "after any keys, the screen is right, and what's recorded is what it showed" (seed: u64) {
@@ -506,10 +532,33 @@ fn Cab.fail_from_history(edit self, edit rng: random.Rng) -> Outcome {
   }))
 }
 
+// Mostly chooses a pickup. The numbers are those that pickups use, so they often clash.
+fn Cab.correct_from_history(edit self, edit rng: random.Rng) -> Outcome {
+  events = @corrected_events()
+  indexes: List<Size> = List.filled_by(events.size, index => index)
+  choices = indexes.filter(index => events[index] is :collect(_) or rng.below(10) == 0)
+  source = rng.choice(choices) else return :nothing
+  screen = @press("h" + up.repeat(events.size - 1 - source) + "b")
+  @expect_right_screen(lines_of(screen))
+  expect screen.contains("Choose a pickup") == (events[source] is not :collect(_))
+  :collect(Pickup { reading, .. }) = events[source] else return :nothing
+
+  (aboard, to) = (@bottles_aboard(), 1 + rng.below(12))
+  @press("{to.zero_pad(rng.below(4))}\r")
+  if to == reading.bottle or (aboard.has(source) and aboard.values().has(to)) { return :nothing }
+  :records(:correct_bottle(Correction { source, farm: reading.farm, from: reading.bottle, to }))
+}
+
+// Returns the bottle of each pickup in the present traces, by its index in the entries.
+fn Cab.bottles_aboard(self) -> Map<Size, Bottle> {
+  sources = @app.docket.tanker.compartments.flat_map(compartment => compartment.sources.keys())
+  Map.of(sources, source => (source, @corrected_reading(source).bottle))
+}
+
 // Begins at the list of stops, and types a job as far as any question.
 fn Cab.start_job(edit self, edit rng: random.Rng) -> Outcome {
   (tanker, at) = (@app.docket.tanker, rng.below(3))
-  match rng.below(17) {
+  match rng.below(20) {
     0..=4 => @visit_farm(edit rng)
     5 => @skip_farm(rng.below(5))
     6 | 7 => @pump_from(at, edit rng)
@@ -527,6 +576,7 @@ fn Cab.start_job(edit self, edit rng: random.Rng) -> Outcome {
       :asks(:start_run)
     }
     15 => @fail_from_history(edit rng)
+    16..=18 => @correct_from_history(edit rng)
     else => {
       @press("u")
       if tanker.entries.is_empty() { :nothing } else { :asks_to_undo }
@@ -559,7 +609,7 @@ test "over days of work, the docket has just what the driver typed and agreed to
   var rng = random.new(seed), cab = Cab.new(), typed = List<Event>(), undone = List<Event>()
   cab.session.resize((80, 40))
   cab.app.docket.save(".")
-  for _ in 0..40 {
+  for _ in 0..48 {
     cab.now += 1h
     outcome = cab.start_job(edit rng)
     is_asked = outcome is :asks(_) | :asks_to_undo
@@ -583,6 +633,7 @@ test "over days of work, the docket has just what the driver typed and agreed to
     }
 
     expect cab.events() == typed
+    expect Set.of(cab.bottles_aboard().values()).size == cab.bottles_aboard().size
     cab.expect_right_screen(lines_of(cab.press("")))
     cab.back_to_stops()
   }
