@@ -1,6 +1,6 @@
 // Types into the built program, PROGRAM, on a terminal of its own. It drives one stop to the dairy,
 // with nine compartments, a long route and years of entries in the docket. Then it fails the oldest
-// delivery, and takes the largest tank in two parts.
+// delivery, takes the largest tank in two parts, and corrects the oldest pickup's bottle.
 import exec
 import io
 import net
@@ -35,6 +35,12 @@ fn write_files() {
     events.push("\{\"collect\":\{\"reading\":\{{reading}},\"shares\":[5,0,0,0,0,0,0,0,0]}}")
     events.push(`{"deliver":{"compartment":0,"liters":5,"metered":5}}`)
     events.push(`{"wash":0}`)
+    if number % 10 == 4 {
+      bottles = "\"from\":{number},\"to\":{earlier_loads + number}"
+      correction = "\"source\":{events.size - 3},\"farm\":{farm_json(number)},{bottles}"
+      events.push("\{\"correct_bottle\":\{{correction}}}")
+    }
+
     if number % 10 == 9 {
       late = "\"delivery\":{events.size - 2},\"compartment\":0,\"delivered_at\":\"{time}\""
       events.push("\{\"fail_delivery\":\{{late}}}")
@@ -107,5 +113,14 @@ fn main() {
     ("\x1b[A\r2000\r3.8\r2\r3\r", "Collected 1,003,000 L"),
     ("3fy", "Compartment 3 failed its check. To test: 1 sample"),
     ("\x1b", "q quit"),
+  ])
+  drive([
+    ("", "Collected 1,003,000 L"),
+    ("h\x1b[Hb", "bottle 0"),
+    ("9223372036854775807\r", "Corrected bottle 0 to 9223372036854775807 for Farm 0"),
+    ("\x1b[B\r", "9223372036854775807 Farm 0"),
+    ("\x1b", "b correct bottle"),
+    ("\x1b", "q quit"),
+    ("uy", "Undone: Corrected bottle 0"),
   ])
 }
