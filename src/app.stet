@@ -1,8 +1,9 @@
 // The state of the interface, and what the driver can do to it.
 import zone { Zone }
-import ./bottles { bottle_holder, clashing_farm, took_free_bottles }
+import ./bottles { bottle_holder, clashing_farm, took_free_bottles, would_share_bottle }
 import ./caution { cautions, spoils_milk }
 import ./chart { Advice, advise, is_best_advice, liters_at, liters_on_chart }
+import ./corrections { is_in_bottle }
 import ./docket { Docket }
 import ./events {
   Correction, Delivery, Entry, Event, LateResult, Pickup, Pumping, Reading, WarmMilk,
@@ -11,7 +12,7 @@ import ./form { Field, Form, Mistake, TooWarm, parse_bottle, pumped_down }
 import ./plan
 import ./route { Farm, Route, Stop }
 import ./run { Run }
-import ./tanker { Refusal, Sample, is_trace }
+import ./tanker { Refusal, Sample, is_trace, is_up_to_date }
 import ./units { Liters, celsius_text, liters_text }
 import ./words {
   caution_text, clash_text, event_text, leftover_text, refusal_text, shortfall_text, time_text,

@@ -19,6 +19,11 @@ pub fn App.open_past_trace(edit self) {
     lists_load(@screen, @docket.tanker.entries, late)
   }
 
+  // Whichever list it opens has each pickup's latest bottle number.
+  claim if old @screen is :history and @screen is :past_trace(past) {
+    every sample in past.samples { is_up_to_date(sample, @docket.tanker.entries) }
+  }
+
   entry = @docket.tanker.entries.get(@selected_entry) else return
   past = match entry.event {
     :deliver(delivery) => @trace_before(@selected_entry, delivery.compartment)
@@ -63,6 +68,23 @@ pub fn App.start_correction(edit self) {
 
 // `source` is the pickup's index in the entries.
 pub fn App.correct_bottle(edit self, source: Size, now: Moment) {
+  spec entries = (old @docket).tanker.entries
+  spec typed = (old @typed_bottle).trim().parse_digits(10)
+
+  // What's submitted is the number that was typed, for this pickup, and the tanker accepts it.
+  claim before App.submit(_, event, _) {
+    event is :correct_bottle(correction)
+      and correction.source == source
+      and typed == some(correction.to)
+      and (old @docket).tanker.refusal(event) is none
+  }
+
+  // Any new number is submitted, unless two pickups in the present traces would then share it.
+  claim (App.submit called)
+    == (typed is some(bottle)
+      and not is_in_bottle(entries, source, bottle)
+      and not would_share_bottle(entries, source, bottle))
+
   to = parse_bottle(@typed_bottle) catch mistake { return @warn(mistake.message) }
   reading = @docket.tanker.sample_of(source).reading
   if to == reading.bottle {

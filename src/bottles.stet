@@ -1,5 +1,5 @@
 // Which sample bottles are in use. A trace is of no use if one of its bottles stands for two farms.
-import ./corrections { is_in_bottle }
+import ./corrections { is_in_bottle, last_correction }
 import ./events { Bottle, Correction, Entry }
 import ./mixing { could_reach }
 import ./route { Farm }
@@ -68,17 +68,17 @@ fn holder_in_traces(tanker: Tanker, bottle: Bottle) -> Farm? {
   none
 }
 
-// True if the corrected pickup is in a present trace, and so is a pickup with its new number.
-pub spec fn would_share_bottle(entries: [Entry], correction: Correction) -> Bool {
-  is_aboard(entries, correction.source) and any other: Size {
-    is_in_bottle(entries, other, correction.to) and is_aboard(entries, other)
+// True if the pickup at index `source` is in a present trace, and so is a pickup with this bottle.
+pub spec fn would_share_bottle(entries: [Entry], source: Int, bottle: Int) -> Bool {
+  is_aboard(entries, source) and any other: Size {
+    is_in_bottle(entries, other, bottle) and is_aboard(entries, other)
   }
 }
 
 // Returns the farm that a correction would share its bottle with in the present traces. A bottle
 // that's in use in any other way doesn't stop one, since it says what has already happened.
 pub fn clashing_farm(tanker: Tanker, correction: Correction) -> Farm? {
-  claim (result is not none) == would_share_bottle(tanker.entries, correction)
+  claim (result is not none) == would_share_bottle(tanker.entries, correction.source, correction.to)
 
   if not tanker.compartments.any(compartment => compartment.sources.has(correction.source)) {
     return none
@@ -123,41 +123,34 @@ pub spec fn took_free_bottles(entries: [Entry]) -> Bool {
   every index, entry in entries {
     match entry.event {
       :collect(pickup) => not is_in_use(entries[..index], pickup.reading.bottle)
-      :correct_bottle(correction) => not would_share_bottle(entries[..index], correction)
+      :correct_bottle(correction) =>
+        not would_share_bottle(entries[..index], correction.source, correction.to)
       else => true
     }
   }
 }
 
-// Then a bottle stands for just one pickup, in all of the compartments' traces together.
+// Then a bottle stands for just one pickup, in all of the compartments' traces together. Only a
+// correction can give its number to a later pickup, and only to one that's in no trace.
 pub proof fn a_bottle_stands_for_one_pickup(
   entries: [Entry],
   first: Size,
   second: Size,
-  first_at: Size,
   bottle: Int,
 ) {
   require took_free_bottles(entries), first < second < entries.size
-  require could_reach(entries, first, first_at), is_in_bottle(entries, first, bottle)
+  require is_aboard(entries, first), is_in_bottle(entries, first, bottle)
+  require is_aboard(entries, second)
+    or (last_correction(entries, first) is none and last_correction(entries, second) is none)
 
   claim not is_in_bottle(entries, second, bottle)
 
-  // The first pickup's milk was aboard at the second, so its bottle was in use then.
-  was_aboard_earlier(entries, first, first_at, second)
-}
-
-// Milk that has been washed out of every compartment doesn't come back.
-proof fn was_aboard_earlier(entries: [Entry], source: Size, at: Size, count: Size) {
-  require could_reach(entries, source, at), source < count <= entries.size
-
-  claim any then: Size { could_reach(entries[..count], source, then) }
-
-  if count < entries.size {
-    earlier = entries[..entries.size - 1]
-    if entries[entries.size - 1].event is :pump(pumping) and not could_reach(earlier, source, at) {
-      was_aboard_earlier(earlier, source, pumping.from, count)
-    } else {
-      was_aboard_earlier(earlier, source, at, count)
-    }
+  // Milk that has been washed out of every compartment doesn't come back. So both pickups were
+  // aboard when either of them got its number.
+  earlier = entries[..entries.size - 1]
+  prove is_aboard(earlier, first)
+  if second < earlier.size and is_in_bottle(earlier, first, bottle) {
+    prove if is_aboard(entries, second) { is_aboard(earlier, second) }
+    a_bottle_stands_for_one_pickup(earlier, first, second, bottle)
   }
 }

@@ -249,6 +249,9 @@ pub fn Tanker.record(edit self, entry: Entry) {
     compartment.capacity == (old @compartments)[at].capacity
   }
 
+  // A correction leaves every compartment's liters and trace as they were.
+  claim if entry.event is :correct_bottle(_) { identical(@compartments, old @compartments) }
+
   if @refusal(entry.event) is some(refusal) { fail refusal }
   match entry.event {
     :collect(pickup) => load(edit @compartments, pickup.shares, source: @entries.size)
