@@ -109,8 +109,19 @@ pub fn cautions(tanker: Tanker, event: Event) -> List<Caution> {
   }
 
   match event {
-    :collect(pickup) =>
-      receivers(pickup.shares).flat_map(at => cautions_for_loading(tanker, at, pickup.reading.farm))
+    :collect(pickup) => {
+      farm = pickup.reading.farm
+      found = receivers(pickup.shares).flat_map(at => cautions_for_loading(tanker, at, farm))
+
+      // Without this, the claims above need a long search.
+      prove every at, share in pickup.shares {
+        if share > 0 {
+          every caution in cautions_for_loading(tanker, at, farm) { found.has(caution) }
+        }
+      }
+
+      found
+    }
     :pump(pumping) => cautions_for_adding(
       tanker,
       pumping.to,
