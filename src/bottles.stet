@@ -148,9 +148,7 @@ pub proof fn a_bottle_stands_for_one_pickup(
   // Milk that has been washed out of every compartment doesn't come back. So both pickups were
   // aboard when either of them got its number.
   earlier = entries[..entries.size - 1]
-  prove is_aboard(earlier, first)
   if second < earlier.size and is_in_bottle(earlier, first, bottle) {
-    prove if is_aboard(entries, second) { is_aboard(earlier, second) }
     a_bottle_stands_for_one_pickup(earlier, first, second, bottle)
   }
 }
