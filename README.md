@@ -17,13 +17,18 @@ To try it, press Enter, and type `800`, `3.8` and `501` with Enter after each. I
 | The stops | This lists each farm with its supplier number. Up and Down choose a farm, Enter collects from it and `s` skips it. `1` to `9` open a compartment. `u` undoes the last entry, `h` shows the history, `n` starts a new run of the route and `q` quits. |
 | A proposal | Enter records it. To use other compartments, first press their numbers in the order that you'll fill them. `l` leaves some in the tank: type the dipstick depth after pumping, or nothing for the whole tank. |
 | A compartment | This lists its trace. `p` records pumping from it, `d` its delivery, `f` a failed quality check and `w` a wash. |
-| The history | Enter on a delivery, a failed check or a wash shows the trace as it was then. For a result that comes late, `f` on a delivery records that its load failed, and lists the samples to test. Enter on that result lists them again. |
+| The history | Enter on a delivery, a failed check or a wash shows the trace as it was then. For a result that comes late, `f` on a delivery records that its load failed, and lists the samples to test. Enter on that result lists them again. `b` on a pickup corrects its bottle number. |
 
 Esc goes back.
 
 The tanker's list shows FAILED for a compartment that has failed a check, or has been pumped into from a FAILED one. It shows SUSPECT for any other whose trace has any part of a failed load's tankful, which is all of that farm's pickups in that run. Neither is proposed until it's washed. In the history, a delivery that had any such part says "suspect".
 
 In a list of samples, a row says "reused" if a later pickup has the same bottle number. That bottle no longer has this row's milk.
+
+## Correcting a bottle number
+In the history, press `b` on the pickup and type the right number. That works even after its milk is delivered or its run is over. The new number then shows in the farm's row and in every list of samples, past or present, and "reused" goes by it. The correction is an entry of its own, with the farm and both numbers, and undo takes it back.
+
+Two pickups in the compartments' present traces can't have the same number, so a correction that would do that is refused. To swap two numbers, first give one of them a spare number.
 
 ## Taking part of a tank
 When the milk doesn't fit, the proposal screen advises the lowest depth that you can pump down to. Press `l` and enter the depth that you stopped at. The farm's row then shows the liters taken in this run and the liters left, and room is kept for those. Come back with a new depth, temperature and bottle. If a part has been in a failed load by then, the rest is suspect, and you choose its compartments yourself.
@@ -50,7 +55,9 @@ These hold for any entries, including those read from a file that has been edite
 - A delivery counts as suspect if, and only if, its trace at that delivery had a pickup that's now such a part. Putting the word in the history is only tested.
 - A failed check, on time or late, changes no compartment's mark unless its trace has a part of one of that load's tankfuls. That's for a load with any pickups. That `f` refuses a clean compartment is only tested.
 - The samples that a late result lists, when it's recorded and at Enter, are just the pickups that could have reached that load. Drawing the list is only tested.
-- A sample counts as reused if, and only if, a later pickup has its bottle. Putting the word in its row is only tested.
+- A trace, past or present, and a failed load's samples give each pickup's latest bottle number, with its time and the rest of its reading as they were recorded. Drawing them is only tested, and so is the number in a farm's row.
+- A correction changes one pickup's number, and no other's. It changes no compartment's liters or mark, no entry's time, and nothing about which deliveries or tankfuls are suspect. No trace gains or loses a pickup.
+- A sample counts as reused if, and only if, a later pickup has its bottle, going by the corrected numbers. Putting the word in its row is only tested.
 - There's a proposal if, and only if, the farm's tankful isn't suspect and the compartments that suit the milk have room for it. It places every liter, fits, and fills each compartment to the top before the next. It never sends organic milk where conventional milk has been since a wash, conventional milk into organic, or any into a compartment that's FAILED or whose trace has any part of a failed load's tankful.
 - Compartments that the driver chooses are filled in the order given, each to the top before the next, and no other gets any milk.
 - Undo leaves every compartment's liters, trace and mark as they were before the last entry, and keeps that entry as struck out.
@@ -61,7 +68,8 @@ These hold as an entry is made, and aren't checked again when the file is read.
 - The form's liters are the chart's own figure at one of its rows, and within half a liter of a straight line between rows. A depth is converted if, and only if, the chart covers it.
 - A pickup's liters and the liters left add up to the chart's liters for its first depth. The liters left are the chart's for the depth that was typed, which is accepted if, and only if, it's whole, is on the chart, takes something and leaves something.
 - When the milk doesn't fit, the advised depth fits, and no lower depth on the chart does. That's in all the room that a proposal may use, or in the driver's own choice. There's no advice only if no depth that fits would take anything. Showing the advice is only tested.
-- No bottle in the compartments' present traces stands for two pickups. That rests on a check at run time, as each pickup is recorded, that its bottle is still free.
+- No two pickups in the compartments' present traces have the same bottle number. That rests on a check at run time, as each pickup or correction is recorded.
+- A correction has the number that was typed. The form accepts any number but the one that the pickup already has, unless two pickups in the present traces would then share it. That it's for the pickup that the driver chose is only tested.
 - A pickup or a pumping raises a question if it would cost any organic milk its status. So does a pickup into a FAILED or SUSPECT compartment, a pickup from a suspect tankful, one that finds fewer liters than were left, and pumping between two whose marks differ. It's then recorded only after the `y` key. Looking up the liters that were left is only tested.
 - An entry or an undo takes effect only once its save has succeeded. Otherwise the docket stays as it was, and there's a warning.
 
