@@ -1,0 +1,33 @@
+# Reviews
+
+## 2027-01-07, of caf2909
+Two bugs, both seen in the built program at 80 by 24. Each case starts with a new docket on examples/route.json.
+
+### Bugs
+**1. A failed compartment says to test farms whose milk was never in the failed load.**
+- Input: collect Murphy into 1 (800 mm, 3.8 °C, bottle 501), and deliver 1 at 3,300 L. With no wash, collect Walsh into 1 (500 mm, 3.8 °C, bottle 502). In the history, press `f` and `y` on the delivery. Go back to the stops, and press `1`.
+- Right answer: 501 is the only sample to test, since Walsh's milk came aboard after that load was delivered. NOTES.md says that a failed load's pickups are those in its trace at its check or its delivery, and "Only those are listed as its samples". 502 belongs in the compartment's trace, but not as a sample to test for that check.
+- What it did: the history listed 501 alone, but the compartment says "Compartment 1 failed its check. To test: 2 samples", and lists 501 and 502 alike. It's the same after a restart. So the driver has two lists for one check, and the nearer one puts Walsh under suspicion.
+- It's the same for a check that's on time, if a pickup goes into the compartment afterward. Pumping does it too: collect Murphy into 1 and Walsh into 2, fail 1, and pump 100 L from 1 to 2. That shows "Compartment 2 failed its check. To test: 2 samples", though 2 was never checked.
+
+**2. If the docket is replaced while the program is open, recorded entries are lost with no warning.** This takes something like restoring or syncing the folder, so it should be rare.
+- Input: record a pickup, and leave the program open. Move its folder aside, and put a copy in its place. Start the program on that folder in a second window, and record a pickup there. In the first window, press `s`. Quit both, and start again.
+- Right answer: the second window doesn't start, as NOTES.md says of a docket that's already open, or the first refuses to save over entries that it hasn't seen. A pickup that was shown as recorded has to stay (rules 3, 4 and 7).
+- What it did: both windows ran, and both showed their entries as recorded. After the restart the second pickup was gone from the liters, the traces and the file, and wasn't struck out either.
+- It doesn't need a second window. Copy another docket.json over the open one, and the next entry silently wipes out all that was copied in.
+
+### For the owner to decide
+These are as NOTES.md or README.md describes them, but each could hurt someone.
+1. **A true correction can be refused, which leaves the wrong bottle on a failed load's list.** A's bottle 510 is typed as 501, and compartment 1 is delivered but not washed. On the next run, bottle 510 is used for B, and is accepted since it looks free. Correcting A to 510 is now refused until A's or B's milk is washed out. The message says to correct B, whose number is right. A late result then lists 501 for A, and not "510, reused". So the open question in NOTES.md is about more than swapping two numbers.
+2. **A slip in a correction can give two pickups in one delivered load the same number, unasked.** Collect A with 11 and B with 12 into 1, deliver it and wash. Correcting A to 12 is accepted, and the load's list then has "12 A reused" and "12 B". Should that need a yes?
+3. **Milk that's known to be suspect is proposed as sound after a new run.** Take 1,000 L of A's 3,000 L, fail that compartment, and start a new run. The question names the 2,000 L, but doesn't say that they're suspect. They're then proposed into a clean compartment.
+4. **Going back from a proposal drops the depth after, and doesn't say so.** Take part of a tank with `l`, press Esc to check the bottle, and go on with Enter. The whole tank is now proposed, and one more Enter would record it and finish the farm.
+
+Two gaps that you've already accepted are still there: an undone pumping is in no trace, and a pickup that's edited from 1,000 L to 7,000 L in the file opens as 7,000 L.
+
+### What else was tried, with no bug found
+- Files: a docket that's empty or cut short, `--new` over one, a second window through a link to the folder, a link to the file, a folder that's moved away while in use, and no terminal. Each is refused with a message.
+- Odd input: control characters, wide characters and twin names in a route, limits with too many decimal places, keys pressed under a question, and the largest temperature and bottle number through a restart. A bottle number of 20 digits is refused, as if it weren't a number.
+- Screens: 22 farms with milk left, 14 corrections of one pickup, and one farm across nine compartments. There a long choice that's still short of room has its lines cut with "…", but each complete choice was shown whole.
+- 18,000 random keys and short runs of keys, on tankers of one, three and nine compartments. No panic showed, and each docket opened again.
+- Size: 168,000 entries (33 MB), and 15,000 pickups with no wash. Starting, a pickup, an undo, a correction and a past trace each took 0.2 s or less.
