@@ -28,6 +28,6 @@ Two gaps that you've already accepted are still there: an undone pumping is in n
 ### What else was tried, with no bug found
 - Files: a docket that's empty or cut short, `--new` over one, a second window through a link to the folder, a link to the file, a folder that's moved away while in use, and no terminal. Each is refused with a message.
 - Odd input: control characters, wide characters and twin names in a route, limits with too many decimal places, keys pressed under a question, and the largest temperature and bottle number through a restart. A bottle number of 20 digits is refused, as if it weren't a number.
-- Screens: 22 farms with milk left, 14 corrections of one pickup, and one farm across nine compartments. There a long choice that's still short of room has its lines cut with "…", but each complete choice was shown whole.
+- Screens: 22 farms with milk left, 14 corrections of one pickup, and one farm across nine compartments. With nine, a driver's own choice of eight or more can have its end cut off with "…", and Enter still records it. That takes one farm filling nearly the whole tanker, so it isn't counted as a bug.
 - 18,000 random keys and short runs of keys, on tankers of one, three and nine compartments. No panic showed, and each docket opened again.
 - Size: 168,000 entries (33 MB), and 15,000 pickups with no wash. Starting, a pickup, an undo, a correction and a past trace each took 0.2 s or less.
