@@ -44,36 +44,59 @@ A new run forgets what was left, and **the form can't follow that milk any furth
 - Each of the `stops` has a `farm`, its `expected_liters`, which are used to keep room for it, and its tank's `chart`, as rows of `[millimeters, liters]`.
 
 ## What's proved
-These hold for any entries, including those read from a file that has been edited.
+The proofs cover how each answer is worked out. Drawing it on the screen is only tested, and so is that a key acts on the farm, compartment or entry that the driver chose.
 
+### For any docket, even one whose file has been edited
+**Liters**
 - No compartment holds more than its capacity.
 - No pickup is above the temperature limit that's recorded with it.
 - Every liter collected is in a compartment or has been delivered, and each compartment holds what went in less what came out.
-- A trace has the sample of every pickup whose milk could have reached that compartment since its last wash, through any chain of pumping, and no others.
-- A compartment's milk counts as organic only if no conventional milk could have reached it since its last wash.
-- A compartment is FAILED if, and only if, since its last wash it has failed a check, made a delivery that has failed, or been pumped into from one that was FAILED. Any other is SUSPECT if, and only if, its trace has any part of a failed load's tankful. That's a pickup from the same supplier and run as one that was in the load's trace at its check, or for a late result, at its delivery.
-- A delivery counts as suspect if, and only if, its trace at that delivery had a pickup that's now such a part. Putting the word in the history is only tested.
-- A failed check, on time or late, changes no compartment's mark unless its trace has a part of one of that load's tankfuls. That's for a load with any pickups. That `f` refuses a clean compartment is only tested.
-- The samples that a late result lists, when it's recorded and at Enter, are just the pickups that could have reached that load. Drawing the list is only tested.
-- A trace, past or present, and a failed load's samples give each pickup's latest bottle number, with its time and the rest of its reading as they were recorded. Drawing them is only tested, and so is the number in a farm's row.
-- A correction changes one pickup's number, and no other's. It changes no compartment's liters or mark, no entry's time, and nothing about which deliveries or tankfuls are suspect. No trace gains or loses a pickup.
-- A sample counts as reused if, and only if, a later pickup has its bottle, going by the corrected numbers. Putting the word in its row is only tested.
-- There's a proposal if, and only if, the farm's tankful isn't suspect and the compartments that suit the milk have room for it. It places every liter, fits, and fills each compartment to the top before the next. It never sends organic milk where conventional milk has been since a wash, conventional milk into organic, or any into a compartment that's FAILED or whose trace has any part of a failed load's tankful.
-- Compartments that the driver chooses are filled in the order given, each to the top before the next, and no other gets any milk.
 - Undo leaves every compartment's liters, trace and mark as they were before the last entry, and keeps that entry as struck out.
 
-These hold as an entry is made, and aren't checked again when the file is read.
+**Traces and bottles**
+- A trace has the sample of every pickup whose milk could have reached that compartment since its last wash, through any chain of pumping, and no others.
+- A compartment's milk counts as organic only if no conventional milk could have reached it since its last wash.
+- Every list of samples, past or present, has each pickup's latest bottle number, with its time and its other figures as they were recorded. The number in a farm's row is only tested.
+- A correction changes one pickup's number. It changes no liters, time or mark, nor what's suspect, and no trace gains or loses a pickup.
+- A sample counts as reused if, and only if, a later pickup has its bottle, going by the corrected numbers.
 
-- The form takes the depth, the temperature and the bottle from its fields, and the limit from the route. It refuses a temperature below -0.5 °C and a bottle that's in use, and accepts any form with nothing wrong in it.
-- The form's liters are the chart's own figure at one of its rows, and within half a liter of a straight line between rows. A depth is converted if, and only if, the chart covers it.
-- A pickup's liters and the liters left add up to the chart's liters for its first depth. The liters left are the chart's for the depth that was typed, which is accepted if, and only if, it's whole, is on the chart, takes something and leaves something.
-- When the milk doesn't fit, the advised depth fits, and no lower depth on the chart does. That's in all the room that a proposal may use, or in the driver's own choice. There's no advice only if no depth that fits would take anything. Showing the advice is only tested.
-- No two pickups in the compartments' present traces have the same bottle number. That rests on a check at run time, as each pickup or correction is recorded.
-- A correction has the number that was typed. The form accepts any number but the one that the pickup already has, unless two pickups in the present traces would then share it. That it's for the pickup that the driver chose is only tested.
-- A pickup or a pumping raises a question if it would cost any organic milk its status. So does a pickup into a FAILED or SUSPECT compartment, a pickup from a suspect tankful, one that finds fewer liters than were left, and pumping between two whose marks differ. It's then recorded only after the `y` key. Looking up the liters that were left is only tested.
-- An entry or an undo takes effect only once its save has succeeded. Otherwise the docket stays as it was, and there's a warning.
+**Failed checks**
+
+A failed load's pickups are those in its trace when it was checked, or for a late result, when it was delivered. Its tankfuls are those pickups, and any others from the same farms in the same runs.
+
+- A compartment is FAILED if, and only if, one of these has happened since its last wash: it failed a check, it made a delivery that has failed, or it was pumped into from a FAILED one.
+- Any other compartment is SUSPECT if, and only if, its trace has part of a failed load's tankful.
+- A delivery is suspect if, and only if, its trace at the time had part of such a tankful, however late the load failed.
+- A failed check changes the mark only of a compartment whose trace has part of that load's tankfuls. That's for a load with a pickup in it. That `f` refuses a clean compartment is only tested.
+- A late result lists just that load's pickups, both when it's recorded and when it's opened from the history.
+
+**The "To test" list on a FAILED compartment's own screen can have farms that were never in the failed load,** since it's the compartment's present trace (see REVIEWS.md). For the load's own samples, press Enter on its failed check or late result in the history.
+
+**Proposals**
+- There's a proposal if, and only if, the farm's tankful isn't suspect and the compartments that suit its milk have room for it.
+- A proposal places every liter, fits, and fills each compartment to the top before the next.
+- It never sends organic milk where conventional milk has been since a wash, conventional milk into organic, or any milk into a FAILED or SUSPECT compartment.
+- Compartments that the driver chooses are filled in the order given, each to the top before the next, and no other gets any milk.
+- When the milk doesn't fit, the advised depth fits, and no lower depth on the chart does. That counts the room in the driver's own choice, or else all the room that a proposal may use. Advice is left out only if no depth that fits would take any milk.
+
+### As an entry is made
+These aren't checked again when the file is read.
+
+- The form reads the depth, the temperature and the bottle as they were typed, and takes the limit from the route. It refuses a temperature below -0.5 °C and a bottle that's in use, and accepts any form with nothing wrong in it.
+- A depth is converted if, and only if, the chart covers it. The liters are the chart's own figure at one of its rows, and within half a liter of a straight line between rows.
+- A depth after pumping is accepted if, and only if, it's whole, is on the chart, takes something and leaves something. The liters left are the chart's for that depth, and with the liters taken they add up to the chart's for the first depth.
+- No two pickups in the compartments' present traces have the same bottle number. That's checked every time a pickup or a correction is recorded.
+- A correction has the number that was typed. Any new number is accepted, unless two pickups in the present traces would then share it.
+- These raise a question, and are recorded only after the `y` key:
+  - a pickup or a pumping that would cost any organic milk its status
+  - a pickup into a FAILED or SUSPECT compartment, or from a suspect tankful
+  - pumping between two compartments whose marks differ
+  - a pickup that finds fewer liters than were left. Looking up what was left is only tested.
+- An entry or an undo takes effect only once its save has succeeded. Otherwise the program carries on without it, and gives a warning. What the file holds after a failed save is only tested.
 
 ### Where the proofs stop
+- The step from the form to the record is only tested: that a pickup is saved with the figures that were read, and in the compartments that were proposed or chosen.
+- The proofs assume that nothing else changes the docket. If its file or folder is replaced while the program is open, the next save overwrites it with no warning (see REVIEWS.md).
 - An edited file opens as long as its entries could have happened. It has no charts, so a pickup of 800 mm and 3,300 L that's edited to 7,000 L, along with its share, opens as 7,000 L. An edit can also raise a pickup's limit, change its farm, its kind of milk or the liters it left, repeat a bottle, or remove an entry.
 - The proofs are about what's recorded. Milk that's moved without an entry, or whose entry is undone, is in no trace.
 - They don't rule out a panic. One in the middle of a key's work puts the screen back as it was before that key.
