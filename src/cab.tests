@@ -67,12 +67,20 @@ pub fn Cab.states(edit self) -> List<Text> {
   rows.map(row => Text(row.cut(' ').0.trim_suffix(",")))
 }
 
+// Returns the words in each row of the list of samples.
+fn Cab.sample_rows(edit self) -> List<List<Text>> {
+  rows = @press("").lines().map(line => line.replace("│", " ").words().map(word => Text(word)))
+  rows.filter(row => row.get(1) == "Farm" and row[0] != "Bottle")
+}
+
 // Returns the bottle and the farm in each row of the list of samples, and whether it says "reused".
 pub fn Cab.listed(edit self) -> List<Text> {
-  rows = @press("").lines().map(line => line.trim_prefix("│").words().list())
-  rows
-    .filter(row => row.get(1) == "Farm" and row[0] != "Bottle")
-    .map(row => "{row[0]} {row[2]}" + if row.has("reused") { " reused" } else { "" })
+  @sample_rows().map(row => "{row[0]} {row[2]}" + if row.has("reused") { " reused" } else { "" })
+}
+
+// Returns the bottle and the farm in each row that says "test".
+pub fn Cab.to_test(edit self) -> List<Text> {
+  @sample_rows().filter(row => row.has("test")).map(row => "{row[0]} {row[2]}")
 }
 
 // Returns what the list of stops has after this supplier's name, number and kind of milk.

@@ -10,6 +10,7 @@ with Fs, Disk, FileInfo, FileControl = FakeDisk.new()
 
 const farm_a = 0
 const farm_b = 1
+const farm_c = 2
 
 fn failed_after_pumping() -> Cab {
   var cab = Cab.on(plain_route())
@@ -364,4 +365,55 @@ test "a farm's milk on another run is another tankful" {
   expect cab.measure(farm_a, 2000, 12).contains("Proposed: 2,000 L into")
   expect cab.press("\r").contains("Collected 2,000 L into")
   expect not cab.states().any(state => state == "SUSPECT" or state == "FAILED")
+}
+
+test "milk that came after a failed load is in the trace, but isn't to be tested" {
+  var cab = Cab.on(plain_route())
+  cab.collect(farm_a, 1000, 501, "1")
+  cab.work("1d1000\r")
+  cab.collect(farm_b, 1000, 502, "1")
+  cab.work("h" + up + "fy")
+  if each(false, true) { cab.restart() }
+  expect cab.work("1").contains("Compartment 1 failed its check. To test: 1 sample ")
+  expect cab.states()[0] == "FAILED" and cab.listed() == ["501 A", "502 B"]
+  expect cab.to_test() == ["501 A"]
+
+  expect not cab.press("uy").contains("test") and cab.listed() == ["501 A", "502 B"]
+}
+
+test "a compartment that's suspect, or was only pumped into, tests just the failed load's samples" {
+  var cab = Cab.on(plain_route())
+  cab.collect(farm_a, 9000, 11, "12")
+  cab.collect(farm_b, 1000, 12, "2")
+  cab.collect(farm_c, 1000, 13, "3")
+  cab.work("1fy")
+  expect cab.work("2").contains("Compartment 2 is suspect. To test: 1 sample ")
+  expect cab.listed() == ["11 A", "12 B"] and cab.to_test() == ["11 A"]
+
+  screen = cab.work("1p3100\ry")
+  expect screen.contains("To test: 1 sample ") and not screen.contains("failed its check")
+  expect cab.states() == ["FAILED", "SUSPECT", "FAILED"]
+  expect cab.listed() == ["11 A", "13 C"] and cab.to_test() == ["11 A"]
+
+  expect cab.press("fy").contains("Compartment 3 failed its check. To test: 2 samples")
+  expect cab.to_test() == ["11 A", "13 C"]
+}
+
+test "another part of a failed load's tankful is suspect, but isn't to be tested" {
+  var cab = Cab.on(plain_route())
+  cab.collect_part(farm_a, 3000, 2000, 11, "1")
+  cab.collect(farm_a, 2000, 12, "2")
+  cab.work("1fy")
+  expect cab.work("2").contains("Compartment 2 is suspect. To test: 0 samples")
+  expect cab.listed() == ["12 A"] and cab.to_test().is_empty()
+}
+
+test "a sample to test still says that its bottle was reused" {
+  var cab = Cab.on(plain_route())
+  cab.collect(farm_a, 1000, 11, "1")
+  cab.collect(farm_b, 1000, 12, "2")
+  cab.work("2d1000\rwy")
+  cab.work("h" + up.repeat(2) + "b11\r")
+  cab.work("1fy")
+  expect cab.listed() == ["11 A reused"] and cab.to_test() == ["11 A"]
 }
