@@ -2,8 +2,8 @@
 import random
 import system { FakeDisk }
 import ./cab { Cab, escape, up }
-import ./events { Event }
-import ./samples { collect, deliver, entry, fail_delivery, plain_route, pump }
+import ./events { Delivery, Event }
+import ./samples { collect, deliver, entry, fail_delivery, farm, plain_route, pump }
 import ./tanker { Tanker }
 
 with Fs, Disk, FileInfo, FileControl = FakeDisk.new()
@@ -416,4 +416,57 @@ test "a sample to test still says that its bottle was reused" {
   cab.work("h" + up.repeat(2) + "b11\r")
   cab.work("1fy")
   expect cab.listed() == ["11 A reused"] and cab.to_test() == ["11 A"]
+}
+
+// `failed` has the rows that were on each failed load's list as it was checked or delivered.
+fn Cab.expect_right_samples_to_test(edit self, at: Size, failed: [Text], is_checked: Bool) {
+  title = @work("{at + 1}").lines()[6]
+  wanted = @aboard(at).filter(row => failed.has(row))
+  expect @listed() == @aboard(at) and @to_test() == wanted
+  expect title.contains("failed its check") == is_checked
+  expect title.contains("To test: {wanted.size} sample")
+    or (wanted.is_empty() and not title.contains("test"))
+}
+
+test "whatever has happened, a compartment says to test just the samples of failed loads" (
+  seed: u64,
+) {
+  var rng = random.new(seed), cab = Cab.on(plain_route()), loads = List<Load>()
+  var failed = List<Text>(), is_checked = [false; 3]
+  cab.session.resize((80, 60))
+  for _ in 0..40 {
+    var docket = copy cab.app.docket.value
+    var event = draw_event(docket.tanker, edit rng)
+    if edit event is :collect(pickup) {
+      pickup.reading.farm = farm("{rng.below(6)}", :conventional)
+    }
+
+    if rng.below(15) == 0 { event = :fail_check(rng.below(3)) }
+    if rng.below(10) == 0 and rng.choice(loads) is some(load) {
+      event = fail_delivery(load.entry, load.compartment)
+      failed += load.rows
+      if not load.is_washed_since { is_checked[load.compartment] = true }
+    }
+
+    docket.tanker.record(entry(event)) catch _ { continue }
+    match event {
+      :fail_check(at) => {
+        failed += cab.aboard(at)
+        is_checked[at] = true
+      }
+      :deliver(Delivery { compartment, .. }) =>
+        loads.push(Load { entry: cab.entry_count(), compartment, rows: cab.aboard(compartment) })
+      :wash(at) => {
+        is_checked[at] = false
+        for edit load in loads {
+          if load.compartment == at { load.is_washed_since = true }
+        }
+      }
+      else => {}
+    }
+
+    cab.app.docket = Frozen.of(docket)
+    shown = rng.below(3)
+    cab.expect_right_samples_to_test(shown, failed, is_checked[shown])
+  }
 }

@@ -65,17 +65,59 @@ fn Cab.corrected_reading(self, source: Size) -> Reading {
   pickup.reading
 }
 
-fn Cab.trace_lines(self, title: Str, trace: [Sample]) -> List<Text> {
-  var lines: List<Text> = ["{title}: {samples(trace.size)}", "Bottle Farm Supplier Collected"]
+// `to_test` has pickups' indexes in the entries.
+fn Cab.trace_lines(self, title: Str, trace: [Sample], to_test: [Size] = []) -> List<Text> {
+  var lines: List<Text> = [title, "Bottle Farm Supplier Collected"]
   for sample in trace {
     Reading { farm, bottle, .. } = @corrected_reading(sample.source)
     is_reused = @corrected_events()[sample.source + 1..]
       .any(event => event is :collect(pickup) and pickup.reading.bottle == bottle)
-    remark = if is_reused { " reused" } else { "" }
+    remark = match (to_test.has(sample.source), is_reused) {
+      (true, true) => " test · reused"
+      (true, false) => " test"
+      (false, true) => " reused"
+      (false, false) => ""
+    }
+
     lines.push("{bottle} {farm.name} {farm.supplier} {@time_text(sample.time)}{remark}")
   }
 
   lines
+}
+
+// Returns a compartment's trace as it was just before the entry at this index.
+fn Cab.trace_then(self, index: Size, at: Size) -> List<Sample> {
+  var then = Tanker.new(@app.route.compartments)
+  for entry in @app.docket.tanker.entries[..index] { then.record(entry) }
+  then.trace(at)
+}
+
+// Returns each load that has failed, as the index of its check or its delivery and its compartment.
+fn Cab.failed_loads(self) -> List<(Size, Size)> {
+  var loads = List<(Size, Size)>()
+  for index, event in @events() {
+    if event is :fail_check(at) { loads.push((index, at)) }
+    if event is :fail_delivery(late) { loads.push((late.delivery, late.compartment)) }
+  }
+
+  loads
+}
+
+fn Cab.compartment_lines(self, at: Size) -> List<Text> {
+  (mark, trace) = (@app.docket.tanker.mark(at), @app.docket.tanker.trace(at))
+  if mark is :unmarked {
+    return @trace_lines("Compartment {at + 1} since its last wash: {samples(trace.size)}", trace)
+  }
+
+  var to_test = List<Size>()
+  var state = if mark is :suspect { "is suspect" } else { "was pumped into from a FAILED one" }
+  for (index, failed) in @failed_loads() {
+    to_test += @trace_then(index, failed).map(sample => sample.source)
+    if failed == at and not @events()[index..].has(:wash(at)) { state = "failed its check" }
+  }
+
+  count = trace.count(sample => to_test.has(sample.source))
+  @trace_lines("Compartment {at + 1} {state}. To test: {samples(count)}", trace, to_test)
 }
 
 fn Cab.run_events(self) -> List<Event> {
@@ -247,11 +289,7 @@ fn Cab.expected_lines(self) -> List<Text> {
     :reading => [farm_heading(@app.route.stops[@app.selected_stop].farm)]
     :placing(placing) => @placing_lines(placing)
     :depth_after(placing) => @placing_lines(placing).first_items(2)
-    :compartment(at) => {
-      has_failed = tanker.compartments[at].has_failed
-      state = if has_failed { "failed its check. To test" } else { "since its last wash" }
-      @trace_lines("Compartment {at + 1} {state}", tanker.trace(at))
-    }
+    :compartment(at) => @compartment_lines(at)
     :pump_target(from) => ["Pump from {from + 1}"]
     :pump_amount(from, to) => ["Pump from {from + 1} to {to + 1}"]
     :delivery(at) => ["Deliver compartment {at + 1}"]
@@ -271,9 +309,9 @@ fn Cab.expected_lines(self) -> List<Text> {
         else => panic("this entry has no trace")
       }
 
-      var then = Tanker.new(@app.route.compartments)
-      for entry in tanker.entries[..index] { then.record(entry) }
-      @trace_lines("Compartment {at + 1} on {@time_text(chosen.time)}", then.trace(at))
+      trace = @trace_then(index, at)
+      title = "Compartment {at + 1} on {@time_text(chosen.time)}: {samples(trace.size)}"
+      @trace_lines(title, trace)
     }
   }
 }
