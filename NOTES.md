@@ -19,6 +19,7 @@
 13. The advised depth always fits, and no lower depth on the chart does.
 14. Every list of samples gives each pickup's latest bottle number.
 15. A correction changes no liters, time or mark, and no trace gains or loses a pickup.
+16. A sample is shown as one to test only if it's a failed load's own pickup.
 
 ## Other rules
 **At a farm**
@@ -42,6 +43,7 @@
 - FAILED stays until a wash, and goes with any later pumping.
 - A late result makes its compartment FAILED only if that hasn't been washed since the delivery. That's from the time of the result, so pumping in between doesn't carry FAILED. A delivery can be failed more than once.
 - A failed load's pickups are those in its trace when it was checked, or for a late result, when it was delivered. Only those are listed as its samples.
+- A compartment's screen says "test" of any failed load's pickup that's in its trace, whichever compartment that load was in. It says "failed its check" only if a check or a late result of its own made it FAILED.
 - All of a farm's pickups in one run are one tankful. If any is a failed load's, they all count as that load's, whichever came first and however late the result. A compartment that isn't FAILED is SUSPECT while its trace has any of them, so only its own wash, or an undo, clears that. It's delivered as usual, and can fail a check of its own.
 - Nothing is proposed for the rest of a suspect tankful. It goes where the driver chooses, and needs a yes.
 - In the history, a delivery says "suspect" if its trace at that delivery had a pickup that now counts as a failed load's. That includes the failed delivery itself.

@@ -23,6 +23,8 @@ Esc goes back.
 
 The tanker's list shows FAILED for a compartment that has failed a check, or has been pumped into from a FAILED one. It shows SUSPECT for any other whose trace has any part of a failed load's tankful, which is all of that farm's pickups in that run. Neither is proposed until it's washed. In the history, a delivery that had any such part says "suspect".
 
+A compartment's screen lists its whole trace. The rows of a failed load's own pickups say "test", and its title counts those. A SUSPECT one may have none, if it only has another part of the tankful. For a load's full list, press Enter on its failed check or late result in the history.
+
 In a list of samples, a row says "reused" if a later pickup has the same bottle number. That bottle no longer has this row's milk.
 
 ## Correcting a bottle number
@@ -69,8 +71,8 @@ A failed load's pickups are those in its trace when it was checked, or for a lat
 - A delivery is suspect if, and only if, its trace at the time had part of such a tankful, however late the load failed.
 - A failed check changes the mark only of a compartment whose trace has part of that load's tankfuls. That's for a load with a pickup in it. That `f` refuses a clean compartment is only tested.
 - A late result lists just that load's pickups, both when it's recorded and when it's opened from the history.
-
-**The "To test" list on a FAILED compartment's own screen can have farms that were never in the failed load,** since it's the compartment's present trace (see REVIEWS.md). For the load's own samples, press Enter on its failed check or late result in the history.
+- A compartment's samples to test are just the pickups in its trace that are a failed load's own.
+- A compartment counts as having failed its own check if, and only if, since its last wash it failed one or made a delivery that has failed.
 
 **Proposals**
 - There's a proposal if, and only if, the farm's tankful isn't suspect and the compartments that suit its milk have room for it.

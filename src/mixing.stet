@@ -55,6 +55,22 @@ pub spec fn counts_as_failed(entries: [Entry], at: Int) -> Bool {
   }
 }
 
+// True if one of compartment `at`'s own loads has failed a check, and it hasn't been washed since
+// it held that load.
+pub spec fn failed_own_check(entries: [Entry], at: Int) -> Bool {
+  claim if result { counts_as_failed(entries, at) }
+
+  last = entries.last() else return false
+  earlier = entries[..entries.size - 1]
+  match last.event {
+    :fail_check(failed) if failed == at => true
+    :fail_delivery(late)
+      if late.compartment == at and not is_washed_since(earlier, late.delivery, at) => true
+    :wash(washed) if washed == at => false
+    else => failed_own_check(earlier, at)
+  }
+}
+
 // True if `event`, coming after `earlier`, fails a load whose trace had the pickup at index
 // `source`.
 pub spec fn fails_pickup(earlier: [Entry], event: Event, source: Int) -> Bool {

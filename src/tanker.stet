@@ -5,8 +5,9 @@ import ./events {
   Bottle, Correction, Delivery, Entry, Event, LateResult, Pickup, Pumping, Reading, receivers,
 }
 import ./mixing {
-  could_reach, counts_as_failed, failed_tankful_after, is_part_of, had_failed_part, is_failed_part,
-  is_failed_tankful, is_free_of_conventional, is_suspect, is_washed_since, run_of,
+  could_reach, counts_as_failed, failed_own_check, failed_tankful_after, is_part_of,
+  had_failed_part, is_failed_part, is_failed_pickup, is_failed_tankful, is_free_of_conventional,
+  is_suspect, is_washed_since, run_of,
 }
 import ./route { Capacities, Capacity, Farm, MilkKind }
 import ./units { Liters }
@@ -20,9 +21,13 @@ pub data Compartment {
   // A load from since its last wash has failed a quality check, or it has been pumped into from a
   // compartment where one had.
   has_failed: Bool = false,
+  // The first of those is so.
+  has_failed_own_check: Bool = false,
 }
 
 pub fn Compartment.room(self) -> Int { @capacity - @liters }
+
+fn Compartment.fail_check(edit self) { (@has_failed, @has_failed_own_check) = (true, true) }
 
 // All of a farm's pickups in one run, which are one milk.
 data Tankful { run: Size, supplier: Text }
@@ -33,7 +38,8 @@ pub type Tanker {
   // The number of the run that's going on, and of the one that each entry was made in.
   run: Size = 0,
   runs: List<Size> = [],
-  // The tankfuls that any failed load had a pickup from.
+  // Every failed load's pickups, by their index in the entries, and the tankfuls that they're from.
+  failed_pickups: Set<Size> = Set(),
   failed_tankfuls: Set<Tankful> = Set(),
   // The latest number of each pickup that has been corrected, by its index in the entries.
   corrected_bottles: Map<Size, Bottle> = Map(),
@@ -74,6 +80,14 @@ pub type Tanker {
   // one, has reached.
   claim every at, compartment in @compartments {
     compartment.has_failed == counts_as_failed(@entries, at)
+  }
+
+  claim every at, compartment in @compartments {
+    compartment.has_failed_own_check == failed_own_check(@entries, at)
+  }
+
+  claim every source: Size {
+    @failed_pickups.has(source) == is_failed_pickup(@entries, source)
   }
 
   claim @run == run_of(@entries, @entries.size) and @runs.size == @entries.size
@@ -258,13 +272,15 @@ pub fn Tanker.record(edit self, entry: Entry) {
     :pump(pumping) => transfer(edit @compartments, pumping)
     :deliver(delivery) => @compartments[delivery.compartment].liters = 0
     :fail_check(at) => {
-      @compartments[at].has_failed = true
+      @compartments[at].fail_check()
+      @failed_pickups.add_all(@compartments[at].sources)
       @failed_tankfuls.add_all(tankfuls_of(@entries, @runs, @compartments[at].sources))
     }
     :fail_delivery(late) => {
       at = late.compartment
-      if not has_wash_after(@entries, late.delivery, at) { @compartments[at].has_failed = true }
+      if not has_wash_after(@entries, late.delivery, at) { @compartments[at].fail_check() }
       sources = sources_after(@entries[..late.delivery], at)
+      @failed_pickups.add_all(sources)
       @failed_tankfuls.add_all(tankfuls_of(@entries, @runs, sources))
     }
     :wash(at) => @compartments[at] = Compartment { capacity: @compartments[at].capacity }
@@ -322,6 +338,7 @@ spec fn has_received(before: Compartment, after: Compartment, share: Int, source
   after.capacity == before.capacity
     and after.liters == before.liters + share
     and after.has_failed == before.has_failed
+    and after.has_failed_own_check == before.has_failed_own_check
     and every other: Size {
       after.sources.has(other) == (before.sources.has(other) or (other == source and share > 0))
     }
@@ -451,6 +468,19 @@ fn Tanker.samples_of(self, sources: Set<Size>) -> List<Sample> {
   }
 
   sources.keys().sorted().map(source => @sample_of(source))
+}
+
+// Returns the pickups in a compartment's trace whose samples are to be tested, by their index in
+// the entries. Another part of a failed load's tankful isn't one, and nor is milk that came
+// afterward.
+pub fn Tanker.to_test(self, at: Size) -> Set<Size> {
+  require at < @compartments.size
+
+  claim every source: Size {
+    result.has(source) == (could_reach(@entries, source, at) and is_failed_pickup(@entries, source))
+  }
+
+  @compartments[at].sources.intersection(@failed_pickups)
 }
 
 pub type Mark = unmarked | suspect | failed

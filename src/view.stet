@@ -102,7 +102,7 @@ fn compartment_row(tanker: Tanker, at: Size, level_width: Size) {
 fn contents_of(tanker: Tanker, at: Size) -> (Text, Style) {
   compartment = tanker.compartments[at]
   milk = tanker.milk_in(at)
-  samples = compartment.sources.size.with_noun("sample", "samples")
+  samples = samples_text(compartment.sources.size)
   match tanker.mark(at) {
     :failed => return ("FAILED, {samples}", alarm)
     :suspect => return ("SUSPECT, {samples}", alarm)

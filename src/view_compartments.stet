@@ -1,9 +1,20 @@
 // A compartment's trace, and the screens for what can be done to it.
 part of view
 
-fn sample_list(edit app: App, title: Str, samples: [Sample]) {
+table remark(is_to_test: Bool, is_reused: Bool) -> Str {
+  true  | true  => "test · reused"
+  true  | false => "test"
+  false | true  => "reused"
+  false | false => ""
+}
+
+fn samples_text(count: Int) -> Text { count.with_noun("sample", "samples") }
+
+// `to_test` has pickups' indexes in the entries.
+fn sample_list(edit app: App, title: Str, samples: [Sample], to_test: Set<Size> = Set()) {
+  reused = are_reused(app.docket.tanker, samples)
   remarks: List<Text> =
-    are_reused(app.docket.tanker, samples).map(is_reused => if is_reused { "reused" } else { "" })
+    List.filled_by(samples.size, row => remark(to_test.has(samples[row].source), reused[row]))
   columns = [
     fitted_column("Bottle", samples.map(sample => "{sample.reading.bottle}"), :right),
     ui.TableColumn { title: "Farm" },
@@ -12,7 +23,7 @@ fn sample_list(edit app: App, title: Str, samples: [Sample]) {
     fitted_column("", remarks, :right),
   ]
 
-  ui.panel("{title}: {samples.size.with_noun("sample", "samples")}", height: :fill, () => {
+  ui.panel(title, height: :fill, () => {
     selected = app.selected_sample
     app.selected_sample = ui.table_list(
       "samples",
@@ -34,14 +45,22 @@ fn sample_list(edit app: App, title: Str, samples: [Sample]) {
   })
 }
 
-fn compartment_screen(edit app: App, at: Size) {
-  title = if app.docket.tanker.compartments[at].has_failed {
-    "Compartment {at + 1} failed its check. To test"
-  } else {
-    "Compartment {at + 1} since its last wash"
+fn compartment_title(tanker: Tanker, at: Size) -> Text {
+  compartment = tanker.compartments[at]
+  state = match tanker.mark(at) {
+    :unmarked =>
+      return "Compartment {at + 1} since its last wash: {samples_text(compartment.sources.size)}"
+    :suspect => "is suspect"
+    :failed if compartment.has_failed_own_check => "failed its check"
+    :failed => "was pumped into from a FAILED one"
   }
 
-  sample_list(edit app, title, app.docket.tanker.trace(at))
+  "Compartment {at + 1} {state}. To test: {samples_text(tanker.to_test(at).size)}"
+}
+
+fn compartment_screen(edit app: App, at: Size) {
+  title = compartment_title(app.docket.tanker, at)
+  sample_list(edit app, title, app.docket.tanker.trace(at), app.docket.tanker.to_test(at))
   if ui.is_pressed(:char('p'), help: "pump") { app.start_pumping(at) }
   if ui.is_pressed(:char('d'), help: "deliver") { app.start_delivery(at) }
   if ui.is_pressed(:char('f'), help: "failed check") { app.fail_check(at) }

@@ -26,7 +26,7 @@ fn history_screen(edit app: App) {
 fn past_trace_screen(edit app: App, past: PastTrace) {
   sample_list(
     edit app,
-    "Compartment {past.compartment + 1} on {time_text(app.zone.value, past.time)}",
+    "Compartment {past.compartment + 1} on {time_text(app.zone.value, past.time)}: {samples_text(past.samples.size)}",
     past.samples,
   )
   if ui.is_pressed(:escape, help: "back") { app.go_to(:history) }
