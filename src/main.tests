@@ -1,9 +1,11 @@
 // These tests run the real main on a simulated machine.
+import json
 import extra/tui
 import server/scenarios {
   HostProcess, becomes_true, power_loss, read_file, run_command, start_command, wait, write_file,
 }
-import ./samples { route_json }
+import ./route { MilkKind }
+import ./samples { plain_route, route_json }
 
 fn with_route(scene: fn()) {
   scenarios.run(main, autostart: false, () => {
@@ -20,7 +22,7 @@ fn screen(process: HostProcess) -> Text {
 
 fn start(arguments: Str) -> HostProcess {
   process = start_command(arguments, has_terminal: true)
-  expect becomes_true(1s, () => screen(process).contains("Mitchelstown"))
+  expect becomes_true(1s, () => screen(process).contains("Limit 6.0 °C"))
   process
 }
 
@@ -85,5 +87,62 @@ test "whatever fails, the docket can be opened and has what was shown as recorde
     expect screen(restarted).contains("Collected 3,300 L")
       or (not was_shown and screen(restarted).contains("Collected 0 L"))
     restarted.type_text("q")
+  })
+}
+
+fn press(process: HostProcess, keys: Str, shown: Str) {
+  process.type_text(keys)
+  expect becomes_true(1s, () => screen(process).contains(shown))
+}
+
+fn quit(process: HostProcess) {
+  press(process, "\x1b", "q quit")
+  wait(1s)
+  process.type_text("q")
+  expect process.wait_for_exit(1s) == 0
+}
+
+// Writes the plain route, with these kinds of milk for farms A and B.
+fn write_route(a: MilkKind, b: MilkKind = :conventional) {
+  var route = plain_route()
+  (route.stops[0].farm.milk, route.stops[1].farm.milk) = (a, b)
+  write_file("route.json", json.encode(route))
+}
+
+fn expect_kind_is_refused(collected_as: MilkKind, changed_to: MilkKind) {
+  before = read_file("tanker/docket.json")
+  write_route(changed_to)
+  process = start_command("route.json tanker", has_terminal: true)
+  expect process.wait_for_exit(1s) == 1 and read_file("tanker/docket.json") == before
+
+  message = process.stderr() + process.terminal_output()
+  expect message.contains("Farm A (A) is {changed_to.title} in the route")
+  expect message.contains(
+    "Put {collected_as.title} back until that milk is washed out or its pickup is undone"
+  )
+  write_route(collected_as)
+}
+
+test "a farm's kind of milk can't be changed until its milk is washed out" with scenarios {
+  (first, second) = each((MilkKind.organic, MilkKind.conventional), (:conventional, :organic))
+  with_route(() => {
+    write_route(first)
+    var process = start("--new route.json tanker")
+    press(process, "\r1000\r4\r11\r2\r", "Collected 1,000 L into 2")
+    quit(process)
+    expect_kind_is_refused(first, second)
+
+    // B hasn't been collected.
+    write_route(first, b: :organic)
+    process = start("route.json tanker")
+    press(process, "2d1000\r", "Delivered")
+    quit(process)
+    expect_kind_is_refused(first, second)
+
+    process = start("route.json tanker")
+    press(process, "2wy", "Washed")
+    quit(process)
+    write_route(second)
+    quit(start("route.json tanker"))
   })
 }
