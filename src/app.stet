@@ -9,6 +9,7 @@ import ./events {
   Correction, Delivery, Entry, Event, LateResult, Pickup, Pumping, Reading, WarmMilk,
 }
 import ./form { Field, Form, Mistake, TooWarm, parse_bottle, pumped_down }
+import ./kinds { kinds_agree }
 import ./plan
 import ./route { Farm, Route, Stop }
 import ./run { Run }
@@ -129,6 +130,9 @@ fn App.replace_docket(edit self, take changed: Docket) -> Bool {
   claim before Docket.save(saved, folder) {
     identical(saved, old changed) and identical(folder, old @folder)
   }
+
+  // No entry or undo makes the route and a trace disagree on a farm's kind of milk.
+  claim if result { kinds_agree(@route.value, @docket.tanker.entries) }
 
   claim result == (Docket.save returned _)
   claim identical(@docket.value, if result { old changed } else { (old @docket).value })

@@ -11,6 +11,7 @@ import zone
 import extra/term_ui as ui
 import ./app { App }
 import ./docket { Docket, ImpossibleEntry }
+import ./kinds { kinds_agree }
 import ./route { Route }
 import ./tanker { Tanker }
 import ./view
@@ -38,6 +39,9 @@ claim never uses Docket.save_new except [start_docket]
 // An entry is taken back only by `undo`, and only after a yes.
 claim never uses Docket.without_last_entry except [App.undo]
 claim never uses App.undo except [App.answer_yes]
+
+// The form never starts with a route and a trace that disagree on a farm's kind of milk.
+claim before App.new(route, docket, _, _) { kinds_agree(route, docket.tanker.entries) }
 
 // Records the milk that a tanker collects on a route.
 data Options {
