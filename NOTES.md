@@ -20,6 +20,7 @@
 14. Every list of samples gives each pickup's latest bottle number.
 15. A correction changes no liters, time or mark, and no trace gains or loses a pickup.
 16. A sample is shown as one to test only if it's a failed load's own pickup.
+17. The form never runs with a route and a present trace that disagree on a farm's kind of milk.
 
 ## Other rules
 **At a farm**

@@ -45,6 +45,14 @@ A new run forgets what was left, and **the form can't follow that milk any furth
 - `tolerance_percent` is how far the dairy's meter may be from the docket before the form queries it. It's 0.5 if it's left out.
 - Each of the `stops` has a `farm`, its `expected_liters`, which are used to keep room for it, and its tank's `chart`, as rows of `[millimeters, liters]`.
 
+### Changing a farm's kind of milk
+The form won't start while a present trace has a pickup whose kind differs from the route's for that supplier. It names the farm, exits with 1 and changes nothing. Put the old kind back until that milk is washed out of every compartment, or its pickup is undone. Delivering it isn't enough. After the change, undoing that wash is refused too.
+
+- The form can't know which kind is right, and never changes a pickup's. Milk that was wrongly collected as organic stays organic in the docket, and so does what it was mixed with, so tell the dairy.
+- It goes by supplier numbers, so it doesn't notice if a farm's number is changed too, or if the farm is taken off the route.
+- After the wash, a farm's row has the route's kind, even beside liters that were collected as the other.
+- An older docket may have both kinds from one farm in its traces. Take that farm off the route until one of them is washed out.
+
 ## What's proved
 The proofs cover how each answer is worked out. Drawing it on the screen is only tested, and so is that a key acts on the farm, compartment or entry that the driver chose.
 
@@ -94,6 +102,7 @@ These aren't checked again when the file is read.
   - a pickup into a FAILED or SUSPECT compartment, or from a suspect tankful
   - pumping between two compartments whose marks differ
   - a pickup that finds fewer liters than were left. Looking up what was left is only tested.
+- The form starts, and an entry or an undo takes effect, only if every pickup in the present traces has the route's kind of milk for its supplier. That's checked each time, and the check objects to nothing else.
 - An entry or an undo takes effect only once its save has succeeded. Otherwise the program carries on without it, and gives a warning. What the file holds after a failed save is only tested.
 
 ### Where the proofs stop

@@ -9,14 +9,15 @@ import ./events {
   Correction, Delivery, Entry, Event, LateResult, Pickup, Pumping, Reading, WarmMilk,
 }
 import ./form { Field, Form, Mistake, TooWarm, parse_bottle, pumped_down }
-import ./kinds { kinds_agree }
+import ./kinds { changed_kind, kinds_agree }
 import ./plan
 import ./route { Farm, Route, Stop }
 import ./run { Run }
 import ./tanker { Refusal, Sample, is_trace, is_up_to_date }
 import ./units { Liters, celsius_text, liters_text }
 import ./words {
-  caution_text, clash_text, event_text, leftover_text, refusal_text, shortfall_text, time_text,
+  caution_text, clash_text, event_text, kind_in_change_text, leftover_text, refusal_text,
+  shortfall_text, time_text,
 }
 
 part app_compartments, app_farms, app_history
@@ -136,6 +137,13 @@ fn App.replace_docket(edit self, take changed: Docket) -> Bool {
 
   claim result == (Docket.save returned _)
   claim identical(@docket.value, if result { old changed } else { (old @docket).value })
+  claim result or (@notice is some(notice) and notice.is_warning)
+
+  // Undoing a wash brings back a trace that wasn't there to check at the start.
+  if changed_kind(@route.value, changed.tanker) is some(change) {
+    @warn(kind_in_change_text(change))
+    return false
+  }
 
   changed.save(@folder) catch e {
     advice = if @docket.put_back(@folder) {

@@ -1,16 +1,12 @@
 // Which sample bottles are in use. A trace is of no use if one of its bottles stands for two farms.
 import ./corrections { is_in_bottle, last_correction }
 import ./events { Bottle, Correction, Entry }
-import ./mixing { could_reach }
+import ./mixing { could_reach, is_aboard }
 import ./route { Farm }
 import ./tanker { Sample, Tanker }
 
 spec fn is_in_last_run(entries: [Entry], source: Int) -> Bool {
   every later, entry in entries { later <= source or entry.event is not :start_run }
-}
-
-spec fn is_aboard(entries: [Entry], source: Int) -> Bool {
-  any at: Size { could_reach(entries, source, at) }
 }
 
 // A pickup's sample is needed until its run is over and its milk has been washed out of every

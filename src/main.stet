@@ -11,10 +11,11 @@ import zone
 import extra/term_ui as ui
 import ./app { App }
 import ./docket { Docket, ImpossibleEntry }
-import ./kinds { kinds_agree }
+import ./kinds { changed_kind, kinds_agree }
 import ./route { Route }
 import ./tanker { Tanker }
 import ./view
+import ./words { kind_at_start_text }
 
 // An entry is made only by `submit`, which asks before milk is spoiled, or by a yes to a question.
 claim never uses App.record except [App.submit, App.answer_yes]
@@ -127,6 +128,10 @@ fn run(options: Options) -> ui.Ending {
     fail Failure {
       message: "the route's compartments aren't the docket's, so it's for another tanker",
     }
+  }
+
+  if changed_kind(route, docket.tanker) is some(change) {
+    fail Failure { message: system.unquoted_line(kind_at_start_text(change)) }
   }
 
   var app = App.new(route, docket, folder, local_zone)

@@ -2,10 +2,11 @@
 import json
 import extra/tui
 import server/scenarios {
-  HostProcess, becomes_true, power_loss, read_file, run_command, start_command, wait, write_file,
+  HostProcess, becomes_true, main_host, power_loss, read_file, run_command, start_command, wait,
+  write_file,
 }
 import ./route { MilkKind }
-import ./samples { plain_route, route_json }
+import ./samples { pickup, plain_route, route_json, tanker_after }
 
 fn with_route(scene: fn()) {
   scenarios.run(main, autostart: false, () => {
@@ -143,6 +144,26 @@ test "a farm's kind of milk can't be changed until its milk is washed out" with 
     press(process, "2wy", "Washed")
     quit(process)
     write_route(second)
+    quit(start("route.json tanker"))
+  })
+}
+
+test "an older docket with both kinds from one farm opens once that farm is off the route"
+    with scenarios {
+  with_route(() => {
+    var (before, after) = (pickup(1, :organic, [9, 0, 0]), pickup(2, :conventional, [0, 9, 0]))
+    (before.reading.farm.supplier, after.reading.farm.supplier) = ("A", "A")
+    tanker = tanker_after(plain_route().compartments, [:collect(before), :collect(after)])
+    main_host().run_function(() => {
+      io.make_folders("tanker")
+      Docket { tanker }.save_new("tanker")
+    })
+
+    write_route(each(MilkKind.all))
+    outcome = run_command("route.json tanker")
+    expect outcome.exit_code == 1 and outcome.stderr.contains("Take it off the route")
+
+    write_file("route.json", route_json)
     quit(start("route.json tanker"))
   })
 }

@@ -19,6 +19,11 @@ pub spec fn could_reach(entries: [Entry], source: Int, at: Int) -> Bool {
   }
 }
 
+// True if the pickup at index `source` is in any present trace.
+pub spec fn is_aboard(entries: [Entry], source: Int) -> Bool {
+  any at: Size { could_reach(entries, source, at) }
+}
+
 // True if no conventional milk could have reached compartment `at` since its last wash.
 pub spec fn is_free_of_conventional(entries: [Entry], at: Int) -> Bool {
   every source, entry in entries {

@@ -2,6 +2,7 @@
 import zone { Zone }
 import ./caution { Caution }
 import ./events { Bottle, Event, Reading, receivers }
+import ./kinds { ChangedKind }
 import ./route { Farm }
 import ./run { Shortfall, Tally }
 import ./tanker { Refusal, Tanker }
@@ -79,4 +80,20 @@ pub fn leftover_text(tally: Tally) -> Text {
 
 pub fn clash_text(bottle: Bottle, holder: Farm) -> Text {
   "Bottle {bottle} already has the sample from {farm_text(holder)}. If that's wrong too, correct it first. To swap two numbers, give one a spare number for now."
+}
+
+fn kinds_text(change: ChangedKind) -> Text {
+  "{farm_text(change.farm)} is {change.farm.milk.title} in the route, but was collected as {change.collected_as.title}"
+}
+
+pub fn kind_at_start_text(change: ChangedKind) -> Text {
+  if change.has_both {
+    return "{kinds_text(change)} too. Take it off the route until one of the two is washed out or its pickup is undone."
+  }
+
+  "{kinds_text(change)}. Put {change.collected_as.title} back until that milk is washed out or its pickup is undone."
+}
+
+pub fn kind_in_change_text(change: ChangedKind) -> Text {
+  "Not recorded, because {kinds_text(change)}, and that milk would be in a trace. First quit, and put {change.collected_as.title} back."
 }
