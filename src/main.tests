@@ -167,3 +167,39 @@ test "an older docket with both kinds from one farm opens once that farm is off 
     quit(start("route.json tanker"))
   })
 }
+
+// Collects A, and leaves that window open on a folder that's then replaced by a copy of itself.
+fn start_and_replace_folder() -> HostProcess {
+  write_route(:conventional)
+  first = start("--new route.json tanker")
+  press(first, "\r1000\r4\r11\r\r", "from Farm A.")
+  main_host().run_function(() => {
+    io.rename("tanker", "aside")
+    io.make_folders("tanker")
+    io.copy_file("aside/docket.json", "tanker/docket.json")
+  })
+
+  first
+}
+
+test "a window whose folder was replaced doesn't wipe out another's pickup" with scenarios {
+  with_route(() => {
+    first = start_and_replace_folder()
+    second = start("route.json tanker")
+    press(second, "\r1000\r4\r12\r\r", "from Farm B.")
+    saved = read_file("tanker/docket.json")
+
+    for keys in ["s", "uy"] {
+      press(first, "h", "Entry")
+      press(first, "\x1b", "q quit")
+      press(first, keys, "Quit and restart")
+      expect read_file("tanker/docket.json") == saved
+    }
+
+    quit(first)
+    quit(second)
+    restarted = start("route.json tanker")
+    press(restarted, "", "Collected 2,000 L")
+    quit(restarted)
+  })
+}
