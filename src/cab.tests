@@ -20,6 +20,7 @@ pub fn Cab.new(history: [Event] = []) -> Cab { Cab.on(sample_route(), history) }
 
 pub fn Cab.on(route: Route, history: [Event] = []) -> Cab {
   docket = Docket { tanker: tanker_after(route.compartments, history) }
+  docket.save(".") catch _ { panic("the docket wasn't saved") }
   Cab { app: App.new(route, docket, ".", Zone.new_utc()), session: ui.Session.new((80, 24)) }
 }
 
