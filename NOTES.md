@@ -21,6 +21,7 @@
 15. A correction changes no liters, time or mark, and no trace gains or loses a pickup.
 16. A sample is shown as one to test only if it's a failed load's own pickup.
 17. The form never runs with a route and a present trace that disagree on a farm's kind of milk.
+18. A save never wipes out entries that were put in the file before it began, and that this window hasn't seen.
 
 ## Other rules
 **At a farm**

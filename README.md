@@ -27,6 +27,14 @@ A compartment's screen lists its whole trace. The rows of a failed load's own pi
 
 In a list of samples, a row says "reused" if a later pickup has the same bottle number. That bottle no longer has this row's milk.
 
+## If something else changes the docket
+If the docket's file or its folder is replaced, edited or removed while the form is open, an entry or an undo is refused with a warning to restart, and the file is left alone. The form's own failed save can still be tried again.
+
+- It's noticed only at the next entry or undo. Until a restart, the screen shows the docket as this window last saw it.
+- It goes by the file's bytes. An exact copy is no change, and putting the file back as it was lets the form carry on.
+- Nothing is merged. A restart has just what's in the file, so entries that the other copy lacks have to be made again. Look at the history before you quit.
+- A change that another program makes during a save, in the instant before the new file takes its place, can still be lost. So quit before you restore or sync the folder.
+
 ## Correcting a bottle number
 In the history, press `b` on the pickup and type the right number. That works even after its milk is delivered or its run is over. The new number then shows in the farm's row and in every list of samples, past or present, and "reused" goes by it. The correction is an entry of its own, with the farm and both numbers, and undo takes it back.
 
@@ -103,11 +111,12 @@ These aren't checked again when the file is read.
   - pumping between two compartments whose marks differ
   - a pickup that finds fewer liters than were left. Looking up what was left is only tested.
 - The form starts, and an entry or an undo takes effect, only if every pickup in the present traces has the route's kind of milk for its supplier. That's checked each time, and the check objects to nothing else.
+- A save goes ahead only if the file has bytes that this window read at the start, or wrote or tried to write itself. That's checked at every save. That the warning says to restart, and that a save isn't refused without cause, are only tested.
 - An entry or an undo takes effect only once its save has succeeded. Otherwise the program carries on without it, and gives a warning. What the file holds after a failed save is only tested.
 
 ### Where the proofs stop
 - The step from the form to the record is only tested: that a pickup is saved with the figures that were read, and in the compartments that were proposed or chosen.
-- The proofs assume that nothing else changes the docket. If its file or folder is replaced while the program is open, the next save overwrites it with no warning (see REVIEWS.md).
+- They trust Stet's library to replace the file only if it's still as it was just read. That has the gap described under "If something else changes the docket".
 - An edited file opens as long as its entries could have happened. It has no charts, so a pickup of 800 mm and 3,300 L that's edited to 7,000 L, along with its share, opens as 7,000 L. An edit can also raise a pickup's limit, change its farm, its kind of milk or the liters it left, repeat a bottle, or remove an entry.
 - The proofs are about what's recorded. Milk that's moved without an entry, or whose entry is undone, is in no trace.
 - They don't rule out a panic. One in the middle of a key's work puts the screen back as it was before that key.

@@ -4,7 +4,7 @@ import ./bottles { bottle_holder, clashing_farm, took_free_bottles, would_share_
 import ./caution { cautions, spoils_milk }
 import ./chart { Advice, advise, is_best_advice, liters_at, liters_on_chart }
 import ./corrections { is_in_bottle }
-import ./docket { Docket }
+import ./docket { Docket, DocketFile }
 import ./events {
   Correction, Delivery, Entry, Event, LateResult, Pickup, Pumping, Reading, WarmMilk,
 }
@@ -45,9 +45,9 @@ pub data Question { text: Text, action: Action }
 // This is copied for every key, so the large parts are frozen.
 pub data App {
   route: Frozen<Route>,
-  // What's saved in `folder`.
+  // What's saved in `file`.
   docket: Frozen<Docket>,
-  folder: Path,
+  file: DocketFile,
   zone: Frozen<Zone>,
   screen: Screen = :stops,
   selected_stop: Size = 0,
@@ -61,13 +61,13 @@ pub data App {
   question: Question? = none,
 }
 
-pub fn App.new(take route: Route, take docket: Docket, folder: Path, take zone: Zone) -> App {
-  var app = App {
-    route: Frozen.of(route),
-    docket: Frozen.of(docket),
-    folder,
-    zone: Frozen.of(zone),
-  }
+pub fn App.new(
+  take route: Route,
+  take docket: Docket,
+  take file: DocketFile,
+  take zone: Zone,
+) -> App {
+  var app = App { route: Frozen.of(route), docket: Frozen.of(docket), file, zone: Frozen.of(zone) }
 
   app.select_first_waiting_stop()
   app
@@ -128,14 +128,14 @@ fn App.submit(edit self, event: Event, now: Moment) {
 
 // Saves the changed docket before showing it, and returns false if it couldn't.
 fn App.replace_docket(edit self, take changed: Docket) -> Bool {
-  claim before Docket.save(saved, folder) {
-    identical(saved, old changed) and identical(folder, old @folder)
+  claim before DocketFile.save(file, saved) {
+    identical(file, old @file) and identical(saved, old changed)
   }
 
   // No entry or undo makes the route and a trace disagree on a farm's kind of milk.
   claim if result { kinds_agree(@route.value, @docket.tanker.entries) }
 
-  claim result == (Docket.save returned _)
+  claim result == (DocketFile.save returned _)
   claim identical(@docket.value, if result { old changed } else { (old @docket).value })
   claim result or (@notice is some(notice) and notice.is_warning)
 
@@ -145,8 +145,13 @@ fn App.replace_docket(edit self, take changed: Docket) -> Bool {
     return false
   }
 
-  changed.save(@folder) catch e {
-    advice = if @docket.put_back(@folder) {
+  @file.save(changed) catch e {
+    if e.reason is :changed {
+      @warn("Not recorded: something else has changed the docket's file. Quit and restart.")
+      return false
+    }
+
+    advice = if @file.put_back(@docket.value) {
       ""
     } else {
       " The file may have this change anyway, so check the history if you restart."
@@ -173,13 +178,13 @@ fn App.record(edit self, event: Event, now: Moment) {
     took_free_bottles(@docket.tanker.entries)
   }
 
-  claim if Docket.save returned _ {
+  claim if DocketFile.save returned _ {
     @docket.tanker.entries == (old @docket).tanker.entries + [Entry { time: now, event }]
   } else {
     identical(@docket.value, (old @docket).value) and @notice is some(notice) and notice.is_warning
   }
 
-  claim if Docket.save returned _ and event is :fail_delivery(late) {
+  claim if DocketFile.save returned _ and event is :fail_delivery(late) {
     lists_load(@screen, @docket.tanker.entries, late)
   }
 

@@ -116,7 +116,7 @@ fn App.undo(edit self, now: Moment) {
     took_free_bottles(@docket.tanker.entries)
   }
 
-  claim if Docket.save returned _ {
+  claim if DocketFile.save returned _ {
     identical(@docket.value, (old @docket).without_last_entry(now))
   } else {
     identical(@docket.value, (old @docket).value) and @notice is some(notice) and notice.is_warning

@@ -1,8 +1,9 @@
 // What the tests of the screens share. A Session runs the view with no terminal.
+import io
 import zone { Zone }
 import extra/term_ui as ui
 import ./app { App }
-import ./docket { Docket }
+import ./docket { Docket, DocketFile }
 import ./events { Event }
 import ./route { Route }
 import ./samples { collect, sample_route, tanker_after }
@@ -20,8 +21,14 @@ pub fn Cab.new(history: [Event] = []) -> Cab { Cab.on(sample_route(), history) }
 
 pub fn Cab.on(route: Route, history: [Event] = []) -> Cab {
   docket = Docket { tanker: tanker_after(route.compartments, history) }
-  docket.save(".") catch _ { panic("the docket wasn't saved") }
-  Cab { app: App.new(route, docket, ".", Zone.new_utc()), session: ui.Session.new((80, 24)) }
+  file = {
+    io.remove("docket.json")
+    DocketFile.create(".", docket)
+  } catch _ {
+    panic("the docket wasn't saved")
+  }
+
+  Cab { app: App.new(route, docket, file, Zone.new_utc()), session: ui.Session.new((80, 24)) }
 }
 
 pub fn with_two_farms() -> Cab {
@@ -37,9 +44,12 @@ pub fn Cab.press(edit self, keys: Str) -> ignorable Text {
   frame.text()
 }
 
+// Returns the docket that a restart would find.
+pub fn saved_docket() -> Docket { DocketFile.open(".").1 }
+
 pub fn Cab.restart(edit self) {
-  docket = Docket.load(".") catch _ { panic("the docket didn't open") }
-  @app = App.new(@app.route.value, docket, ".", Zone.new_utc())
+  (file, docket) = DocketFile.open(".") catch _ { panic("the docket didn't open") }
+  @app = App.new(@app.route.value, docket, file, Zone.new_utc())
 }
 
 pub fn Cab.levels(self) -> List<Int> {

@@ -2,8 +2,7 @@
 import io
 import random
 import system { FakeDisk }
-import ./cab { Cab, with_two_farms }
-import ./docket { Docket }
+import ./cab { Cab, saved_docket, with_two_farms }
 
 with Fs, Disk, FileInfo, FileControl = FakeDisk.new()
 
@@ -54,7 +53,7 @@ fn Window.work_and_check(edit self, edit rng: random.Rng) {
   }
 
   expect (is_recorded or is_failing) and not @cab.is_told_to_restart()
-  expect Docket.load(".") == @cab.app.docket.value
+  expect saved_docket() == @cab.app.docket.value
     or @cab.app.notice?.text.contains("may have this change") == true
   @last_seen = io.read(file)
 }
@@ -71,4 +70,37 @@ test "with several windows and a failing disk, just those that have seen the fil
     if rng.below(3) == 0 { window.restart() }
     for _ in 0..=rng.below(3) { window.work_and_check(edit rng) }
   }
+}
+
+test "nothing is saved while the file is missing or is an older copy, until it's put back" {
+  var cab = with_two_farms()
+  older = io.read(file)
+  cab.press("s")
+  latest = io.read(file)
+
+  is_missing = each(false, true)
+  if is_missing { io.remove(file) } else { io.save(file, older) }
+  cab.press("s")
+  expect cab.is_told_to_restart() and cab.entry_count() == 3
+  expect if is_missing { not io.exists(file) } else { io.read(file) == older }
+
+  io.save(file, latest)
+  expect cab.press("s").contains("Skipped") and saved_docket().tanker.entries.size == 4
+}
+
+test "a file that's laid out another way can be added to, if it was like that at the start" {
+  var cab = with_two_farms()
+  io.save(file, io.read_text(file).replace(",", ",\n  "))
+  cab.restart()
+  expect cab.press("s").contains("Skipped") and saved_docket().tanker.entries.size == 3
+}
+
+test "after a failed save, the docket isn't put back over another window's entry" {
+  var first = with_two_farms(), second = with_two_farms()
+  Fs.free_bytes = 0
+  expect first.press("ny").contains("can't be saved")
+  Fs.free_bytes = 1 << 20
+  second.press("s")
+  expect not first.app.file.put_back(first.app.docket.value)
+  expect saved_docket() == second.app.docket.value
 }

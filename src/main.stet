@@ -10,7 +10,7 @@ import terminal
 import zone
 import extra/term_ui as ui
 import ./app { App }
-import ./docket { Docket, ImpossibleEntry }
+import ./docket { Docket, DocketFile, ImpossibleEntry }
 import ./kinds { changed_kind, kinds_agree }
 import ./route { Route }
 import ./tanker { Tanker }
@@ -23,19 +23,19 @@ claim never uses Tanker.record except [App.record, docket.replay]
 claim never uses App.answer_yes except [view.question_dialog]
 
 // The docket's file changes only by an entry or an undo.
-claim never uses Docket.save except [App.record, App.undo]
-claim never uses Docket.put_back except [App.replace_docket]
+claim never uses DocketFile.save except [App.record, App.undo]
+claim never uses DocketFile.put_back except [App.replace_docket]
+claim never uses DocketFile.replace except [DocketFile.save, DocketFile.put_back]
 
 claim never uses files except [
   files.read,
   io.make_folders,
   io.lock,
-  Docket.save,
-  Docket.save_new,
-  Docket.put_back,
+  DocketFile.create,
+  DocketFile.replace,
 ]
 
-claim never uses Docket.save_new except [start_docket]
+claim never uses DocketFile.create except [start_docket]
 
 // An entry is taken back only by `undo`, and only after a yes.
 claim never uses Docket.without_last_entry except [App.undo]
@@ -92,8 +92,8 @@ fn folder_failure(error: io.Error) -> Failure {
   Failure { message }
 }
 
-fn read_docket(folder: Path) -> Docket {
-  Docket.load(folder) catch e {
+fn read_docket(folder: Path) -> (DocketFile, Docket) {
+  DocketFile.open(folder) catch e {
     fail match e {
       io.Error(error) => folder_failure(error)
       json.Error(reason) => Failure { message: "the docket is damaged: {reason}" }
@@ -104,10 +104,10 @@ fn read_docket(folder: Path) -> Docket {
   }
 }
 
-fn start_docket(folder: Path, route: Route) -> Docket {
+fn start_docket(folder: Path, route: Route) -> (DocketFile, Docket) {
   docket = Docket.new(route.compartments)
-  docket.save_new(folder) catch e { fail folder_failure(e) }
-  docket
+  file = DocketFile.create(folder, docket) catch e { fail folder_failure(e) }
+  (file, docket)
 }
 
 fn run(options: Options) -> ui.Ending {
@@ -121,9 +121,9 @@ fn run(options: Options) -> ui.Ending {
     io.make_folders(folder) catch e { fail Failure { message: "can't make the folder: {e}" } }
   }
 
-  // Two copies of the program would save over each other's entries.
+  // With two windows on one docket, each one's entries would stop the other from saving.
   _lock = io.lock("{folder}/", 0s) catch e { fail folder_failure(e) }
-  docket = if options.is_new { start_docket(folder, route) } else { read_docket(folder) }
+  (file, docket) = if options.is_new { start_docket(folder, route) } else { read_docket(folder) }
   if docket.capacities() != route.compartments {
     fail Failure {
       message: "the route's compartments aren't the docket's, so it's for another tanker",
@@ -134,7 +134,7 @@ fn run(options: Options) -> ui.Ending {
     fail Failure { message: system.unquoted_line(kind_at_start_text(change)) }
   }
 
-  var app = App.new(route, docket, folder, local_zone)
+  var app = App.new(route, docket, file, local_zone)
   run_on_screen(edit app) catch e { fail Failure { message: "can't use the terminal: {e}" } }
 }
 

@@ -156,7 +156,7 @@ test "an older docket with both kinds from one farm opens once that farm is off 
     tanker = tanker_after(plain_route().compartments, [:collect(before), :collect(after)])
     main_host().run_function(() => {
       io.make_folders("tanker")
-      Docket { tanker }.save_new("tanker")
+      _ = DocketFile.create("tanker", Docket { tanker })
     })
 
     write_route(each(MilkKind.all))
@@ -200,6 +200,34 @@ test "a window whose folder was replaced doesn't wipe out another's pickup" with
     quit(second)
     restarted = start("route.json tanker")
     press(restarted, "", "Collected 2,000 L")
+    quit(restarted)
+  })
+}
+
+test "if two windows record at once, one is refused, and the other's entry is kept" with scenarios {
+  with_route(() => {
+    first = start_and_replace_folder()
+    second = start("route.json tanker")
+    press(first, "\r1000\r4\r12\r", "Proposed")
+    press(second, "\r2000\r4\r13\r", "Proposed")
+
+    simulate(only: [:slow], () => {
+      first.type_text("\r")
+      second.type_text("\r")
+      wait(10s)
+    })
+
+    (winner, loser) = if screen(first).contains("from Farm B.") {
+      (first, second)
+    } else {
+      (second, first)
+    }
+
+    expect screen(winner).contains("from Farm B.") and screen(loser).contains("Quit and restart")
+    totals = screen(winner).lines().first_where(line => line.starts_with("Collected")) else ""
+    power_loss()
+    restarted = start("route.json tanker")
+    expect screen(restarted).lines().has(totals) and not totals.contains("1,000 L")
     quit(restarted)
   })
 }

@@ -4,10 +4,9 @@ import random
 import system { FakeDisk }
 import ./app { Placing }
 import ./bottles { bottle_holder }
-import ./cab { Cab, down, escape, moves, up, with_two_farms }
+import ./cab { Cab, down, escape, moves, up, saved_docket, with_two_farms }
 import ./caution { cautions }
 import ./chart { liters_at }
-import ./docket { Docket }
 import ./events { Bottle, Correction, Delivery, Event, LateResult, Pickup, Reading, Rest, WarmMilk }
 import ./meter { Comparison }
 import ./plan { fill_in_order, propose, stops_that_fit }
@@ -410,7 +409,7 @@ fn Cab.press_and_check(edit self, key: Str, edit lines: List<Text>) {
     expect question?.text.starts_with("Undo this?") == true
   }
 
-  if after != before { expect Docket.load(".") == @app.docket.value }
+  if after != before { expect saved_docket() == @app.docket.value }
   if @app.question is none {
     lines = lines_of(screen)
     @expect_right_screen(lines)
@@ -646,7 +645,6 @@ fn Cab.expect_right_stop_after_undo(self, undone: Event, here: Size) {
 test "over days of work, the docket has just what the driver typed and agreed to" (seed: u64) {
   var rng = random.new(seed), cab = Cab.new(), typed = List<Event>(), undone = List<Event>()
   cab.session.resize((80, 40))
-  cab.app.docket.save(".")
   for _ in 0..48 {
     cab.now += 1h
     outcome = cab.start_job(edit rng)

@@ -1,5 +1,5 @@
 import system { FakeDisk }
-import ./cab { Cab, backspace, down, escape, moves, up, with_two_farms }
+import ./cab { Cab, backspace, down, escape, moves, up, saved_docket, with_two_farms }
 import ./docket { Docket }
 import ./samples { collect, deliver, plain_route, tanker_after }
 
@@ -31,7 +31,7 @@ test "a stop is measured, placed and saved" {
   expect cab.press("\r3.8\r501\r").contains("Proposed: 3,300 L into 1.")
   expect cab.press("\r").contains("Collected 3,300 L into 1 from Murphy, Ballygiblin.")
   expect cab.levels() == [3300, 0, 0] and cab.app.selected_stop == 1
-  expect Docket.load(".") == cab.app.docket.value
+  expect saved_docket() == cab.app.docket.value
   expect cab.press(up + "\r").contains("has been collected on this run")
 }
 
@@ -248,7 +248,7 @@ test "a mistyped stop is undone, and entered again with the same bottle" {
   expect cab.press("u").contains("nothing to undo")
   expect cab.press("\r400\r4\r501\r\ru").contains("Undo this? Collected 1,500 L")
   expect cab.press("y").contains("Undone") and cab.levels() == [0, 0, 0]
-  expect Docket.load(".") == cab.app.docket.value
+  expect saved_docket() == cab.app.docket.value
   expect cab.press("\r800\r4\r501\r\r").contains("Collected 3,300 L into 1 from Murphy")
 }
 
@@ -281,19 +281,18 @@ test "an undo that can't be saved changes nothing" {
 
 test "a pickup is still in the file if its undo fails at the very end of the save" {
   var cab = with_two_farms()
-  cab.app.docket.save(".")
+  cab.press("s")
   changes_before = Fs.changes_tried
-  cab.app.docket.save(".")
+  cab.press("uy")
 
   // A save's last change is the folder's sync, when the new file is already in place.
   Fs.failing_changes = [Fs.changes_tried - changes_before - 1]
   expect cab.press("uy").contains("can't be saved") and cab.levels() == [5000, 0, 1000]
-  expect Docket.load(".").tanker.entries.size == 2
+  expect saved_docket().tanker.entries.size == 2
 }
 
 test "wherever the disk fails, a restart finds what was shown, or the driver was told that it might not" {
   var cab = with_two_farms()
-  cab.app.docket.save(".")
   is_lasting = each(false, true)
   Fs.failing_changes = [each(0..10)] + List.filled(if is_lasting { 50 } else { 0 }, 0)
   cab.press(each("uy", "\r800\r4\r1\r\r", "1p2\r", "1d5000\r", "1fy"))
@@ -302,7 +301,7 @@ test "wherever the disk fails, a restart finds what was shown, or the driver was
 
   Fs.failing_changes = []
   if each(false, true) { Disk.restart(each(0..4)) }
-  found = Docket.load(".")
+  found = saved_docket()
   expect found == cab.app.docket.value or is_in_doubt
 }
 
@@ -336,10 +335,9 @@ test "whatever is typed, the screen can be drawn and the file matches it" (
   rows: u8,
 ) {
   var cab = with_two_farms()
-  cab.app.docket.save(".")
   cab.session.resize((Int(columns), Int(rows)))
   for choice in choices.first_items(40) { cab.press(moves[Int(choice) % moves.size]) }
-  expect Docket.load(".") == cab.app.docket.value
+  expect saved_docket() == cab.app.docket.value
 }
 
 test "nine compartments leave room for a stop on a small screen" {
