@@ -1,7 +1,8 @@
 import system { FakeDisk }
 import ./cab { Cab, backspace, down, escape, moves, up, saved_docket, with_two_farms }
 import ./docket { Docket }
-import ./samples { collect, deliver, plain_route, tanker_after }
+import ./route { MilkKind, Stop }
+import ./samples { collect, deliver, farm, plain_route, tanker_after }
 
 with Fs, Disk, FileInfo, FileControl = FakeDisk.new()
 
@@ -308,6 +309,32 @@ test "wherever the disk fails, a restart finds what was shown, or the driver was
 test "the driver is told if a later farm may not fit" {
   expect not Cab.new().press("\r800\r4\r501\r").contains("no room left")
   expect Cab.new().press("\r1200\r4\r501\r").contains("There may be no room left for Brennan")
+}
+
+// 1 and 2 each have 1,000 L of room, and C is next. A last farm, D, may expect 4,100 L.
+fn before_a_large_farm(milk: MilkKind?) -> Cab {
+  var route = plain_route()
+  if milk is some(kind) {
+    route.stops.push(Stop { ..route.stops[0], farm: farm("D", kind), expected_liters: 4100 })
+  }
+
+  var cab = Cab.on(route)
+  cab.collect(0, 7000, 11, "1")
+  cab.collect(1, 5000, 12, "2")
+  cab
+}
+
+test "the last clean compartment is kept for an organic farm that's slightly too big for it" {
+  var cab = before_a_large_farm(:organic)
+  screen = cab.press("\r2000\r4\r13\r")
+  expect screen.contains("Proposed: 1,000 L into 1, then 1,000 L into 2.")
+  expect screen.contains("There may be no room left for Farm D.")
+  expect cab.press("\r\r3900\r4\r14\r").contains("Proposed: 3,900 L into 3.")
+}
+
+test "milk isn't split to keep a compartment clean unless the other kind needs it" {
+  var cab = before_a_large_farm(each(some(MilkKind.conventional), none))
+  expect cab.press("\r2000\r4\r13\r").contains("Proposed: 2,000 L into 3.")
 }
 
 test "a long bottle number is shown in full" {
