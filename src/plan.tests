@@ -222,7 +222,12 @@ fn merit(
     if tank.takes(:organic) and tank.takes(:conventional) { opened += 1 }
   }
 
-  (fits, -used, -opened, spare)
+  var ties = (-used, -opened)
+  for at, next in later {
+    if next.farm.milk != milk and not fits[at] { ties = (-opened, -used) }
+  }
+
+  (fits, ties.0, ties.1, spare)
 }
 
 // Generated numbers lean toward the ends of their ranges, where few proposals are close, so the
@@ -305,5 +310,25 @@ test "the stops that room was kept for do fit, unless a farm gives more than exp
 
     promised = max(promised, at + 1 + stops_that_fit(tanker, milk, shares, later))
     tanker.record(entry(collect(tanker.compartments.size + at, milk, shares)))
+  }
+}
+
+test "a farm that's too big loses no room to the other kind of milk, if that can be topped up" (
+  seed: u64,
+) {
+  var rng = random.new(seed)
+  tanks = draw_tanks(edit rng)
+  tanker = tanker_like(tanks)
+  var later = draw_stops(edit rng)
+  (milk, other) = each((MilkKind.organic, MilkKind.conventional), (:conventional, :organic))
+  to_top_up =
+    tanks.filter(tank => tank.takes(milk) and not tank.takes(other)).sum(tank => tank.room())
+  room = room_to_propose(tanker, other)
+  later.insert(rng.below(later.size + 1), stop(other, room + 1))
+  for liters in 1..=to_top_up {
+    var after = copy tanker
+    shares = propose(tanker, milk, liters, later) else panic("there's room")
+    after.record(entry(collect(tanks.size, milk, shares)))
+    expect room_to_propose(after, other) == room
   }
 }
