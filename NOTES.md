@@ -36,7 +36,7 @@
 - The driver's own choice of compartments stays when the depth after is entered. Going back to the first form drops both.
 - A bottle number is digits, and leading zeros don't count. A pickup can't use it again until its run is over and its milk has been washed out of every compartment. That goes by the corrected numbers.
 - Split milk fills each compartment to the top before the next.
-- Proposals are ranked by which later stops fit, where a nearer stop outweighs all those beyond it, and one that can't fit is taken to be passed by. Then come the fewest compartments for this farm, then the fewest newly opened, and then the most room to spare at the tightest of the stops that fit. A compartment is newly opened if it could have taken either kind of milk. Stops that were passed by count as coming last. Proposals never rely on pumping.
+- Proposals are ranked by which later stops fit, where a nearer stop outweighs all those beyond it, and one that can't fit is taken to be passed by. Then come the fewest compartments for this farm, then the fewest newly opened, and then the most room to spare at the tightest of the stops that fit. But if any later stop with the other kind of milk doesn't fit, the fewest newly opened comes before the fewest for this farm. A compartment is newly opened if it could have taken either kind of milk. Stops that were passed by count as coming last. Proposals never rely on pumping.
 - An empty compartment that has held conventional milk takes no organic milk until it's washed. One that has held only organic milk can take either.
 
 **Pumping, and at the dairy**

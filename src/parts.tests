@@ -119,12 +119,29 @@ test "the rest can be taken in parts too" {
 
 test "a farm that's skipped or too warm keeps both figures, and can be tried again" {
   var cab = after_delivering_a_part()
-  (keys, remark) = each(("s", "skipped"), ("\r313\r6.1\ry", "6.1 too warm"))
+  (keys, remark) = each(("s", "skipped"), ("\r313\r6.1\ry", "too warm"))
   cab.work(up + keys)
   cab.restart()
-  expect cab.row("M") == "2,998 1,152 {remark}" and cab.app.selected_stop == farm_a
+  expect cab.row("M") == "2,998 1,152 4.0 11 1 {remark}" and cab.app.selected_stop == farm_a
   cab.measure(farm_m, 313, 12)
   expect cab.press("\r").contains("Collected 4,150 L")
+}
+
+test "a row keeps its last pickup's figures, and shows a refused temperature only if it has none" {
+  var cab = Cab.on(plain_route())
+  cab.measure(0, 3000, 11)
+  cab.press("l2000\r1\r" + up + "s")
+  expect cab.row("A") == "1,000 2,000 4.0 11 1 skipped"
+
+  cab.press(up + "\r2000\r7.5\ry")
+  expect cab.row("A") == "1,000 2,000 4.0 11 1 too warm"
+  expect cab.press("h").contains("Refused milk at 7.5 °C from Farm A")
+
+  cab.work("\r1000\r7.5\ry")
+  expect cab.row("B") == "too warm 7.5"
+
+  cab.press("h{up}{up}{up}b21\r")
+  expect cab.row("A") == "1,000 2,000 4.0 21 1 too warm"
 }
 
 // A is organic, and is followed by B. 1,000 L of its 5,000 L have filled compartment 3.

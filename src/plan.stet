@@ -200,6 +200,12 @@ fn rank(spaces: [Space], milk: MilkKind, shares: [Liters], later: [Stop]) -> (Fi
   used = receivers(shares)
   opened = used.count(at => spaces[at].only is none)
   (fits, margin) = best_outlook(spaces_after(spaces, milk, shares), later)
+
+  // Part of a tank can be taken, so a farm that doesn't fit still needs the unopened compartments.
+  for at, stop in later {
+    if stop.farm.milk != milk and not fits[at] { return (fits, -opened, -used.size, margin) }
+  }
+
   (fits, -used.size, -opened, margin)
 }
 
