@@ -145,26 +145,21 @@ fn Cab.has_leftovers(self) -> Bool {
 // Returns what the list of stops should say of this farm, or none if it hasn't been visited.
 fn Cab.visit_text(self, farm: Farm) -> Text? {
   var figures = @parts_of(farm).sum(part => part.liters).with_commas()
-  left = @left_at(farm)
-  if left is some(amount) { figures.add(" {amount.with_commas()}") }
+  if @left_at(farm) is some(amount) { figures.add(" {amount.with_commas()}") }
 
-  var text: Text? = none
+  // Whatever comes after a pickup only adds a remark to it.
+  var text: Text? = none, collected: Text? = none
   for event in @run_events() {
     match event {
-      :skip(skipped) if skipped == farm => text = if left is none {
-        "skipped"
-      } else {
-        "{figures} skipped"
-      }
-      :refuse(milk) if milk.farm == farm => text = if left is none {
-        "too warm {milk.celsius}"
-      } else {
-        "{figures} {milk.celsius} too warm"
-      }
+      :skip(skipped) if skipped == farm =>
+        text = collected.map(row => "{row} skipped") else "skipped"
+      :refuse(milk) if milk.farm == farm =>
+        text = collected.map(row => "{row} too warm") else "too warm {milk.celsius}"
       :collect(Pickup { reading, shares }) if reading.farm == farm => {
         into =
           [1, 2, 3].filter(number => shares[number - 1] > 0).map(number => "{number}").join("+")
-        text = "{figures} {reading.celsius} {reading.bottle} {into}"
+        collected = "{figures} {reading.celsius} {reading.bottle} {into}"
+        text = collected
       }
       else => {}
     }
