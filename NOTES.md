@@ -32,7 +32,7 @@
 - A farm with milk left is still waiting, and expects the liters left. No room is kept for them in its own proposal, or if they're suspect.
 - Coming back is a pickup of its own, with its own depth, temperature and bottle. Finding fewer liters than were left needs a yes.
 - A farm is done for the run once its tank is emptied. One that was skipped or too warm can be tried again, and no room is kept for it, but its row keeps any liters taken and left. That's so even if the milk that was left has all gone: the driver skips the farm, and it isn't closed off. A farm with two tanks needs two stops, with different supplier numbers.
-- A farm's row has the liters of all its pickups in the run, and the temperature, bottle and compartments of its last. The list has a Left column only while some farm has milk left.
+- A farm's row has the liters of all its pickups in the run, and the temperature, bottle and compartments of its last. A later skip or refusal only adds "skipped" or "too warm", and a refused temperature is in the row only if there's no pickup. The list has a Left column only while some farm has milk left.
 - The driver's own choice of compartments stays when the depth after is entered. Going back to the first form drops both.
 - A bottle number is digits, and leading zeros don't count. A pickup can't use it again until its run is over and its milk has been washed out of every compartment. That goes by the corrected numbers.
 - Split milk fills each compartment to the top before the next.

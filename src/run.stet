@@ -3,11 +3,13 @@ import ./events { Entry, Pickup, Reading }
 import ./route { Farm, Route, Stop }
 import ./units { Celsius, Liters }
 
-// `source` is the pickup's index in the entries.
-pub type Visit = collected(source: Size, pickup: Pickup) | too_warm(Celsius) | skipped
+pub type Visit = collected | too_warm(Celsius) | skipped
 
-// The liters of all of a farm's pickups in this run, and those that the last one left.
-pub data Tally { farm: Farm, taken: Int, left: Liters }
+// The liters of all of a farm's pickups in this run, and the last one, whose index in the entries
+// is `source`.
+pub data Tally { taken: Int, last: Pickup, source: Size }
+
+pub fn Tally.left(self) -> Liters { @last.reading.liters_left() }
 
 pub data Shortfall { left: Liters, found: Int }
 
@@ -28,8 +30,8 @@ pub fn Run.current(entries: [Entry]) -> Run {
       :collect(pickup) => {
         (farm, liters) = (pickup.reading.farm, pickup.reading.liters)
         taken = (run.tally(farm)?.taken else 0) + liters
-        run.tallies[farm.supplier] = Tally { farm, taken, left: pickup.reading.liters_left() }
-        run.visits[farm.supplier] = :collected(index, pickup)
+        run.tallies[farm.supplier] = Tally { taken, last: pickup, source: index }
+        run.visits[farm.supplier] = :collected
         run.collected += liters
       }
       :refuse(milk) => run.visits[milk.farm.supplier] = :too_warm(milk.celsius)
@@ -56,12 +58,12 @@ pub fn Run.tally(self, farm: Farm) -> Tally? { @tallies.get(farm.supplier) }
 
 // Returns none unless the farm's last pickup left some milk.
 pub fn Run.liters_left(self, farm: Farm) -> Liters? {
-  left = try @tally(farm)?.left
+  left = try @tally(farm)?.left()
   if left > 0 { left } else { none }
 }
 
 // Returns every farm that has milk left, even one that's no longer in the route file.
-pub fn Run.leftovers(self) -> List<Tally> { @tallies.values().filter(tally => tally.left > 0) }
+pub fn Run.leftovers(self) -> List<Tally> { @tallies.values().filter(tally => tally.left() > 0) }
 
 // Returns none unless the reading finds fewer liters than were left at its farm.
 pub fn Run.shortfall(self, reading: Reading) -> Shortfall? {
@@ -72,13 +74,13 @@ pub fn Run.shortfall(self, reading: Reading) -> Shortfall? {
 pub fn Run.is_waiting(self, farm: Farm) -> Bool {
   match @visit(farm) {
     none => true
-    some(:collected(_, pickup)) => pickup.reading.rest is not none
+    some(:collected) => @liters_left(farm) is not none
     some(:too_warm(_) | :skipped) => false
   }
 }
 
 pub fn Run.is_emptied(self, farm: Farm) -> Bool {
-  @visit(farm) is some(:collected(_, pickup)) and pickup.reading.rest is none
+  @visit(farm) is some(:collected) and @liters_left(farm) is none
 }
 
 // Returns the positions of the other stops that are waiting, in the order that the driver will

@@ -8,12 +8,14 @@ fn stop_list(edit app: App, run: Run) {
       + visit_cells(stop, run, app.docket.tanker)
   )
 
-  // The liters left get a column only while there are any, and the figures close up to make room.
+  // The liters left and the remarks get columns only while there are any, and the figures close up
+  // to make room.
   has_leftovers = stops.any(stop => run.liters_left(stop.farm) is not none)
   var columns: List<ui.TableColumn> = [ui.TableColumn { title: "Farm" }], shown: List<Size> = [0]
   for at, (title, align) in stop_details {
-    if title == left_title and not has_leftovers { continue }
     cells = rows.map(row => row[at + 1])
+    is_optional = title == left_title or title == remark_title
+    if is_optional and cells.all(cell => cell.is_empty()) { continue }
     columns.push(fitted_column(title, cells, align, is_tight: has_leftovers))
     shown.push(at + 1)
   }
@@ -34,6 +36,7 @@ fn stop_list(edit app: App, run: Run) {
 }
 
 const left_title = "Left"
+const remark_title = ""
 
 const stop_details: List<(Text, ui.Align)> = [
   ("No.", :left),
@@ -43,6 +46,7 @@ const stop_details: List<(Text, ui.Align)> = [
   ("°C", :right),
   ("Bottle", :right),
   ("Into", :right),
+  (remark_title, :left),
 ]
 
 fn stops_screen(edit app: App, now: Moment) {
@@ -67,24 +71,29 @@ fn totals_line(app: App, run: Run) {
   ui.text("{collected}, delivered {liters_text(run.delivered)}, {comparison.text()}", style: style)
 }
 
-// The liters are the whole run's, and the other cells are the last visit's.
+// The liters are the whole run's, and the other figures are the last pickup's.
 fn visit_cells(stop: Stop, run: Run, tanker: Tanker) -> List<Text> {
-  taken: Text = run.tally(stop.farm)?.taken.with_commas() else ""
-  left: Text = run.liters_left(stop.farm)?.with_commas() else ""
-  match run.visit(stop.farm) {
-    none => ["about {stop.expected_liters.with_commas()}", "", "", "", ""]
-    some(:skipped) if taken.is_empty() => ["skipped", "", "", "", ""]
-    some(:skipped) => [taken, left, "", "skipped", ""]
-    some(:too_warm(celsius)) if taken.is_empty() => ["too warm", "", "{celsius}", "", ""]
-    some(:too_warm(celsius)) => [taken, left, "{celsius}", "too warm", ""]
-    some(:collected(source, pickup)) => [
-      taken,
-      left,
-      "{pickup.reading.celsius}",
-      "{tanker.bottle_of(source)}",
-      compartments_text(pickup.shares),
-    ]
+  visit = run.visit(stop.farm)
+    else return ["about {stop.expected_liters.with_commas()}", "", "", "", "", ""]
+  tally = run.tally(stop.farm) else {
+    celsius: Text = if visit is :too_warm(refused) { "{refused}" } else { "" }
+    return [visit_remark(visit), "", celsius, "", "", ""]
   }
+
+  [
+    tally.taken.with_commas(),
+    run.liters_left(stop.farm)?.with_commas() else "",
+    "{tally.last.reading.celsius}",
+    "{tanker.bottle_of(tally.source)}",
+    compartments_text(tally.last.shares),
+    visit_remark(visit),
+  ]
+}
+
+table visit_remark(visit: Visit) -> Str {
+  :collected   => ""
+  :too_warm(_) => "too warm"
+  :skipped     => "skipped"
 }
 
 fn farm_title(farm: Farm) -> Text { "{farm.name} · supplier {farm.supplier} · {farm.milk.title}" }
