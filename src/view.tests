@@ -72,9 +72,19 @@ test "a temperature at which milk would be frozen is refused at its field" {
   expect cab.app.docket.tanker.entries.is_empty() and cab.app.question is none
 }
 
-test "milk that's just above freezing is accepted" {
+test "a temperature with an exponent is refused at its field" {
   var cab = Cab.on(plain_route())
-  expect cab.press("\r1000\r{each("-0.5", "0")}\r11\r\r").contains("Collected 1,000 L into")
+  temperature = each("1e1", "4e0", "4e-1", "4E0")
+  screen = cab.press(each("\r1000\r{temperature}\r", "\r1000\t{temperature}\t11\r"))
+  expect screen.contains("Type the temperature") and cab.session.focused_name() == "temperature"
+  cab.press("\t11\r\r")
+  expect cab.entry_count() == 0 and cab.app.question is none
+}
+
+test "milk from just above freezing up to the limit is accepted" {
+  var cab = Cab.on(plain_route())
+  expect cab.press("\r1000\r{each("-0.5", "0", "3.8", "4")}\r11\r\r")
+    .contains("Collected 1,000 L into")
 }
 
 test "a farm whose milk has cooled can be collected after all" {
