@@ -89,6 +89,11 @@ pub fn Form.reading(self, route: Route, stop: Stop, tanker: Tanker) -> Reading {
       and @bottle.trim().parse_digits(10) == some(result.bottle)
   }
 
+  // A temperature with a letter is a slip, and never a number.
+  claim if succeeds {
+    every byte in @temperature.bytes { not byte.is_letter() }
+  }
+
   claim if succeeds { not is_in_use(tanker.entries, result.bottle) }
 
   // A form with nothing wrong in it is accepted.

@@ -39,3 +39,13 @@ test "a bottle has a number, and holds one sample" {
     ..,
   }
 }
+
+// Tries a letter at each place in each field, with digits after it or without.
+test "a letter in any field is a mistake in that field" {
+  (field, letter) = (each(Field.all), Char(each("abcdefghijklmnopqrstuvwxyzEX".bytes)))
+  for (before, after) in [("", "1"), ("0", "1"), ("4", "0"), ("200", "0"), ("4", "-1"), ("4", "")] {
+    var typed: List<Text> = ["600", "4", "1"]
+    typed[Int(field)] = "{before}{letter}{after}"
+    expect read(typed[0], typed[1], typed[2]) fails Mistake { field: found, .. } and found == field
+  }
+}
