@@ -25,7 +25,7 @@
 
 ## Other rules
 **At a farm**
-- A depth is in whole millimeters, and a temperature has at most one decimal place. Neither is rounded, and a depth that's off the chart or gives no liters is refused.
+- A depth is in whole millimeters, and a temperature has at most one decimal place and no letter. Neither is rounded, and a depth that's off the chart or gives no liters is refused.
 - A temperature below -0.5 °C is refused at its field, and nothing is recorded. A docket that already has one still opens.
 - A part of a tank is the chart's liters for the first depth less the chart's for the depth after, each rounded by itself. A depth after that isn't whole, is off the chart, takes nothing or leaves nothing is refused at its field. Both depths are saved.
 - The advised depth counts all the room that a proposal may use, with none held back for later stops, or else the room in the driver's own choice. There's none if no depth would take anything.

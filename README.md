@@ -100,7 +100,7 @@ A failed load's pickups are those in its trace when it was checked, or for a lat
 ### As an entry is made
 These aren't checked again when the file is read.
 
-- The form reads the depth, the temperature and the bottle as they were typed, and takes the limit from the route. It refuses a temperature below -0.5 °C and a bottle that's in use, and accepts any form with nothing wrong in it.
+- The form reads the depth, the temperature and the bottle as they were typed, and takes the limit from the route. It refuses a temperature that has a letter or is below -0.5 °C, and a bottle that's in use, and accepts any form with nothing wrong in it.
 - A depth is converted if, and only if, the chart covers it. The liters are the chart's own figure at one of its rows, and within half a liter of a straight line between rows.
 - A depth after pumping is accepted if, and only if, it's whole, is on the chart, takes something and leaves something. The liters left are the chart's for that depth, and with the liters taken they add up to the chart's for the first depth.
 - No two pickups in the compartments' present traces have the same bottle number. That's checked every time a pickup or a correction is recorded.

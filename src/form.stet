@@ -36,9 +36,14 @@ pub fn Form.depth_and_liters(self, stop: Stop) -> (Millimeters, Liters) {
 // Milk freezes at about this, so a lower reading is a slip, and could hide warm milk.
 const min_celsius: Celsius = -0.5
 
-// A second decimal place is refused, since rounding could take a reading under the limit.
+// A second decimal place is refused, since rounding could take a reading under the limit. So is a
+// letter, since `read` would take an e for an exponent.
+fn parse_celsius(typed: Str) -> Celsius? {
+  if typed.bytes.any(byte => byte.is_letter()) { none } else { Celsius.read(typed.trim()) }
+}
+
 fn Form.celsius(self, route: Route) -> Celsius {
-  celsius = Celsius.read(@temperature.trim()) else fail Mistake {
+  celsius = parse_celsius(@temperature) else fail Mistake {
     field: :temperature,
     message: "Type the temperature to one decimal place, as in 3.8.",
   }
@@ -99,6 +104,7 @@ pub fn Form.reading(self, route: Route, stop: Stop, tanker: Tanker) -> Reading {
   // A form with nothing wrong in it is accepted.
   claim if @depth.trim().to_int() is some(depth)
       and (liters_at(stop.chart, depth) else 0) > 0
+      and not @temperature.bytes.any(byte => byte.is_letter())
       and Celsius.read(@temperature.trim()) is some(celsius)
       and -0.5 <= celsius <= route.max_celsius
       and @bottle.trim().parse_digits(10) is some(bottle)
