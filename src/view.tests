@@ -1,7 +1,7 @@
 import system { FakeDisk }
 import ./cab { Cab, backspace, down, escape, moves, up, saved_docket, with_two_farms }
 import ./docket { Docket }
-import ./route { MilkKind, Stop }
+import ./route { MilkKind, Route, Stop }
 import ./samples { collect, deliver, farm, plain_route, tanker_after }
 
 with Fs, Disk, FileInfo, FileControl = FakeDisk.new()
@@ -383,4 +383,16 @@ test "nine compartments leave room for a stop on a small screen" {
   screen = cab.press("\r800\r4\r1\r98")
   expect screen.contains("Your choice: 3,000 L into 9, then 300 L into 8.")
     and screen.contains("enter record")
+}
+
+// Returns the words on the screen, as if no line had been wrapped.
+fn unwrapped(screen: Str) -> Text { screen.replace("│", " ").words().list().join(" ") }
+
+test "a choice of all nine compartments is shown to its end" {
+  var route = Route { ..plain_route(), compartments: List.filled(9, 2000) }
+  route.stops[0].chart = [(0, 0), (20_000, 20_000)]
+  var cab = Cab.on(route)
+  screen = cab.press("\r18500\r4\r11\rl1000\r987654321")
+  full = [9, 8, 7, 6, 5, 4, 3, 2].map(number => "2,000 L into {number}, then ").join("")
+  expect unwrapped(screen).contains("Your choice: {full}1,500 L into 1.")
 }
