@@ -1,6 +1,8 @@
+import random
 import system { FakeDisk }
 import ./cab { Cab, backspace, down, escape, moves, up, saved_docket, with_two_farms }
 import ./docket { Docket }
+import ./events { receivers }
 import ./route { MilkKind, Route, Stop }
 import ./samples { collect, deliver, farm, plain_route, tanker_after }
 
@@ -395,4 +397,46 @@ test "a choice of all nine compartments is shown to its end" {
   screen = cab.press("\r18500\r4\r11\rl1000\r987654321")
   full = [9, 8, 7, 6, 5, 4, 3, 2].map(number => "2,000 L into {number}, then ").join("")
   expect unwrapped(screen).contains("Your choice: {full}1,500 L into 1.")
+}
+
+fn Cab.expect_whole_placing(edit self) {
+  screen = unwrapped(@press(""))
+  :placing(placing) = @app.screen else panic("the form was filled in")
+  expect screen.contains("enter record") and screen.contains("bottle 11")
+  expect screen.contains("Down to") == (placing.reading.rest is not none)
+  expect screen.contains("enter the depth.") == (@app.advice(placing) is not none)
+  expect screen.contains(@app.notice?.text else "")
+
+  shares = @app.shares(placing) else return
+  order = if placing.chosen.is_empty() { receivers(shares) } else { placing.chosen }
+  steps = order.map(at => "{shares[at].with_commas()} L into {at + 1}").join(", then ")
+  expect screen.contains(
+    "{if placing.chosen.is_empty() { "Proposed" } else { "Your choice" }}: {steps}."
+  )
+  expect screen.contains("still needs a compartment.") == (shares.sum() < placing.reading.liters)
+}
+
+test "on the smallest screen, all that Enter would record is shown, whatever else is" (seed: u64) {
+  var rng = random.new(seed), route = plain_route()
+  capacity = [9, 2000, 20_000, 110_000][rng.below(4)]
+  route.compartments = List.filled(9 - rng.below(3), capacity)
+  route.stops[0].chart = [(0, 0), (1_000_000, 1_000_000)]
+  route.stops[1].farm.name = "Ballygiblin ".repeat(1 + rng.below(20))
+  route.stops[1].expected_liters = capacity * rng.below(3)
+
+  var cab = Cab.on(route)
+  cab.measure(0, capacity * (route.compartments.size - rng.below(2)) + 2 * rng.below(3), 11)
+  if rng.below(3) > 0 { cab.press("l1\r") }
+  var numbers = List.filled_by(route.compartments.size, at => "{at + 1}")
+  rng.shuffle(edit numbers)
+
+  // Enter then adds a warning, and leaves the screen as it is.
+  Fs.free_bytes = 0
+  numbers.insert(0, "")
+  for number in numbers {
+    for key in [number[..], "\r"] {
+      cab.press(key)
+      cab.expect_whole_placing()
+    }
+  }
 }
