@@ -34,6 +34,7 @@
 - A farm is done for the run once its tank is emptied. One that was skipped or too warm can be tried again, and no room is kept for it, but its row keeps any liters taken and left. That's so even if the milk that was left has all gone: the driver skips the farm, and it isn't closed off. A farm with two tanks needs two stops, with different supplier numbers.
 - A farm's row has the liters of all its pickups in the run, and the temperature, bottle and compartments of its last. A later skip or refusal only adds "skipped" or "too warm", and a refused temperature is in the row only if there's no pickup. The list has a Left column only while some farm has milk left.
 - The driver's own choice of compartments stays when the depth after is entered. Going back to the first form drops both.
+- If the screen is too short, the driver's own choice is shown whole, and the help and then the proposal are cut.
 - A bottle number is digits, and leading zeros don't count. A pickup can't use it again until its run is over and its milk has been washed out of every compartment. That goes by the corrected numbers.
 - Split milk fills each compartment to the top before the next.
 - Proposals are ranked by which later stops fit, where a nearer stop outweighs all those beyond it, and one that can't fit is taken to be passed by. Then come the fewest compartments for this farm, then the fewest newly opened, and then the most room to spare at the tightest of the stops that fit. But if any later stop with the other kind of milk doesn't fit, the fewest newly opened comes before the fewest for this farm. A compartment is newly opened if it could have taken either kind of milk. Stops that were passed by count as coming last. Proposals never rely on pumping.

@@ -16,6 +16,7 @@ part view_compartments, view_farms, view_history
 
 const strong = Style { bold: true }
 const muted = Style { dim: true }
+const caution = Style { color: :yellow }
 const alarm = Style { color: :red, bold: true }
 
 // This runs again after every key, so the state changes only inside a handler.
@@ -130,6 +131,20 @@ fn fitted_column(
 }
 
 fn time_column(title: Str) -> ui.TableColumn { ui.TableColumn { title, width: :fixed(14) } }
+
+data Paragraph { text: Text, style: Style }
+
+fn Paragraph.rows_in(self, columns: Size) -> Int {
+  tui.wrap([tui.Run { text: @text }], columns).size
+}
+
+// Shows as much of it as there are spare rows for, and takes those off.
+fn Paragraph.show_within(self, columns: Size, edit spare_rows: Int) {
+  rows = min(@rows_in(columns), spare_rows)
+  if rows <= 0 { return }
+  ui.column(height: :fixed(rows), () => ui.text(@text, style: @style))
+  spare_rows -= rows
+}
 
 // A line of a form, which returns true when Enter is pressed in it.
 fn field_row(name: Str, title: Str, edit value: Text, hint: Str) -> Bool {

@@ -124,6 +124,50 @@ fn reading_text(reading: Reading) -> Text {
   "{reading.depth} mm = {liters_text(reading.liters_found())}, at {celsius_text(reading.celsius)}, bottle {reading.bottle}"
 }
 
+fn proposal_paragraphs(tanker: Tanker, placing: Placing) -> List<Paragraph> {
+  farm = placing.reading.farm
+  shares = placing.proposal else {
+    text = if tanker.is_tank_suspect(farm) {
+      "{suspect_milk} Nothing is proposed."
+    } else {
+      "There isn't room for this {farm.milk.title} milk. Make room, or deliver first."
+    }
+
+    return [Paragraph { text, style: alarm }]
+  }
+
+  style = if placing.chosen.is_empty() { strong } else { muted }
+  proposal = Paragraph { text: "Proposed: {shares_text(shares, receivers(shares))}.", style }
+  later = placing.full_at else return [proposal]
+  [proposal, Paragraph { text: "There may be no room left for {later.name}.", style: caution }]
+}
+
+fn choice_paragraphs(app: App, placing: Placing) -> List<Paragraph> {
+  if placing.chosen.is_empty() { return [] }
+  shares = app.shares(placing) else panic("a choice always has shares")
+  choice = Paragraph { text: "Your choice: {shares_text(shares, placing.chosen)}.", style: strong }
+  left = placing.reading.liters - shares.sum()
+  if left == 0 { return [choice] }
+  [choice, Paragraph { text: "{liters_text(left)} still needs a compartment.", style: alarm }]
+}
+
+const how_to_choose = "To choose for yourself, press the compartments' numbers in the order that you'll fill them. Press a number again to take it off."
+
+// Enter records the driver's choice, so that gets its rows first, then the proposal, and the help
+// last.
+fn placing_details(app: App, placing: Placing) {
+  ui.with_size((columns, rows) => {
+    choice = choice_paragraphs(app, placing)
+    var spare_rows = rows - choice.sum(paragraph => paragraph.rows_in(columns))
+    for paragraph in proposal_paragraphs(app.docket.tanker, placing) {
+      paragraph.show_within(columns, edit spare_rows)
+    }
+
+    for paragraph in choice { ui.text(paragraph.text, style: paragraph.style) }
+    Paragraph { text: how_to_choose, style: muted }.show_within(columns, edit spare_rows)
+  })
+}
+
 fn placing_screen(edit app: App, placing: Placing, now: Moment) {
   reading = placing.reading
   ui.panel(farm_title(reading.farm), height: :fill, padding: (1, 0), () => {
@@ -135,33 +179,7 @@ fn placing_screen(edit app: App, placing: Placing, now: Moment) {
       )
     }
 
-    if placing.proposal is some(shares) {
-      style = if placing.chosen.is_empty() { strong } else { muted }
-      ui.text("Proposed: {shares_text(shares, receivers(shares))}.", style: style)
-      if placing.full_at is some(farm) {
-        ui.text("There may be no room left for {farm.name}.", style: Style { color: :yellow })
-      }
-    } else if app.docket.tanker.is_tank_suspect(reading.farm) {
-      ui.text("{suspect_milk} Nothing is proposed.", style: alarm)
-    } else {
-      ui.text(
-        "There isn't room for this {reading.farm.milk.title} milk. Make room, or deliver first.",
-        style: alarm,
-      )
-    }
-
-    if not placing.chosen.is_empty() and app.shares(placing) is some(shares) {
-      ui.text("Your choice: {shares_text(shares, placing.chosen)}.", style: strong)
-      left = reading.liters - shares.sum()
-      if left > 0 {
-        ui.text("{liters_text(left)} still needs a compartment.", style: alarm)
-      }
-    }
-
-    ui.text(
-      "To choose for yourself, press the compartments' numbers in the order that you'll fill them. Press a number again to take it off.",
-      style: muted,
-    )
+    placing_details(app, placing)
   })
 
   // This is below the panel, so that a long list of compartments can't crowd it out.
