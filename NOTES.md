@@ -1,7 +1,7 @@
 # Notes
 
 ## Open questions about the spec
-- **May a correction give two pickups in the present traces one bottle number?** The ticket lets any pickup take any number, but rule 8 outranks it, so that one correction is refused. Two numbers that were swapped therefore take three corrections, by way of a spare number. If you'd rather be asked, rule 8 has to give way.
+- **Should the form write its docket back if the file has been deleted?** That's taken as a change like any other, so nothing is saved. If no copy exists, the entries are lost when the driver quits.
 
 ## Rules that must always hold
 1. No compartment is overfilled.
@@ -56,7 +56,7 @@
 
 **Correcting a bottle number**
 - Any pickup can be corrected, at any time and more than once. The number is typed as at a farm, and needs no yes. The number that it already has records nothing.
-- A number is refused if the pickup is in a present trace, and so is another pickup with that number. Any other is accepted, even one that a new pickup couldn't use.
+- A number is refused if the pickup is in a present trace, and so is another pickup with that number. Any other is accepted, even one that a new pickup couldn't use. The driver is never asked instead.
 - A correction is an entry of its own, with the farm, its supplier number and both bottle numbers. The pickup's entry stays in the file as it was made.
 - "Reused" goes by the corrected numbers, in the order that the pickups were made, whenever they were corrected.
 - Afterward the history still has the pickup selected. Neither a correction nor its undo changes the selected farm.

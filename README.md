@@ -38,7 +38,7 @@ If the docket's file or its folder is replaced, edited or removed while the form
 ## Correcting a bottle number
 In the history, press `b` on the pickup and type the right number. That works even after its milk is delivered or its run is over. The new number then shows in the farm's row and in every list of samples, past or present, and "reused" goes by it. The correction is an entry of its own, with the farm and both numbers, and undo takes it back.
 
-Two pickups in the compartments' present traces can't have the same number, so a correction that would do that is refused. To swap two numbers, first give one of them a spare number.
+Two pickups in the compartments' present traces can't have the same number, so a correction that would do that is refused. To swap two numbers, first give one of them a spare number. If a bottle really was used twice, correct it after the wash.
 
 ## Taking part of a tank
 When the milk doesn't fit, the proposal screen advises the lowest depth that you can pump down to. Press `l` and enter the depth that you stopped at. The farm's row then shows the liters taken in this run and the liters left, and room is kept for those. Come back with a new depth, temperature and bottle. If a part has been in a failed load by then, the rest is suspect, and you choose its compartments yourself.
@@ -123,8 +123,9 @@ These aren't checked again when the file is read.
 
 ## What's only tested
 - That a proposal keeps room for each later stop, the nearest first, if any placing could, counting none in a FAILED or SUSPECT compartment, and that ties are broken as NOTES.md says. That's compared with a model that tries every placing, on up to five compartments in any state, with farms that give more or less than expected.
-- The screens and keys, including the words of each question. Random keys and random jobs on the example route check that the liters, the traces and the proposal on the screen are right, and that what's recorded is what was typed and shown.
+- That no clean compartment is opened for milk that could top up others, if a later farm with the other kind is too big to fit.
+- The screens and keys, including the words of each question. Random keys and random jobs on the example route check that the liters, the traces and the proposal on the screen are right, and that what's recorded is what was typed and shown. Drawn days check which rows say "test". Drawn tankers of seven to nine compartments check that all that Enter would record is shown at 80 by 24.
 - That a late result is for the delivery that the driver chose, and needs a yes. Drawn days check its list and its marks on the screen.
 - That undo selects the farm that was undone, that a farm is done once its tank is emptied, the run's totals, and comparing the meter.
 - A farm's liters taken and left, that room is kept for what's left unless it's suspect, skipped or too warm, and that a new run's question names it.
-- That an older docket opens, and that the file reads back as it was saved, including through a crash, a power cut or a full disk. After a save has failed, a restart finds what the screen showed, or the driver was warned that it might not.
+- That an older docket opens, and that the file reads back as it was saved, including through a crash, a power cut or a full disk. After a save has failed, a restart finds what the screen showed, or the driver was warned that it might not. With several windows on one file, just those that have seen it can change it.

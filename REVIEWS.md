@@ -1,4 +1,5 @@
 # Reviews
+Each describes the program as it was then. The three bugs below have been fixed since, as have the second review's questions 1 and 4 and the choice that was cut off. The owner has kept the refusal in the first review's question 1.
 
 ## 2027-01-07, of caf2909
 Two bugs, both seen in the built program at 80 by 24. Each case starts with a new docket on examples/route.json.
