@@ -168,6 +168,9 @@ pub fn DocketFile.save(edit self, docket: Docket) {
 // it back, and returns false if the file may still hold another.
 pub fn DocketFile.put_back(edit self, docket: Docket) -> Bool {
   claim before DocketFile.replace(_, saved) { identical(saved, docket) }
+  claim every known in @known {
+    (old self).knows(known.value) or known.value == docket.to_json().bytes
+  }
 
   is_in_place = (DocketFile.open(@folder).1 == docket) catch _ { false }
   if is_in_place { return true }

@@ -35,7 +35,9 @@ claim never uses files except [
   DocketFile.replace,
 ]
 
+// A window doesn't take in what something else has written by opening the file again.
 claim never uses DocketFile.create except [start_docket]
+claim never uses DocketFile.open except [read_docket, DocketFile.put_back]
 
 // An entry is taken back only by `undo`, and only after a yes.
 claim never uses Docket.without_last_entry except [App.undo]
