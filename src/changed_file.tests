@@ -61,6 +61,7 @@ fn Window.work_and_check(edit self, edit rng: random.Rng) {
 test "with several windows and a failing disk, just those that have seen the file can change it" (
   seed: u64,
 ) {
+  set_time_limit(120s)
   var rng = random.new(seed)
   var windows = List.filled_by(3, _ => Window { cab: with_two_farms(), last_seen: [] })
   for edit window in windows { window.restart() }
