@@ -1,8 +1,5 @@
 # Notes
 
-## Open questions about the spec
-- **Should the form write its docket back if the file has been deleted?** That's taken as a change like any other, so nothing is saved. If no copy exists, the entries are lost when the driver quits.
-
 ## Rules that must always hold
 1. No compartment is overfilled.
 2. Milk above the temperature limit isn't accepted.
@@ -66,6 +63,7 @@
 - Undo takes back the last entry, and can be repeated. Undone entries stay in the file as `struck_out`, and play no part in a trace.
 - Undoing a visit to a farm selects that farm, so that it can be entered again. Undoing work on a compartment leaves the selection alone. On starting up, the first waiting farm is selected.
 - An entry or an undo that can't be saved isn't recorded, and can be tried again. If the disk failed only at the very end of the save, the file is put back. If that fails too, the driver is warned that the file may have the change, which it can until the next save.
+- A deleted docket isn't written back, since its folder may be in the middle of a restore.
 - The program won't start on a docket that's missing, damaged, already open or for different compartments, and exits with 1. Ctrl-C exits with 130.
 - A tanker has 1 to 9 compartments, one for each number key. Liters and millimeters go up to 1,000,000.
 - Times are shown in the computer's own zone. The file has them in UTC, and counts compartments and entries from 0.
