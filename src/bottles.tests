@@ -1,5 +1,5 @@
 import ./events { Event }
-import ./samples { collect, correct, deliver, farm, pump, tanker_after }
+import ./fixtures { collect, correct, deliver, farm, pump, tanker_after }
 
 test "a bottle stays in use for the whole run" {
   history: List<Event> = [collect(7, :organic, [10]), deliver(0, 10), :wash(0)]

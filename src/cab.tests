@@ -6,7 +6,7 @@ import ./app { App }
 import ./docket { Docket, DocketFile }
 import ./events { Event }
 import ./route { Route }
-import ./samples { collect, sample_route, tanker_after }
+import ./fixtures { collect, sample_route, tanker_after }
 import ./view
 
 pub const down = "\x1b[B"

@@ -1,4 +1,4 @@
-import ./samples { collect, pump, tanker_after }
+import ./fixtures { collect, pump, tanker_after }
 
 test "mixing is noticed whichever milk is added to which" {
   tanker = tanker_after(

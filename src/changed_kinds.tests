@@ -1,7 +1,7 @@
 // Changing a farm's kind of milk in the route file, as the driver sees it.
 import system { FakeDisk }
 import ./cab { Cab }
-import ./samples { collect, deliver, farm, plain_route }
+import ./fixtures { collect, deliver, farm, plain_route }
 
 with Fs, Disk, FileInfo, FileControl = FakeDisk.new()
 

@@ -2,7 +2,7 @@
 import system { FakeDisk }
 import ./cab { Cab, escape, up }
 import ./events { Event }
-import ./samples { collect, correct, deliver, fail_delivery, plain_route, pump }
+import ./fixtures { collect, correct, deliver, fail_delivery, plain_route, pump }
 
 with Fs, Disk, FileInfo, FileControl = FakeDisk.new()
 

@@ -1,4 +1,4 @@
-import ./samples { collect, correct, deliver, fail_delivery, pump, tanker_after }
+import ./fixtures { collect, correct, deliver, fail_delivery, pump, tanker_after }
 
 fn busy_docket() -> Docket {
   Docket {

@@ -3,7 +3,7 @@ import random
 import system { FakeDisk }
 import ./cab { Cab, escape, up }
 import ./events { Delivery, Event }
-import ./samples { collect, deliver, entry, fail_delivery, farm, plain_route, pump }
+import ./fixtures { collect, deliver, entry, fail_delivery, farm, plain_route, pump }
 import ./tanker { Tanker }
 
 with Fs, Disk, FileInfo, FileControl = FakeDisk.new()

@@ -1,4 +1,4 @@
-import ./samples { collect, sample_route, tanker_after }
+import ./fixtures { collect, sample_route, tanker_after }
 
 // Reads a form for the sample route's first stop, when bottle 7 is in use.
 fn read(depth: Str, temperature: Str, bottle: Str) -> Reading {

@@ -6,7 +6,7 @@ import server/scenarios {
   write_file,
 }
 import ./route { MilkKind }
-import ./samples { pickup, plain_route, route_json, tanker_after }
+import ./fixtures { pickup, plain_route, route_json, tanker_after }
 
 fn with_route(scene: fn()) {
   scenarios.run(main, autostart: false, () => {

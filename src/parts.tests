@@ -3,7 +3,7 @@ import system { FakeDisk }
 import ./cab { Cab, down, escape, up }
 import ./events { Event, Rest }
 import ./route { Capacities, Route, Stop }
-import ./samples { farm, pickup, plain_route }
+import ./fixtures { farm, pickup, plain_route }
 
 with Fs, Disk, FileInfo, FileControl = FakeDisk.new()
 

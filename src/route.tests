@@ -1,4 +1,4 @@
-import ./samples { route_json, sample_route }
+import ./fixtures { route_json, sample_route }
 
 // Returns why the sample route is refused once `from` has been replaced by `to`.
 fn refusal(from: Str, to: Str) -> Text {

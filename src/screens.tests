@@ -11,7 +11,7 @@ import ./events { Bottle, Correction, Delivery, Event, LateResult, Pickup, Readi
 import ./meter { Comparison }
 import ./plan { fill_in_order, propose, stops_that_fit }
 import ./route { Farm, Stop }
-import ./samples { pump }
+import ./fixtures { pump }
 import ./tanker { Sample, Tanker }
 import ./units { Celsius, Liters }
 

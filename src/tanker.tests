@@ -1,4 +1,4 @@
-import ./samples { collect, correct, deliver, entry, fail_delivery, pickup, pump, tanker_after }
+import ./fixtures { collect, correct, deliver, entry, fail_delivery, pickup, pump, tanker_after }
 
 fn levels(tanker: Tanker) -> List<Int> {
   tanker.compartments.map(compartment => compartment.liters)

@@ -4,7 +4,7 @@ import ./cab { Cab, backspace, down, escape, moves, up, saved_docket, with_two_f
 import ./docket { Docket }
 import ./events { receivers }
 import ./route { MilkKind, Route, Stop }
-import ./samples { collect, deliver, farm, plain_route, tanker_after }
+import ./fixtures { collect, deliver, farm, plain_route, tanker_after }
 
 with Fs, Disk, FileInfo, FileControl = FakeDisk.new()
 

@@ -1,4 +1,4 @@
-// What several files of tests share.
+// The routes, farms and events that several files of tests share.
 import ./events { Bottle, Correction, Delivery, Entry, Event, LateResult, Pickup, Pumping, Reading }
 import ./route { Capacities, Farm, MilkKind, Name, Route, Stop }
 import ./tanker { Tanker }
