@@ -62,13 +62,15 @@ pub fn Cab.work(edit self, keys: Str) -> ignorable Text {
   @press(keys)
 }
 
-// Fills in a farm's form, as far as its proposal.
-pub fn Cab.measure(edit self, stop: Size, depth: Int, bottle: Int) -> ignorable Text {
-  @work(up.repeat(2) + down.repeat(stop) + "\r{depth}\r4\r{bottle}\r")
+// Fills in the form of the farm with this supplier number, as far as its proposal.
+pub fn Cab.measure(edit self, supplier: Str, depth: Int, bottle: Int) -> ignorable Text {
+  stops = @app.route.stops
+  at = stops.find_where(stop => stop.farm.supplier == supplier) else panic("it has no stop")
+  @work(up.repeat(stops.size - 1) + down.repeat(at) + "\r{depth}\r4\r{bottle}\r")
 }
 
-pub fn Cab.collect(edit self, stop: Size, liters: Int, bottle: Int, into: Str) {
-  @measure(stop, liters, bottle)
+pub fn Cab.collect(edit self, supplier: Str, liters: Int, bottle: Int, into: Str) {
+  @measure(supplier, liters, bottle)
   expect @press("{into}\r").contains("Collected {liters.with_commas()} L into")
 }
 
@@ -100,6 +102,8 @@ pub fn Cab.row(edit self, supplier: Str) -> Text {
   row = rows.first_where(words => words.get(1) == supplier) else panic("it has no row")
   row[4..].join(" ")
 }
+
+pub fn Cab.selected_supplier(self) -> Text { @app.stop().farm.supplier }
 
 pub fn Cab.entry_count(self) -> Int { @app.docket.tanker.entries.size }
 

@@ -6,10 +6,6 @@ import ./fixtures { collect, correct, deliver, fail_delivery, plain_route, pump 
 
 with Fs, Disk, FileInfo, FileControl = FakeDisk.new()
 
-const farm_a = 0
-const farm_b = 1
-const farm_c = 2
-
 // Selects the entry at this index in the history, and types the keys there.
 fn Cab.at_entry(edit self, index: Size, keys: Str) -> ignorable Text {
   @work("h" + up.repeat(@entry_count() - 1 - index) + keys)
@@ -27,14 +23,14 @@ fn Cab.traced(edit self, number: Str) -> List<Text> {
 
 fn with_one_pickup() -> Cab {
   var cab = Cab.on(plain_route())
-  cab.collect(farm_a, 1000, 501, "1")
+  cab.collect("A", 1000, 501, "1")
   cab
 }
 
 test "a correction shows in the row, the trace and the history, until it's undone" {
   var cab = with_one_pickup()
   cab.now += 5m
-  cab.collect(farm_b, 1000, 502, "1")
+  cab.collect("B", 1000, 502, "1")
   cab.now += 1h
   cab.correct(0, 510)
   expect cab.app.screen is :history and cab.app.selected_entry == 0
@@ -47,14 +43,14 @@ test "a correction shows in the row, the trace and the history, until it's undon
 
   expect cab.work("uy").contains("Undone: Corrected bottle 501 to 510")
   expect cab.row("A") == "1,000 4.0 501 1" and cab.traced("1") == ["501 A", "502 B"]
-  expect cab.app.selected_stop == farm_c
+  expect cab.selected_supplier() == "C"
 }
 
 test "the old number is free for another pickup, and the new one isn't" {
   var cab = with_one_pickup()
   cab.correct(0, 510)
-  expect cab.measure(farm_c, 1000, 510).contains("Bottle 510 already has the sample from Farm A")
-  cab.collect(farm_c, 1000, 501, "1")
+  expect cab.measure("C", 1000, 510).contains("Bottle 510 already has the sample from Farm A")
+  cab.collect("C", 1000, 501, "1")
   expect cab.traced("1") == ["510 A", "501 C"]
 }
 
@@ -80,7 +76,7 @@ test "on any other entry, or on none, b says to choose a pickup" {
   var cab = Cab.on(plain_route())
   expect cab.press("hb").contains("Choose a pickup")
 
-  cab.collect(farm_a, 1000, 501, "1")
+  cab.collect("A", 1000, 501, "1")
   cab.work("s\r\t7\ry1p2\rd1000\rfywy")
   cab.at_entry(4, "fy")
   cab.work("ny")
@@ -90,9 +86,9 @@ test "on any other entry, or on none, b says to choose a pickup" {
 
 test "one part of a tank is corrected twice, wherever it was pumped, and the other is left alone" {
   var cab = Cab.on(plain_route())
-  cab.measure(farm_a, 3000, 11)
+  cab.measure("A", 3000, 11)
   cab.press("l2000\r1\r")
-  cab.collect(farm_a, 2000, 12, "2")
+  cab.collect("A", 2000, 12, "2")
   cab.work("1p3500\r")
   cab.correct(0, 21)
   expect cab.press("b").contains("bottle 21")
@@ -106,7 +102,7 @@ test "one part of a tank is corrected twice, wherever it was pumped, and the oth
 
 test "a failed load's pickup is corrected after its run, and no mark changes" {
   var cab = Cab.on(plain_route())
-  cab.collect(farm_a, 1000, 11, "1")
+  cab.collect("A", 1000, 11, "1")
   cab.work("1d1000\rwy")
   cab.at_entry(1, "fy")
   cab.work("ny")
@@ -121,10 +117,10 @@ test "a failed load's pickup is corrected after its run, and no mark changes" {
 
 test "reused comes and goes with the corrections, and is only ever on the earlier pickup" {
   var cab = Cab.on(plain_route())
-  cab.collect(farm_a, 1000, 11, "1")
+  cab.collect("A", 1000, 11, "1")
   cab.work("1d1000\rwy")
   cab.work("ny")
-  cab.collect(farm_b, 1000, 11, "1")
+  cab.collect("B", 1000, 11, "1")
   cab.at_entry(1, "\r")
   expect cab.listed() == ["11 A reused"]
 
@@ -139,7 +135,7 @@ test "reused comes and goes with the corrections, and is only ever on the earlie
 
 test "two pickups in the present traces can't share a number, but can swap by way of a spare" {
   var cab = with_one_pickup()
-  cab.collect(farm_b, 1000, 502, "2")
+  cab.collect("B", 1000, 502, "2")
   expect cab.at_entry(0, "b502\r").contains("Bottle 502 already has the sample from Farm B")
   expect cab.entry_count() == 2 and cab.session.focused_name() == "right_bottle"
 
@@ -161,7 +157,7 @@ test "a correction that can't be saved changes nothing, and can be tried again" 
 test "the history has the farm and both numbers whole, however long they are" {
   var cab = Cab.new()
   (from, to) = (Int.max_value(), Int.max_value() - 1)
-  cab.measure(1, 600, from)
+  cab.measure("2207", 600, from)
   cab.press("\r")
   cab.correct(0, to)
   screen = cab.work("h").words().list().join(" ")

@@ -8,13 +8,9 @@ import ./tanker { Tanker }
 
 with Fs, Disk, FileInfo, FileControl = FakeDisk.new()
 
-const farm_a = 0
-const farm_b = 1
-const farm_c = 2
-
 fn failed_after_pumping() -> Cab {
   var cab = Cab.on(plain_route())
-  cab.collect(farm_a, 1000, 11, "1")
+  cab.collect("A", 1000, 11, "1")
   cab.work("1p2500\r")
   cab.work("1fy")
   cab
@@ -22,7 +18,7 @@ fn failed_after_pumping() -> Cab {
 
 test "milk that was pumped out before a check failed is suspect, and isn't added to unasked" {
   var cab = failed_after_pumping()
-  expect cab.measure(farm_b, 1000, 12).contains("Proposed: 1,000 L into 3.")
+  expect cab.measure("B", 1000, 12).contains("Proposed: 1,000 L into 3.")
   expect cab.states() == ["FAILED", "SUSPECT", "clean"]
   expect cab.press("2\r").contains("Record it anyway?")
   cab.press("n")
@@ -34,8 +30,8 @@ test "milk that was pumped out before a check failed is suspect, and isn't added
 
 test "the other part of a split pickup is suspect until its own wash" {
   var cab = Cab.on(plain_route())
-  cab.collect(farm_a, 9000, 11, "12")
-  cab.collect(farm_b, 1000, 12, "3")
+  cab.collect("A", 9000, 11, "12")
+  cab.collect("B", 1000, 12, "3")
   cab.work("1fy")
   expect cab.states() == ["FAILED", "SUSPECT", "conventional"]
 
@@ -62,13 +58,13 @@ test "pumping between different marks needs a yes, and carries the worse one acr
 // A's milk is delivered from 1 at 00:05, and B's goes in after a wash, on the next run.
 fn washed_and_used_again(second_bottle: Int) -> Cab {
   var cab = Cab.on(plain_route())
-  cab.collect(farm_a, 1000, 11, "1")
+  cab.collect("A", 1000, 11, "1")
   cab.now += 5m
   cab.work("1d1000\r")
   cab.now += 1h
   cab.work("1wy")
   cab.work("ny")
-  cab.collect(farm_b, 1000, second_bottle, "1")
+  cab.collect("B", 1000, second_bottle, "1")
   cab
 }
 
@@ -91,9 +87,9 @@ test "a result that comes after a wash lists the delivered load, and leaves the 
 
 test "a late result fails a compartment that hasn't been washed since, from now" {
   var cab = Cab.on(plain_route())
-  cab.collect(farm_a, 1000, 11, "1")
+  cab.collect("A", 1000, 11, "1")
   cab.work("1d1000\r")
-  cab.collect(farm_b, 1000, 12, "1")
+  cab.collect("B", 1000, 12, "1")
   cab.work("1p3300\r")
   cab.work("h" + up.repeat(2) + "fy")
   expect cab.listed() == ["11 A"] and cab.states() == ["FAILED", "clean", "SUSPECT"]
@@ -127,8 +123,8 @@ fn Cab.suspect_deliveries(edit self) -> List<Bool> {
 
 test "the history says which deliveries had milk from a failed load, until that's undone" {
   var cab = Cab.on(plain_route())
-  cab.collect(farm_a, 9000, 11, "12")
-  cab.collect(farm_b, 1000, 12, "3")
+  cab.collect("A", 9000, 11, "12")
+  cab.collect("B", 1000, 12, "3")
   cab.work("1d8000\rwy2d1000\rwy3d1000\rwy")
   cab.work("h" + up.repeat(5) + "fy")
   cab.restart()
@@ -139,9 +135,9 @@ test "the history says which deliveries had milk from a failed load, until that'
 
 test "a part that's already at the dairy is suspect once the rest fails, with its meter's figures" {
   var cab = Cab.on(plain_route())
-  cab.collect_part(farm_a, 3000, 2000, 11, "1")
+  cab.collect_part("A", 3000, 2000, 11, "1")
   cab.work("1d1002\rwy")
-  cab.collect(farm_a, 2000, 12, "1")
+  cab.collect("A", 2000, 12, "1")
   cab.work("1fy")
   expect cab.suspect_deliveries() == [true] and cab.press("").contains("(0.20%)")
 }
@@ -295,16 +291,23 @@ test "in every list, a row says reused just when a later pickup has its bottle" 
   }
 }
 
-fn Cab.collect_part(edit self, stop: Size, depth: Int, depth_after: Int, bottle: Int, into: Str) {
-  @measure(stop, depth, bottle)
+fn Cab.collect_part(
+  edit self,
+  supplier: Str,
+  depth: Int,
+  depth_after: Int,
+  bottle: Int,
+  into: Str,
+) {
+  @measure(supplier, depth, bottle)
   expect @press("l{depth_after}\r{into}\r").contains("left) into {into}")
 }
 
 test "a failed check reaches the other parts of its tankful, but doesn't list their samples" {
   var cab = Cab.on(plain_route())
-  cab.collect_part(farm_a, 3000, 2000, 11, "1")
-  cab.collect(farm_b, 1000, 12, "3")
-  cab.collect(farm_a, 2000, 13, "2")
+  cab.collect_part("A", 3000, 2000, 11, "1")
+  cab.collect("B", 1000, 12, "3")
+  cab.collect("A", 2000, 13, "2")
   cab.work(each("", "ny") + "1fy")
   expect cab.listed() == ["11 A"] and cab.states() == ["FAILED", "SUSPECT", "conventional"]
 
@@ -317,7 +320,7 @@ test "a failed check reaches the other parts of its tankful, but doesn't list th
 // 1,000 L of A's 3,000 L have been delivered from 1, which has been washed, and have then failed.
 fn with_suspect_milk_left() -> Cab {
   var cab = Cab.on(plain_route())
-  cab.collect_part(farm_a, 3000, 2000, 11, "1")
+  cab.collect_part("A", 3000, 2000, 11, "1")
   cab.work("1d1000\rwy")
   cab.work("h" + up + "fy")
   cab
@@ -327,51 +330,51 @@ test "the rest of a suspect tankful gets no proposal, and no advice until there'
   var cab = with_suspect_milk_left()
   cab.restart()
   expect cab.work("\r").contains("This milk is suspect")
-  screen = cab.measure(farm_a, each(2000, 5000), 12) + cab.press("l1000\r")
+  screen = cab.measure("A", each(2000, 5000), 12) + cab.press("l1000\r")
   expect screen.contains("This milk is suspect") and not screen.contains("Proposed:")
   expect not screen.contains("You can pump") and not screen.contains("There isn't room")
   cab.press("\r")
   expect cab.entry_count() == 4 and cab.app.question is none
 
-  cab.measure(farm_a, 5000, 12)
+  cab.measure("A", 5000, 12)
   expect cab.press("3").contains("down to 1000 mm, taking 4,000 L.")
   cab.work("uy")
-  expect cab.measure(farm_a, 2000, 12).contains("Proposed: 2,000 L into")
+  expect cab.measure("A", 2000, 12).contains("Proposed: 2,000 L into")
 }
 
 test "no room is kept for suspect milk that was left at a farm" {
   var cab = with_suspect_milk_left()
-  cab.collect(2, 8000, 12, "1")
-  expect not cab.measure(farm_b, 9000, 13).contains("no room left")
+  cab.collect("C", 8000, 12, "1")
+  expect not cab.measure("B", 9000, 13).contains("no room left")
   cab.work("uyuy")
-  cab.collect(2, 8000, 12, "1")
-  expect cab.measure(farm_b, 9000, 13).contains("no room left for Farm A")
+  cab.collect("C", 8000, 12, "1")
+  expect cab.measure("B", 9000, 13).contains("no room left for Farm A")
 }
 
 test "the rest of a suspect tankful needs a yes wherever it goes, and marks that compartment" {
   var cab = with_suspect_milk_left()
-  cab.measure(farm_a, 2000, 12)
+  cab.measure("A", 2000, 12)
   expect cab.press("2l500\r\r").contains("will be suspect") and cab.levels() == [0, 0, 0]
   cab.press("y")
   expect cab.states() == ["clean", "SUSPECT", "clean"]
 
-  cab.measure(farm_a, 500, 13)
+  cab.measure("A", 500, 13)
   expect cab.press("2\r").contains("will be suspect") and cab.levels() == [0, 1500, 0]
 }
 
 test "a farm's milk on another run is another tankful" {
   var cab = with_suspect_milk_left()
   cab.work("ny")
-  expect cab.measure(farm_a, 2000, 12).contains("Proposed: 2,000 L into")
+  expect cab.measure("A", 2000, 12).contains("Proposed: 2,000 L into")
   expect cab.press("\r").contains("Collected 2,000 L into")
   expect not cab.states().any(state => state == "SUSPECT" or state == "FAILED")
 }
 
 test "milk that came after a failed load is in the trace, but isn't to be tested" {
   var cab = Cab.on(plain_route())
-  cab.collect(farm_a, 1000, 501, "1")
+  cab.collect("A", 1000, 501, "1")
   cab.work("1d1000\r")
-  cab.collect(farm_b, 1000, 502, "1")
+  cab.collect("B", 1000, 502, "1")
   cab.work("h" + up + "fy")
   if each(false, true) { cab.restart() }
   expect cab.work("1").contains("Compartment 1 failed its check. To test: 1 sample ")
@@ -383,9 +386,9 @@ test "milk that came after a failed load is in the trace, but isn't to be tested
 
 test "a compartment that's suspect, or was only pumped into, tests just the failed load's samples" {
   var cab = Cab.on(plain_route())
-  cab.collect(farm_a, 9000, 11, "12")
-  cab.collect(farm_b, 1000, 12, "2")
-  cab.collect(farm_c, 1000, 13, "3")
+  cab.collect("A", 9000, 11, "12")
+  cab.collect("B", 1000, 12, "2")
+  cab.collect("C", 1000, 13, "3")
   cab.work("1fy")
   expect cab.work("2").contains("Compartment 2 is suspect. To test: 1 sample ")
   expect cab.listed() == ["11 A", "12 B"] and cab.to_test() == ["11 A"]
@@ -401,8 +404,8 @@ test "a compartment that's suspect, or was only pumped into, tests just the fail
 
 test "another part of a failed load's tankful is suspect, but isn't to be tested" {
   var cab = Cab.on(plain_route())
-  cab.collect_part(farm_a, 3000, 2000, 11, "1")
-  cab.collect(farm_a, 2000, 12, "2")
+  cab.collect_part("A", 3000, 2000, 11, "1")
+  cab.collect("A", 2000, 12, "2")
   cab.work("1fy")
   expect cab.work("2").contains("Compartment 2 is suspect. To test: 0 samples")
   expect cab.listed() == ["12 A"] and cab.to_test().is_empty()
@@ -410,8 +413,8 @@ test "another part of a failed load's tankful is suspect, but isn't to be tested
 
 test "a sample to test still says that its bottle was reused" {
   var cab = Cab.on(plain_route())
-  cab.collect(farm_a, 1000, 11, "1")
-  cab.collect(farm_b, 1000, 12, "2")
+  cab.collect("A", 1000, 11, "1")
+  cab.collect("B", 1000, 12, "2")
   cab.work("2d1000\rwy")
   cab.work("h" + up.repeat(2) + "b11\r")
   cab.work("1fy")

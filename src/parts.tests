@@ -7,9 +7,6 @@ import ./fixtures { farm, pickup, plain_route }
 
 with Fs, Disk, FileInfo, FileControl = FakeDisk.new()
 
-const farm_m = 0
-const farm_a = 1
-
 // The route is M, whose chart is uneven, and then A and B.
 fn cab_with(compartments: Capacities) -> Cab {
   stop = Stop {
@@ -23,7 +20,7 @@ fn cab_with(compartments: Capacities) -> Cab {
 
 test "a part that fits is proposed and recorded, with both of its depths" {
   var cab = cab_with([3000])
-  expect cab.measure(farm_m, 1000, 11).contains("1000 mm = 4,150 L")
+  expect cab.measure("M", 1000, 11).contains("1000 mm = 4,150 L")
   screen = cab.press("l312\r")
   expect screen.contains("3,002 L taken, 1,148 L left") and screen.contains("There isn't room")
   cab.press("\r")
@@ -40,22 +37,22 @@ test "a part that fits is proposed and recorded, with both of its depths" {
 }
 
 test "a depth after has to be whole and on the chart, take something and leave something" {
-  (stop, depth, reason) = each(
-    (farm_m, "99", "only covers 100 to 1200 mm"),
-    (farm_m, "1000", "takes no milk"),
-    (farm_m, "1001", "takes no milk"),
-    (farm_m, "312.5", "whole millimeters"),
-    (farm_a, "0", "leaves no milk"),
+  (supplier, depth, reason) = each(
+    ("M", "99", "only covers 100 to 1200 mm"),
+    ("M", "1000", "takes no milk"),
+    ("M", "1001", "takes no milk"),
+    ("M", "312.5", "whole millimeters"),
+    ("A", "0", "leaves no milk"),
   )
   var cab = cab_with([8000])
-  cab.measure(stop, 1000, 11)
+  cab.measure(supplier, 1000, 11)
   expect cab.press("l{depth}\r\r").contains(reason) and cab.entry_count() == 0
   expect cab.session.focused_name() == "depth_after"
 }
 
 test "a part can be taken when it all fits, and an empty field takes the whole tank again" {
   var cab = cab_with([8000])
-  cab.measure(farm_m, 1000, 11)
+  cab.measure("M", 1000, 11)
   screen = cab.press("l800\r")
   expect screen.contains("850 L taken, 3,300 L left") and screen.contains("Proposed: 850 L into 1.")
   cab.press("l900")
@@ -67,9 +64,9 @@ test "a part can be taken when it all fits, and an empty field takes the whole t
 
 test "a part goes where the driver chose, before or after its depth, and is questioned as usual" {
   var cab = cab_with([8000, 6000])
-  cab.collect(farm_a, 1000, 11, "2")
+  cab.collect("A", 1000, 11, "2")
   cab.work("2fy")
-  cab.measure(farm_m, 1000, 12)
+  cab.measure("M", 1000, 12)
   expect cab.press(each("2l800\r", "l800\r2")).contains("Your choice: 850 L into 2.")
   expect cab.press("\r").contains("Record it anyway?") and cab.levels() == [0, 1000]
   cab.press("y")
@@ -78,7 +75,7 @@ test "a part goes where the driver chose, before or after its depth, and is ques
 
 fn after_a_part() -> Cab {
   var cab = cab_with([3000])
-  cab.measure(farm_m, 1000, 11)
+  cab.measure("M", 1000, 11)
   cab.press("l313\r\r")
   cab
 }
@@ -91,15 +88,15 @@ fn after_delivering_a_part() -> Cab {
 
 test "a farm with milk left shows both figures, and is still waiting after a restart" {
   var cab = after_a_part()
-  expect cab.app.selected_stop == farm_a
+  expect cab.selected_supplier() == "A"
   cab.restart()
-  expect cab.row("M") == "2,998 1,152 4.0 11 1" and cab.app.selected_stop == farm_m
+  expect cab.row("M") == "2,998 1,152 4.0 11 1" and cab.selected_supplier() == "M"
 }
 
 test "the rest is a pickup of its own, which empties the tank until it's undone" {
   var cab = after_delivering_a_part()
-  expect cab.measure(farm_m, 313, 11).contains("Bottle 11 already has the sample")
-  cab.measure(farm_m, 313, 12)
+  expect cab.measure("M", 313, 11).contains("Bottle 11 already has the sample")
+  cab.measure("M", 313, 12)
   expect cab.press("\r").contains("Collected 1,152 L into 1 from Farm M.")
   expect cab.row("M") == "4,150 4.0 12 1" and not cab.press("").contains("Left")
   expect cab.work(up + each("\r", "s")).contains("has been collected on this run")
@@ -107,12 +104,12 @@ test "the rest is a pickup of its own, which empties the tank until it's undone"
   expect cab.listed() == ["11 M", "12 M"]
 
   cab.work(down + "uy")
-  expect cab.app.selected_stop == farm_m and cab.row("M") == "2,998 1,152 4.0 11 1"
+  expect cab.selected_supplier() == "M" and cab.row("M") == "2,998 1,152 4.0 11 1"
 }
 
 test "the rest can be taken in parts too" {
   var cab = after_delivering_a_part()
-  cab.measure(farm_m, 313, 12)
+  cab.measure("M", 313, 12)
   expect cab.press("l100\r\r").contains("Collected 3,850 L")
   expect cab.row("M") == "3,850 300 4.0 12 1"
 }
@@ -122,14 +119,14 @@ test "a farm that's skipped or too warm keeps both figures, and can be tried aga
   (keys, remark) = each(("s", "skipped"), ("\r313\r6.1\ry", "too warm"))
   cab.work(up + keys)
   cab.restart()
-  expect cab.row("M") == "2,998 1,152 4.0 11 1 {remark}" and cab.app.selected_stop == farm_a
-  cab.measure(farm_m, 313, 12)
+  expect cab.row("M") == "2,998 1,152 4.0 11 1 {remark}" and cab.selected_supplier() == "A"
+  cab.measure("M", 313, 12)
   expect cab.press("\r").contains("Collected 4,150 L")
 }
 
 test "a row keeps its last pickup's figures, and shows a refused temperature only if it has none" {
   var cab = Cab.on(plain_route())
-  cab.measure(0, 3000, 11)
+  cab.measure("A", 3000, 11)
   cab.press("l2000\r1\r" + up + "s")
   expect cab.row("A") == "1,000 2,000 4.0 11 1 skipped"
 
@@ -150,26 +147,26 @@ fn with_organic_milk_left() -> Cab {
   route.stops.truncate(2)
   route.stops[0].farm.milk = :organic
   var cab = Cab.on(route)
-  cab.measure(0, 5000, 11)
+  cab.measure("A", 5000, 11)
   expect cab.press("l4000\r3\r").contains("Collected 1,000 L (4,000 L left) into 3")
   cab
 }
 
 test "room is kept for the liters left, until the farm is skipped or too warm" {
   var cab = with_organic_milk_left()
-  screen = cab.measure(1, 2000, 12)
+  screen = cab.measure("B", 2000, 12)
   expect screen.contains("Proposed: 2,000 L into 2.") and not screen.contains("no room left")
-  tight = cab.measure(1, 4500, 12)
+  tight = cab.measure("B", 4500, 12)
   expect tight.contains("Proposed: 4,500 L into 1.") and tight.contains("no room left for Farm A")
 
   cab.work(up + each("s", "\r4000\r6.1\ry"))
-  freed = cab.measure(1, 4500, 12)
+  freed = cab.measure("B", 4500, 12)
   expect freed.contains("Proposed: 4,500 L into 1.") and not freed.contains("no room left")
 }
 
 test "a farm's own proposal keeps no room for what it leaves" {
   var cab = cab_with([5000])
-  cab.measure(farm_m, 1200, 11)
+  cab.measure("M", 1200, 11)
   screen = cab.press("l800\r")
   expect screen.contains("Proposed: 1,700 L into 1.") and not screen.contains("no room left")
 }
@@ -179,7 +176,7 @@ test "both figures are whole on a small screen, however long the rest of the row
   route.stops[0].farm.name = "Ballygiblin ".repeat(9)
   route.stops[0].chart = [(0, 0), (1000, 1_000_000)]
   var cab = Cab.on(route)
-  cab.measure(0, 1000, Int.max_value())
+  cab.measure("A", 1000, Int.max_value())
   cab.press("l123\r\r" + each("", up + "s", up + "\r123\r6.1\ry"))
   expect cab.press("").contains(" 877,000 123,000 ")
 }
@@ -192,7 +189,7 @@ test "the example's longest name is still whole beside the liters left" {
 
 test "finding fewer liters than were left gives both figures, and needs a yes" {
   var cab = after_delivering_a_part()
-  cab.measure(farm_m, 300, 12)
+  cab.measure("M", 300, 12)
   screen = cab.press(each("\r", "l200\r\r"))
   expect screen.contains("You left 1,152 L here, but found only 1,100 L.")
   cab.press("\rn")
@@ -203,15 +200,15 @@ test "finding fewer liters than were left gives both figures, and needs a yes" {
 
 test "finding as much as was left, or more, isn't questioned, however little is taken" {
   var cab = after_delivering_a_part()
-  cab.measure(farm_m, each(313, 400), 12)
+  cab.measure("M", each(313, 400), 12)
   cab.press(each("\r", "l312\r\r"))
   expect cab.entry_count() == 3
 }
 
 test "the question about fewer liters doesn't hide one about spoiling milk" {
   var cab = with_organic_milk_left()
-  cab.collect(1, 1000, 12, "1")
-  cab.measure(0, 3999, 13)
+  cab.collect("B", 1000, 12, "1")
+  cab.measure("A", 3999, 13)
   screen = cab.press("1\r")
   expect screen.contains("found only 3,999 L") and screen.contains("will mix")
 }
@@ -219,8 +216,8 @@ test "the question about fewer liters doesn't hide one about spoiling milk" {
 test "a new run names the milk that was left, and then forgets it until it's undone" {
   var cab = after_delivering_a_part()
   cab.work(up + each("", "s", "\r313\r6.1\ry"))
-  cab.collect(farm_a, 100, 12, "1")
-  cab.measure(2, 1000, 13)
+  cab.collect("A", 100, 12, "1")
+  cab.measure("B", 1000, 13)
   screen = cab.press("l70\r\rn")
   expect screen.contains("1,152 L at Farm M (M)") and screen.contains("70 L at Farm B (B)")
   expect not screen.contains("at Farm A")
@@ -228,7 +225,7 @@ test "a new run names the milk that was left, and then forgets it until it's und
   cab.press("y")
   expect cab.row("M") == "about 1,000" and not cab.press("n").contains("forget")
   cab.press("n")
-  cab.measure(farm_m, 300, 14)
+  cab.measure("M", 300, 14)
   expect cab.press("\r").contains("Collected 1,100 L into 1")
   cab.press("uyuy")
   expect cab.row("M").starts_with("2,998 1,152")
@@ -250,31 +247,31 @@ test "a new run's question can be read to its end, and has farms from another ro
 test "milk that doesn't fit gets the lowest depth that would" {
   var cab = cab_with([3000])
   advice = "You can pump down to 313 mm, taking 2,998 L."
-  expect cab.measure(farm_m, 1000, 11).contains(advice)
+  expect cab.measure("M", 1000, 11).contains(advice)
   expect cab.press("l312\r").contains(advice)
   expect not cab.press("l313\r").contains("You can pump")
 }
 
 test "no depth is advised if the least that one takes is too much" {
   var cab = cab_with([3])
-  screen = cab.measure(farm_m, 1000, 11) + cab.press("1")
+  screen = cab.measure("M", 1000, 11) + cab.press("1")
   expect screen.contains("There isn't room") and not screen.contains("You can pump")
 }
 
 test "the advice counts no room that's failed or organic, and holds none back" {
   var cab = with_organic_milk_left()
   cab.work("3p2400\r")
-  expect cab.measure(1, 9000, 12).contains("down to 4000 mm, taking 5,000 L.")
+  expect cab.measure("B", 9000, 12).contains("down to 4000 mm, taking 5,000 L.")
 
   var other = cab_with([8000, 600, 400])
-  other.collect(farm_a, 1000, 11, "1")
+  other.collect("A", 1000, 11, "1")
   other.work("1fy")
-  expect other.measure(2, 1001, 12).contains("down to 1 mm, taking 1,000 L.")
+  expect other.measure("B", 1001, 12).contains("down to 1 mm, taking 1,000 L.")
 }
 
 test "once the driver has chosen compartments, the advice is for those" {
   var cab = with_organic_milk_left()
-  expect not cab.measure(1, 4500, 12).contains("You can pump")
+  expect not cab.measure("B", 4500, 12).contains("You can pump")
   expect cab.press("2").contains("down to 1500 mm, taking 3,000 L.")
   expect not cab.press("1").contains("You can pump")
   expect cab.press("1l1500\r\r").contains("Collected 3,000 L (1,500 L left) into 2")
@@ -282,6 +279,6 @@ test "once the driver has chosen compartments, the advice is for those" {
 
 test "the advice is on a small screen with nine compartments" {
   var cab = cab_with(List.filled(9, 1000))
-  cab.measure(farm_a, 9500, 11)
+  cab.measure("A", 9500, 11)
   expect cab.press("l600\r12345678\r").contains("down to 1500 mm, taking 8,000 L.")
 }

@@ -331,8 +331,8 @@ fn before_a_large_farm(milk: MilkKind?) -> Cab {
   }
 
   var cab = Cab.on(route)
-  cab.collect(0, 7000, 11, "1")
-  cab.collect(1, 5000, 12, "2")
+  cab.collect("A", 7000, 11, "1")
+  cab.collect("B", 5000, 12, "2")
   cab
 }
 
@@ -425,7 +425,7 @@ test "on the smallest screen, all that Enter would record is shown, whatever els
   route.stops[1].expected_liters = capacity * rng.below(3)
 
   var cab = Cab.on(route)
-  cab.measure(0, capacity * (route.compartments.size - rng.below(2)) + 2 * rng.below(3), 11)
+  cab.measure("A", capacity * (route.compartments.size - rng.below(2)) + 2 * rng.below(3), 11)
   if rng.below(3) > 0 { cab.press("l1\r") }
   var numbers = List.filled_by(route.compartments.size, at => "{at + 1}")
   rng.shuffle(edit numbers)
