@@ -62,6 +62,11 @@ pub fn Cab.work(edit self, keys: Str) -> ignorable Text {
   @press(keys)
 }
 
+// Selects the entry at this index in the history, and types the keys there.
+pub fn Cab.at_entry(edit self, index: Size, keys: Str) -> ignorable Text {
+  @work("h" + up.repeat(@entry_count() - 1 - index) + keys)
+}
+
 // Fills in the form of the farm with this supplier number, as far as its proposal.
 pub fn Cab.measure(edit self, supplier: Str, depth: Int, bottle: Int) -> ignorable Text {
   stops = @app.route.stops
@@ -72,6 +77,21 @@ pub fn Cab.measure(edit self, supplier: Str, depth: Int, bottle: Int) -> ignorab
 pub fn Cab.collect(edit self, supplier: Str, liters: Int, bottle: Int, into: Str) {
   @measure(supplier, liters, bottle)
   expect @press("{into}\r").contains("Collected {liters.with_commas()} L into")
+}
+
+// Pumps the tank from `depth` down to `depth_after`. With nothing in `into`, it takes the proposal.
+pub fn Cab.collect_part(
+  edit self,
+  supplier: Str,
+  depth: Int,
+  depth_after: Int,
+  bottle: Int,
+  into: Str = "",
+) -> ignorable Text {
+  @measure(supplier, depth, bottle)
+  screen = @press("l{depth_after}\r{into}\r")
+  expect screen.contains("left) into {into}")
+  screen
 }
 
 // Returns the first word that the tanker's list has for each compartment's contents.

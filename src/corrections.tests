@@ -6,11 +6,6 @@ import ./fixtures { collect, correct, deliver, fail_delivery, plain_route, pump 
 
 with Fs, Disk, FileInfo, FileControl = FakeDisk.new()
 
-// Selects the entry at this index in the history, and types the keys there.
-fn Cab.at_entry(edit self, index: Size, keys: Str) -> ignorable Text {
-  @work("h" + up.repeat(@entry_count() - 1 - index) + keys)
-}
-
 fn Cab.correct(edit self, index: Size, bottle: Int) {
   expect @at_entry(index, "b{bottle}\r").contains("Corrected bottle")
 }
@@ -86,8 +81,7 @@ test "on any other entry, or on none, b says to choose a pickup" {
 
 test "one part of a tank is corrected twice, wherever it was pumped, and the other is left alone" {
   var cab = Cab.on(plain_route())
-  cab.measure("A", 3000, 11)
-  cab.press("l2000\r1\r")
+  cab.collect_part("A", 3000, 2000, 11, "1")
   cab.collect("A", 2000, 12, "2")
   cab.work("1p3500\r")
   cab.correct(0, 21)
@@ -176,7 +170,7 @@ test "every list of samples has a pickup's latest number, even a list from befor
     correct(0, first: 11, from: 21, to: 31),
   ]
   var cab = Cab.on(plain_route(), history)
-  cab.work(each("2", "h{up.repeat(each(1, 2, 4, 5))}\r"))
+  if each(false, true) { cab.work("2") } else { cab.at_entry(each(2, 3, 5, 6), "\r") }
   expect cab.listed() == ["31 11"]
 }
 

@@ -70,8 +70,8 @@ fn washed_and_used_again(second_bottle: Int) -> Cab {
 
 test "a result that comes after a wash lists the delivered load, and leaves the new milk alone" {
   var cab = washed_and_used_again(12)
-  expect cab.work("h" + up.repeat(2) + "f").contains("Choose a delivery")
-  expect cab.press(up + "f").contains("Please check")
+  expect cab.at_entry(2, "f").contains("Choose a delivery")
+  expect cab.at_entry(1, "f").contains("Please check")
   cab.press("n")
   expect cab.entry_count() == 5
 
@@ -91,7 +91,7 @@ test "a late result fails a compartment that hasn't been washed since, from now"
   cab.work("1d1000\r")
   cab.collect("B", 1000, 12, "1")
   cab.work("1p3300\r")
-  cab.work("h" + up.repeat(2) + "fy")
+  cab.at_entry(1, "fy")
   expect cab.listed() == ["11 A"] and cab.states() == ["FAILED", "clean", "SUSPECT"]
 
   expect cab.work("uy").contains("Undone: Compartment 1's delivery on")
@@ -106,13 +106,13 @@ test "the question about a compartment's check says how to fail an earlier load"
 
 test "an old trace says that its bottle has been reused, until that's undone" {
   var cab = washed_and_used_again(11)
-  cab.work("h" + up.repeat(3) + "\r")
+  cab.at_entry(1, "\r")
   expect cab.listed() == ["11 A reused"]
   cab.work("1")
   expect cab.listed() == ["11 B"]
 
   cab.work("uy")
-  cab.work("h" + up.repeat(2) + "\r")
+  cab.at_entry(1, "\r")
   expect cab.listed() == ["11 A"]
 }
 
@@ -126,7 +126,7 @@ test "the history says which deliveries had milk from a failed load, until that'
   cab.collect("A", 9000, 11, "12")
   cab.collect("B", 1000, 12, "3")
   cab.work("1d8000\rwy2d1000\rwy3d1000\rwy")
-  cab.work("h" + up.repeat(5) + "fy")
+  cab.at_entry(2, "fy")
   cab.restart()
   expect cab.suspect_deliveries() == [true, true, false]
   cab.work("uy")
@@ -164,7 +164,7 @@ data Load { entry: Size, compartment: Size, rows: List<Text>, is_washed_since: B
 
 fn Cab.fail_and_check(edit self, load: Load) {
   before = @states()
-  @work("h" + up.repeat(@entry_count() - 1 - load.entry) + "fy")
+  @at_entry(load.entry, "fy")
   expect @listed() == load.rows
 
   for at, state in @states() {
@@ -291,18 +291,6 @@ test "in every list, a row says reused just when a later pickup has its bottle" 
   }
 }
 
-fn Cab.collect_part(
-  edit self,
-  supplier: Str,
-  depth: Int,
-  depth_after: Int,
-  bottle: Int,
-  into: Str,
-) {
-  @measure(supplier, depth, bottle)
-  expect @press("l{depth_after}\r{into}\r").contains("left) into {into}")
-}
-
 test "a failed check reaches the other parts of its tankful, but doesn't list their samples" {
   var cab = Cab.on(plain_route())
   cab.collect_part("A", 3000, 2000, 11, "1")
@@ -322,7 +310,7 @@ fn with_suspect_milk_left() -> Cab {
   var cab = Cab.on(plain_route())
   cab.collect_part("A", 3000, 2000, 11, "1")
   cab.work("1d1000\rwy")
-  cab.work("h" + up + "fy")
+  cab.at_entry(1, "fy")
   cab
 }
 
@@ -375,7 +363,7 @@ test "milk that came after a failed load is in the trace, but isn't to be tested
   cab.collect("A", 1000, 501, "1")
   cab.work("1d1000\r")
   cab.collect("B", 1000, 502, "1")
-  cab.work("h" + up + "fy")
+  cab.at_entry(1, "fy")
   if each(false, true) { cab.restart() }
   expect cab.work("1").contains("Compartment 1 failed its check. To test: 1 sample ")
   expect cab.states()[0] == "FAILED" and cab.listed() == ["501 A", "502 B"]
@@ -416,7 +404,7 @@ test "a sample to test still says that its bottle was reused" {
   cab.collect("A", 1000, 11, "1")
   cab.collect("B", 1000, 12, "2")
   cab.work("2d1000\rwy")
-  cab.work("h" + up.repeat(2) + "b11\r")
+  cab.at_entry(1, "b11\r")
   cab.work("1fy")
   expect cab.listed() == ["11 A reused"] and cab.to_test() == ["11 A"]
 }

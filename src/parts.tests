@@ -75,8 +75,7 @@ test "a part goes where the driver chose, before or after its depth, and is ques
 
 fn after_a_part() -> Cab {
   var cab = cab_with([3000])
-  cab.measure("M", 1000, 11)
-  cab.press("l313\r\r")
+  cab.collect_part("M", 1000, 313, 11)
   cab
 }
 
@@ -109,8 +108,7 @@ test "the rest is a pickup of its own, which empties the tank until it's undone"
 
 test "the rest can be taken in parts too" {
   var cab = after_delivering_a_part()
-  cab.measure("M", 313, 12)
-  expect cab.press("l100\r\r").contains("Collected 3,850 L")
+  expect cab.collect_part("M", 313, 100, 12).contains("Collected 3,850 L")
   expect cab.row("M") == "3,850 300 4.0 12 1"
 }
 
@@ -126,8 +124,8 @@ test "a farm that's skipped or too warm keeps both figures, and can be tried aga
 
 test "a row keeps its last pickup's figures, and shows a refused temperature only if it has none" {
   var cab = Cab.on(plain_route())
-  cab.measure("A", 3000, 11)
-  cab.press("l2000\r1\r" + up + "s")
+  cab.collect_part("A", 3000, 2000, 11, "1")
+  cab.press(up + "s")
   expect cab.row("A") == "1,000 2,000 4.0 11 1 skipped"
 
   cab.press(up + "\r2000\r7.5\ry")
@@ -137,7 +135,7 @@ test "a row keeps its last pickup's figures, and shows a refused temperature onl
   cab.work("\r1000\r7.5\ry")
   expect cab.row("B") == "too warm 7.5"
 
-  cab.press("h{up}{up}{up}b21\r")
+  cab.at_entry(0, "b21\r")
   expect cab.row("A") == "1,000 2,000 4.0 21 1 too warm"
 }
 
@@ -147,8 +145,8 @@ fn with_organic_milk_left() -> Cab {
   route.stops.truncate(2)
   route.stops[0].farm.milk = :organic
   var cab = Cab.on(route)
-  cab.measure("A", 5000, 11)
-  expect cab.press("l4000\r3\r").contains("Collected 1,000 L (4,000 L left) into 3")
+  expect cab.collect_part("A", 5000, 4000, 11, "3")
+    .contains("Collected 1,000 L (4,000 L left) into 3")
   cab
 }
 
@@ -176,14 +174,14 @@ test "both figures are whole on a small screen, however long the rest of the row
   route.stops[0].farm.name = "Ballygiblin ".repeat(9)
   route.stops[0].chart = [(0, 0), (1000, 1_000_000)]
   var cab = Cab.on(route)
-  cab.measure("A", 1000, Int.max_value())
-  cab.press("l123\r\r" + each("", up + "s", up + "\r123\r6.1\ry"))
+  cab.collect_part("A", 1000, 123, Int.max_value())
+  cab.press(each("", up + "s", up + "\r123\r6.1\ry"))
   expect cab.press("").contains(" 877,000 123,000 ")
 }
 
 test "the example's longest name is still whole beside the liters left" {
   var cab = Cab.new()
-  screen = cab.press("\r1200\r4\r501\rl313\r\r")
+  screen = cab.collect_part("1041", 1200, 313, 501)
   expect screen.contains("3,848 1,152") and screen.contains("Ó Súilleabháin, Kilbehenny")
 }
 
@@ -217,8 +215,8 @@ test "a new run names the milk that was left, and then forgets it until it's und
   var cab = after_delivering_a_part()
   cab.work(up + each("", "s", "\r313\r6.1\ry"))
   cab.collect("A", 100, 12, "1")
-  cab.measure("B", 1000, 13)
-  screen = cab.press("l70\r\rn")
+  cab.collect_part("B", 1000, 70, 13)
+  screen = cab.press("n")
   expect screen.contains("1,152 L at Farm M (M)") and screen.contains("70 L at Farm B (B)")
   expect not screen.contains("at Farm A")
 

@@ -555,7 +555,7 @@ fn Cab.fail_from_history(edit self, edit rng: random.Rng) -> Outcome {
   indexes: List<Size> = List.filled_by(entries.size, index => index)
   choices = indexes.filter(index => entries[index].event is :deliver(_) or rng.below(10) == 0)
   index = rng.choice(choices) else return :nothing
-  @press("h" + up.repeat(entries.size - 1 - index) + "f")
+  @at_entry(index, "f")
   :deliver(delivery) = entries[index].event else return :nothing
   :asks(:fail_delivery(LateResult {
     delivery: index,
@@ -570,7 +570,7 @@ fn Cab.correct_from_history(edit self, edit rng: random.Rng) -> Outcome {
   indexes: List<Size> = List.filled_by(events.size, index => index)
   choices = indexes.filter(index => events[index] is :collect(_) or rng.below(10) == 0)
   source = rng.choice(choices) else return :nothing
-  screen = @press("h" + up.repeat(events.size - 1 - source) + "b")
+  screen = @at_entry(source, "b")
   @expect_right_screen(lines_of(screen))
   expect screen.contains("Choose a pickup") == (events[source] is not :collect(_))
   :collect(Pickup { reading, .. }) = events[source] else return :nothing

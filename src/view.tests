@@ -244,7 +244,7 @@ test "a delivery can still be traced after its compartment has been washed and u
     collect(72, :conventional, [900, 0, 0]),
   ])
   expect cab.press("h\r").contains("Choose a delivery")
-  screen = cab.press(up + up + up + "\r")
+  screen = cab.at_entry(1, "\r")
   expect screen.contains("Compartment 1 on 01/01/70 00:00: 1 sample")
   expect screen.contains("Farm 71") and not screen.contains("Farm 72")
   expect cab.press(escape).contains("Delivered 500 L from 1, metered the same")
