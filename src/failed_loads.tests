@@ -162,6 +162,22 @@ fn Cab.aboard(self, at: Size) -> List<Text> {
 // What was noted of a load as it was delivered, and since.
 data Load { entry: Size, compartment: Size, rows: List<Text>, is_washed_since: Bool = false }
 
+// Records the event with no keys, and keeps `loads` up to date. Returns false if it can't happen.
+fn Cab.record_and_note(edit self, event: Event, edit loads: List<Load>) -> Bool {
+  var docket = copy @app.docket.value
+  docket.tanker.record(entry(event)) catch _ { return false }
+  if event is :deliver(Delivery { compartment, .. }) {
+    loads.push(Load { entry: @entry_count(), compartment, rows: @aboard(compartment) })
+  }
+
+  for edit load in loads {
+    if event == :wash(load.compartment) { load.is_washed_since = true }
+  }
+
+  @app.docket = Frozen.of(docket)
+  true
+}
+
 fn Cab.fail_and_check(edit self, load: Load) {
   before = @states()
   @at_entry(load.entry, "fy")
@@ -184,19 +200,8 @@ test "however late a result comes, it lists that load's samples and marks only i
   var rng = random.new(seed), cab = Cab.on(plain_route()), loads = List<Load>()
   cab.session.resize((80, 60))
   for _ in 0..50 {
-    var docket = copy cab.app.docket.value
-    event = draw_event(docket.tanker, edit rng)
-    docket.tanker.record(entry(event)) catch _ { continue }
-    if event is :deliver(delivery) {
-      at = delivery.compartment
-      loads.push(Load { entry: cab.entry_count(), compartment: at, rows: cab.aboard(at) })
-    }
-
-    for edit load in loads {
-      if event == :wash(load.compartment) { load.is_washed_since = true }
-    }
-
-    cab.app.docket = Frozen.of(docket)
+    event = draw_event(cab.app.docket.tanker, edit rng)
+    if not cab.record_and_note(event, edit loads) { continue }
     if rng.below(8) == 0 and rng.choice(loads) is some(load) { cab.fail_and_check(load) }
   }
 }
@@ -426,8 +431,7 @@ test "whatever has happened, a compartment says to test just the samples of fail
   var failed = List<Text>(), is_checked = [false; 3]
   cab.session.resize((80, 60))
   for _ in 0..40 {
-    var docket = copy cab.app.docket.value
-    var event = draw_event(docket.tanker, edit rng)
+    var event = draw_event(cab.app.docket.tanker, edit rng)
     if edit event is :collect(pickup) {
       pickup.reading.farm = farm("{rng.below(6)}", :conventional)
     }
@@ -439,24 +443,13 @@ test "whatever has happened, a compartment says to test just the samples of fail
       if not load.is_washed_since { is_checked[load.compartment] = true }
     }
 
-    docket.tanker.record(entry(event)) catch _ { continue }
-    match event {
-      :fail_check(at) => {
-        failed += cab.aboard(at)
-        is_checked[at] = true
-      }
-      :deliver(Delivery { compartment, .. }) =>
-        loads.push(Load { entry: cab.entry_count(), compartment, rows: cab.aboard(compartment) })
-      :wash(at) => {
-        is_checked[at] = false
-        for edit load in loads {
-          if load.compartment == at { load.is_washed_since = true }
-        }
-      }
-      else => {}
+    if not cab.record_and_note(event, edit loads) { continue }
+    if event is :wash(at) { is_checked[at] = false }
+    if event is :fail_check(at) {
+      failed += cab.aboard(at)
+      is_checked[at] = true
     }
 
-    cab.app.docket = Frozen.of(docket)
     shown = rng.below(3)
     cab.expect_right_samples_to_test(shown, failed, is_checked[shown])
   }
