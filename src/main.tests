@@ -1,31 +1,9 @@
 // These tests run the real main on a simulated machine.
-import json
-import extra/tui
 import server/scenarios {
   HostProcess, becomes_true, main_host, power_loss, read_file, run_command, start_command, wait,
   write_file,
 }
-import ./route { MilkKind }
-import ./fixtures { pickup, plain_route, route_json, tanker_after }
-
-fn with_route(scene: fn()) {
-  scenarios.run(main, autostart: false, () => {
-    write_file("route.json", route_json)
-    scene()
-  })
-}
-
-fn screen(process: HostProcess) -> Text {
-  var pane = tui.Pane.new(80, 24, 0)
-  _ = pane.push(process.terminal_output().bytes)
-  pane.frame(0).text()
-}
-
-fn start(arguments: Str) -> HostProcess {
-  process = start_command(arguments, has_terminal: true)
-  expect becomes_true(1s, () => screen(process).contains("Limit 6.0 °C"))
-  process
-}
+import ./machine { press, quit, screen, start, with_route, write_route }
 
 test "q quits, and Ctrl-C isn't a success" with scenarios {
   (keys, exit_code) = each(("q", 0), ("\x03", 130))
@@ -88,83 +66,6 @@ test "whatever fails, the docket can be opened and has what was shown as recorde
     expect screen(restarted).contains("Collected 3,300 L")
       or (not was_shown and screen(restarted).contains("Collected 0 L"))
     restarted.type_text("q")
-  })
-}
-
-fn press(process: HostProcess, keys: Str, shown: Str) {
-  process.type_text(keys)
-  expect becomes_true(1s, () => screen(process).contains(shown))
-}
-
-fn quit(process: HostProcess) {
-  press(process, "\x1b", "q quit")
-  wait(1s)
-  process.type_text("q")
-  expect process.wait_for_exit(1s) == 0
-}
-
-// Writes the plain route, with these kinds of milk for farms A and B.
-fn write_route(a: MilkKind, b: MilkKind = :conventional) {
-  var route = plain_route()
-  (route.stops[0].farm.milk, route.stops[1].farm.milk) = (a, b)
-  write_file("route.json", json.encode(route))
-}
-
-fn expect_kind_is_refused(collected_as: MilkKind, changed_to: MilkKind) {
-  before = read_file("tanker/docket.json")
-  write_route(changed_to)
-  process = start_command("route.json tanker", has_terminal: true)
-  expect process.wait_for_exit(1s) == 1 and read_file("tanker/docket.json") == before
-
-  message = process.stderr() + process.terminal_output()
-  expect message.contains("Farm A (A) is {changed_to.title} in the route")
-  expect message.contains(
-    "Put {collected_as.title} back until that milk is washed out or its pickup is undone"
-  )
-  write_route(collected_as)
-}
-
-test "a farm's kind of milk can't be changed until its milk is washed out" with scenarios {
-  (first, second) = each((MilkKind.organic, MilkKind.conventional), (:conventional, :organic))
-  with_route(() => {
-    write_route(first)
-    var process = start("--new route.json tanker")
-    press(process, "\r1000\r4\r11\r2\r", "Collected 1,000 L into 2")
-    quit(process)
-    expect_kind_is_refused(first, second)
-
-    // B hasn't been collected.
-    write_route(first, b: :organic)
-    process = start("route.json tanker")
-    press(process, "2d1000\r", "Delivered")
-    quit(process)
-    expect_kind_is_refused(first, second)
-
-    process = start("route.json tanker")
-    press(process, "2wy", "Washed")
-    quit(process)
-    write_route(second)
-    quit(start("route.json tanker"))
-  })
-}
-
-test "an older docket with both kinds from one farm opens once that farm is off the route"
-    with scenarios {
-  with_route(() => {
-    var (before, after) = (pickup(1, :organic, [9, 0, 0]), pickup(2, :conventional, [0, 9, 0]))
-    (before.reading.farm.supplier, after.reading.farm.supplier) = ("A", "A")
-    tanker = tanker_after(plain_route().compartments, [:collect(before), :collect(after)])
-    main_host().run_function(() => {
-      io.make_folders("tanker")
-      _ = DocketFile.create("tanker", Docket { tanker })
-    })
-
-    write_route(each(MilkKind.all))
-    outcome = run_command("route.json tanker")
-    expect outcome.exit_code == 1 and outcome.stderr.contains("Take it off the route")
-
-    write_file("route.json", route_json)
-    quit(start("route.json tanker"))
   })
 }
 
