@@ -139,15 +139,6 @@ test "two pickups in the present traces can't share a number, but can swap by wa
   expect cab.traced("1") == ["502 A"] and cab.traced("2") == ["501 B"]
 }
 
-test "a correction that can't be saved changes nothing, and can be tried again" {
-  var cab = with_one_pickup()
-  Fs.free_bytes = 0
-  screen = cab.at_entry(0, "b510\r")
-  expect screen.contains("Not recorded") and screen.contains("bottle 501")
-  Fs.free_bytes = 1 << 20
-  expect cab.press("\r").contains("Corrected bottle 501 to 510")
-}
-
 test "the history has the farm and both numbers whole, however long they are" {
   var cab = Cab.new()
   (from, to) = (Int.max_value(), Int.max_value() - 1)

@@ -117,14 +117,6 @@ test "milk that there's no room for isn't collected" {
   expect cab.levels() == [8000, 6000, 701]
 }
 
-test "an entry that can't be saved isn't shown as recorded, and can be tried again" {
-  var cab = Cab.new()
-  Fs.free_bytes = 0
-  expect cab.press("\r800\r3.8\r501\r\r").contains("Not recorded") and cab.levels() == [0, 0, 0]
-  Fs.free_bytes = 1 << 20
-  expect cab.press("\r").contains("Collected 3,300 L")
-}
-
 test "the driver can choose other compartments, and has to place every liter" {
   var cab = Cab.new()
   expect cab.press("\r1200\r4\r1\r3").contains("1,000 L still needs a compartment")
@@ -274,48 +266,6 @@ test "an undone stop is entered again at its own farm, even if another was passe
 test "undoing a wash brings its trace back" {
   var cab = Cab.new([collect(71, :conventional, [500, 0, 0]), deliver(0, 500), :wash(0)])
   expect cab.press("1uy").contains("Farm 71")
-}
-
-test "a late result that can't be saved marks nothing, and can be tried again" {
-  var cab = Cab.new([collect(71, :conventional, [500, 0, 0]), deliver(0, 500)])
-  Fs.free_bytes = 0
-  screen = cab.press("hfy")
-  expect screen.contains("Not recorded") and not screen.contains("FAILED")
-  Fs.free_bytes = 1 << 20
-  expect cab.press("fy").contains("FAILED")
-}
-
-test "an undo that can't be saved changes nothing" {
-  var cab = with_two_farms()
-  Fs.free_bytes = 0
-  expect cab.press("uy").contains("can't be saved") and cab.levels() == [5000, 0, 1000]
-  expect cab.app.docket.struck_out.is_empty()
-}
-
-test "a pickup is still in the file if its undo fails at the very end of the save" {
-  var cab = with_two_farms()
-  cab.press("s")
-  changes_before = Fs.changes_tried
-  cab.press("uy")
-
-  // A save's last change is the folder's sync, when the new file is already in place.
-  Fs.failing_changes = [Fs.changes_tried - changes_before - 1]
-  expect cab.press("uy").contains("can't be saved") and cab.levels() == [5000, 0, 1000]
-  expect saved_docket().tanker.entries.size == 2
-}
-
-test "wherever the disk fails, a restart finds what was shown, or the driver was told that it might not" {
-  var cab = with_two_farms()
-  is_lasting = each(false, true)
-  Fs.failing_changes = [each(0..10)] + List.filled(if is_lasting { 50 } else { 0 }, 0)
-  cab.press(each("uy", "\r800\r4\r1\r\r", "1p2\r", "1d5000\r", "1fy"))
-  is_in_doubt = cab.app.notice?.text.contains("may have this change") == true
-  expect is_lasting or not is_in_doubt
-
-  Fs.failing_changes = []
-  if each(false, true) { Disk.restart(each(0..4)) }
-  found = saved_docket()
-  expect found == cab.app.docket.value or is_in_doubt
 }
 
 test "the driver is told if a later farm may not fit" {

@@ -1,10 +1,72 @@
-// What happens when something else changes the docket's file while the form is open.
+// Saving, when the disk fails or something else changes the file. main.tests has the cases that
+// need the whole program, with its lock or a power cut.
 import io
 import random
 import system { FakeDisk }
 import ./cab { Cab, saved_docket, with_two_farms }
+import ./fixtures { collect, deliver, plain_route }
 
 with Fs, Disk, FileInfo, FileControl = FakeDisk.new()
+
+test "an entry that can't be saved isn't shown as recorded, and can be tried again" {
+  var cab = Cab.new()
+  Fs.free_bytes = 0
+  expect cab.press("\r800\r3.8\r501\r\r").contains("Not recorded") and cab.levels() == [0, 0, 0]
+  Fs.free_bytes = 1 << 20
+  expect cab.press("\r").contains("Collected 3,300 L")
+}
+
+test "a late result that can't be saved marks nothing, and can be tried again" {
+  var cab = Cab.new([collect(71, :conventional, [500, 0, 0]), deliver(0, 500)])
+  Fs.free_bytes = 0
+  screen = cab.press("hfy")
+  expect screen.contains("Not recorded") and not screen.contains("FAILED")
+  Fs.free_bytes = 1 << 20
+  expect cab.press("fy").contains("FAILED")
+}
+
+test "a correction that can't be saved changes nothing, and can be tried again" {
+  var cab = Cab.on(plain_route())
+  cab.collect("A", 1000, 501, "1")
+  Fs.free_bytes = 0
+  screen = cab.at_entry(0, "b510\r")
+  expect screen.contains("Not recorded") and screen.contains("bottle 501")
+  Fs.free_bytes = 1 << 20
+  expect cab.press("\r").contains("Corrected bottle 501 to 510")
+}
+
+test "an undo that can't be saved changes nothing" {
+  var cab = with_two_farms()
+  Fs.free_bytes = 0
+  expect cab.press("uy").contains("can't be saved") and cab.levels() == [5000, 0, 1000]
+  expect cab.app.docket.struck_out.is_empty()
+}
+
+test "a pickup is still in the file if its undo fails at the very end of the save" {
+  var cab = with_two_farms()
+  cab.press("s")
+  changes_before = Fs.changes_tried
+  cab.press("uy")
+
+  // A save's last change is the folder's sync, when the new file is already in place.
+  Fs.failing_changes = [Fs.changes_tried - changes_before - 1]
+  expect cab.press("uy").contains("can't be saved") and cab.levels() == [5000, 0, 1000]
+  expect saved_docket().tanker.entries.size == 2
+}
+
+test "wherever the disk fails, a restart finds what was shown, or the driver was told that it might not" {
+  var cab = with_two_farms()
+  is_lasting = each(false, true)
+  Fs.failing_changes = [each(0..10)] + List.filled(if is_lasting { 50 } else { 0 }, 0)
+  cab.press(each("uy", "\r800\r4\r1\r\r", "1p2\r", "1d5000\r", "1fy"))
+  is_in_doubt = cab.app.notice?.text.contains("may have this change") == true
+  expect is_lasting or not is_in_doubt
+
+  Fs.failing_changes = []
+  if each(false, true) { Disk.restart(each(0..4)) }
+  found = saved_docket()
+  expect found == cab.app.docket.value or is_in_doubt
+}
 
 const file: Path = "docket.json"
 
