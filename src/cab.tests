@@ -47,9 +47,11 @@ pub fn Cab.press(edit self, keys: Str) -> ignorable Text {
 // Returns the docket that a restart would find.
 pub fn saved_docket() -> Docket { DocketFile.open(".").1 }
 
-pub fn Cab.restart(edit self) {
+pub fn Cab.restart(edit self) { @restart_on(@app.route.value) }
+
+pub fn Cab.restart_on(edit self, route: Route) {
   (file, docket) = DocketFile.open(".") catch _ { panic("the docket didn't open") }
-  @app = App.new(@app.route.value, docket, file, Zone.new_utc())
+  @app = App.new(route, docket, file, Zone.new_utc())
 }
 
 pub fn Cab.levels(self) -> List<Int> {
@@ -124,6 +126,8 @@ pub fn Cab.row(edit self, supplier: Str) -> Text {
 }
 
 pub fn Cab.selected_supplier(self) -> Text { @app.stop().farm.supplier }
+
+pub fn Cab.question(self) -> Text { @app.question?.text else panic("nothing is being asked") }
 
 pub fn Cab.entry_count(self) -> Int { @app.docket.tanker.entries.size }
 

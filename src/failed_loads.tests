@@ -133,6 +133,20 @@ test "the history says which deliveries had milk from a failed load, until that'
   expect cab.suspect_deliveries() == [false, false, false]
 }
 
+test "a delivery that has failed twice is marked until both results are undone" {
+  var cab = Cab.on(plain_route())
+  cab.collect("A", 9000, 11, "12")
+  cab.work("1d8000\r")
+  for _ in 0..2 { cab.at_entry(1, "fy") }
+  expect cab.work("h").lines().count(row => row.contains("failed its check")) == 2
+
+  cab.work("uy")
+  expect cab.states() == ["FAILED", "SUSPECT", "clean"]
+  cab.work("uy")
+  expect cab.states() == ["unwashed", "conventional", "clean"]
+  expect cab.suspect_deliveries() == [false]
+}
+
 test "a part that's already at the dairy is suspect once the rest fails, with its meter's figures" {
   var cab = Cab.on(plain_route())
   cab.collect_part("A", 3000, 2000, 11, "1")

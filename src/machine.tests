@@ -6,8 +6,8 @@ import ./fixtures { plain_route, route_json }
 import ./main
 import ./route { MilkKind }
 
-pub fn with_route(scene: fn()) {
-  scenarios.run(main.main, autostart: false, () => {
+pub fn with_route(settings: [Str] = [], scene: fn()) {
+  scenarios.run(main.main, autostart: false, settings: settings, () => {
     write_file("route.json", route_json)
     scene()
   })

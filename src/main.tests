@@ -3,6 +3,7 @@ import server/scenarios {
   HostProcess, becomes_true, main_host, power_loss, read_file, run_command, start_command, wait,
   write_file,
 }
+import ./fixtures { route_json }
 import ./machine { press, quit, screen, start, with_route, write_route }
 
 test "q quits, and Ctrl-C isn't a success" with scenarios {
@@ -36,6 +37,49 @@ test "it says why it can't start" with scenarios {
     outcome = run_command(arguments)
     expect outcome.exit_code == 1 and outcome.stderr.contains(reason)
     expect read_file("other/docket.json") == other_tanker
+  })
+}
+
+test "a route with a misspelled field is refused before the folder is made" with scenarios {
+  with_route(() => {
+    write_file("route.json", route_json.replace("tolerance_percent", "tolerance"))
+    outcome = run_command("--new route.json tanker")
+    expect outcome.exit_code == 1 and outcome.stderr.contains("the route has a mistake")
+    main_host().run_function(() => { expect not io.exists("tanker") })
+  })
+}
+
+// A zone's file in the TZif format, with no past changes of the clock and Ireland's present rule.
+fn dublin_zone_file() -> List<u8> {
+  var block = concat(["TZif2", List.filled(15, u8(0))])
+  for count in [0, 0, 0, 0, 1, 4] { block.put_be32(u32(count)) }
+  block += concat([List.filled(6, u8(0)), "GMT\x00"])
+  concat([block, block, "\nIST-1GMT0,M10.5.0,M3.5.0/1\n"])
+}
+
+fn in_zone(name: Str, scene: fn()) {
+  with_route(settings: ["TZ={name}"], () => {
+    write_file("/usr/share/zoneinfo/Europe/Dublin", dublin_zone_file())
+    scene()
+  })
+}
+
+test "the history has local times, in winter and in summer" with scenarios {
+  in_zone("Europe/Dublin", () => {
+    entry = `{"time":"2026-MM-15T23:30:00Z","event":"start_run"}`
+    entries = ["01", "07"].map(month => entry.replace("MM", month)).join(",")
+    write_file("tanker/docket.json", "\{\"compartments\":[8000,6000,4000],\"entries\":[{entries}]}")
+    process = start("route.json tanker")
+    press(process, "h", "15/01/26 23:30")
+    expect screen(process).contains("16/07/26 00:30")
+    quit(process)
+  })
+}
+
+test "it won't start in a time zone that's unknown" with scenarios {
+  in_zone("Europe/Nowhere", () => {
+    outcome = run_command("--new route.json tanker")
+    expect outcome.exit_code == 1 and outcome.stderr.contains("the time zone is unknown")
   })
 }
 

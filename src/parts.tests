@@ -211,6 +211,29 @@ test "the question about fewer liters doesn't hide one about spoiling milk" {
   expect screen.contains("found only 3,999 L") and screen.contains("will mix")
 }
 
+test "one question has the fewer liters, then the mixing, and then the failed check" {
+  var route = plain_route()
+  route.stops[0].farm.milk = :organic
+  var cab = Cab.on(route)
+  cab.collect_part("A", 3000, 2000, 11, "3")
+  cab.collect("B", 1000, 12, "1")
+  cab.work("1fy")
+  cab.measure("A", 1500, 13)
+  cab.press("1\r")
+  sentences = [
+    "You left 2,000 L here, but found only 1,500 L.",
+    "Organic and conventional milk will mix in compartment 1, and none of it will count as organic.",
+    "All of the milk in compartment 1 will count as having failed its check.",
+    "Record it anyway?",
+  ]
+  expect cab.question() == sentences.join(" ")
+
+  cab.press("y")
+  expect cab.row("A") == "2,500 4.0 13 1"
+  cab.work("1")
+  expect cab.listed() == ["12 B", "13 A"] and cab.to_test() == ["12 B"]
+}
+
 test "a new run names the milk that was left, and then forgets it until it's undone" {
   var cab = after_delivering_a_part()
   cab.work(up + each("", "s", "\r313\r6.1\ry"))

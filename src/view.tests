@@ -1,3 +1,4 @@
+import json
 import random
 import system { FakeDisk }
 import ./cab { Cab, backspace, down, escape, moves, up, saved_docket, with_two_farms }
@@ -213,6 +214,28 @@ test "a meter reading beyond the tolerance is queried first" {
   expect cab.press("y").contains("4,500 L short (90.00%)") and cab.levels() == [0, 0, 1000]
 }
 
+// A's 1,000 L are in 1. The route's file has `field` in place of its tolerance.
+fn with_tolerance_field(field: Str) -> Cab {
+  source = json.encode(plain_route()).replace(`"tolerance_percent":0.50,`, field)
+  expect source.contains("tolerance_percent") != field.is_empty()
+  var cab = Cab.on(Route.parse(source))
+  cab.collect("A", 1000, 11, "1")
+  cab
+}
+
+test "the meter's tolerance is the route's, or 0.5% if that's left out" {
+  (field, within, beyond, off_by, allowed) = each(
+    (`"tolerance_percent":1,`, 990, 989, "1.10%", "1.00%"),
+    (`"tolerance_percent":0,`, 1000, 1001, "0.10%", "0.00%"),
+    ("", 995, 994, "0.60%", "0.50%"),
+  )
+  var cab = with_tolerance_field(field)
+  cab.work("1d{beyond}\r")
+  expect cab.question().contains("({off_by}). That's more than the {allowed} allowed.")
+  cab.press("n")
+  expect cab.work("1d{within}\r").contains("Delivered 1,000 L") and cab.levels() == [0, 0, 0]
+}
+
 test "a delivery needs milk and a reading" {
   var cab = with_two_farms()
   expect cab.press("2d").contains("no milk to move")
@@ -261,6 +284,40 @@ test "an undone stop is entered again at its own farm, even if another was passe
   var cab = Cab.new()
   cab.press(down + down + "\r800\r4\r501\r\ruy")
   expect cab.press("\r900\r4\r501\r\r").contains("Collected 5,500 L into 1 from Walsh")
+}
+
+test "undoing a pickup or a pumping says to enter it again if the milk moved" {
+  (keys, is_reminded) = each(("", true), ("1p2\r", true), ("1d1000\r", false))
+  var cab = Cab.on(plain_route())
+  cab.collect("A", 1000, 11, "1")
+  cab.work(keys + "u")
+  reminder =
+    "If the milk did move, enter it again with the same compartments, or the traces will miss it."
+  expect cab.question().ends_with(reminder) == is_reminded
+}
+
+test "a pickup keeps its figures when the route's limit and charts change" {
+  var cab = Cab.on(plain_route())
+  cab.collect("A", 1000, 11, "1")
+  var route = Route { ..plain_route(), max_celsius: 3 }
+  for edit stop in route.stops { stop.chart = [(0, 0), (10_000, 20_000)] }
+  cab.restart_on(route)
+  expect cab.row("A") == "1,000 4.0 11 1" and cab.selected_supplier() == "B"
+  expect cab.press("\r1000").contains("= 2,000 L")
+  expect cab.press("\r4.0\r").contains("Don't take this milk")
+}
+
+test "a farm that's taken off the route keeps its liters, its trace and its bottle" {
+  var cab = Cab.on(plain_route())
+  cab.collect("A", 1000, 11, "1")
+  cab.restart_on(Route { ..plain_route(), stops: plain_route().stops[1..] })
+  expect cab.press("").contains("Collected 1,000 L")
+  cab.work("1")
+  expect cab.listed() == ["11 A"]
+  expect cab.measure("B", 1000, 11).contains("Bottle 11 already has the sample from Farm A")
+
+  cab.work(down + "uy")
+  expect cab.states()[0] == "clean" and cab.selected_supplier() == "C"
 }
 
 test "undoing a wash brings its trace back" {
