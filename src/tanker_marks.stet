@@ -1,0 +1,101 @@
+// What failed checks lead to: the marks, the samples to test and the suspect deliveries.
+part of tanker
+
+fn tankful_of(entries: [Entry], runs: [Size], source: Size) -> Tankful {
+  :collect(pickup) = entries[source].event else panic("only a pickup is a source")
+  Tankful { run: runs[source], supplier: pickup.reading.farm.supplier }
+}
+
+fn tankfuls_of(entries: [Entry], runs: [Size], sources: Set<Size>) -> Set<Tankful> {
+  proved require runs.size == entries.size,
+    every index, run in runs { run == run_of(entries, index) }
+
+  claim every tankful: Tankful {
+    result.has(tankful) == any part: Size {
+      sources.has(part) and is_part_of(entries, part, tankful.run, tankful.supplier)
+    }
+  }
+
+  Set.of(sources.map(source => tankful_of(entries, runs, source)))
+}
+
+// Returns the pickups in a compartment's trace whose samples are to be tested, by their index in
+// the entries. Another part of a failed load's tankful isn't one, and nor is milk that came
+// afterward.
+pub fn Tanker.to_test(self, at: Size) -> Set<Size> {
+  require at < @compartments.size
+
+  claim every source: Size {
+    result.has(source) == (could_reach(@entries, source, at) and is_failed_pickup(@entries, source))
+  }
+
+  @compartments[at].sources.intersection(@failed_pickups)
+}
+
+pub type Mark = unmarked | suspect | failed
+
+pub fn Tanker.mark(self, at: Size) -> Mark {
+  require at < @compartments.size
+
+  claim (result == :failed) == counts_as_failed(@entries, at)
+  claim (result == :suspect) == is_suspect(@entries, at)
+
+  compartment = @compartments[at]
+  if compartment.has_failed { return :failed }
+  if compartment.sources.any(source => @is_failed_source(source)) { :suspect } else { :unmarked }
+}
+
+fn Tanker.is_failed_source(self, source: Size) -> Bool {
+  claim result == is_failed_part(@entries, source)
+
+  @failed_tankfuls.has(tankful_of(@entries, @runs, source))
+}
+
+// True if a failed load had some of what's in this farm's tank on this run.
+pub fn Tanker.is_tank_suspect(self, farm: Farm) -> Bool {
+  claim result == is_failed_tankful(@entries, run_of(@entries, @entries.size), farm.supplier)
+
+  @failed_tankfuls.has(Tankful { run: @run, supplier: farm.supplier })
+}
+
+// Returns the index of each delivery whose trace had a pickup that now counts as a failed load's.
+pub fn Tanker.suspect_deliveries(self) -> Set<Size> {
+  claim every index, entry in @entries {
+    result.has(index)
+      == (entry.event is :deliver(delivery)
+        and had_failed_part(@entries, index, delivery.compartment))
+  }
+
+  // `tainted` is the compartments that have such a pickup at this point.
+  var deliveries = Set<Size>(), tainted = Set<Size>()
+  for index, entry in @entries {
+    invariant every at: Size { tainted.has(at) == had_failed_part(@entries, index, at) }
+    invariant every done, made in @entries {
+      deliveries.has(done)
+        == (done < index
+          and made.event is :deliver(delivery)
+          and had_failed_part(@entries, done, delivery.compartment))
+    }
+
+    prove every at: Size {
+      had_failed_part(@entries, index + 1, at) == match entry.event {
+        :collect(pickup) if (pickup.shares.get(at) else 0) > 0 =>
+          had_failed_part(@entries, index, at) or is_failed_part(@entries, index)
+        :pump(pumping) if pumping.to == at =>
+          had_failed_part(@entries, index, at) or had_failed_part(@entries, index, pumping.from)
+        :wash(washed) if washed == at => false
+        else => had_failed_part(@entries, index, at)
+      }
+    }
+
+    match entry.event {
+      :collect(pickup) if @is_failed_source(index) => tainted.extend(receivers(pickup.shares))
+      :pump(pumping) if tainted.has(pumping.from) => tainted.add(pumping.to)
+      :wash(washed) => tainted.swap_remove(washed)
+      :deliver(delivery) if tainted.has(delivery.compartment) => deliveries.add(index)
+      else => {}
+    }
+  }
+
+  deliveries
+}
