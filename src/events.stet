@@ -74,3 +74,9 @@ pub type Event =
   | correct_bottle(Correction)
 
 pub data Entry { time: Moment, event: Event }
+
+// Only for an entry that's known to be a pickup, as any source of a trace is.
+pub fn Entry.pickup(self) -> read Pickup {
+  :collect(pickup) = @event else panic("only a pickup is a source")
+  pickup
+}

@@ -70,6 +70,6 @@ fn kinds_aboard(tanker: Tanker) -> Set<Supply> {
 }
 
 fn supply_of(entry: Entry) -> Supply {
-  :collect(pickup) = entry.event else panic("only a pickup is a source")
-  Supply { supplier: pickup.reading.farm.supplier, milk: pickup.reading.farm.milk }
+  farm = entry.pickup().reading.farm
+  Supply { supplier: farm.supplier, milk: farm.milk }
 }

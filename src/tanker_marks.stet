@@ -2,8 +2,7 @@
 part of tanker
 
 fn tankful_of(entries: [Entry], runs: [Size], source: Size) -> Tankful {
-  :collect(pickup) = entries[source].event else panic("only a pickup is a source")
-  Tankful { run: runs[source], supplier: pickup.reading.farm.supplier }
+  Tankful { run: runs[source], supplier: entries[source].pickup().reading.farm.supplier }
 }
 
 fn tankfuls_of(entries: [Entry], runs: [Size], sources: Set<Size>) -> Set<Tankful> {

@@ -33,7 +33,7 @@ fn sources_after(entries: [Entry], at: Size) -> Set<Size> {
 pub fn Tanker.bottle_of(self, source: Size) -> Bottle {
   claim is_in_bottle(@entries, source, result)
 
-  :collect(pickup) = @entries[source].event else panic("only a pickup has a bottle")
+  pickup = @entries[source].pickup()
   @corrected_bottles.get(source) else pickup.reading.bottle
 }
 
@@ -53,11 +53,10 @@ pub fn Tanker.sample_of(self, source: Size) -> Sample {
   claim result.source == source and is_up_to_date(result, @entries)
 
   entry = @entries[source]
-  :collect(pickup) = entry.event else panic("only a pickup is a source")
   Sample {
     source,
     time: entry.time,
-    reading: Reading { ..pickup.reading, bottle: @bottle_of(source) },
+    reading: Reading { ..entry.pickup().reading, bottle: @bottle_of(source) },
   }
 }
 
