@@ -253,7 +253,7 @@ test "with farms that are visited again, marks and suspect deliveries follow the
 
     for at, compartment in tanker.compartments {
       has_failed_milk = tankfuls_in(tanker, at).any(tankful => failed.has(tankful))
-      expect (tanker.mark(at) is :suspect) == (has_failed_milk and not compartment.has_failed)
+      expect (tanker.mark(at) is :suspect) == (has_failed_milk and compartment.failure is none)
     }
   }
 

@@ -15,22 +15,21 @@ import ./units { Liters }
 
 part tanker_marks, tanker_milk, tanker_recording, tanker_refusals, tanker_traces
 
+// Why a compartment is FAILED. If both have happened, it's `own_check`.
+pub type Failure =
+  | own_check    // A load that it has held since its last wash has failed a quality check.
+  | pumped_into  // It has been pumped into from a FAILED compartment since its last wash.
+
 pub data Compartment {
   capacity: Capacity,
   liters: Liters = 0,
   // The pickups whose milk could have reached it since its last wash, by their index in the
   // entries.
   sources: Set<Size> = Set(),
-  // A load from since its last wash has failed a quality check, or it has been pumped into from a
-  // compartment where one had.
-  has_failed: Bool = false,
-  // The first of those is so.
-  has_failed_own_check: Bool = false,
+  failure: Failure? = none,
 }
 
 pub fn Compartment.room(self) -> Int { @capacity - @liters }
-
-fn Compartment.fail_check(edit self) { (@has_failed, @has_failed_own_check) = (true, true) }
 
 // All of a farm's pickups in one run, which are one milk.
 data Tankful { run: Size, supplier: Text }
@@ -82,11 +81,11 @@ pub type Tanker {
   // The compartments that are marked as failed are just those that a failed check, or pumping after
   // one, has reached.
   claim every at, compartment in @compartments {
-    compartment.has_failed == counts_as_failed(@entries, at)
+    (compartment.failure is not none) == counts_as_failed(@entries, at)
   }
 
   claim every at, compartment in @compartments {
-    compartment.has_failed_own_check == failed_own_check(@entries, at)
+    (compartment.failure is some(:own_check)) == failed_own_check(@entries, at)
   }
 
   claim every source: Size {

@@ -143,6 +143,16 @@ test "the mark of a failed check goes with later pumping, and stays until a wash
   expect marks_after(emptied + [:wash(0)]) == [:unmarked, :suspect, :failed]
 }
 
+test "a compartment's own failed check outranks pumping from a FAILED one, whichever came first" {
+  failed: List<Event> = [collect(1, :conventional, [10, 10]), :fail_check(0)]
+  (later, failure): (List<Event>, Failure) = each(
+    ([pump(0, 1, 5)], :pumped_into),
+    ([pump(0, 1, 5), :fail_check(1)], :own_check),
+    ([:fail_check(1), pump(0, 1, 5)], :own_check),
+  )
+  expect tanker_after([100, 100], failed + later).standing(1) == :failed(failure)
+}
+
 test "a pickup that came after the check isn't the failed load's, until a check of its own" {
   added: List<Event> = [
     collect(1, :conventional, [10, 0, 0]),

@@ -31,6 +31,22 @@ pub fn Tanker.to_test(self, at: Size) -> Set<Size> {
   @compartments[at].sources.intersection(@failed_pickups)
 }
 
+pub type Standing = sound | suspect | failed(Failure)
+
+pub fn Tanker.standing(self, at: Size) -> Standing {
+  require at < @compartments.size
+
+  claim (result is :failed(_)) == counts_as_failed(@entries, at)
+  claim (result is :failed(:own_check)) == failed_own_check(@entries, at)
+  claim (result is :suspect) == is_suspect(@entries, at)
+
+  compartment = @compartments[at]
+  if compartment.failure is some(failure) { return :failed(failure) }
+  if compartment.sources.any(source => @is_failed_source(source)) { :suspect } else { :sound }
+}
+
+// A standing without its reason. Two FAILED compartments have the same mark, however each failed,
+// so pumping between them raises no question about it.
 pub type Mark = unmarked | suspect | failed
 
 pub fn Tanker.mark(self, at: Size) -> Mark {
@@ -39,9 +55,11 @@ pub fn Tanker.mark(self, at: Size) -> Mark {
   claim (result == :failed) == counts_as_failed(@entries, at)
   claim (result == :suspect) == is_suspect(@entries, at)
 
-  compartment = @compartments[at]
-  if compartment.has_failed { return :failed }
-  if compartment.sources.any(source => @is_failed_source(source)) { :suspect } else { :unmarked }
+  match @standing(at) {
+    :sound => :unmarked
+    :suspect => :suspect
+    :failed(_) => :failed
+  }
 }
 
 fn Tanker.is_failed_source(self, source: Size) -> Bool {

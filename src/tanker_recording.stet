@@ -18,13 +18,13 @@ pub fn Tanker.record(edit self, entry: Entry) {
     :pump(pumping) => transfer(edit @compartments, pumping)
     :deliver(delivery) => @compartments[delivery.compartment].liters = 0
     :fail_check(at) => {
-      @compartments[at].fail_check()
+      @compartments[at].failure = :own_check
       @failed_pickups.add_all(@compartments[at].sources)
       @failed_tankfuls.add_all(tankfuls_of(@entries, @runs, @compartments[at].sources))
     }
     :fail_delivery(late) => {
       at = late.compartment
-      if not has_wash_after(@entries, late.delivery, at) { @compartments[at].fail_check() }
+      if not has_wash_after(@entries, late.delivery, at) { @compartments[at].failure = :own_check }
       sources = sources_after(@entries[..late.delivery], at)
       @failed_pickups.add_all(sources)
       @failed_tankfuls.add_all(tankfuls_of(@entries, @runs, sources))
@@ -65,8 +65,7 @@ fn load(edit compartments: List<Compartment>, shares: [Liters], source: Size) {
 spec fn has_received(before: Compartment, after: Compartment, share: Int, source: Int) -> Bool {
   after.capacity == before.capacity
     and after.liters == before.liters + share
-    and after.has_failed == before.has_failed
-    and after.has_failed_own_check == before.has_failed_own_check
+    and after.failure == before.failure
     and every other: Size {
       after.sources.has(other) == (before.sources.has(other) or (other == source and share > 0))
     }
@@ -77,7 +76,9 @@ fn transfer(edit compartments: List<Compartment>, pumping: Pumping) {
   compartments[pumping.from].liters -= pumping.liters
   compartments[pumping.to].liters += pumping.liters
   compartments[pumping.to].sources.add_all(carried)
-  if compartments[pumping.from].has_failed { compartments[pumping.to].has_failed = true }
+  if compartments[pumping.from].failure is not none and compartments[pumping.to].failure is none {
+    compartments[pumping.to].failure = :pumped_into
+  }
 }
 
 fn has_wash_after(entries: [Entry], index: Size, at: Size) -> Bool {

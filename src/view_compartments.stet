@@ -46,13 +46,12 @@ fn sample_list(edit app: App, title: Str, samples: [Sample], to_test: Set<Size> 
 }
 
 fn compartment_title(tanker: Tanker, at: Size) -> Text {
-  compartment = tanker.compartments[at]
-  state = match tanker.mark(at) {
-    :unmarked =>
-      return "Compartment {at + 1} since its last wash: {samples_text(compartment.sources.size)}"
+  count = tanker.compartments[at].sources.size
+  state = match tanker.standing(at) {
+    :sound => return "Compartment {at + 1} since its last wash: {samples_text(count)}"
     :suspect => "is suspect"
-    :failed if compartment.has_failed_own_check => "failed its check"
-    :failed => "was pumped into from a FAILED one"
+    :failed(:own_check) => "failed its check"
+    :failed(:pumped_into) => "was pumped into from a FAILED one"
   }
 
   "Compartment {at + 1} {state}. To test: {samples_text(tanker.to_test(at).size)}"
