@@ -34,15 +34,16 @@ pub fn Compartment.room(self) -> Int { @capacity - @liters }
 // All of a farm's pickups in one run, which are one milk.
 data Tankful { run: Size, supplier: Text }
 
+// Every failed load's pickups, by their index in the entries, and the tankfuls that they're from.
+data FailedMilk { pickups: Set<Size> = Set(), tankfuls: Set<Tankful> = Set() }
+
 pub type Tanker {
   pub readonly compartments: List<Compartment>,
   pub readonly entries: List<Entry>,
   // The number of the run that's going on, and of the one that each entry was made in.
   run: Size = 0,
   runs: List<Size> = [],
-  // Every failed load's pickups, by their index in the entries, and the tankfuls that they're from.
-  failed_pickups: Set<Size> = Set(),
-  failed_tankfuls: Set<Tankful> = Set(),
+  failed: FailedMilk = FailedMilk {},
   // The latest number of each pickup that has been corrected, by its index in the entries.
   corrected_bottles: Map<Size, Bottle> = Map(),
 }
@@ -89,7 +90,7 @@ pub type Tanker {
   }
 
   claim every source: Size {
-    @failed_pickups.has(source) == is_failed_pickup(@entries, source)
+    @failed.pickups.has(source) == is_failed_pickup(@entries, source)
   }
 
   claim @run == run_of(@entries, @entries.size) and @runs.size == @entries.size
@@ -97,7 +98,7 @@ pub type Tanker {
 
   // The failed tankfuls are just those with a part that was in a failed load's trace.
   claim every tankful: Tankful {
-    @failed_tankfuls.has(tankful) == is_failed_tankful(@entries, tankful.run, tankful.supplier)
+    @failed.tankfuls.has(tankful) == is_failed_tankful(@entries, tankful.run, tankful.supplier)
   }
 
   claim every source: Size {

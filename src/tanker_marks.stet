@@ -5,19 +5,6 @@ fn tankful_of(entries: [Entry], runs: [Size], source: Size) -> Tankful {
   Tankful { run: runs[source], supplier: entries[source].pickup().reading.farm.supplier }
 }
 
-fn tankfuls_of(entries: [Entry], runs: [Size], sources: Set<Size>) -> Set<Tankful> {
-  proved require runs.size == entries.size,
-    every index, run in runs { run == run_of(entries, index) }
-
-  claim every tankful: Tankful {
-    result.has(tankful) == any part: Size {
-      sources.has(part) and is_part_of(entries, part, tankful.run, tankful.supplier)
-    }
-  }
-
-  Set.of(sources.map(source => tankful_of(entries, runs, source)))
-}
-
 // Returns the pickups in a compartment's trace whose samples are to be tested, by their index in
 // the entries. Another part of a failed load's tankful isn't one, and nor is milk that came
 // afterward.
@@ -28,7 +15,7 @@ pub fn Tanker.to_test(self, at: Size) -> Set<Size> {
     result.has(source) == (could_reach(@entries, source, at) and is_failed_pickup(@entries, source))
   }
 
-  @compartments[at].sources.intersection(@failed_pickups)
+  @compartments[at].sources.intersection(@failed.pickups)
 }
 
 pub type Standing = sound | suspect | failed(Failure)
@@ -65,14 +52,14 @@ pub fn Tanker.mark(self, at: Size) -> Mark {
 fn Tanker.is_failed_source(self, source: Size) -> Bool {
   claim result == is_failed_part(@entries, source)
 
-  @failed_tankfuls.has(tankful_of(@entries, @runs, source))
+  @failed.tankfuls.has(tankful_of(@entries, @runs, source))
 }
 
 // True if a failed load had some of what's in this farm's tank on this run.
 pub fn Tanker.is_tank_suspect(self, farm: Farm) -> Bool {
   claim result == is_failed_tankful(@entries, run_of(@entries, @entries.size), farm.supplier)
 
-  @failed_tankfuls.has(Tankful { run: @run, supplier: farm.supplier })
+  @failed.tankfuls.has(Tankful { run: @run, supplier: farm.supplier })
 }
 
 // Returns the index of each delivery whose trace had a pickup that now counts as a failed load's.

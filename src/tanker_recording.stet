@@ -19,15 +19,12 @@ pub fn Tanker.record(edit self, entry: Entry) {
     :deliver(delivery) => @compartments[delivery.compartment].liters = 0
     :fail_check(at) => {
       @compartments[at].failure = :own_check
-      @failed_pickups.add_all(@compartments[at].sources)
-      @failed_tankfuls.add_all(tankfuls_of(@entries, @runs, @compartments[at].sources))
+      @failed.add_load(@compartments[at].sources, @entries, @runs)
     }
     :fail_delivery(late) => {
       at = late.compartment
       if not has_wash_after(@entries, late.delivery, at) { @compartments[at].failure = :own_check }
-      sources = sources_after(@entries[..late.delivery], at)
-      @failed_pickups.add_all(sources)
-      @failed_tankfuls.add_all(tankfuls_of(@entries, @runs, sources))
+      @failed.add_load(sources_after(@entries[..late.delivery], at), @entries, @runs)
     }
     :wash(at) => @compartments[at] = Compartment { capacity: @compartments[at].capacity }
     :correct_bottle(correction) => @corrected_bottles[correction.source] = correction.to
@@ -35,7 +32,7 @@ pub fn Tanker.record(edit self, entry: Entry) {
   }
 
   prove every tankful: Tankful {
-    @failed_tankfuls.has(tankful)
+    @failed.tankfuls.has(tankful)
       == is_failed_tankful(@entries + [entry], tankful.run, tankful.supplier)
   } by {
     failed_tankful_after(@entries, entry, tankful.run, tankful.supplier)
@@ -79,6 +76,28 @@ fn transfer(edit compartments: List<Compartment>, pumping: Pumping) {
   if compartments[pumping.from].failure is not none and compartments[pumping.to].failure is none {
     compartments[pumping.to].failure = :pumped_into
   }
+}
+
+// `sources` is the pickups of a load that has failed, on time or late.
+fn FailedMilk.add_load(edit self, sources: Set<Size>, entries: [Entry], runs: [Size]) {
+  proved require runs.size == entries.size,
+    every index, run in runs { run == run_of(entries, index) }
+
+  @pickups.add_all(sources)
+  @tankfuls.add_all(tankfuls_of(entries, runs, sources))
+}
+
+fn tankfuls_of(entries: [Entry], runs: [Size], sources: Set<Size>) -> Set<Tankful> {
+  proved require runs.size == entries.size,
+    every index, run in runs { run == run_of(entries, index) }
+
+  claim every tankful: Tankful {
+    result.has(tankful) == any part: Size {
+      sources.has(part) and is_part_of(entries, part, tankful.run, tankful.supplier)
+    }
+  }
+
+  Set.of(sources.map(source => tankful_of(entries, runs, source)))
 }
 
 fn has_wash_after(entries: [Entry], index: Size, at: Size) -> Bool {
