@@ -252,6 +252,16 @@ test "a new run names the milk that was left, and then forgets it until it's und
   expect cab.row("M").starts_with("2,998 1,152")
 }
 
+test "a new run names the farms in the order of their first pickups" {
+  var cab = Cab.on(plain_route())
+  cab.press("s")
+  cab.collect_part("B", 1000, 500, 11)
+  cab.collect_part("A", 1000, 300, 12)
+  cab.collect_part("B", 500, 200, 13)
+  cab.press("n")
+  expect cab.question().ends_with("\n200 L at Farm B (B)\n300 L at Farm A (A)")
+}
+
 fn part_from(supplier: Size) -> Event {
   var part = pickup(supplier, :conventional, [1, 0, 0])
   part.reading.rest = Rest { depth: 9, liters: 9 }
