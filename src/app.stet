@@ -103,8 +103,8 @@ fn App.submit(edit self, event: Event, now: Moment) {
   spec is_allowed = (old @docket).tanker.refusal(event) is none
   spec spoils = spoils_milk((old @docket).tanker, Entry { time: now, event })
   spec is_short = event is :collect(pickup)
-    and Run.current((old @docket).tanker.entries).liters_left(pickup.reading.farm) is some(left)
-    and pickup.reading.liters + pickup.reading.liters_left() < left
+    and pickup.reading.liters + pickup.reading.liters_left()
+      < Run.current((old @docket).tanker.entries).liters_left(pickup.reading.farm)
   claim if is_allowed and (spoils or is_short) {
     App.record never called
       and identical(@docket, old @docket)

@@ -3,20 +3,36 @@ import ./events { Entry, Pickup, Reading }
 import ./route { Farm, Route, Stop }
 import ./units { Celsius, Liters }
 
-pub type Visit = collected | too_warm(Celsius) | skipped
+// A farm's pickups in this run: the liters of them all, and the last one. The two sources are the
+// first's and the last's indexes in the entries.
+pub data Tally { taken: Int, last: Pickup, first_source: Size, last_source: Size }
 
-// The liters of all of a farm's pickups in this run, and the last one, whose index in the entries
-// is `source`.
-pub data Tally { taken: Int, last: Pickup, source: Size }
+pub fn Tally.liters_left(self) -> Liters { @last.reading.liters_left() }
 
-pub fn Tally.left(self) -> Liters { @last.reading.liters_left() }
+// Why a visit took no milk.
+pub type Miss = too_warm(Celsius) | skipped
+
+// What has happened at one farm in this run. It has a `miss` if its latest visit took no milk.
+pub data Progress { tally: Tally? = none, miss: Miss? = none }
+
+pub fn Progress.liters_left(self) -> Liters { @tally?.liters_left() else 0 }
+
+fn Progress.add_pickup(edit self, pickup: Pickup, source: Size) {
+  @tally = Tally {
+    taken: (@tally?.taken else 0) + pickup.reading.liters,
+    last: pickup,
+    first_source: @tally?.first_source else source,
+    last_source: source,
+  }
+
+  @miss = none
+}
 
 pub data Shortfall { left: Liters, found: Int }
 
 pub type Run {
-  // The last visit to each farm, by its supplier number.
-  visits: Map<Text, Visit> = Map(),
-  tallies: Map<Text, Tally> = Map(),
+  // The farms that have been visited, by their supplier numbers.
+  farms: Map<Text, Progress> = Map(),
   pub readonly collected: Int = 0,
   pub readonly delivered: Int = 0,
   pub readonly metered: Int = 0,
@@ -28,14 +44,11 @@ pub fn Run.current(entries: [Entry]) -> Run {
   for index in start..entries.size {
     match entries[index].event {
       :collect(pickup) => {
-        (farm, liters) = (pickup.reading.farm, pickup.reading.liters)
-        taken = (run.tally(farm)?.taken else 0) + liters
-        run.tallies[farm.supplier] = Tally { taken, last: pickup, source: index }
-        run.visits[farm.supplier] = :collected
-        run.collected += liters
+        run.visit(pickup.reading.farm).add_pickup(pickup, index)
+        run.collected += pickup.reading.liters
       }
-      :refuse(milk) => run.visits[milk.farm.supplier] = :too_warm(milk.celsius)
-      :skip(farm) => run.visits[farm.supplier] = :skipped
+      :refuse(milk) => run.visit(milk.farm).miss = :too_warm(milk.celsius)
+      :skip(farm) => run.visit(farm).miss = :skipped
       :deliver(delivery) => {
         run.delivered += delivery.liters
         run.metered += delivery.metered
@@ -52,35 +65,39 @@ pub fn Run.current(entries: [Entry]) -> Run {
   run
 }
 
-pub fn Run.visit(self, farm: Farm) -> Visit? { @visits.get(farm.supplier) }
-
-pub fn Run.tally(self, farm: Farm) -> Tally? { @tallies.get(farm.supplier) }
-
-// Returns none unless the farm's last pickup left some milk.
-pub fn Run.liters_left(self, farm: Farm) -> Liters? {
-  left = try @tally(farm)?.left()
-  if left > 0 { left } else { none }
+fn Run.visit(edit self, farm: Farm) -> edit Progress {
+  @farms.get_or_insert(farm.supplier, Progress {})
 }
 
-// Returns every farm that has milk left, even one that's no longer in the route file.
-pub fn Run.leftovers(self) -> List<Tally> { @tallies.values().filter(tally => tally.left() > 0) }
+pub fn Run.progress(self, farm: Farm) -> Progress { @farms.get(farm.supplier) else Progress {} }
+
+pub fn Run.liters_left(self, farm: Farm) -> Liters {
+  @farms.get(farm.supplier)?.liters_left() else 0
+}
+
+// Returns every farm that has milk left, even one that's no longer in the route file, in the order
+// of their first pickups.
+pub fn Run.leftovers(self) -> List<Tally> {
+  @farms
+    .filter_map((_, progress) => progress.tally)
+    .filter(tally => tally.liters_left() > 0)
+    .sorted_by(tally => tally.first_source)
+}
 
 // Returns none unless the reading finds fewer liters than were left at its farm.
 pub fn Run.shortfall(self, reading: Reading) -> Shortfall? {
-  (left, found) = (try @liters_left(reading.farm), reading.liters_found())
+  (left, found) = (@liters_left(reading.farm), reading.liters_found())
   if found < left { Shortfall { left, found } } else { none }
 }
 
 pub fn Run.is_waiting(self, farm: Farm) -> Bool {
-  match @visit(farm) {
-    none => true
-    some(:collected) => @liters_left(farm) is not none
-    some(:too_warm(_) | :skipped) => false
-  }
+  progress = @farms.get(farm.supplier) else return true
+  progress.miss is none and progress.liters_left() > 0
 }
 
 pub fn Run.is_emptied(self, farm: Farm) -> Bool {
-  @visit(farm) is some(:collected) and @liters_left(farm) is none
+  progress = @farms.get(farm.supplier) else return false
+  progress.miss is none and progress.liters_left() == 0
 }
 
 // Returns the positions of the other stops that are waiting, in the order that the driver will
@@ -95,6 +112,7 @@ pub fn Run.waiting_after(self, route: Route, at: Size) -> List<Size> {
 pub fn Run.stops_to_come(self, route: Route, at: Size) -> List<Stop> {
   @waiting_after(route, at).map(other => {
     stop = route.stops[other]
-    Stop { ..stop, expected_liters: @liters_left(stop.farm) else stop.expected_liters }
+    left = @liters_left(stop.farm)
+    Stop { ..stop, expected_liters: if left > 0 { left } else { stop.expected_liters } }
   })
 }

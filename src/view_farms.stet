@@ -10,7 +10,7 @@ fn stop_list(edit app: App, run: Run) {
 
   // The liters left and the remarks get columns only while there are any, and the figures close up
   // to make room.
-  has_leftovers = stops.any(stop => run.liters_left(stop.farm) is not none)
+  has_leftovers = stops.any(stop => run.liters_left(stop.farm) > 0)
   var columns: List<ui.TableColumn> = [ui.TableColumn { title: "Farm" }], shown: List<Size> = [0]
   for at, (title, align) in stop_details {
     cells = rows.map(row => row[at + 1])
@@ -73,25 +73,26 @@ fn totals_line(app: App, run: Run) {
 
 // The liters are the whole run's, and the other figures are the last pickup's.
 fn visit_cells(stop: Stop, run: Run, tanker: Tanker) -> List<Text> {
-  visit = run.visit(stop.farm)
-    else return ["about {stop.expected_liters.with_commas()}", "", "", "", "", ""]
-  tally = run.tally(stop.farm) else {
-    celsius: Text = if visit is :too_warm(refused) { "{refused}" } else { "" }
-    return [visit_remark(visit), "", celsius, "", "", ""]
+  progress = run.progress(stop.farm)
+  remark = progress.miss.map(miss => miss_text(miss)) else ""
+  tally = progress.tally else {
+    miss =
+      progress.miss else return ["about {stop.expected_liters.with_commas()}", "", "", "", "", ""]
+    celsius: Text = if miss is :too_warm(refused) { "{refused}" } else { "" }
+    return [remark, "", celsius, "", "", ""]
   }
 
   [
     tally.taken.with_commas(),
-    run.liters_left(stop.farm)?.with_commas() else "",
+    if tally.liters_left() > 0 { tally.liters_left().with_commas() } else { "" },
     "{tally.last.reading.celsius}",
-    "{tanker.bottle_of(tally.source)}",
+    "{tanker.bottle_of(tally.last_source)}",
     compartments_text(tally.last.shares),
-    visit_remark(visit),
+    remark,
   ]
 }
 
-table visit_remark(visit: Visit) -> Str {
-  :collected   => ""
+table miss_text(miss: Miss) -> Str {
   :too_warm(_) => "too warm"
   :skipped     => "skipped"
 }

@@ -75,7 +75,7 @@ pub fn shortfall_text(shortfall: Shortfall) -> Text {
 fn farm_text(farm: Farm) -> Text { "{farm.name} ({farm.supplier})" }
 
 pub fn leftover_text(tally: Tally) -> Text {
-  "{liters_text(tally.left())} at {farm_text(tally.last.reading.farm)}"
+  "{liters_text(tally.liters_left())} at {farm_text(tally.last.reading.farm)}"
 }
 
 pub fn clash_text(bottle: Bottle, holder: Farm) -> Text {
