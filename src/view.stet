@@ -7,7 +7,7 @@ import ./events { Entry, Reading, receivers }
 import ./form { Field }
 import ./meter { Comparison }
 import ./route { Farm, MilkKind, Stop }
-import ./run { Miss, Run }
+import ./run { Miss, Progress, Run }
 import ./tanker { Sample, Tanker }
 import ./units { Liters, celsius_text, liters_text }
 import ./words { compartments_text, event_text, time_text }

@@ -1,53 +1,92 @@
 // The list of stops, and the screens of a stop.
 part of view
 
-fn stop_list(edit app: App, run: Run) {
-  stops = app.route.stops
-  rows = stops.map(
-    stop => [stop.farm.name, stop.farm.supplier, Text(stop.farm.milk.title)]
-      + visit_cells(stop, run, app.docket.tanker)
-  )
-
-  // The liters left and the remarks get columns only while there are any, and the figures close up
-  // to make room.
-  has_leftovers = stops.any(stop => run.liters_left(stop.farm) > 0)
-  var columns: List<ui.TableColumn> = [ui.TableColumn { title: "Farm" }], shown: List<Size> = [0]
-  for at, (title, align) in stop_details {
-    cells = rows.map(row => row[at + 1])
-    is_optional = title == left_title or title == remark_title
-    if is_optional and cells.all(cell => cell.is_empty()) { continue }
-    columns.push(fitted_column(title, cells, align, is_tight: has_leftovers))
-    shown.push(at + 1)
-  }
-
-  app.selected_stop = ui.table_list(
-    "stops",
-    columns,
-    rows.size,
-    app.selected_stop,
-    (row, column) => {
-      ui.label(
-        rows[row][shown[column]],
-        style: milk_style(stops[row].farm.milk),
-        align: columns[column].align,
-      )
-    },
-  )
+// A farm's row in the list of stops.
+data StopRow {
+  farm: Farm,
+  liters: Text,
+  left: Text = "",
+  celsius: Text = "",
+  bottle: Text = "",
+  into: Text = "",
+  remark: Text = "",
 }
 
-const left_title = "Left"
-const remark_title = ""
+// The liters are the whole run's, and the other figures are the last pickup's.
+fn stop_row(stop: Stop, progress: Progress, tanker: Tanker) -> StopRow {
+  tally = progress.tally else return row_with_no_pickup(stop, progress.miss)
+  StopRow {
+    farm: stop.farm,
+    liters: tally.taken.with_commas(),
+    left: if tally.liters_left() > 0 { tally.liters_left().with_commas() } else { "" },
+    celsius: "{tally.last.reading.celsius}",
+    bottle: "{tanker.bottle_of(tally.last_source)}",
+    into: compartments_text(tally.last.shares),
+    remark: progress.miss.map(miss => miss_text(miss)) else "",
+  }
+}
 
-const stop_details: List<(Text, ui.Align)> = [
-  ("No.", :left),
-  ("Milk", :left),
-  ("Liters", :right),
-  (left_title, :right),
-  ("°C", :right),
-  ("Bottle", :right),
-  ("Into", :right),
-  (remark_title, :left),
-]
+// In place of the liters taken, it has those that are expected, or why there were none.
+fn row_with_no_pickup(stop: Stop, miss: Miss?) -> StopRow {
+  farm = stop.farm
+  reason = miss else return StopRow { farm, liters: "about {stop.expected_liters.with_commas()}" }
+  celsius: Text = if reason is :too_warm(refused) { "{refused}" } else { "" }
+  StopRow { farm, liters: miss_text(reason), celsius }
+}
+
+table miss_text(miss: Miss) -> Str {
+  :too_warm(_) => "too warm"
+  :skipped     => "skipped"
+}
+
+// An optional column is shown only while some row has something in it.
+table StopColumn | title: Str | align: ui.Align | is_optional: Bool {
+  farm           | "Farm"     | :left           | false
+  supplier       | "No."      | :left           | false
+  milk           | "Milk"     | :left           | false
+  liters         | "Liters"   | :right          | false
+  left           | "Left"     | :right          | true
+  celsius        | "°C"       | :right          | false
+  bottle         | "Bottle"   | :right          | false
+  into           | "Into"     | :right          | false
+  remark         | ""         | :left           | true
+}
+
+fn StopRow.cell(self, column: StopColumn) -> Str {
+  match column {
+    :farm => @farm.name
+    :supplier => @farm.supplier
+    :milk => @farm.milk.title
+    :liters => @liters
+    :left => @left
+    :celsius => @celsius
+    :bottle => @bottle
+    :into => @into
+    :remark => @remark
+  }
+}
+
+fn StopColumn.is_shown(self, rows: [StopRow]) -> Bool {
+  not @is_optional or rows.any(row => not row.cell(self).is_empty())
+}
+
+// The farm's name gets the width that the others don't need.
+fn StopColumn.layout(self, rows: [StopRow], is_tight: Bool) -> ui.TableColumn {
+  if self is :farm { return ui.TableColumn { title: @title } }
+  fitted_column(@title, rows.map(row => Text(row.cell(self))), @align, is_tight)
+}
+
+fn stop_list(edit app: App, run: Run) {
+  rows = app.route.stops.map(stop => stop_row(stop, run.progress(stop.farm), app.docket.tanker))
+  columns = StopColumn.all.filter(column => column.is_shown(rows))
+
+  // The figures close up to make room for the liters left.
+  layouts = columns.map(column => column.layout(rows, is_tight: columns.has(:left)))
+  app.selected_stop = ui.table_list("stops", layouts, rows.size, app.selected_stop, (row, at) => {
+    column = columns[at]
+    ui.label(rows[row].cell(column), style: milk_style(rows[row].farm.milk), align: column.align)
+  })
+}
 
 fn stops_screen(edit app: App, now: Moment) {
   run = app.run()
@@ -69,32 +108,6 @@ fn totals_line(app: App, run: Run) {
   comparison = Comparison { docket_liters: run.delivered, metered: run.metered }
   style = if comparison.is_within(app.route.tolerance_percent) { Style {} } else { alarm }
   ui.text("{collected}, delivered {liters_text(run.delivered)}, {comparison.text()}", style: style)
-}
-
-// The liters are the whole run's, and the other figures are the last pickup's.
-fn visit_cells(stop: Stop, run: Run, tanker: Tanker) -> List<Text> {
-  progress = run.progress(stop.farm)
-  remark = progress.miss.map(miss => miss_text(miss)) else ""
-  tally = progress.tally else {
-    miss =
-      progress.miss else return ["about {stop.expected_liters.with_commas()}", "", "", "", "", ""]
-    celsius: Text = if miss is :too_warm(refused) { "{refused}" } else { "" }
-    return [remark, "", celsius, "", "", ""]
-  }
-
-  [
-    tally.taken.with_commas(),
-    if tally.liters_left() > 0 { tally.liters_left().with_commas() } else { "" },
-    "{tally.last.reading.celsius}",
-    "{tanker.bottle_of(tally.last_source)}",
-    compartments_text(tally.last.shares),
-    remark,
-  ]
-}
-
-table miss_text(miss: Miss) -> Str {
-  :too_warm(_) => "too warm"
-  :skipped     => "skipped"
 }
 
 fn farm_title(farm: Farm) -> Text { "{farm.name} · supplier {farm.supplier} · {farm.milk.title}" }
