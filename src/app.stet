@@ -4,7 +4,8 @@ import ./bottles { bottle_holder, clashing_farm, took_free_bottles, would_share_
 import ./caution { cautions, spoils_milk }
 import ./chart { Advice, advise, is_best_advice, liters_at, liters_on_chart }
 import ./corrections { is_in_bottle }
-import ./docket { Docket, DocketFile }
+import ./docket { Docket }
+import ./docket_file { DocketFile }
 import ./events {
   Correction, Delivery, Entry, Event, LateResult, Pickup, Pumping, Reading, WarmMilk,
 }

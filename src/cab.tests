@@ -3,10 +3,11 @@ import io
 import zone { Zone }
 import extra/term_ui as ui
 import ./app { App }
-import ./docket { Docket, DocketFile }
+import ./docket { Docket }
+import ./docket_file { DocketFile }
 import ./events { Event }
-import ./route { Route }
 import ./fixtures { collect, sample_route, tanker_after }
+import ./route { Route }
 import ./view
 
 pub const down = "\x1b[B"

@@ -3,7 +3,8 @@ import io
 import system { FakeDisk }
 import server/scenarios { main_host, read_file, run_command, start_command, write_file }
 import ./cab { Cab }
-import ./docket { Docket, DocketFile }
+import ./docket { Docket }
+import ./docket_file { DocketFile }
 import ./fixtures { collect, deliver, farm, pickup, plain_route, route_json, tanker_after }
 import ./machine { press, quit, start, with_route, write_route }
 import ./route { MilkKind }

@@ -10,7 +10,8 @@ import terminal
 import zone
 import extra/term_ui as ui
 import ./app { App }
-import ./docket { Docket, DocketFile, ImpossibleEntry }
+import ./docket { Docket, ImpossibleEntry }
+import ./docket_file { DocketFile }
 import ./kinds { changed_kind, kinds_agree }
 import ./route { Route }
 import ./tanker { Tanker }
