@@ -18,7 +18,7 @@ import ./tanker { Refusal, Sample, is_trace, is_up_to_date }
 import ./units { Liters, celsius_text, liters_text }
 import ./words {
   caution_text, clash_text, event_text, kind_in_change_text, leftover_text, refusal_text,
-  shortfall_text, time_text,
+  save_failure_text, shortfall_text, time_text,
 }
 
 part app_compartments, app_farms, app_history
@@ -127,10 +127,13 @@ fn App.submit(edit self, event: Event, now: Moment) {
   @ask("{doubts.join(" ")} Record it anyway?", event)
 }
 
-// Saves the changed docket before showing it, and returns false if it couldn't.
+// Shows the changed docket, once it has been saved. It gives a warning and returns false if the
+// docket disagrees with the route on a farm's kind of milk, or if the save fails.
 fn App.replace_docket(edit self, take changed: Docket) -> Bool {
-  claim before DocketFile.save(file, saved) {
-    identical(file, old @file) and identical(saved, old changed)
+  claim before DocketFile.save(file, saved, previous) {
+    identical(file, old @file)
+      and identical(saved, old changed)
+      and identical(previous, (old @docket).value)
   }
 
   // No entry or undo makes the route and a trace disagree on a farm's kind of milk.
@@ -146,19 +149,8 @@ fn App.replace_docket(edit self, take changed: Docket) -> Bool {
     return false
   }
 
-  @file.save(changed) catch e {
-    if e.reason is :changed {
-      @warn("Not recorded: something else has changed the docket's file. Quit and restart.")
-      return false
-    }
-
-    advice = if @file.put_back(@docket.value) {
-      ""
-    } else {
-      " The file may have this change anyway, so check the history if you restart."
-    }
-
-    @warn("Not recorded, because it can't be saved: {e}.{advice}")
+  @file.save(changed, previous: @docket.value) catch failure {
+    @warn(save_failure_text(failure))
     return false
   }
 

@@ -36,6 +36,28 @@ pub fn DocketFile.open(folder: Path) -> (DocketFile, Docket) {
   (DocketFile { folder, known: [Frozen.of(contents)] }, docket)
 }
 
+pub type SaveFailure =
+  | changed              // Something else has changed or removed the file, which is left alone.
+  | not_saved(io.Error)  // The file has the docket from before.
+  | in_doubt(io.Error)   // The file may have either docket.
+
+// Saves `docket` in place of `previous`, which is put back if the disk fails.
+pub fn DocketFile.save(edit self, docket: Docket, previous: Docket) {
+  // It succeeds only by writing `docket`, and never by putting `previous` back.
+  claim if succeeds {
+    DocketFile.replace returned _ and DocketFile.replace.calls.size == 1
+  }
+
+  claim before DocketFile.replace(_, saved) {
+    identical(saved, if DocketFile.replace never called { docket } else { previous })
+  }
+
+  @replace(docket) catch e {
+    if e.reason is :changed { fail SaveFailure.changed }
+    fail if @put_back(previous) { SaveFailure.not_saved(e) } else { SaveFailure.in_doubt(e) }
+  }
+}
+
 spec fn DocketFile.knows(self, contents: [u8]) -> Bool {
   any known in @known { known.value == contents }
 }
@@ -67,17 +89,9 @@ fn DocketFile.replace(edit self, docket: Docket) {
   @known = [after]
 }
 
-// Saves an entry or an undo. It fails as `replace` does.
-pub fn DocketFile.save(edit self, docket: Docket) {
-  claim if succeeds { DocketFile.replace returned _ }
-  claim before DocketFile.replace(_, saved) { identical(saved, docket) }
-
-  @replace(docket)
-}
-
 // A save that fails at its very end has already replaced the file. This puts the docket from before
 // it back, and returns false if the file may still hold another.
-pub fn DocketFile.put_back(edit self, docket: Docket) -> Bool {
+fn DocketFile.put_back(edit self, docket: Docket) -> Bool {
   claim before DocketFile.replace(_, saved) { identical(saved, docket) }
   claim every known in @known {
     (old self).knows(known.value) or known.value == docket.to_json().bytes

@@ -25,7 +25,7 @@ claim never uses App.answer_yes except [view.question_dialog]
 
 // The docket's file changes only by an entry or an undo.
 claim never uses DocketFile.save except [App.record, App.undo]
-claim never uses DocketFile.put_back except [App.replace_docket]
+claim never uses DocketFile.put_back except [DocketFile.save]
 claim never uses DocketFile.replace except [DocketFile.save, DocketFile.put_back]
 
 claim never uses files except [

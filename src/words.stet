@@ -1,6 +1,7 @@
 // How events and refusals are put to the driver.
 import zone { Zone }
 import ./caution { Caution }
+import ./docket_file { SaveFailure }
 import ./events { Bottle, Event, Reading, receivers }
 import ./kinds { ChangedKind }
 import ./route { Farm }
@@ -96,4 +97,12 @@ pub fn kind_at_start_text(change: ChangedKind) -> Text {
 
 pub fn kind_in_change_text(change: ChangedKind) -> Text {
   "Not recorded, because {kinds_text(change)}, and that milk would be in a trace. First quit, and put {change.collected_as.title} back."
+}
+
+pub fn save_failure_text(failure: SaveFailure) -> Text {
+  match failure {
+    :changed => "Not recorded: something else has changed the docket's file. Quit and restart."
+    :not_saved(error) => "Not recorded, because it can't be saved: {error}."
+    :in_doubt(error) => "Not recorded, because it can't be saved: {error}. The file may have this change anyway, so check the history if you restart."
+  }
 }
