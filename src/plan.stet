@@ -194,19 +194,43 @@ fn spaces_of(tanker: Tanker) -> List<Space> {
 // beyond it.
 type Fits = List<Bool>
 
-// A higher rank is better. What matters most is which later stops fit, then splitting this farm's
-// milk least, then opening the fewest compartments, and then the margin for error.
-fn rank(spaces: [Space], milk: MilkKind, shares: [Liters], later: [Stop]) -> (Fits, Int, Int, Int) {
-  used = receivers(shares)
-  opened = used.count(at => spaces[at].only is none)
-  (fits, margin) = best_outlook(spaces_after(spaces, milk, shares), later)
+// How good a placing is. More is better in each field, and each outweighs all those below it.
+data Rank {
+  fits: Fits,
+  // The same as `unopened` if a later farm with the other kind of milk doesn't fit, and
+  // otherwise 0. Part of its tank can still be taken, so keeping them for it comes before splitting
+  // less.
+  kept_for_other_kind: Int,
+  // The compartments that get none of this farm's milk, so that it's split least.
+  unused: Int,
+  // The compartments that could still take either kind of milk.
+  unopened: Int,
+  // The room to spare at the tightest of the stops that fit.
+  margin: Int,
+}
 
-  // Part of a tank can be taken, so a farm that doesn't fit still needs the unopened compartments.
+Rank is Ordered
+
+fn rank(spaces: [Space], milk: MilkKind, shares: [Liters], later: [Stop]) -> Rank {
+  after = spaces_after(spaces, milk, shares)
+  (fits, margin) = best_outlook(after, later)
+  unopened = after.count(space => space.only is none)
+  Rank {
+    kept_for_other_kind: if is_other_kind_short(milk, later, fits) { unopened } else { 0 },
+    unused: shares.count(share => share == 0),
+    unopened,
+    margin,
+    fits,
+  }
+}
+
+// True if a later stop with the other kind of milk doesn't fit.
+fn is_other_kind_short(milk: MilkKind, later: [Stop], fits: Fits) -> Bool {
   for at, stop in later {
-    if stop.farm.milk != milk and not fits[at] { return (fits, -opened, -used.size, margin) }
+    if stop.farm.milk != milk and not fits[at] { return true }
   }
 
-  (fits, -used.size, -opened, margin)
+  false
 }
 
 fn spaces_after(spaces: [Space], milk: MilkKind, shares: [Liters]) -> List<Space> {

@@ -37,9 +37,11 @@ test "of two choices that fit the later stops, the one with more to spare wins" 
   expect propose(Tanker.new([50, 100]), :conventional, 1, later) == [0, 1]
 }
 
-test "splitting less comes before opening fewer compartments" {
+test "splitting less comes before opening fewer, unless a farm of the other kind doesn't fit" {
   tanker = tanker_after([100, 100, 100], [collect(1, :conventional, [70, 70, 0])])
   expect propose(tanker, :conventional, 50, []) == [0, 0, 50]
+  expect propose(tanker, :conventional, 50, [stop(:conventional, 111)]) == [0, 0, 50]
+  expect propose(tanker, :conventional, 50, [stop(:organic, 101)]) == [30, 20, 0]
 }
 
 test "opening fewer compartments comes before room to spare" {
