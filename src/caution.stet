@@ -1,10 +1,8 @@
 // Events that spoil milk. They're still recorded if the driver says that they happened, because a
 // trace would otherwise miss them.
 import ./events { Entry, Event, receivers }
-import ./mixing {
-  counts_as_failed, failed_parts_after, freedom_after, has_failed_part, is_free_of_conventional,
-  is_suspect,
-}
+import ./failures { counts_as_failed, failed_parts_after, has_failed_part, is_suspect }
+import ./mixing { freedom_after, is_free_of_conventional }
 import ./route { Farm, MilkKind }
 import ./tanker { Mark, Tanker }
 

@@ -1,9 +1,7 @@
 // What it means to correct a bottle number. Only claims use this module.
 import ./events { Bottle, Entry }
-import ./mixing {
-  could_reach, counts_as_failed, had_failed_part, is_failed_tankful, is_free_of_conventional,
-  is_suspect,
-}
+import ./failures { counts_as_failed, had_failed_part, is_failed_tankful, is_suspect }
+import ./mixing { could_reach, is_free_of_conventional }
 
 // The number that the pickup at index `source` was last corrected to, if it ever was.
 pub spec fn last_correction(entries: [Entry], source: Int) -> Bottle? {

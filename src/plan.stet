@@ -1,6 +1,7 @@
 // Proposes compartments for a farm's milk.
 import ./events { receivers }
-import ./mixing { counts_as_failed, has_failed_part, is_free_of_conventional }
+import ./failures { counts_as_failed, has_failed_part }
+import ./mixing { is_free_of_conventional }
 import ./route { MilkKind, Stop }
 import ./tanker { Tanker }
 import ./units { Liters }

@@ -5,11 +5,11 @@ import ./corrections { is_in_bottle, last_correction }
 import ./events {
   Bottle, Correction, Delivery, Entry, Event, LateResult, Pickup, Pumping, Reading, receivers,
 }
-import ./mixing {
-  could_reach, counts_as_failed, failed_own_check, failed_tankful_after, is_part_of,
-  had_failed_part, is_failed_part, is_failed_pickup, is_failed_tankful, is_free_of_conventional,
-  is_suspect, is_washed_since, run_of,
+import ./failures {
+  counts_as_failed, failed_own_check, failed_tankful_after, had_failed_part, is_failed_part,
+  is_failed_pickup, is_failed_tankful, is_part_of, is_suspect, run_of,
 }
+import ./mixing { could_reach, is_free_of_conventional, is_washed_since }
 import ./route { Capacities, Capacity, Farm, MilkKind }
 import ./units { Liters }
 
