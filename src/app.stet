@@ -82,7 +82,7 @@ pub fn App.go_to(edit self, take screen: Screen) {
 
 fn App.warn(edit self, take text: Text) { @notice = Notice { text, is_warning: true } }
 
-fn App.refuse(edit self, refusal: Refusal) { @warn(refusal_text(@docket.tanker, refusal)) }
+fn App.show_refusal(edit self, refusal: Refusal) { @warn(refusal_text(@docket.tanker, refusal)) }
 
 fn App.ask(edit self, take text: Text, take event: Event) {
   claim @question is some(question) and question.action == :record(old event)
@@ -116,7 +116,7 @@ fn App.submit(edit self, event: Event, now: Moment) {
   claim if is_allowed and not spoils and not is_short { App.record called }
   claim before App.record(_, recorded, _) { is_allowed and recorded == event }
 
-  if @docket.tanker.refusal(event) is some(refusal) { return @refuse(refusal) }
+  if @docket.tanker.refusal(event) is some(refusal) { return @show_refusal(refusal) }
 
   var doubts = cautions(@docket.tanker, event).map(caution => caution_text(caution))
   if event is :collect(pickup) and @run().shortfall(pickup.reading) is some(shortfall) {
@@ -182,7 +182,7 @@ fn App.record(edit self, event: Event, now: Moment) {
   }
 
   var changed: Docket = @docket.value
-  changed.tanker.record(Entry { time: now, event }) catch refusal { return @refuse(refusal) }
+  changed.tanker.record(Entry { time: now, event }) catch refusal { return @show_refusal(refusal) }
 
   if not @replace_docket(changed) { return }
   match event {

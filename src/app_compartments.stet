@@ -14,7 +14,7 @@ expect [" 1200 ", "1,200", "0"].map(typed => parse_liters(typed)) == [1200, 1200
 expect parse_liters(each("", "-1", "12,5", "12.5", "1000001")) is none
 
 pub fn App.start_pumping(edit self, from: Size) {
-  if @docket.tanker.compartments[from].liters == 0 { return @refuse(:no_milk) }
+  if @docket.tanker.compartments[from].liters == 0 { return @show_refusal(:no_milk) }
   @go_to(:pump_target(from))
 }
 
@@ -24,7 +24,7 @@ pub fn App.most_to_pump(self, from: Size, to: Size) -> Liters {
 
 pub fn App.choose_pump_target(edit self, from: Size, to: Size) {
   if @docket.tanker.refusal(:pump(Pumping { from, to, liters: 1 })) is some(refusal) {
-    return @refuse(refusal)
+    return @show_refusal(refusal)
   }
 
   @typed_liters.clear()
@@ -44,7 +44,7 @@ pub fn App.pump(edit self, from: Size, to: Size, now: Moment) {
 }
 
 pub fn App.start_delivery(edit self, at: Size) {
-  if @docket.tanker.compartments[at].liters == 0 { return @refuse(:no_milk) }
+  if @docket.tanker.compartments[at].liters == 0 { return @show_refusal(:no_milk) }
   @typed_liters.clear()
   @go_to(:delivery(at))
 }
@@ -73,6 +73,6 @@ pub fn App.fail_check(edit self, at: Size) {
 }
 
 pub fn App.wash(edit self, at: Size) {
-  if @docket.tanker.refusal(:wash(at)) is some(refusal) { return @refuse(refusal) }
+  if @docket.tanker.refusal(:wash(at)) is some(refusal) { return @show_refusal(refusal) }
   @ask("Has compartment {at + 1} been washed? Its trace will start again.", :wash(at))
 }

@@ -50,7 +50,8 @@ fn App.trace_before(self, index: Size, at: Size) -> PastTrace {
 
 // A laboratory's result may come after the compartment has been washed and used again.
 pub fn App.fail_delivery(edit self) {
-  late = @docket.tanker.late_result_for(@selected_entry) else return @refuse(:no_such_delivery)
+  late =
+    @docket.tanker.late_result_for(@selected_entry) else return @show_refusal(:no_such_delivery)
   @ask(
     "Has the load delivered from compartment {late.compartment + 1} on {time_text(@zone.value, late.delivered_at)} failed its quality check?",
     :fail_delivery(late),
@@ -59,7 +60,7 @@ pub fn App.fail_delivery(edit self) {
 
 pub fn App.start_correction(edit self) {
   if @docket.tanker.entries.get(@selected_entry)?.event is not some(:collect(_)) {
-    return @refuse(:no_such_pickup)
+    return @show_refusal(:no_such_pickup)
   }
 
   @typed_bottle.clear()
@@ -89,7 +90,7 @@ pub fn App.correct_bottle(edit self, source: Size, now: Moment) {
   reading = @docket.tanker.sample_of(source).reading
   if to == reading.bottle {
     @go_to(:history)
-    return @refuse(:same_bottle)
+    return @show_refusal(:same_bottle)
   }
 
   correction = Correction { source, farm: reading.farm, from: reading.bottle, to }
@@ -99,14 +100,14 @@ pub fn App.correct_bottle(edit self, source: Size, now: Moment) {
 
 pub fn App.ask_to_undo(edit self) {
   last = @docket.tanker.entries.last() else return @warn("There's nothing to undo.")
-  advice = if last.event is :collect(_) | :pump(_) {
+  reminder = if last.event is :collect(_) | :pump(_) {
     " If the milk did move, enter it again with the same compartments, or the traces will miss it."
   } else {
     ""
   }
 
   @question = Question {
-    text: "Undo this? {event_text(@zone.value, last.event)}.{advice}",
+    text: "Undo this? {event_text(@zone.value, last.event)}.{reminder}",
     action: :undo,
   }
 }

@@ -58,7 +58,8 @@ pub data LateResult { delivery: Size, compartment: Size, delivered_at: Moment }
 // as it was made.
 pub data Correction { source: Size, farm: Farm, from: Bottle, to: Bottle }
 
-// Milk that was left at the farm because it was too warm.
+// Milk that the driver refused at the farm because it was too warm. That's recorded, unlike a
+// `Refusal`, which is the tanker's reason that an event can't be.
 pub data WarmMilk { farm: Farm, celsius: Celsius }
 
 pub type Event =

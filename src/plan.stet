@@ -168,11 +168,11 @@ fn fill(rooms: [Liters], liters: Liters) -> List<Liters> {
     every at in 0..next { share == 0 or result[at] == rooms[at] }
   }
 
-  var shares = List<Liters>(), left = liters
+  var shares = List<Liters>(), unplaced = liters
   for room in rooms {
-    share = min(room, left)
+    share = min(room, unplaced)
     shares.push(share)
-    left -= share
+    unplaced -= share
   }
 
   shares

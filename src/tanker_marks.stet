@@ -29,7 +29,7 @@ pub fn Tanker.standing(self, at: Size) -> Standing {
 
   compartment = @compartments[at]
   if compartment.failure is some(failure) { return :failed(failure) }
-  if compartment.sources.any(source => @is_failed_source(source)) { :suspect } else { :sound }
+  if compartment.sources.any(source => @is_failed_part(source)) { :suspect } else { :sound }
 }
 
 // A standing without its reason. Two FAILED compartments have the same mark, however each failed,
@@ -49,7 +49,8 @@ pub fn Tanker.mark(self, at: Size) -> Mark {
   }
 }
 
-fn Tanker.is_failed_source(self, source: Size) -> Bool {
+// True of any part of a failed load's tankful, and not only of that load's own pickups.
+fn Tanker.is_failed_part(self, source: Size) -> Bool {
   claim result == is_failed_part(@entries, source)
 
   @failed.tankfuls.has(tankful_of(@entries, @runs, source))
@@ -62,7 +63,7 @@ pub fn Tanker.is_tank_suspect(self, farm: Farm) -> Bool {
   @failed.tankfuls.has(Tankful { run: @run, supplier: farm.supplier })
 }
 
-// Returns the index of each delivery whose trace had a pickup that now counts as a failed load's.
+// Returns the index of each delivery whose trace had a part of what's now a failed load's tankful.
 pub fn Tanker.suspect_deliveries(self) -> Set<Size> {
   claim every index, entry in @entries {
     result.has(index)
@@ -70,10 +71,13 @@ pub fn Tanker.suspect_deliveries(self) -> Set<Size> {
         and had_failed_part(@entries, index, delivery.compartment))
   }
 
-  // `tainted` is the compartments that have such a pickup at this point.
-  var deliveries = Set<Size>(), tainted = Set<Size>()
+  // `with_failed_part` is the compartments that have one at this point.
+  var deliveries = Set<Size>(), with_failed_part = Set<Size>()
   for index, entry in @entries {
-    invariant every at: Size { tainted.has(at) == had_failed_part(@entries, index, at) }
+    invariant every at: Size {
+      with_failed_part.has(at) == had_failed_part(@entries, index, at)
+    }
+
     invariant every done, made in @entries {
       deliveries.has(done)
         == (done < index
@@ -93,10 +97,11 @@ pub fn Tanker.suspect_deliveries(self) -> Set<Size> {
     }
 
     match entry.event {
-      :collect(pickup) if @is_failed_source(index) => tainted.extend(receivers(pickup.shares))
-      :pump(pumping) if tainted.has(pumping.from) => tainted.add(pumping.to)
-      :wash(washed) => tainted.swap_remove(washed)
-      :deliver(delivery) if tainted.has(delivery.compartment) => deliveries.add(index)
+      :collect(pickup) if @is_failed_part(index) =>
+        with_failed_part.extend(receivers(pickup.shares))
+      :pump(pumping) if with_failed_part.has(pumping.from) => with_failed_part.add(pumping.to)
+      :wash(washed) => with_failed_part.swap_remove(washed)
+      :deliver(delivery) if with_failed_part.has(delivery.compartment) => deliveries.add(index)
       else => {}
     }
   }

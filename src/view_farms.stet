@@ -160,9 +160,9 @@ fn choice_paragraphs(app: App, placing: Placing) -> List<Paragraph> {
   if placing.chosen.is_empty() { return [] }
   shares = app.shares(placing) else panic("a choice always has shares")
   choice = Paragraph { text: "Your choice: {shares_text(shares, placing.chosen)}.", style: strong }
-  left = placing.reading.liters - shares.sum()
-  if left == 0 { return [choice] }
-  [choice, Paragraph { text: "{liters_text(left)} still needs a compartment.", style: alarm }]
+  unplaced = placing.reading.liters - shares.sum()
+  if unplaced == 0 { return [choice] }
+  [choice, Paragraph { text: "{liters_text(unplaced)} still needs a compartment.", style: alarm }]
 }
 
 const how_to_choose = "To choose for yourself, press the compartments' numbers in the order that you'll fill them. Press a number again to take it off."
