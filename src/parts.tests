@@ -2,8 +2,8 @@
 import system { FakeDisk }
 import ./cab { Cab, down, escape, up }
 import ./events { Event, Rest }
-import ./route { Capacities, Route, Stop }
 import ./fixtures { farm, pickup, plain_route }
+import ./route { Capacities, Route, Stop }
 
 with Fs, Disk, FileInfo, FileControl = FakeDisk.new()
 

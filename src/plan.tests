@@ -1,7 +1,7 @@
 import random
 import ./events { Event }
-import ./route { Capacities }
 import ./fixtures { collect, deliver, entry, farm, sample_route, tanker_after }
+import ./route { Capacities }
 import ./tanker { Mark }
 
 fn stop(milk: MilkKind, expected_liters: Liters) -> Stop {

@@ -8,10 +8,10 @@ import ./cab { Cab, down, escape, moves, up, saved_docket, with_two_farms }
 import ./caution { cautions }
 import ./chart { liters_at }
 import ./events { Bottle, Correction, Delivery, Event, LateResult, Pickup, Reading, Rest, WarmMilk }
+import ./fixtures { pump }
 import ./meter { Comparison }
 import ./plan { fill_in_order, propose, stops_that_fit }
 import ./route { Farm, Stop }
-import ./fixtures { pump }
 import ./tanker { Sample, Tanker }
 import ./units { Celsius, Liters }
 

@@ -4,8 +4,8 @@ import system { FakeDisk }
 import ./cab { Cab, backspace, down, escape, moves, up, saved_docket, with_two_farms }
 import ./docket { Docket }
 import ./events { receivers }
-import ./route { MilkKind, Route, Stop }
 import ./fixtures { collect, deliver, farm, plain_route, tanker_after }
+import ./route { MilkKind, Route, Stop }
 
 with Fs, Disk, FileInfo, FileControl = FakeDisk.new()
 
