@@ -15,6 +15,24 @@ test "q quits, and Ctrl-C isn't a success" with scenarios {
   })
 }
 
+test "the example in README.md runs as it's shown" with scenarios {
+  with_route(() => {
+    process = start("--new route.json tanker")
+    press(process, "\r800\r3.8\r501\r", "Proposed: 3,300 L into 1.")
+    press(process, "\r", "Collected 3,300 L into 1 from Murphy, Ballygiblin.")
+    press(process, "\r600\r3.5\r502\r", "Proposed: 1,800 L into 2.")
+    press(process, "\r\r500\r4.1\r503\r", "Proposed: 2,900 L into 1.")
+    press(process, "\r1", "Compartment 1 since its last wash: 2 samples")
+    press(process, "d6190\r", "Delivered 6,200 L from 1, metered 6,190 L, 10 L short (0.17%).")
+    press(process, "fy", "Compartment 1 failed its check. To test: 2 samples")
+    to_test = screen(process).lines().filter(row => row.contains(" test") and row.contains("/"))
+    expect to_test.size == 2
+    expect to_test[0].contains("501 Murphy") and to_test[1].contains("503 Walsh")
+    press(process, "wy", "Washed compartment 1.")
+    quit(process)
+  })
+}
+
 const other_tanker = `{"compartments":[500],"entries":[]}`
 
 test "it says why it can't start" with scenarios {
