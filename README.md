@@ -73,6 +73,7 @@ If the docket's file or its folder is replaced, edited or removed while the form
 
 - It's noticed only at the next entry or undo. Until a restart, the screen shows the docket as this window last saw it.
 - It goes by the file's bytes. An exact copy is no change, and putting the file back as it was lets the form carry on.
+- A deleted docket isn't written back, since its folder may be in the middle of a restore.
 - Nothing is merged. A restart has just what's in the file, so entries that the other copy lacks have to be made again. Look at the history before you quit.
 - A change that another program makes during a save, in the instant before the new file takes its place, can still be lost. So quit before you restore or sync the folder.
 
@@ -121,7 +122,7 @@ These aren't checked again when the file is read.
   - a pickup or a pumping that would cost any organic milk its status
   - a pickup into a FAILED or SUSPECT compartment, or from a suspect tankful
   - pumping between two compartments whose marks differ
-  - a pickup that finds fewer liters than the run has as left at that farm
+  - a pickup that finds fewer liters than the form's figure for what was left
 - The form starts, and an entry or an undo takes effect, only if every pickup in the present traces has the route's kind of milk for its supplier. That's checked each time, and the check objects to nothing else.
 - A save goes ahead only if the file has bytes that this window read at the start, or wrote or tried to write itself. That's checked at every save.
 - An entry or an undo takes effect only once its save has succeeded. Otherwise the program carries on without it, and gives a warning.
